@@ -1,0 +1,68 @@
+// Reads a book, which is a master or a store's export, and remembers where each character was.
+import unicode
+import ./span { Span }
+
+// A file has to be smaller than 4 GiB, so that its lines and columns fit in a u32.
+pub const max_file_bytes = (1 << 32) - 1
+
+const heading_mark = "@chapter"
+
+pub type Access = free | paid
+
+pub data Chapter { title: Text, access: Access }
+
+// One character of a book's text. Lines and columns count from 1, and chapters from 0.
+pub data Letter { char: Char, line: u32, column: u32, chapter: u32 }
+
+// The letters of all the chapters are in one list, so that matching can ignore where a chapter
+// ends.
+pub type Book { pub readonly chapters: List<Chapter>, pub readonly letters: List<Letter> }
+
+pub table Problem     | message: Str {
+  text_before_heading | "there's text before the first @chapter line"
+  bad_heading         | "expected @chapter, then free or paid, and then any title"
+}
+
+pub data BadLine { line: Int, problem: Problem }
+
+// Stores indent, reflow and watermark text as they please, so these characters aren't compared.
+pub fn is_layout(char: Char) -> Bool { char.is_space() or unicode.is_default_ignorable(char) }
+
+// Reads what follows the heading mark, such as " paid 第二章".
+fn parse_heading(rest: Str) -> Chapter? {
+  (word, title) = unicode.split_prefix_where(unicode.trim(rest), char => not char.is_space())
+  Chapter { title: unicode.trim(title), access: try Access.from_name(word) }
+}
+
+pub fn parse(text: Str) -> Book {
+  require text.size <= max_file_bytes
+
+  var book = Book { chapters: [], letters: [] }
+  for index, line in text.lines() {
+    if unicode.trim_where(line, is_layout).strip_prefix(heading_mark) is some(rest) {
+      chapter = parse_heading(rest) else fail BadLine { line: index + 1, problem: :bad_heading }
+      book.chapters.push(chapter)
+    } else {
+      book.add_line(line, index + 1)
+    }
+  }
+
+  book
+}
+
+fn Book.add_line(edit self, text: Str, line: Int) {
+  var column: u32 = 0
+  for char in text.chars {
+    column += 1
+    if is_layout(char) { continue }
+    if @chapters.is_empty() { fail BadLine { line, problem: :text_before_heading } }
+    @letters.push(Letter { char, line: u32(line), column, chapter: u32(@chapters.size - 1) })
+  }
+}
+
+pub fn Book.chapter_span(self, chapter: Int) -> Span {
+  Span(
+    @letters.partition_point(letter => letter.chapter < chapter),
+    @letters.partition_point(letter => letter.chapter <= chapter),
+  )
+}

@@ -1,0 +1,14 @@
+// A range of a book's characters, from `start` up to but not including `end`.
+pub data Span { start: Size, end: Size } where start <= end
+
+pub fn Span.new(start: Size, end: Size) -> Span {
+  require start <= end
+
+  Span { start, end }
+}
+
+pub fn Span.size(self) -> Size { @end - @start }
+
+pub fn Span.is_empty(self) -> Bool { @start == @end }
+
+pub fn Span.has(self, at: Int) -> Bool { @start <= at < @end }
