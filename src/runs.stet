@@ -1,0 +1,80 @@
+// Finds runs: text that's the same, character for character, in the master and the store.
+import ./seeds { Index, seed_at, seed_size }
+import ./span { Span }
+
+// Anything shorter than this may be a stock phrase, and can't establish a match.
+pub const min_match = 30
+
+// The master and the store's copy as they're compared. Neither shows where its chapters end.
+pub data Texts { master: [Char], store: [Char] }
+
+// `size` characters, which start at these positions in the two texts.
+pub data Run { master: Size, store: Size, size: Size }
+
+pub fn Run.master_end(self) -> Size { @master + @size }
+
+pub fn Run.store_end(self) -> Size { @store + @size }
+
+pub fn Run.master_span(self) -> Span { Span(@master, @master_end()) }
+
+pub fn Run.store_span(self) -> Span { Span(@store, @store_end()) }
+
+// Returns the run with its start moved forward, or back if `by` is negative.
+pub fn Run.move_start(self, by: Int) -> Run {
+  Run { master: @master + by, store: @store + by, size: @size - by }
+}
+
+// Returns how many of the characters before a run also agree, counting at most `limit`.
+pub fn Texts.agreement_before(self, run: Run, limit: Size) -> Size {
+  @store[..run.store].last_items(limit).common_suffix(@master[..run.master]).size
+}
+
+// Returns the longest run that starts at `at` in the store, among those that are nearest to the
+// `expected` positions in the master. Trying every position would be quadratic on repetitive text.
+fn best_run(texts: Texts, index: Index, at: Size, expected: [Size]) -> Run? {
+  seed = seed_at(texts.store, at)
+  var candidates = List<Run>()
+  for position in expected {
+    // The last run may have gone a little too far by chance, so look just behind its end too.
+    for from in [position, position - min_match] {
+      master = try index.find(seed, from)
+      if candidates.any(run => run.master == master) { continue }
+      size = texts.master[master..].common_prefix(texts.store[at..]).size
+      candidates.push(Run { master, store: at, size })
+    }
+  }
+
+  candidates.min_by(run => (-run.size, (run.master - expected[0]).abs()))
+}
+
+// Adds a run, which replaces any just before it whose text it also covers. Those were common
+// phrases, matched in the wrong place before the text after them showed the right one.
+fn add_run(texts: Texts, edit runs: List<Run>, found: Run) {
+  var run = found
+  while runs.last() is some(last) {
+    distance = run.store - last.store
+    if texts.agreement_before(run, distance) < distance { break }
+    run = run.move_start(-distance)
+    _ = runs.pop()
+  }
+
+  runs.push(run)
+}
+
+// Returns runs of at least a seed's size. They're in the store's order, and don't overlap there.
+pub fn find(texts: Texts, index: Index) -> List<Run> {
+  var runs = List<Run>(), at = 0, long_run_end = 0
+  while at + seed_size <= texts.store.size {
+    last_run_end = runs.last()?.master_end() else 0
+    run = best_run(texts, index, at, [long_run_end, last_run_end]) else {
+      at += 1
+      continue
+    }
+
+    add_run(texts, edit runs, run)
+    if run.size >= min_match { long_run_end = run.master_end() }
+    at = run.store_end()
+  }
+
+  runs
+}
