@@ -1,0 +1,13 @@
+// Aligns a store's text with the master's.
+import ./anchors
+import ./links { Link, are_sound }
+import ./runs { Texts }
+
+// Matching is a search with many rules of thumb, so its answer is checked against the texts.
+pub fn align(texts: Texts) -> List<Link> {
+  claim are_sound(result, texts)
+
+  found = anchors.find(texts).map(run => Link.of_run(run))
+  if not are_sound(found, texts) { panic("the alignment doesn't agree with the texts") }
+  found
+}
