@@ -15,3 +15,7 @@ pub fn story(start: Int, end: Int) -> Text { characters(0x4e00, start, end) }
 
 // Text that isn't in the story.
 pub fn foreign(size: Int) -> Text { characters(0x8000, 0, size) }
+
+pub fn free(text: Str) -> Text { "@chapter free\n{text}\n" }
+
+pub fn paid(text: Str) -> Text { "@chapter paid\n{text}\n" }

@@ -1,0 +1,29 @@
+// Checks one store's export against the master.
+import ./align
+import ./book { Book }
+import ./equivalents { Equivalents }
+import ./findings { Finding }
+import ./ledger { Status }
+import ./runs { Texts }
+import ./stretches { Stretch }
+
+pub data Inputs { master: Book, store: Book, equivalents: Equivalents }
+
+pub data Audit {
+  master: Book,
+  store: Book,
+  statuses: List<Status>,
+  ledger: List<Stretch<Status>>,
+  findings: List<Finding>,
+}
+
+pub fn run(take inputs: Inputs) -> Audit {
+  Inputs { master, store, equivalents } = take inputs
+  (master_keys, store_keys) = (equivalents.keys(master.letters), equivalents.keys(store.letters))
+  links = align.align(Texts { master: master_keys, store: store_keys })
+  statuses = ledger.statuses(master_keys.size, links)
+  accounts = stretches.of(statuses)
+
+  found = findings.missing(accounts, links) + findings.added(store_keys.size, links)
+  Audit { master, store, statuses, ledger: accounts, findings: found }
+}

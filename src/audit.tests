@@ -1,0 +1,49 @@
+import ./samples { foreign, free, paid, story }
+
+fn audit_of(master: Str, store: Str, equivalent: Str = "") -> Audit {
+  run(Inputs {
+    master: book.parse(master),
+    store: book.parse(store),
+    equivalents: equivalents.parse(equivalent),
+  })
+}
+
+// Returns each finding as its kind, its range in the master and its range in the store.
+fn Audit.brief(self) -> List<Text> {
+  @findings.map(finding => {
+    master = if finding.master is some(span) { "{span.start}..{span.end}" } else { "-" }
+    "{finding.kind.name} {master} {finding.store.start}..{finding.store.end}"
+  })
+}
+
+fn compare(master: Str, store: Str) -> List<Text> { audit_of(free(master), free(store)).brief() }
+
+test "new chapters, indents and line breaks aren't differences" {
+  master = paid(story(0, 50)) + paid(story(50, 100))
+  store = paid(story(0, 3)) + paid("") + paid("\u{3000}{story(3, 60)}\n\n{story(60, 100)}")
+  expect audit_of(master, store).brief() == []
+}
+
+test "equivalent characters aren't differences" {
+  (master, store) = (free("后来{story(0, 50)}发"), free("後來{story(0, 50)}發"))
+  expect audit_of(master, store, "后 後\n来 來\n发 發").brief() == []
+  expect audit_of(master, store).brief() != []
+}
+
+test "lost text is found at the start, in the middle and at the end" {
+  expect compare(story(0, 300), story(40, 100) + story(101, 150) + story(200, 260)) == [
+    "missing 0..40 0..0",
+    "missing 100..101 60..60",
+    "missing 150..200 109..109",
+    "missing 260..300 169..169",
+  ]
+}
+
+test "text that the store added is found" {
+  expect compare(story(0, 100), foreign(4) + story(0, 50) + foreign(60) + story(50, 100) + "完")
+    == ["added - 0..4", "added - 54..114", "added - 164..165"]
+}
+
+test "an empty export has lost everything" {
+  expect audit_of(free(story(0, 100)), "").brief() == ["missing 0..100 0..0"]
+}

@@ -1,0 +1,41 @@
+// The things that can be wrong with a store's copy, and the plain differences in its text.
+import ./ledger { Status }
+import ./links { Link }
+import ./span { Span }
+import ./stretches { Stretch }
+
+// The cases are in the order that they're reported, which is the most serious first.
+pub table Kind | meaning: Str {
+  missing      | "master text that the store doesn't have"
+  added        | "store text that isn't in the master"
+}
+
+// For missing text, `store` is empty, and is where that text belongs.
+pub data Finding { kind: Kind, master: Span?, store: Span }
+
+// The size of the text that it's about, in the master if it's there.
+pub fn Finding.size(self) -> Size { (@master else @store).size() }
+
+pub fn missing(ledger: [Stretch<Status>], links: [Link]) -> List<Finding> {
+  var store_ends = Map<Size, Size>()
+  store_ends[0] = 0
+  for link in reverse links { store_ends[link.master.end] = link.store.end }
+
+  ledger.filter(stretch => stretch.value == :missing).map(stretch => {
+    at = store_ends.get(stretch.span.start) else panic("missing text starts where a link ends")
+    Finding { kind: :missing, master: stretch.span, store: Span(at, at) }
+  })
+}
+
+pub fn added(store_size: Size, links: [Link]) -> List<Finding> {
+  var found = List<Finding>(), start = 0
+  for linked in links.map(link => link.store) + [Span(store_size, store_size)] {
+    if start < linked.start {
+      found.push(Finding { kind: :added, master: none, store: Span(start, linked.start) })
+    }
+
+    start = linked.end
+  }
+
+  found
+}
