@@ -7,9 +7,11 @@ pub type Equivalents { smaller: Map<Char, Char> }
 
 pub data BadEntry { line: Int, entry: Text }
 
+pub fn Equivalents.new() -> Equivalents { Equivalents { smaller: Map() } }
+
 // Each line is a group, with spaces between its characters. Groups that share a character merge.
 pub fn parse(text: Str) -> Equivalents {
-  var equivalents = Equivalents { smaller: Map() }
+  var equivalents = Equivalents()
   for index, line in text.lines() {
     (entries, _comment) = line.cut_text("//")
     group = unicode.words(entries).map(entry => {

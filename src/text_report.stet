@@ -1,0 +1,89 @@
+// The report for people to read.
+import printf
+import ./audit { Audit }
+import ./book { Book }
+import ./excerpts
+import ./findings { Finding, Kind }
+import ./ledger { Totals }
+import ./span { Span }
+
+pub fn render(result: Audit) -> Text {
+  var lines = summary(result)
+  for finding in result.findings { lines.append(describe(result, finding)) }
+  lines.append(master_chapters(result))
+
+  // A store's text isn't trusted, and could hold escapes for the terminal.
+  lines.map(line => printf.replace_control_chars(line) + "\n").join("")
+}
+
+fn summary(result: Audit) -> List<Text> {
+  counts = Kind.all.filter_map(kind => {
+    count = result.findings.count(finding => finding.kind == kind)
+    if count == 0 { none } else { "{count.with_commas()} {kind.name}" }
+  })
+
+  [
+    "Master: {size_of(result.master)}: {account(ledger.totals(result.statuses))}",
+    "Store: {size_of(result.store)}",
+    if counts.is_empty() { "Findings: none" } else { "Findings: {counts.join(", ")}" },
+  ]
+}
+
+fn describe(result: Audit, finding: Finding) -> List<Text> {
+  var lines: List<Text> = [
+    "",
+    "{finding.kind.name.upper_ascii()} {characters(finding.size())}: {finding.kind.meaning}",
+  ]
+
+  if finding.master is some(span) { lines.append(cite("master", result.master, span)) }
+  if not result.store.letters.is_empty() {
+    lines.append(cite("store ", result.store, finding.store))
+  }
+
+  lines
+}
+
+fn cite(label: Str, source: Book, span: Span) -> List<Text> {
+  ["  {label} {locate(source, span)}", "         {excerpts.in_context(source, span)}"]
+}
+
+fn master_chapters(result: Audit) -> List<Text> {
+  var lines: List<Text> = ["", "Master chapters"]
+  for chapter in 0..result.master.chapters.size {
+    span = result.master.chapter_span(chapter)
+    totals = ledger.totals(result.statuses[span.start..span.end])
+    lines.push("  {chapter_name(result.master, chapter)}: {account(totals)}")
+  }
+
+  lines
+}
+
+// Gives the line and column of a span's first and last characters, and the chapters they're in.
+fn locate(source: Book, span: Span) -> Text {
+  if span.end == 0 { return "at the start" }
+  last = source.letters[span.end - 1]
+  last_chapter = chapter_name(source, last.chapter)
+  if span.is_empty() { return "after {last.line}:{last.column} in {last_chapter}" }
+
+  first = source.letters[span.start]
+  range = "{first.line}:{first.column}-{last.line}:{last.column}"
+  if first.chapter == last.chapter { return "{range} in {last_chapter}" }
+  "{range} from {chapter_name(source, first.chapter)} to {last_chapter}"
+}
+
+fn chapter_name(source: Book, index: Int) -> Text {
+  chapter = source.chapters[index]
+  title = if chapter.title.is_empty() { "" } else { " {chapter.title}" }
+  "#{index + 1}{title} ({chapter.access.name})"
+}
+
+fn size_of(source: Book) -> Text {
+  "{source.chapters.size.with_noun("chapter")}, {characters(source.letters.size)}"
+}
+
+fn account(totals: Totals) -> Text {
+  "{totals.present.with_commas()} present, {totals.altered.with_commas()} altered, "
+    + "{totals.missing.with_commas()} missing"
+}
+
+fn characters(count: Int) -> Text { count.with_noun("character") }
