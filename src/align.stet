@@ -1,5 +1,6 @@
 // Aligns a store's text with the master's.
 import ./anchors
+import ./gaps
 import ./links { Link, are_sound }
 import ./runs { Texts }
 
@@ -7,7 +8,7 @@ import ./runs { Texts }
 pub fn align(texts: Texts) -> List<Link> {
   claim are_sound(result, texts)
 
-  found = anchors.find(texts).map(run => Link.of_run(run))
+  found = gaps.fill(texts, anchors.find(texts))
   if not are_sound(found, texts) { panic("the alignment doesn't agree with the texts") }
   found
 }

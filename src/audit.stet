@@ -24,6 +24,8 @@ pub fn run(take inputs: Inputs) -> Audit {
   statuses = ledger.statuses(master_keys.size, links)
   accounts = stretches.of(statuses)
 
-  found = findings.missing(accounts, links) + findings.added(store_keys.size, links)
+  found = findings.missing(accounts, links)
+    + findings.altered(links)
+    + findings.added(store_keys.size, links)
   Audit { master, store, statuses, ledger: accounts, findings: found }
 }

@@ -47,3 +47,35 @@ test "text that the store added is found" {
 test "an empty export has lost everything" {
   expect audit_of(free(story(0, 100)), "").brief() == ["missing 0..100 0..0"]
 }
+
+test "changed wording is found at the start, in the middle and at the end" {
+  store = story(0, 1) + "改" + story(2, 50) + "**" + story(55, 97) + "改" + story(98, 100)
+  expect compare(story(0, 100), store)
+    == ["altered 1..2 1..2", "altered 50..55 50..52", "altered 97..98 94..95"]
+}
+
+test "changes are one finding unless four characters separate them" {
+  expect compare(story(0, 100), story(0, 40) + "改" + story(41, 44) + "改" + story(45, 100))
+    == ["altered 40..45 40..45"]
+  expect compare(story(0, 100), story(0, 40) + "改" + story(41, 45) + "改" + story(46, 100))
+    == ["altered 40..41 40..41", "altered 45..46 45..46"]
+}
+
+test "a paragraph that's edited throughout is altered, and not lost" {
+  edited = List.filled_by(20, at => story(40 + 5 * at, 44 + 5 * at) + "改").join("")
+  result = audit_of(free(story(0, 180)), free(story(0, 40) + edited + story(140, 180)))
+  expect ledger.totals(result.statuses) == ledger.Totals { present: 160, altered: 20, missing: 0 }
+}
+
+test "a passage that's replaced by other text is lost, even if they share a stock phrase" {
+  expect compare(
+    story(0, 400),
+    story(0, 100) + foreign(90) + story(190, 210) + foreign(90) + story(300, 400),
+  ) == ["missing 100..300 100..100", "added - 100..300"]
+  expect compare(story(0, 400), story(0, 100) + "（略）" + story(130, 400))
+    == ["missing 100..130 100..100", "added - 100..103"]
+}
+
+test "short texts don't match just because nothing else does" {
+  expect compare("且听下回分解", "且听下回分解") == ["missing 0..6 0..0", "added - 0..6"]
+}

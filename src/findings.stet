@@ -7,6 +7,7 @@ import ./stretches { Stretch }
 // The cases are in the order that they're reported, which is the most serious first.
 pub table Kind | meaning: Str {
   missing      | "master text that the store doesn't have"
+  altered      | "the store words this differently"
   added        | "store text that isn't in the master"
 }
 
@@ -25,6 +26,12 @@ pub fn missing(ledger: [Stretch<Status>], links: [Link]) -> List<Finding> {
     at = store_ends.get(stretch.span.start) else panic("missing text starts where a link ends")
     Finding { kind: :missing, master: stretch.span, store: Span(at, at) }
   })
+}
+
+pub fn altered(links: [Link]) -> List<Finding> {
+  links
+    .filter(link => link.wording == :altered)
+    .map(link => Finding { kind: :altered, master: link.master, store: link.store })
 }
 
 pub fn added(store_size: Size, links: [Link]) -> List<Finding> {

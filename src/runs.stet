@@ -8,6 +8,10 @@ pub const min_match = 30
 // The master and the store's copy as they're compared. Neither shows where its chapters end.
 pub data Texts { master: [Char], store: [Char] }
 
+pub fn Texts.master_part(self, span: Span) -> [Char] { @master[span.start..span.end] }
+
+pub fn Texts.store_part(self, span: Span) -> [Char] { @store[span.start..span.end] }
+
 // `size` characters, which start at these positions in the two texts.
 pub data Run { master: Size, store: Size, size: Size }
 

@@ -1,0 +1,39 @@
+// Counts how many times each master character has been matched.
+import ./runs { Run }
+import ./span { Span }
+
+pub type Coverage { copies: List<u32> }
+
+pub fn Coverage.new(master_size: Size, matched: [Run]) -> Coverage {
+  var coverage = Coverage { copies: List.filled(master_size, u32(0)) }
+  for run in matched { coverage.add(run.master_span()) }
+  coverage
+}
+
+pub fn Coverage.at(self, position: Size) -> Int { @copies[position] }
+
+pub fn Coverage.add(edit self, span: Span) {
+  for at in span.start..span.end { @copies[at] += 1 }
+}
+
+// Returns the unmatched text that starts at `start`, or none if there's more than `limit` of it.
+pub fn Coverage.hole_after(self, start: Size, limit: Size) -> Span? {
+  near = @copies[start..].first_items(limit + 1)
+  size = near.find_where(count => count > 0) else near.size
+  if size > limit { none } else { Span(start, start + size) }
+}
+
+// Returns the unmatched text that ends at `end`, or none if there's more than `limit` of it.
+pub fn Coverage.hole_before(self, end: Size, limit: Size) -> Span? {
+  near = @copies[..end].last_items(limit + 1)
+  size = near.size - 1 - (near.find_last_where(count => count > 0) else -1)
+  if size > limit { none } else { Span(end - size, end) }
+}
+
+test "a hole ends at a match or at the end of the book" {
+  coverage =
+    Coverage(10, [Run { master: 2, store: 0, size: 2 }, Run { master: 7, store: 2, size: 1 }])
+  expect coverage.hole_after(4, 3) == Span(4, 7) and coverage.hole_before(7, 3) == Span(4, 7)
+  expect coverage.hole_after(4, 2) is none and coverage.hole_before(7, 2) is none
+  expect coverage.hole_after(8, 3) == Span(8, 10) and coverage.hole_before(2, 3) == Span(0, 2)
+}
