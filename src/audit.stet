@@ -4,6 +4,8 @@ import ./book { Book }
 import ./equivalents { Equivalents }
 import ./findings { Finding }
 import ./ledger { Status }
+import ./order
+import ./passages
 import ./runs { Texts }
 import ./stretches { Stretch }
 
@@ -24,8 +26,10 @@ pub fn run(take inputs: Inputs) -> Audit {
   statuses = ledger.statuses(master_keys.size, links)
   accounts = stretches.of(statuses)
 
-  found = findings.missing(accounts, links)
-    + findings.altered(links)
-    + findings.added(store_keys.size, links)
+  var found = findings.missing(accounts, links)
+  found.append(findings.altered(links))
+  found.append(findings.added(store_keys.size, links))
+  found.append(order.check(master_keys.size, passages.of(links)))
+  found.sort_by(finding => (Int(finding.kind), finding.store.start))
   Audit { master, store, statuses, ledger: accounts, findings: found }
 }

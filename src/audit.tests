@@ -79,3 +79,32 @@ test "a passage that's replaced by other text is lost, even if they share a stoc
 test "short texts don't match just because nothing else does" {
   expect compare("且听下回分解", "且听下回分解") == ["missing 0..6 0..0", "added - 0..6"]
 }
+
+test "the shorter of two swapped passages is misplaced" {
+  expect compare(story(0, 300), story(0, 100) + story(140, 200) + story(100, 140) + story(200, 300))
+    == ["misplaced 100..140 160..200"]
+}
+
+test "a misplaced passage may be altered too, even at its edges" {
+  moved = "改" + story(101, 139) + "改"
+  expect compare(story(0, 300), story(0, 100) + story(140, 300) + moved)
+    == ["misplaced 100..140 260..300", "altered 100..101 260..261", "altered 139..140 299..300"]
+}
+
+test "an overlap, a second copy and a preview are all repeats" {
+  expect compare(story(0, 300), story(0, 100) + story(60, 300)) == ["repeated 60..100 100..140"]
+  expect compare(story(0, 100), story(0, 100) + story(0, 100)) == ["repeated 0..100 100..200"]
+  expect compare(story(0, 300), story(200, 250) + story(0, 300)) == ["repeated 200..250 0..50"]
+}
+
+test "a repeat doesn't make the text before it misplaced" {
+  store = story(0, 200) + story(240, 280) + story(20, 180) + story(280, 400)
+  expect compare(story(0, 400), store) == ["missing 200..240 200..200", "repeated 20..180 240..400"]
+}
+
+test "altered wording is reported even if another copy is right" {
+  store = story(0, 100) + "改" + story(101, 200) + story(60, 140)
+  result = audit_of(free(story(0, 200)), free(store))
+  expect result.brief() == ["repeated 60..140 200..280", "altered 100..101 100..101"]
+  expect result.statuses[100] == :present
+}

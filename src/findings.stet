@@ -7,6 +7,8 @@ import ./stretches { Stretch }
 // The cases are in the order that they're reported, which is the most serious first.
 pub table Kind | meaning: Str {
   missing      | "master text that the store doesn't have"
+  misplaced    | "this passage is out of order"
+  repeated     | "the store also has this passage somewhere else"
   altered      | "the store words this differently"
   added        | "store text that isn't in the master"
 }

@@ -1,0 +1,102 @@
+// Finds the passages that a store has more than once, or in the wrong place.
+import ./findings { Finding }
+import ./passages { Passage }
+import ./span { Span }
+import ./stretches
+
+// Some or all of a passage.
+type Part { passage: Size, master: Span }
+
+// A store that starts a chapter by repeating the end of the last one goes back a little in the
+// master. That overlap is made a part of its own, so that the second copy is the one reported.
+fn parts_of(all: [Passage]) -> List<Part> {
+  var parts = List<Part>()
+  for passage in 0..all.size {
+    master = all[passage].master()
+    if all.get(passage - 1)?.master() is some(last)
+        and last.start <= master.start < last.end < master.end {
+      parts.push(Part { passage, master: Span(master.start, last.end) })
+      parts.push(Part { passage, master: Span(last.end, master.end) })
+    } else {
+      parts.push(Part { passage, master })
+    }
+  }
+
+  parts
+}
+
+type Occurrence { master: Span, store: Span, is_repeat: Bool }
+
+// Of two copies of a text, the one in the longer passage is taken to be the real one. So a preview
+// of a later chapter is the repeat, although it comes first. The result is in the store's order.
+fn occurrences_of(master_size: Size, all: [Passage]) -> List<Occurrence> {
+  var occurrences = List<Occurrence>(), is_taken = List.filled(master_size, false)
+  for part in parts_of(all).sorted_by(part => -part.master.size()) {
+    start = part.master.start
+    for stretch in stretches.of(is_taken[start..part.master.end]) {
+      master = Span(start + stretch.span.start, start + stretch.span.end)
+      store = all[part.passage].store_for(master) else continue
+      occurrences.push(Occurrence { master, store, is_repeat: stretch.value })
+    }
+
+    is_taken[start..part.master.end].fill(true)
+  }
+
+  occurrences.sorted_by(occurrence => occurrence.store.start)
+}
+
+// A series of spans that's in order, by its total size and the index of its last span.
+type Series { size: Size = 0, last: Size? = none }
+
+// Marks the series of spans that has the most text in the master's order. They mustn't overlap.
+fn in_order(spans: [Span]) -> List<Bool> {
+  starts = spans.map(span => span.start).sorted()
+
+  // This is a Fenwick tree, which finds the best series among those that end below a rank.
+  var tree = List.filled(spans.size + 1, Series {}), previous = List<Size?>(), best = Series {}
+  for at, span in spans {
+    rank = starts.partition_point(start => start < span.start)
+    var before = Series {}, node = rank
+    while node > 0 {
+      if tree[node].size > before.size { before = tree[node] }
+      node -= node & -node
+    }
+
+    series = Series { size: before.size + span.size(), last: at }
+    previous.push(before.last)
+    if series.size > best.size { best = series }
+    node = rank + 1
+    while node < tree.size {
+      if series.size > tree[node].size { tree[node] = series }
+      node += node & -node
+    }
+  }
+
+  var is_in_order = List.filled(spans.size, false), next = best.last
+  while next is some(at) {
+    is_in_order[at] = true
+    next = previous[at]
+  }
+
+  is_in_order
+}
+
+pub fn check(master_size: Size, all: [Passage]) -> List<Finding> {
+  occurrences = occurrences_of(master_size, all)
+  var found = occurrences
+    .filter(occurrence => occurrence.is_repeat)
+    .map(repeat => Finding { kind: :repeated, master: repeat.master, store: repeat.store })
+
+  originals = occurrences.filter(occurrence => not occurrence.is_repeat)
+  for at, is_in_order in in_order(originals.map(original => original.master)) {
+    if not is_in_order {
+      found.push(Finding {
+        kind: :misplaced,
+        master: originals[at].master,
+        store: originals[at].store,
+      })
+    }
+  }
+
+  found
+}
