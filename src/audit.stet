@@ -6,6 +6,7 @@ import ./findings { Finding }
 import ./ledger { Status }
 import ./order
 import ./passages
+import ./paywall
 import ./runs { Texts }
 import ./stretches { Stretch }
 
@@ -30,6 +31,10 @@ pub fn run(take inputs: Inputs) -> Audit {
   found.append(findings.altered(links))
   found.append(findings.added(store_keys.size, links))
   found.append(order.check(master_keys.size, passages.of(links)))
+  for crossing in paywall.crossings(master.access(), store.access(), links) {
+    found.push(crossing.finding())
+  }
+
   found.sort_by(finding => (Int(finding.kind), finding.store.start))
   Audit { master, store, statuses, ledger: accounts, findings: found }
 }

@@ -108,3 +108,32 @@ test "altered wording is reported even if another copy is right" {
   expect result.brief() == ["repeated 60..140 200..280", "altered 100..101 100..101"]
   expect result.statuses[100] == :present
 }
+
+test "a paywall in the wrong place is found, to the character" {
+  master = free(story(0, 100)) + paid(story(100, 200))
+  expect audit_of(master, free(story(0, 101)) + paid(story(101, 200))).brief()
+    == ["exposed 100..101 100..101"]
+  expect audit_of(master, free(story(0, 70)) + paid(story(70, 200))).brief()
+    == ["locked 70..100 70..100"]
+  expect audit_of(master, free(story(0, 7)) + free(story(7, 100)) + paid(story(100, 200))).brief()
+    == []
+}
+
+test "a paid chapter is exposed even if it's edited, or the store also sells it" {
+  master = free(story(0, 100)) + paid(story(100, 200))
+  expect audit_of(master, free(story(0, 150) + "改" + story(151, 200))).brief()
+    == ["exposed 100..200 100..200", "altered 150..151 150..151"]
+  expect audit_of(master, free(story(120, 160)) + master).brief()
+    == ["exposed 120..160 0..40", "repeated 120..160 0..40"]
+}
+
+test "edits on both sides of a correct paywall expose nothing" {
+  master = free(story(0, 100)) + paid(story(100, 200))
+  expect audit_of(master, free(story(0, 99) + "改改改") + paid("改" + story(101, 200))).brief()
+    == ["altered 99..101 99..103"]
+}
+
+test "a phrase from a paid chapter isn't a leak" {
+  master = free(story(0, 100)) + paid(story(100, 200))
+  expect audit_of(master, free(story(150, 179)) + master).brief() == ["added - 0..29"]
+}

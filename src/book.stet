@@ -66,3 +66,8 @@ pub fn Book.chapter_span(self, chapter: Int) -> Span {
     @letters.partition_point(letter => letter.chapter <= chapter),
   )
 }
+
+// Returns the side of the paywall that each letter is on.
+pub fn Book.access(self) -> List<Access> {
+  @letters.map(letter => @chapters[letter.chapter].access)
+}

@@ -6,6 +6,8 @@ import ./stretches { Stretch }
 
 // The cases are in the order that they're reported, which is the most serious first.
 pub table Kind | meaning: Str {
+  exposed      | "paid text that the store gives away"
+  locked       | "free text that the store charges for"
   missing      | "master text that the store doesn't have"
   misplaced    | "this passage is out of order"
   repeated     | "the store also has this passage somewhere else"

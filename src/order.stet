@@ -34,7 +34,7 @@ fn occurrences_of(master_size: Size, all: [Passage]) -> List<Occurrence> {
   for part in parts_of(all).sorted_by(part => -part.master.size()) {
     start = part.master.start
     for stretch in stretches.of(is_taken[start..part.master.end]) {
-      master = Span(start + stretch.span.start, start + stretch.span.end)
+      master = stretch.span.shift(start)
       store = all[part.passage].store_for(master) else continue
       occurrences.push(Occurrence { master, store, is_repeat: stretch.value })
     }

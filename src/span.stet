@@ -12,3 +12,5 @@ pub fn Span.size(self) -> Size { @end - @start }
 pub fn Span.is_empty(self) -> Bool { @start == @end }
 
 pub fn Span.has(self, at: Int) -> Bool { @start <= at < @end }
+
+pub fn Span.shift(self, by: Size) -> Span { Span(@start + by, @end + by) }
