@@ -1,14 +1,18 @@
 // Aligns a store's text with the master's.
 import ./anchors
+import ./book { Break }
 import ./gaps
 import ./links { Link, are_sound }
 import ./runs { Texts }
+import ./seams
 
 // Matching is a search with many rules of thumb, so its answer is checked against the texts.
-pub fn align(texts: Texts) -> List<Link> {
+pub fn align(texts: Texts, master_breaks: [Break]) -> List<Link> {
   claim are_sound(result, texts)
 
-  found = gaps.fill(texts, anchors.find(texts))
+  var matches = anchors.find(texts)
+  seams.settle(edit matches, texts, master_breaks)
+  found = gaps.fill(texts, matches)
   if not are_sound(found, texts) { panic("the alignment doesn't agree with the texts") }
   found
 }

@@ -23,7 +23,7 @@ pub data Audit {
 pub fn run(take inputs: Inputs) -> Audit {
   Inputs { master, store, equivalents } = take inputs
   (master_keys, store_keys) = (equivalents.keys(master.letters), equivalents.keys(store.letters))
-  links = align.align(Texts { master: master_keys, store: store_keys })
+  links = align.align(Texts { master: master_keys, store: store_keys }, master.breaks())
   statuses = ledger.statuses(master_keys.size, links)
   accounts = stretches.of(statuses)
 

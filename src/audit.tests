@@ -137,3 +137,24 @@ test "a phrase from a paid chapter isn't a leak" {
   master = free(story(0, 100)) + paid(story(100, 200))
   expect audit_of(master, free(story(150, 179)) + master).brief() == ["added - 0..29"]
 }
+
+test "a lost chapter that opens or closes like its neighbors doesn't cross the paywall" {
+  chapters = [0, 50, 100].map(start => "次日，{story(start, start + 46)}。")
+  master = free(chapters[0]) + free(chapters[1]) + paid(chapters[2])
+  expect audit_of(master, free(chapters[0]) + paid(chapters[2])).brief()
+    == ["missing 50..100 50..50"]
+}
+
+test "added text that opens like the next chapter doesn't cross the paywall" {
+  (first, second) = (story(0, 50), "“{story(50, 99)}")
+  expect audit_of(free(first) + paid(second), free(first + "“求票”") + paid(second)).brief()
+    == ["added - 50..54"]
+}
+
+test "a passage that's moved from mid-sentence leaves nothing missing or repeated" {
+  (moved, passed) = ("他的{story(100, 138)}", "他的{story(140, 198)}")
+  expect compare(
+    story(0, 100) + moved + passed + story(200, 300),
+    story(0, 100) + passed + moved + story(200, 300),
+  ) == ["misplaced 100..140 160..200"]
+}

@@ -71,3 +71,19 @@ pub fn Book.chapter_span(self, chapter: Int) -> Span {
 pub fn Book.access(self) -> List<Access> {
   @letters.map(letter => @chapters[letter.chapter].access)
 }
+
+// What ends between two letters, from the weakest break to the strongest.
+pub type Break = unbroken | sentence | paragraph | chapter
+
+fn break_between(before: Letter, after: Letter) -> Break {
+  if before.chapter != after.chapter { return :chapter }
+  if before.line != after.line { return :paragraph }
+  if before.char is '。' | '！' | '？' | '”' | '」' { :sentence } else { :unbroken }
+}
+
+// Returns the break before each letter, and then the one at the end of the book.
+pub fn Book.breaks(self) -> List<Break> {
+  List.filled_by(@letters.size + 1, at => {
+    if 0 < at < @letters.size { break_between(@letters[at - 1], @letters[at]) } else { :chapter }
+  })
+}

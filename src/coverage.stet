@@ -16,6 +16,14 @@ pub fn Coverage.add(edit self, span: Span) {
   for at in span.start..span.end { @copies[at] += 1 }
 }
 
+// Moves one match to another character, if the first has one to spare and the second has none.
+pub fn Coverage.trade(edit self, from: Size, to: Size) -> Bool {
+  if @copies[from] < 2 or @copies[to] > 0 { return false }
+  @copies[from] -= 1
+  @copies[to] += 1
+  true
+}
+
 // Returns the unmatched text that starts at `start`, or none if there's more than `limit` of it.
 pub fn Coverage.hole_after(self, start: Size, limit: Size) -> Span? {
   near = @copies[start..].first_items(limit + 1)
