@@ -3,6 +3,7 @@ import ./anchors
 import ./book { Break }
 import ./gaps
 import ./links { Link, are_sound }
+import ./overhangs
 import ./runs { Texts }
 import ./seams
 
@@ -12,7 +13,7 @@ pub fn align(texts: Texts, master_breaks: [Break]) -> List<Link> {
 
   var matches = anchors.find(texts)
   seams.settle(edit matches, texts, master_breaks)
-  found = gaps.fill(texts, matches)
+  found = gaps.fill(texts, overhangs.trim(matches, texts, master_breaks))
   if not are_sound(found, texts) { panic("the alignment doesn't agree with the texts") }
   found
 }

@@ -158,3 +158,33 @@ test "a passage that's moved from mid-sentence leaves nothing missing or repeate
     story(0, 100) + passed + moved + story(200, 300),
   ) == ["misplaced 100..140 160..200"]
 }
+
+test "a stock phrase that opens or closes a lost chapter doesn't match it" {
+  (first, phrase) = (story(0, 100), "话说天下大势，分久必合，合久必分。")
+  expect audit_of(free(first) + paid(phrase + story(100, 183)), free(first + phrase + foreign(33)))
+      .brief()
+    == ["missing 100..200 100..100", "added - 100..150"]
+  expect audit_of(free(story(100, 183) + phrase) + paid(first), paid(foreign(33) + phrase + first))
+      .brief()
+    == ["missing 0..100 0..0", "added - 0..50"]
+}
+
+test "a repeat that runs on into a paid chapter by chance isn't a leak" {
+  master = free(story(0, 100)) + paid("“{story(101, 200)}")
+  expect audit_of(master, master + free(story(0, 100) + "“求票”")).brief()
+    == ["repeated 0..100 200..300", "added - 300..304"]
+}
+
+test "a chapter's first words are kept if the store stops there, or goes on after a note" {
+  master = free(story(0, 100)) + paid(story(100, 200))
+  expect audit_of(master, free(story(0, 105))).brief()
+    == ["exposed 100..105 100..105", "missing 105..200 105..105"]
+  expect audit_of(master, free(story(0, 105) + foreign(40)) + paid(story(105, 200))).brief()
+    == ["exposed 100..105 100..105", "added - 105..145"]
+}
+
+test "a short excerpt from across two chapters is still found" {
+  master = free(story(0, 100)) + paid(story(100, 200))
+  expect audit_of(master, free(foreign(5) + story(80, 120) + foreign(5))).brief()[0]
+    == "exposed 100..120 25..45"
+}

@@ -16,6 +16,10 @@ pub fn Coverage.add(edit self, span: Span) {
   for at in span.start..span.end { @copies[at] += 1 }
 }
 
+pub fn Coverage.remove(edit self, span: Span) {
+  for at in span.start..span.end { @copies[at] -= 1 }
+}
+
 // Moves one match to another character, if the first has one to spare and the second has none.
 pub fn Coverage.trade(edit self, from: Size, to: Size) -> Bool {
   if @copies[from] < 2 or @copies[to] > 0 { return false }

@@ -1,0 +1,80 @@
+// Stops a match from claiming a chapter on the strength of its first or last few characters.
+//
+// A free chapter may be followed by a store's note that happens to open like the next, paid,
+// chapter. The match would run on into that chapter, and those words would look like a leak.
+import ./book { Break }
+import ./coverage { Coverage }
+import ./runs { Run, Texts, min_match }
+import ./seeds { seed_size }
+import ./span { Span }
+
+// Which end of a match: the step that leads out of it, and the offset of the character just
+// outside.
+table End | step: Int | outside: Int {
+  front   | -1        | -1
+  back    | 1         | 0
+}
+
+// Returns how many characters to take off one end of a match, which is at `edge` in the master.
+fn overhang(edge: Size, end: End, breaks: [Break], matched: Coverage) -> Size {
+  var size = 0
+  while size < min_match and breaks[edge - size * end.step] != :chapter { size += 1 }
+  if size == 0 or size == min_match { return 0 }
+
+  // If the store has these characters elsewhere, nothing is lost by letting them go.
+  if matched.at(edge + end.outside - end.step) > 1 { return size }
+
+  var at = edge
+  while breaks[at] != :chapter and matched.at(at + end.outside) == 0 { at += end.step }
+  is_rest_of_chapter_missing = breaks[at] == :chapter
+  could_be_chance = at != edge and size < seed_size
+  if is_rest_of_chapter_missing or could_be_chance { size } else { 0 }
+}
+
+fn are_close(run: Run, next: Run) -> Bool {
+  0 <= next.master - run.master_end() < min_match and next.store - run.store_end() < min_match
+}
+
+// Returns the parts of the runs that are between two positions in the master.
+fn clip(group: [Run], start: Int, end: Int) -> List<Run> {
+  group.filter_map(run => {
+    (from, to) = (max(run.master, start), min(run.master_end(), end))
+    if from < to {
+      Run { master: from, store: run.store + from - run.master, size: to - from }
+    } else {
+      none
+    }
+  })
+}
+
+// Trims a group of close anchors at each end that has unmatched text beside it in the store. `room`
+// is the part of the store between the neighboring groups.
+fn trim_group(group: [Run], room: Span, breaks: [Break], edit matched: Coverage) -> List<Run> {
+  (first, last) = (group[0], group[group.size - 1])
+  var start = first.master, end = last.master_end()
+  if room.start < first.store { start += overhang(start, :front, breaks, matched) }
+  if last.store_end() < room.end { end -= overhang(end, :back, breaks, matched) }
+  if start == first.master and end == last.master_end() { return group }
+
+  // A short match across two chapters needs both of its halves.
+  trimmed = clip(group, start, end)
+  if trimmed.sum(run => run.size) < min_match { return group }
+  for run in group { matched.remove(run.master_span()) }
+  for run in trimmed { matched.add(run.master_span()) }
+  trimmed
+}
+
+pub fn trim(anchors: [Run], texts: Texts, breaks: [Break]) -> List<Run> {
+  var kept = List<Run>(), matched = Coverage(texts.master.size, anchors), start = 0
+  for end in 1..=anchors.size {
+    if end < anchors.size and are_close(anchors[end - 1], anchors[end]) { continue }
+    room = Span(
+      anchors.get(start - 1)?.store_end() else 0,
+      anchors.get(end)?.store else texts.store.size,
+    )
+    kept.append(trim_group(anchors[start..end], room, breaks, edit matched))
+    start = end
+  }
+
+  kept
+}
