@@ -4,26 +4,34 @@ import ./book { Book }
 import ./equivalents { Equivalents }
 import ./findings { Finding }
 import ./ledger { Status }
+import ./notices { Notices }
 import ./order
 import ./passages
 import ./paywall
 import ./runs { Texts }
 import ./stretches { Stretch }
 
-pub data Inputs { master: Book, store: Book, equivalents: Equivalents }
+pub data Inputs { master: Book, store: Book, equivalents: Equivalents, notices: Notices }
 
 pub data Audit {
   master: Book,
-  store: Book,
+  store: Book,  // without its notices
+  notice_count: Size,
   statuses: List<Status>,
   ledger: List<Stretch<Status>>,
   findings: List<Finding>,
 }
 
 pub fn run(take inputs: Inputs) -> Audit {
-  Inputs { master, store, equivalents } = take inputs
-  (master_keys, store_keys) = (equivalents.keys(master.letters), equivalents.keys(store.letters))
-  links = align.align(Texts { master: master_keys, store: store_keys }, master.breaks())
+  master = take inputs.master
+  var store = take inputs.store
+  (master_keys, breaks) = (inputs.equivalents.keys(master.letters), master.breaks())
+  exported_keys = inputs.equivalents.keys(store.letters)
+  skipped = inputs.notices.inserted(Texts { master: master_keys, store: exported_keys }, breaks)
+  store.remove(skipped)
+
+  store_keys = inputs.equivalents.keys(store.letters)
+  links = align.align(Texts { master: master_keys, store: store_keys }, breaks)
   statuses = ledger.statuses(master_keys.size, links)
   accounts = stretches.of(statuses)
 
@@ -36,5 +44,5 @@ pub fn run(take inputs: Inputs) -> Audit {
   }
 
   found.sort_by(finding => (Int(finding.kind), finding.store.start))
-  Audit { master, store, statuses, ledger: accounts, findings: found }
+  Audit { master, store, notice_count: skipped.size, statuses, ledger: accounts, findings: found }
 }

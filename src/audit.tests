@@ -1,10 +1,12 @@
 import ./samples { foreign, free, paid, story }
 
-fn audit_of(master: Str, store: Str, equivalent: Str = "") -> Audit {
+fn audit_of(master: Str, store: Str, equivalent: Str = "", known: Str = "") -> Audit {
+  same = equivalents.parse(equivalent)
   run(Inputs {
     master: book.parse(master),
     store: book.parse(store),
-    equivalents: equivalents.parse(equivalent),
+    equivalents: same,
+    notices: notices.parse(known, same),
   })
 }
 
@@ -187,4 +189,25 @@ test "a short excerpt from across two chapters is still found" {
   master = free(story(0, 100)) + paid(story(100, 200))
   expect audit_of(master, free(foreign(5) + story(80, 120) + foreign(5))).brief()[0]
     == "exposed 100..120 25..45"
+}
+
+test "a known notice is skipped, however it's spelled, spaced or split" {
+  store = free(story(0, 40) + "求月票！" + story(40, 70) + "請 收")
+    + free("藏\n" + story(70, 100) + "求月票")
+  result = audit_of(free(story(0, 100)), store, "请 請", known: "求月票\n\n求月票！\n请收藏\n")
+  expect result.brief() == [] and result.notice_count == 3
+  expect result.store.letters[70]
+    == book.Letter { char: result.master.letters[70].char, line: 5, column: 1, chapter: 1 }
+}
+
+test "the author's own words are kept, even if they're also a notice" {
+  master = story(0, 50) + "求月票" + story(50, 100)
+  result = audit_of(free(master), free("求月票" + master + "求月票"), known: "求月票")
+  expect result.brief() == [] and result.notice_count == 2
+}
+
+test "listing paid text as a notice doesn't hide a leak" {
+  master = free(story(0, 100)) + paid(story(100, 200))
+  expect audit_of(master, free(story(0, 200)), known: story(100, 200)).brief()
+    == ["exposed 100..200 100..200"]
 }

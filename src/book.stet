@@ -60,6 +60,18 @@ fn Book.add_line(edit self, text: Str, line: Int) {
   }
 }
 
+// Takes out some letters, and leaves the rest with their positions. The spans have to be in order.
+pub fn Book.remove(edit self, spans: [Span]) {
+  var kept = List<Letter>(), start = 0
+  for span in spans {
+    kept.extend(@letters[start..span.start])
+    start = span.end
+  }
+
+  kept.extend(@letters[start..])
+  @letters = kept
+}
+
 pub fn Book.chapter_span(self, chapter: Int) -> Span {
   Span(
     @letters.partition_point(letter => letter.chapter < chapter),

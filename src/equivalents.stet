@@ -31,7 +31,7 @@ fn Equivalents.join(edit self, a: Char, b: Char) {
 }
 
 // Two characters are equivalent if they have the same key.
-fn Equivalents.key(self, char: Char) -> Char {
+pub fn Equivalents.key(self, char: Char) -> Char {
   var key = char
   while @smaller.get(key) is some(next) { key = next }
   key

@@ -5,6 +5,7 @@ import system
 import ./audit { Inputs }
 import ./book { Book }
 import ./equivalents { Equivalents }
+import ./notices
 import ./text_report
 
 // Checks a storefront's copy of a serial novel against the master text.
@@ -14,10 +15,14 @@ data Options {
   master: cli.File,
   store: cli.File,         // the store's export, in the same form
   equivalents: cli.File?,  // groups of characters that count as the same, one group on each line
+  notices: cli.File?,      // text that the store is known to insert, one notice on each line
 }
 
 Options is cli.Cli {
-  master as "MASTER", store as "STORE", equivalents as "--equivalents FILE"
+  master as "MASTER",
+  store as "STORE",
+  equivalents as "--equivalents FILE",
+  notices as "--notices FILE"
 }
 
 type BadInput { message: Text }
@@ -51,10 +56,13 @@ fn read_equivalents(file: cli.File?) -> Equivalents {
 }
 
 fn read_inputs(options: Options) -> Inputs {
+  same = read_equivalents(options.equivalents)
+  known = if options.notices is some(file) { read_file(file) } else { "" }
   Inputs {
     master: read_master(options.master),
     store: read_book(options.store),
-    equivalents: read_equivalents(options.equivalents),
+    equivalents: same,
+    notices: notices.parse(known, same),
   }
 }
 

@@ -29,7 +29,7 @@ test "the report gives positions in the original files" with scenarios {
       exit_code: 1,
       stdout: """
         Master: 2 chapters, 94 characters: 65 present, 0 altered, 29 missing
-        Store: 2 chapters, 65 characters
+        Store: 2 chapters, 65 characters, 0 notices skipped
         Findings: 1 missing
 
         MISSING 29 characters: master text that the store doesn't have
@@ -77,5 +77,17 @@ test "a report that's lost exits with 3" with scenarios {
     process = start_command("master master")
     process.close_output()
     expect process.wait_for_exit(1m) == 3
+  })
+}
+
+test "equivalents and notices are read from their files" with scenarios {
+  with_tool(() => {
+    traditional = (opening + middle).replace("剑", "劍")
+    write_file("store", "@chapter free\n{traditional}\n求月票！\n@chapter paid\n{ending}\n")
+    write_file("same", "剑 劍\n")
+    write_file("known", "求月票！\n")
+    result = run_command("master store --equivalents same --notices known")
+    expect result.exit_code == 0
+    expect result.stdout.contains("Store: 2 chapters, 94 characters, 1 notice skipped\n")
   })
 }

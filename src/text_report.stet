@@ -24,7 +24,7 @@ fn summary(result: Audit) -> List<Text> {
 
   [
     "Master: {size_of(result.master)}: {account(ledger.totals(result.statuses))}",
-    "Store: {size_of(result.store)}",
+    "Store: {size_of(result.store)}, {result.notice_count.with_noun("notice")} skipped",
     if counts.is_empty() { "Findings: none" } else { "Findings: {counts.join(", ")}" },
   ]
 }
