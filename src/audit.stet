@@ -1,6 +1,7 @@
 // Checks one store's export against the master.
 import ./align
 import ./book { Book }
+import ./chapter_map
 import ./equivalents { Equivalents }
 import ./findings { Finding }
 import ./ledger { Status }
@@ -9,6 +10,7 @@ import ./order
 import ./passages
 import ./paywall
 import ./runs { Texts }
+import ./span { Span }
 import ./stretches { Stretch }
 
 pub data Inputs { master: Book, store: Book, equivalents: Equivalents, notices: Notices }
@@ -20,6 +22,7 @@ pub data Audit {
   statuses: List<Status>,
   ledger: List<Stretch<Status>>,
   findings: List<Finding>,
+  sources: List<List<Span>>,  // for each store chapter, its stretches of the master
 }
 
 pub fn run(take inputs: Inputs) -> Audit {
@@ -32,17 +35,27 @@ pub fn run(take inputs: Inputs) -> Audit {
 
   store_keys = inputs.equivalents.keys(store.letters)
   links = align.align(Texts { master: master_keys, store: store_keys }, breaks)
+  matched = passages.of(links)
+  sources = chapter_map.of(store, matched)
   statuses = ledger.statuses(master_keys.size, links)
   accounts = stretches.of(statuses)
 
   var found = findings.missing(accounts, links)
   found.append(findings.altered(links))
   found.append(findings.added(store_keys.size, links))
-  found.append(order.check(master_keys.size, passages.of(links)))
+  found.append(order.check(master_keys.size, matched))
   for crossing in paywall.crossings(master.access(), store.access(), links) {
     found.push(crossing.finding())
   }
 
   found.sort_by(finding => (Int(finding.kind), finding.store.start))
-  Audit { master, store, notice_count: skipped.size, statuses, ledger: accounts, findings: found }
+  Audit {
+    master,
+    store,
+    notice_count: skipped.size,
+    statuses,
+    ledger: accounts,
+    findings: found,
+    sources,
+  }
 }

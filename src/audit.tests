@@ -211,3 +211,12 @@ test "listing paid text as a notice doesn't hide a leak" {
   expect audit_of(master, free(story(0, 200)), known: story(100, 200)).brief()
     == ["exposed 100..200 100..200"]
 }
+
+test "each store chapter is mapped to its stretches of the master" {
+  store = free(story(0, 30) + "改" + story(31, 70))
+    + free("")
+    + free(foreign(50))
+    + free(story(70, 120) + story(200, 250) + story(0, 40))
+  expect audit_of(free(story(0, 100)) + free(story(100, 300)), store).sources
+    == [[Span(0, 70)], [], [], [Span(70, 120), Span(200, 250), Span(0, 40)]]
+}

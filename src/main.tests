@@ -38,6 +38,12 @@ test "the report gives positions in the original files" with scenarios {
           store  after 3:34 in #1 1 (free)
                  鹿山的山门。⟦⟧她把仅有的三
 
+        Store chapters
+          #1 1 (free)
+            master 2:1-2:32 in #1 下山 (free): 32 characters
+          #2 2 (paid)
+            master 5:1-5:33 in #2 渡江 (paid): 33 characters
+
         Master chapters
           #1 下山 (free): 32 present, 0 altered, 29 missing
           #2 渡江 (paid): 33 present, 0 altered, 0 missing

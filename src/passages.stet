@@ -27,17 +27,26 @@ pub fn Passage.master(self) -> Span {
   Span(@links[0].master.start, @links[@links.size - 1].master.end)
 }
 
-// Returns where the store has this part of the passage, or none if it dropped all of that part.
-pub fn Passage.store_for(self, part: Span) -> Span? {
-  first = @links.partition_point(link => link.master.end <= part.start)
-  last = @links.partition_point(link => link.master.start < part.end) - 1
-  if first > last { return none }
-  store = Span(
-    project(part.start, @links[first].master, @links[first].store),
-    project(part.end, @links[last].master, @links[last].store),
-  )
+pub fn Passage.store(self) -> Span {
+  Span(@links[0].store.start, @links[@links.size - 1].store.end)
+}
 
-  if store.is_empty() { none } else { store }
+// Returns where the store has this part of the master, or none if the passage has none of it.
+pub fn Passage.store_for(self, part: Span) -> Span? {
+  @translate(part, link => link.master, link => link.store)
+}
+
+// Returns where the master has this part of the store, or none if the passage has none of it.
+pub fn Passage.master_for(self, part: Span) -> Span? {
+  @translate(part, link => link.store, link => link.master)
+}
+
+fn Passage.translate(self, part: Span, from: fn(Link) -> Span, to: fn(Link) -> Span) -> Span? {
+  first = try @links.get(@links.partition_point(link => from(link).end <= part.start))
+  last = try @links.get(@links.partition_point(link => from(link).start < part.end) - 1)
+  start = project(part.start, from(first), to(first))
+  end = project(part.end, from(last), to(last))
+  if start < end { Span(start, end) } else { none }
 }
 
 // Moves a position from one side of a link to the other. Inside altered wording, whose two sides

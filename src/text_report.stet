@@ -10,6 +10,7 @@ import ./span { Span }
 pub fn render(result: Audit) -> Text {
   var lines = summary(result)
   for finding in result.findings { lines.append(describe(result, finding)) }
+  lines.append(store_chapters(result))
   lines.append(master_chapters(result))
 
   // A store's text isn't trusted, and could hold escapes for the terminal.
@@ -45,6 +46,19 @@ fn describe(result: Audit, finding: Finding) -> List<Text> {
 
 fn cite(label: Str, source: Book, span: Span) -> List<Text> {
   ["  {label} {locate(source, span)}", "         {excerpts.in_context(source, span)}"]
+}
+
+fn store_chapters(result: Audit) -> List<Text> {
+  var lines: List<Text> = ["", "Store chapters"]
+  for chapter, sources in result.sources {
+    lines.push("  {chapter_name(result.store, chapter)}")
+    if sources.is_empty() { lines.push("    nothing from the master") }
+    for span in sources {
+      lines.push("    master {locate(result.master, span)}: {characters(span.size())}")
+    }
+  }
+
+  lines
 }
 
 fn master_chapters(result: Audit) -> List<Text> {
