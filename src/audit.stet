@@ -2,6 +2,7 @@
 import ./align
 import ./book { Book }
 import ./chapter_map
+import ./editions { Edition }
 import ./equivalents { Equivalents }
 import ./findings { Finding }
 import ./ledger { Status }
@@ -13,7 +14,13 @@ import ./runs { Texts }
 import ./span { Span }
 import ./stretches { Stretch }
 
-pub data Inputs { master: Book, store: Book, equivalents: Equivalents, notices: Notices }
+pub data Inputs {
+  master: Book,
+  store: Book,
+  earlier: List<Book>,
+  equivalents: Equivalents,
+  notices: Notices,
+}
 
 pub data Audit {
   master: Book,
@@ -25,37 +32,42 @@ pub data Audit {
   sources: List<List<Span>>,  // for each store chapter, its stretches of the master
 }
 
-pub fn run(take inputs: Inputs) -> Audit {
-  master = take inputs.master
-  var store = take inputs.store
-  (master_keys, breaks) = (inputs.equivalents.keys(master.letters), master.breaks())
-  exported_keys = inputs.equivalents.keys(store.letters)
-  skipped = inputs.notices.inserted(Texts { master: master_keys, store: exported_keys }, breaks)
-  store.remove(skipped)
+// Takes the store's notices out of it, and returns how many there were.
+fn Inputs.skip_notices(edit self, master_keys: [Char]) -> Size {
+  store_keys = @equivalents.keys(@store.letters)
+  inserted = @notices.inserted(Texts { master: master_keys, store: store_keys }, @master.breaks())
+  @store.remove(inserted)
+  inserted.size
+}
 
-  store_keys = inputs.equivalents.keys(store.letters)
-  links = align.align(Texts { master: master_keys, store: store_keys }, breaks)
+fn Inputs.compare_with_earlier(self, store_keys: [Char], edit found: List<Finding>) {
+  earlier = @earlier.map(edition => Edition(edition, store_keys, @equivalents))
+  for edit finding in found {
+    finding.is_outdated = earlier.any(edition => edition.explains(finding))
+  }
+
+  found.append(editions.exposed_revisions(earlier, @store.access(), found))
+}
+
+pub fn run(take inputs: Inputs) -> Audit {
+  master_keys = inputs.equivalents.keys(inputs.master.letters)
+  notice_count = inputs.skip_notices(master_keys)
+  store_keys = inputs.equivalents.keys(inputs.store.letters)
+  links = align.align(Texts { master: master_keys, store: store_keys }, inputs.master.breaks())
   matched = passages.of(links)
-  sources = chapter_map.of(store, matched)
+  sources = chapter_map.of(inputs.store, matched)
   statuses = ledger.statuses(master_keys.size, links)
   accounts = stretches.of(statuses)
 
-  var found = findings.missing(accounts, links)
+  crossings = paywall.crossings(inputs.master.access(), inputs.store.access(), links)
+  var found = crossings.map(crossing => crossing.finding())
+  found.append(findings.missing(accounts, links))
   found.append(findings.altered(links))
   found.append(findings.added(store_keys.size, links))
   found.append(order.check(master_keys.size, matched))
-  for crossing in paywall.crossings(master.access(), store.access(), links) {
-    found.push(crossing.finding())
-  }
-
+  inputs.compare_with_earlier(store_keys, edit found)
   found.sort_by(finding => (Int(finding.kind), finding.store.start))
-  Audit {
-    master,
-    store,
-    notice_count: skipped.size,
-    statuses,
-    ledger: accounts,
-    findings: found,
-    sources,
-  }
+
+  Inputs { master, store, .. } = take inputs
+  Audit { master, store, notice_count, statuses, ledger: accounts, findings: found, sources }
 }

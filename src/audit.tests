@@ -1,10 +1,17 @@
 import ./samples { foreign, free, paid, story }
 
-fn audit_of(master: Str, store: Str, equivalent: Str = "", known: Str = "") -> Audit {
+fn audit_of(
+  master: Str,
+  store: Str,
+  equivalent: Str = "",
+  known: Str = "",
+  earlier: [Text] = [],
+) -> Audit {
   same = equivalents.parse(equivalent)
   run(Inputs {
     master: book.parse(master),
     store: book.parse(store),
+    earlier: earlier.map(edition => book.parse(edition)),
     equivalents: same,
     notices: notices.parse(known, same),
   })
@@ -14,7 +21,8 @@ fn audit_of(master: Str, store: Str, equivalent: Str = "", known: Str = "") -> A
 fn Audit.brief(self) -> List<Text> {
   @findings.map(finding => {
     master = if finding.master is some(span) { "{span.start}..{span.end}" } else { "-" }
-    "{finding.kind.name} {master} {finding.store.start}..{finding.store.end}"
+    outdated = if finding.is_outdated { " outdated" } else { "" }
+    "{finding.kind.name} {master} {finding.store.start}..{finding.store.end}{outdated}"
   })
 }
 
@@ -219,4 +227,35 @@ test "each store chapter is mapped to its stretches of the master" {
     + free(story(70, 120) + story(200, 250) + story(0, 40))
   expect audit_of(free(story(0, 100)) + free(story(100, 300)), store).sources
     == [[Span(0, 70)], [], [], [Span(70, 120), Span(200, 250), Span(0, 40)]]
+}
+
+test "a difference is outdated only if an earlier edition reads that way" {
+  earlier = story(0, 50) + "旧" + story(51, 100) + story(140, 200) + foreign(9) + story(200, 400)
+  store = earlier.replace(story(250, 251), "改").replace(story(300, 340), "")
+  expect audit_of(free(story(0, 400)), free(store), earlier: [free(earlier)]).brief() == [
+    "missing 100..140 100..100 outdated",
+    "missing 300..340 269..269",
+    "altered 50..51 50..51 outdated",
+    "altered 250..251 219..220",
+    "added - 160..169 outdated",
+  ]
+}
+
+test "a store that stops short is outdated only if an edition stops there too" {
+  (master, store) = (free(story(0, 300)), free(story(100, 200)))
+  expect audit_of(master, store, earlier: [free(story(50, 250))]).brief()
+    == ["missing 0..100 0..0", "missing 200..300 100..100"]
+  expect audit_of(master, store, earlier: [free(story(0, 200)), free(story(100, 300))]).brief()
+    == ["missing 0..100 0..0 outdated", "missing 200..300 100..100 outdated"]
+}
+
+test "the old text of a rewritten paid chapter is still a leak" {
+  (opening, draft) = (free(story(0, 100)), foreign(100))
+  store = opening + free(draft.replace(foreign(60), foreign(59) + "改"))
+  earlier = opening + paid(draft)
+  expect audit_of(opening + paid(story(100, 200)), store, earlier: [earlier, earlier]).brief() == [
+    "exposed - 100..200 outdated",
+    "missing 100..200 100..100 outdated",
+    "added - 100..200 outdated",
+  ]
 }

@@ -16,7 +16,7 @@ pub table Kind | meaning: Str {
 }
 
 // For missing text, `store` is empty, and is where that text belongs.
-pub data Finding { kind: Kind, master: Span?, store: Span }
+pub data Finding { kind: Kind, master: Span?, store: Span, is_outdated: Bool = false }
 
 // The size of the text that it's about, in the master if it's there.
 pub fn Finding.size(self) -> Size { (@master else @store).size() }

@@ -13,16 +13,18 @@ import ./text_report
 data Options {
   // the publisher's text, with a line "@chapter free|paid TITLE" before each chapter
   master: cli.File,
-  store: cli.File,         // the store's export, in the same form
-  equivalents: cli.File?,  // groups of characters that count as the same, one group on each line
-  notices: cli.File?,      // text that the store is known to insert, one notice on each line
+  store: cli.File,          // the store's export, in the same form
+  equivalents: cli.File?,   // groups of characters that count as the same, one group on each line
+  notices: cli.File?,       // text that the store is known to insert, one notice on each line
+  earlier: List<cli.File>,  // an earlier edition of the master, to recognize outdated revisions
 }
 
 Options is cli.Cli {
   master as "MASTER",
   store as "STORE",
   equivalents as "--equivalents FILE",
-  notices as "--notices FILE"
+  notices as "--notices FILE",
+  earlier as "--earlier FILE"
 }
 
 type BadInput { message: Text }
@@ -61,6 +63,7 @@ fn read_inputs(options: Options) -> Inputs {
   Inputs {
     master: read_master(options.master),
     store: read_book(options.store),
+    earlier: options.earlier.map(file => read_book(file)),
     equivalents: same,
     notices: notices.parse(known, same),
   }

@@ -97,3 +97,15 @@ test "equivalents and notices are read from their files" with scenarios {
     expect result.stdout.contains("Store: 2 chapters, 94 characters, 1 notice skipped\n")
   })
 }
+
+test "earlier editions are read from their files" with scenarios {
+  with_tool(() => {
+    write_file(
+      "old",
+      "@chapter free\n{opening}{middle.replace("南", "北")}\n@chapter paid\n{ending}\n",
+    )
+    stdout = run_command("master old --earlier old --earlier master").stdout
+    expect stdout.contains("Findings: 1 altered (1 outdated)\n")
+    expect stdout.contains("  outdated: the store follows an earlier edition here\n")
+  })
+}

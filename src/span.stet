@@ -14,3 +14,8 @@ pub fn Span.is_empty(self) -> Bool { @start == @end }
 pub fn Span.has(self, at: Int) -> Bool { @start <= at < @end }
 
 pub fn Span.shift(self, by: Size) -> Span { Span(@start + by, @end + by) }
+
+// Returns how many characters are in both spans.
+pub fn Span.overlap(self, other: Span) -> Size {
+  max(min(@end, other.end) - max(@start, other.start), 0)
+}

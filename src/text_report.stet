@@ -19,8 +19,11 @@ pub fn render(result: Audit) -> Text {
 
 fn summary(result: Audit) -> List<Text> {
   counts = Kind.all.filter_map(kind => {
-    count = result.findings.count(finding => finding.kind == kind)
-    if count == 0 { none } else { "{count.with_commas()} {kind.name}" }
+    found = result.findings.filter(finding => finding.kind == kind)
+    if found.is_empty() { return none }
+    outdated = found.count(finding => finding.is_outdated)
+    note = if outdated == 0 { "" } else { " ({outdated.with_commas()} outdated)" }
+    "{found.size.with_commas()} {kind.name}{note}"
   })
 
   [
@@ -35,6 +38,10 @@ fn describe(result: Audit, finding: Finding) -> List<Text> {
     "",
     "{finding.kind.name.upper_ascii()} {characters(finding.size())}: {finding.kind.meaning}",
   ]
+
+  if finding.is_outdated {
+    lines.push("  outdated: the store follows an earlier edition here")
+  }
 
   if finding.master is some(span) { lines.append(cite("master", result.master, span)) }
   if not result.store.letters.is_empty() {
