@@ -5,7 +5,7 @@ import ./chapter_map
 import ./editions { Edition }
 import ./equivalents { Equivalents }
 import ./findings { Finding }
-import ./ledger { Status }
+import ./ledger { Status, Totals }
 import ./notices { Notices }
 import ./order
 import ./passages
@@ -30,6 +30,11 @@ pub data Audit {
   ledger: List<Stretch<Status>>,
   findings: List<Finding>,
   sources: List<List<Span>>,  // for each store chapter, its stretches of the master
+}
+
+pub fn Audit.chapter_totals(self, master_chapter: Size) -> Totals {
+  span = @master.chapter_span(master_chapter)
+  ledger.totals(@statuses[span.start..span.end])
 }
 
 // Takes the store's notices out of it, and returns how many there were.

@@ -5,6 +5,7 @@ import system
 import ./audit { Inputs }
 import ./book { Book }
 import ./equivalents { Equivalents }
+import ./json_report
 import ./notices
 import ./text_report
 
@@ -17,6 +18,7 @@ data Options {
   equivalents: cli.File?,   // groups of characters that count as the same, one group on each line
   notices: cli.File?,       // text that the store is known to insert, one notice on each line
   earlier: List<cli.File>,  // an earlier edition of the master, to recognize outdated revisions
+  json: Bool,               // print the report as JSON, with the status of every master character
 }
 
 Options is cli.Cli {
@@ -76,7 +78,7 @@ fn main() -> u8 {
   }
 
   result = audit.run(inputs)
-  report = text_report.render(result)
+  report = if options.json { json_report.render(result) } else { text_report.render(result) }
   io.write_stdout(report) catch e {
     return io.report(3, "storecheck: the report was cut short: {e}")
   }

@@ -1,4 +1,5 @@
 // These tests run the real main on a simulated machine.
+import json
 import server/scenarios { CommandResult, run_command, start_command, write_file }
 
 const opening = "雪下了三天三夜，沈青背着师父留下的旧剑，独自走出了白鹿山的山门。"
@@ -107,5 +108,39 @@ test "earlier editions are read from their files" with scenarios {
     stdout = run_command("master old --earlier old --earlier master").stdout
     expect stdout.contains("Findings: 1 altered (1 outdated)\n")
     expect stdout.contains("  outdated: the store follows an earlier edition here\n")
+  })
+}
+
+fn range(chapter: Int, line: Int, first: Int, last: Int) -> Text {
+  place = `{"chapter":` + "{chapter},\"line\":{line},\"column\":"
+  `{"first":` + "{place}{first}},\"last\":{place}{last}},\"characters\":{last - first + 1}}"
+}
+
+test "the JSON report has the findings, the map and the whole ledger" with scenarios {
+  with_tool(() => {
+    write_file("store", "@chapter free 全\n{opening}\n{ending}\n")
+    result = run_command("master store --json")
+    expect result.exit_code == 1
+
+    report = json.parse(result.stdout)
+    expect report.at("totals").json() == `{"present":65,"altered":0,"missing":29}`
+    (exposed, missing) = (report.at("findings").item(0), report.at("findings").item(1))
+    expect exposed.at("kind").text() == "exposed" and exposed.at("store_text").text() == ending
+    expect exposed.at("master").json() == range(2, 5, 1, 33)
+    expect exposed.at("store").json() == range(1, 3, 1, 33)
+    expect missing.at("master_text").text() == middle
+    expect missing.at("store_after").json() == `{"chapter":1,"line":2,"column":32}`
+    expect report.at("store_chapters").item(0).at("master").item(0).at("first").json()
+      == `{"chapter":1,"line":2,"column":1}`
+    expect report.at("master_chapters").item(1).json()
+      == `{"chapter":2,"title":"渡江","access":"paid","totals":{"present":33,"altered":0,"missing":0}}`
+    expect report.at("ledger")
+        .items()
+        .map(entry => "{entry.at("status").text()} {entry.at("master").json()}")
+      == [
+        "present {range(1, 2, 1, 32)}",
+        "missing {range(1, 3, 1, 29)}",
+        "present {range(2, 5, 1, 33)}",
+      ]
   })
 }

@@ -71,8 +71,7 @@ fn store_chapters(result: Audit) -> List<Text> {
 fn master_chapters(result: Audit) -> List<Text> {
   var lines: List<Text> = ["", "Master chapters"]
   for chapter in 0..result.master.chapters.size {
-    span = result.master.chapter_span(chapter)
-    totals = ledger.totals(result.statuses[span.start..span.end])
+    totals = result.chapter_totals(chapter)
     lines.push("  {chapter_name(result.master, chapter)}: {account(totals)}")
   }
 
