@@ -259,3 +259,9 @@ test "the old text of a rewritten paid chapter is still a leak" {
     "added - 100..200 outdated",
   ]
 }
+
+test "a chapter that's posted again in place of the next doesn't match that one's opening" {
+  (first, second) = ("“{story(1, 100)}", "“{story(101, 200)}")
+  expect audit_of(free(first) + paid(second), free(first) + free(first)).brief()
+    == ["missing 100..200 100..100", "repeated 0..100 100..200"]
+}

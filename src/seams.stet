@@ -4,7 +4,7 @@
 // either chapter. The wrong choice would put them on the wrong side of the paywall.
 import ./book { Break }
 import ./coverage { Coverage }
-import ./runs { Run, Texts }
+import ./runs { Run, Texts, min_match }
 
 // Two anchors that are next to each other in the store.
 type Seam { left: Run, right: Run }
@@ -42,16 +42,19 @@ fn Seam.at_strongest_break(self, texts: Texts, breaks: [Break]) -> Seam {
   best
 }
 
-// Moves a seam for as long as that gives up a character that's matched twice for one that's
-// missing.
+// Moves a seam into a small hole, for as long as it gives up only characters that are matched
+// twice. A large hole is a lost passage, and doesn't get back a few words from a repeat that took
+// its place.
 fn Seam.covering_most(self, texts: Texts, edit matched: Coverage) -> Seam {
   var seam = self
   while seam.earlier(texts) is some(earlier)
+      and matched.hole_before(seam.right.master, min_match) is not none
       and matched.trade(earlier.left.master_end(), earlier.right.master) {
     seam = earlier
   }
 
   while seam.later(texts) is some(later)
+      and matched.hole_after(seam.left.master_end(), min_match) is not none
       and matched.trade(seam.right.master, seam.left.master_end()) {
     seam = later
   }

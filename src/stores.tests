@@ -1,0 +1,166 @@
+// Checks whole generated stores, whose text has the coincidences that real prose does.
+import random { Rng }
+import ./audit { Audit, Inputs }
+import ./book { Access }
+import ./equivalents { Equivalents }
+import ./findings { Kind }
+import ./json_report
+import ./ledger { Status }
+import ./notices
+import ./samples { foreign, story }
+import ./text_report
+
+fn audit_of(master: Str, store: Str, earlier: [Text] = [], known: Str = "") -> Audit {
+  audit.run(Inputs {
+    master: book.parse(master),
+    store: book.parse(store),
+    earlier: earlier.map(edition => book.parse(edition)),
+    equivalents: Equivalents(),
+    notices: notices.parse(known, Equivalents()),
+  })
+}
+
+const openings: List<Text> = ["“", "他", "他不由得倒吸了一口凉气，", "说时迟，那时快，"]
+const endings: List<Text> = ["。", "。”", "，众人面面相觑，谁也没有说话。"]
+
+// Paragraphs share their openings and endings, so the seams between them are often ambiguous.
+fn paragraph(edit rng: Rng) -> Text {
+  body = List.filled_by(rng.between(60, 80), _ => {
+    at = rng.below(1 + rng.below(200))
+    story(at, at + 1)
+  })
+
+  openings[rng.below(openings.size)] + body.join("") + endings[rng.below(endings.size)]
+}
+
+// A line of the store, and which of the master's paragraphs it came from.
+data Line { text: Text, source: Size?, access: Access }
+
+fn file_of(lines: [Line], per_chapter: Int) -> Text {
+  var text = ""
+  for at, line in lines {
+    if at % per_chapter == 0 or lines[at - 1].access != line.access {
+      text.add("@chapter {line.access.name}\n")
+    }
+
+    text.add("{line.text}\n")
+  }
+
+  text
+}
+
+type Damage = lose | repeat | move | advertise | change_access
+
+fn damage(edit lines: List<Line>, kind: Damage, edit rng: Rng) {
+  if lines.is_empty() { return }
+  (at, to) = (rng.below(lines.size), rng.below(lines.size))
+  line = lines[at]
+  match kind {
+    :lose => _ = lines.remove(at)
+    :repeat => lines.insert(to, line)
+    :move => {
+      _ = lines.remove(at)
+      lines.insert(to, line)
+    }
+    :advertise => lines.insert(to, Line { text: foreign(40), source: none, access: line.access })
+    :change_access => lines[at].access = if line.access == :free { :paid } else { :free }
+  }
+}
+
+fn Audit.size_of(self, kind: Kind) -> Int {
+  @findings.filter(finding => finding.kind == kind).sum(finding => finding.size())
+}
+
+fn size_of(lines: [Line]) -> Int { lines.sum(line => line.text.char_count()) }
+
+test "the report agrees with what was done to the store" (seed: u32, steps: [Damage?; 6]) {
+  var rng = random.new(seed)
+  master = List.filled_by(12, at => {
+    Line { text: paragraph(edit rng), source: at, access: if at < 6 { :free } else { :paid } }
+  })
+
+  var store = copy master
+  for step in steps {
+    if step is some(kind) { damage(edit store, kind, edit rng) }
+  }
+
+  result = audit_of(file_of(master, 3), file_of(store, 4))
+
+  is_kept = master.map(line => store.any(kept => kept.source == line.source))
+  expect result.statuses == master.flat_map(line => {
+    status: Status = if is_kept[line.source else 0] { :present } else { :missing }
+    List.filled(line.text.char_count(), status)
+  })
+
+  copied = store.filter(line => line.source is not none)
+  crossed = copied.filter(line => line.access != master[line.source else 0].access)
+  expect result.size_of(:exposed) == size_of(crossed.filter(line => line.access == :free))
+  expect result.size_of(:locked) == size_of(crossed.filter(line => line.access == :paid))
+  expect result.size_of(:added) == size_of(store) - size_of(copied)
+  expect result.size_of(:repeated)
+    == size_of(copied) - size_of(master.filter(line => is_kept[line.source else 0]))
+  expect result.size_of(:altered) == 0
+  if copied.is_sorted_by(line => line.source else 0) { expect result.size_of(:misplaced) == 0 }
+}
+
+// Returns a store that's spliced from random parts of the master, and a little noise.
+fn spliced(master: [Char], edit rng: Rng) -> List<Char> {
+  var store = List<Char>(), at = 0
+  for _ in 0..rng.below(12) {
+    at = if rng.chance(0.5) { rng.below(master.size) } else { min(at + rng.below(4), master.size) }
+    piece = master[at..].first_items(rng.below(150))
+    store.extend(piece)
+    at += piece.size
+    if rng.chance(0.5) { store.extend(repetitive(rng.below(40), edit rng)) }
+  }
+
+  store
+}
+
+fn repetitive(size: Int, edit rng: Rng) -> List<Char> {
+  alphabet = "哈啊。他".char_list()[..rng.between(1, 4)]
+  List.filled_by(size, _ => alphabet[rng.below(alphabet.size)])
+}
+
+// Returns a book with new lines, chapters and paywalls at random.
+fn cut(text: [Char], edit rng: Rng) -> Text {
+  var file = "@chapter free\n"
+  for char in text {
+    if rng.chance(0.02) { file.add("\n@chapter {Access.all[rng.below(2)].name}\n") }
+    if rng.chance(0.02) { file.add("\n\u{3000}") }
+    file.push_char(char)
+  }
+
+  file
+}
+
+test "moving chapter boundaries changes nothing but the paywall, even in a mangled store" (
+  seed: u32,
+) {
+  var rng = random.new(seed)
+  text = repetitive(rng.between(1, 400), edit rng)
+  (master, store) = (cut(text, edit rng), spliced(text, edit rng))
+  first = audit_of(master, cut(store, edit rng), known: "哈。啊他")
+  second = audit_of(master, cut(store, edit rng), known: "哈。啊他")
+  expect first.statuses == second.statuses
+  expect first.findings.filter(finding => finding.kind is not :exposed | :locked)
+    == second.findings.filter(finding => finding.kind is not :exposed | :locked)
+}
+
+test "a copy that's only divided differently loses nothing, however repetitive" (seed: u32) {
+  var rng = random.new(seed)
+  text = repetitive(rng.between(120, 400), edit rng)
+  result = audit_of(cut(text, edit rng), cut(text, edit rng), known: "哈。")
+  expect result.statuses == List.filled(text.size, Status.present)
+  expect result.findings.all(finding => finding.kind is :exposed | :locked)
+}
+
+test "any mangled store can be reported" (seed: u32) {
+  var rng = random.new(seed)
+  text = repetitive(rng.between(1, 400), edit rng)
+  (store, earlier) = (spliced(text, edit rng), spliced(text, edit rng))
+  result = audit_of(cut(text, edit rng), cut(store, edit rng), [cut(earlier, edit rng)])
+  expect result.size_of(:missing) == result.statuses.count(status => status == :missing)
+  expect text_report.render(result).starts_with("Master: ")
+  expect json_report.render(result).starts_with(`{"totals":`)
+}
