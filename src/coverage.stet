@@ -20,12 +20,10 @@ pub fn Coverage.remove(edit self, span: Span) {
   for at in span.start..span.end { @copies[at] -= 1 }
 }
 
-// Moves one match to another character, if the first has one to spare and the second has none.
-pub fn Coverage.trade(edit self, from: Size, to: Size) -> Bool {
-  if @copies[from] < 2 or @copies[to] > 0 { return false }
+// Moves one match from one character to another.
+pub fn Coverage.move(edit self, from: Size, to: Size) {
   @copies[from] -= 1
   @copies[to] += 1
-  true
 }
 
 // Returns the unmatched text that starts at `start`, or none if there's more than `limit` of it.

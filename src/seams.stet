@@ -9,22 +9,39 @@ import ./runs { Run, Texts, min_match }
 // Two anchors that are next to each other in the store.
 type Seam { left: Run, right: Run }
 
-// Only anchors that touch in one of the texts can trade characters.
-fn Seam.can_move(self) -> Bool {
-  @left.store_end() == @right.store or @left.master_end() == @right.master
+type Direction = earlier | later
+
+// A seam is known by the index of its right anchor.
+fn seam_at(anchors: [Run], at: Size) -> Seam { Seam { left: anchors[at - 1], right: anchors[at] } }
+
+fn set_seam(edit anchors: [Run], at: Size, seam: Seam) {
+  anchors[at - 1] = seam.left
+  anchors[at] = seam.right
 }
 
-// Returns the seam one character earlier, if the texts agree there too.
-fn Seam.earlier(self, texts: Texts) -> Seam? {
-  if @left.size == 1 or texts.agreement_before(@right, 1) == 0 { return none }
-  Seam { left: Run { ..@left, size: @left.size - 1 }, right: @right.move_start(-1) }
+// Returns the seam moved by one character, if its anchors touch in one of the texts, and the one
+// that grows still matches.
+fn Seam.moved(self, direction: Direction, texts: Texts) -> Seam? {
+  if @left.store_end() != @right.store and @left.master_end() != @right.master { return none }
+  can_move = match direction {
+    :earlier => @left.size > 1 and texts.agreement_before(@right, 1) == 1
+    :later =>
+      @right.size > 1 and texts.master.get(@left.master_end()) == texts.store[@left.store_end()]
+  }
+
+  if not can_move { return none }
+  step = if direction == :earlier { -1 } else { 1 }
+  Seam { left: Run { ..@left, size: @left.size + step }, right: @right.move_start(step) }
 }
 
-// Returns the seam one character later, if the texts agree there too.
-fn Seam.later(self, texts: Texts) -> Seam? {
-  next = try texts.master.get(@left.master_end())
-  if @right.size == 1 or next != texts.store[@left.store_end()] { return none }
-  Seam { left: Run { ..@left, size: @left.size + 1 }, right: @right.move_start(1) }
+// The master character that a move would match.
+fn Seam.gains(self, direction: Direction) -> Int {
+  if direction == :earlier { @right.master - 1 } else { @left.master_end() }
+}
+
+// The master character that a move would let go of.
+fn Seam.releases(self, direction: Direction) -> Int {
+  if direction == :earlier { @left.master_end() - 1 } else { @right.master }
 }
 
 fn Seam.strength(self, breaks: [Break]) -> Int {
@@ -34,7 +51,7 @@ fn Seam.strength(self, breaks: [Break]) -> Int {
 // Stores cut at the ends of chapters, paragraphs and sentences. A seam starts as late as it can be.
 fn Seam.at_strongest_break(self, texts: Texts, breaks: [Break]) -> Seam {
   var best = self, seam = self
-  while seam.earlier(texts) is some(earlier) {
+  while seam.moved(:earlier, texts) is some(earlier) {
     seam = earlier
     if seam.strength(breaks) > best.strength(breaks) { best = seam }
   }
@@ -42,39 +59,78 @@ fn Seam.at_strongest_break(self, texts: Texts, breaks: [Break]) -> Seam {
   best
 }
 
-// Moves a seam into a small hole, for as long as it gives up only characters that are matched
-// twice. A large hole is a lost passage, and doesn't get back a few words from a repeat that took
-// its place.
-fn Seam.covering_most(self, texts: Texts, edit matched: Coverage) -> Seam {
-  var seam = self
-  while seam.earlier(texts) is some(earlier)
-      and matched.hole_before(seam.right.master, min_match) is not none
-      and matched.trade(earlier.left.master_end(), earlier.right.master) {
-    seam = earlier
+// A large hole is a lost passage, which gets no words back from a repeat that took its place.
+fn Seam.faces_small_hole(self, direction: Direction, matched: Coverage) -> Bool {
+  hole = match direction {
+    :earlier => matched.hole_before(@right.master, min_match)
+    :later => matched.hole_after(@left.master_end(), min_match)
   }
 
-  while seam.later(texts) is some(later)
-      and matched.hole_after(seam.left.master_end(), min_match) is not none
-      and matched.trade(seam.right.master, seam.left.master_end()) {
-    seam = later
-  }
-
-  seam
+  hole is some(span) and not span.is_empty()
 }
 
-fn move_each(edit anchors: [Run], move: fn(Seam) -> Seam) {
-  for at in 1..anchors.size {
-    seam = Seam { left: anchors[at - 1], right: anchors[at] }
-    if not seam.can_move() { continue }
-    moved = move(seam)
-    anchors[at - 1] = moved.left
-    anchors[at] = moved.right
+// Passages that were moved from mid-sentence can leave one character unmatched, and another matched
+// twice. Each seam that moves to take up the first releases a character for the next seam to take,
+// until one releases a spare. Returns those seams, or none if there's no such series.
+fn repair_from(
+  first: Size,
+  direction: Direction,
+  anchors: [Run],
+  texts: Texts,
+  matched: Coverage,
+  by_gain: Map<Int, Size>,
+) -> Set<Size>? {
+  var series = Set<Size>(), at = first
+  while not series.has(at) {
+    seam = seam_at(anchors, at)
+    _ = try seam.moved(direction, texts)
+    series.add(at)
+    if matched.at(seam.releases(direction)) > 1 { return series }
+    at = try by_gain.get(seam.releases(direction))
   }
+
+  none
+}
+
+// Returns whether it made any repair.
+fn close_holes(
+  edit anchors: [Run],
+  direction: Direction,
+  texts: Texts,
+  edit matched: Coverage,
+) -> Bool {
+  var by_gain = Map<Int, Size>(), has_repaired = false
+  for at in 1..anchors.size { by_gain[seam_at(anchors, at).gains(direction)] = at }
+  for first in 1..anchors.size {
+    while seam_at(anchors, first).faces_small_hole(direction, matched) {
+      series = repair_from(first, direction, anchors, texts, matched, by_gain) else break
+      for at in series {
+        _ = by_gain.swap_remove(seam_at(anchors, at).gains(direction))
+      }
+
+      for at in series {
+        seam = seam_at(anchors, at)
+        moved = seam.moved(direction, texts) else panic("each seam of a repair can move")
+        matched.move(seam.releases(direction), seam.gains(direction))
+        set_seam(edit anchors, at, moved)
+        by_gain[moved.gains(direction)] = at
+      }
+
+      has_repaired = true
+    }
+  }
+
+  has_repaired
 }
 
 // `breaks` are the master's. The store's own are never consulted, so moving them changes nothing.
 pub fn settle(edit anchors: [Run], texts: Texts, breaks: [Break]) {
-  move_each(edit anchors, seam => seam.at_strongest_break(texts, breaks))
+  for at in 1..anchors.size {
+    set_seam(edit anchors, at, seam_at(anchors, at).at_strongest_break(texts, breaks))
+  }
+
+  // One repair can make another possible. Each leaves one character fewer unmatched, so this ends.
   var matched = Coverage(texts.master.size, anchors)
-  move_each(edit anchors, seam => seam.covering_most(texts, edit matched))
+  while close_holes(edit anchors, :earlier, texts, edit matched)
+    or close_holes(edit anchors, :later, texts, edit matched) {}
 }

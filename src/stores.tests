@@ -7,7 +7,7 @@ import ./findings { Kind }
 import ./json_report
 import ./ledger { Status }
 import ./notices
-import ./samples { foreign, story }
+import ./samples { foreign, free, story }
 import ./text_report
 
 fn audit_of(master: Str, store: Str, earlier: [Text] = [], known: Str = "") -> Audit {
@@ -101,6 +101,24 @@ test "the report agrees with what was done to the store" (seed: u32, steps: [Dam
     == size_of(copied) - size_of(master.filter(line => is_kept[line.source else 0]))
   expect result.size_of(:altered) == 0
   if copied.is_sorted_by(line => line.source else 0) { expect result.size_of(:misplaced) == 0 }
+}
+
+test "shuffling pieces that were cut anywhere loses and repeats nothing" (seed: u32) {
+  var rng = random.new(seed)
+
+  // Most characters are the same one, so most seams could be in several places.
+  text =
+    List.filled_by(800, n => if n % 5 == 0 or rng.chance(0.2) { story(n, n + 1) } else { "哈" })
+  var pieces = List<Text>(), at = 0
+  while at < text.size {
+    end = if at > 600 { text.size } else { at + rng.between(60, 120) }
+    pieces.push(text[at..end].join(""))
+    at = end
+  }
+
+  rng.shuffle(edit pieces)
+  result = audit_of(free(text.join("")), free(pieces.join("")))
+  expect result.findings.filter(finding => finding.kind != :misplaced) == []
 }
 
 // Returns a store that's spliced from random parts of the master, and a little noise.
