@@ -1,0 +1,77 @@
+#!/usr/bin/env python3
+"""Runs the built program on a novel of 5 million characters, and on text that's hard to match."""
+import json
+import os
+import random
+import subprocess
+import time
+
+SCALE = int(os.environ.get("SCALE", "1"))
+rng = random.Random(1)
+CHARACTERS = [chr(0x4E00 + rank) for rank in range(3000)]
+FREQUENCIES = [1 / (rank + 5) for rank in range(3000)]
+STOCK_PHRASES = ["他不由得倒吸了一口凉气，", "说时迟，那时快，", "众人面面相觑，谁也没有说话，", "", "", ""]
+
+
+def prose(size):
+    return "".join(rng.choices(CHARACTERS, FREQUENCIES, k=size))
+
+
+def chapter():
+    """Returns 2,500 characters, with stock phrases all through."""
+    text = prose(2500)
+    return "".join(rng.choice(STOCK_PHRASES) + text[at:at + 40] + "。" for at in range(0, 2500, 40))[:2500]
+
+
+def book(text, chapter_size, access):
+    return "".join(
+        f"@chapter {access}\n　　{text[at:at + chapter_size]}\n" for at in range(0, len(text), chapter_size)
+    )
+
+
+def check(name, master, store, *options):
+    for path, text in [("master", master), ("store", store)]:
+        with open(path, "w", encoding="utf-8") as file:
+            file.write(text)
+    start = time.time()
+    run = subprocess.run([os.environ["PROGRAM"], "master", "store", "--json", *options], capture_output=True)
+    print(f"{name}: {time.time() - start:.1f} s")
+    assert run.returncode == 1, run.stderr
+    return json.loads(run.stdout)
+
+
+def sizes(report, kind):
+    found = [finding for finding in report["findings"] if finding["kind"] == kind]
+    return [(finding.get("master") or finding["store"])["characters"] for finding in found]
+
+
+chapters = [chapter() for _ in range(2000 * SCALE)]
+free, paid = "".join(chapters[:100]), "".join(chapters[100:])
+master = book(free, 2500, "free") + book(paid, 2500, "paid")
+
+# The store has a shorter chapter length, a late paywall, and one of each other fault.
+damaged = chapters[101:300] + chapters[301:500] + [chapters[200]] + chapters[501:900] + [chapters[500]]
+damaged += [text[:1000] + "**" + text[1002:] + "求月票！" for text in chapters[900:]]
+with open("notices", "w", encoding="utf-8") as file:
+    file.write("求月票！\n")
+store = book(free + chapters[100], 1700, "free") + book("".join(damaged), 1700, "paid")
+report = check("a damaged copy", master, store, "--notices", "notices")
+for kind in ["exposed", "missing", "repeated", "misplaced"]:
+    assert sizes(report, kind) == [2500], (kind, sizes(report, kind))
+assert sizes(report, "altered") == [2] * len(chapters[900:])
+assert sizes(report, "locked") == sizes(report, "added") == []
+assert report["notices_skipped"] == len(chapters[900:])
+
+other = "".join(chapter() for _ in chapters)
+report = check("another novel with the same stock phrases", master, book(other, 1700, "free"))
+assert report["totals"] == {"present": 0, "altered": 0, "missing": len(free + paid)}
+
+text = paid[:1_000_000 * SCALE]
+pieces = [text[at:at + 100] for at in range(0, len(text), 100)]
+rng.shuffle(pieces)
+report = check("a shuffled copy", book(text, 2500, "paid"), book("".join(pieces), 1700, "paid"))
+assert report["totals"]["missing"] == 0, report["totals"]
+
+laughter = "哈" * len(text)
+report = check("one character over and over", book(laughter, 2500, "free"), book(("哈" * 9 + "啊") * (len(text) // 10), 1700, "free"))
+assert sum(report["totals"].values()) == len(laughter)
