@@ -1,6 +1,7 @@
 // Aligns a store's text with the master's.
 import ./anchors
 import ./book { Break }
+import ./edges
 import ./gaps
 import ./links { Link, are_sound }
 import ./overhangs
@@ -11,7 +12,7 @@ import ./seams
 pub fn align(texts: Texts, master_breaks: [Break]) -> List<Link> {
   claim are_sound(result, texts)
 
-  var matches = anchors.find(texts)
+  var matches = edges.extend(texts, anchors.find(texts))
   seams.settle(edit matches, texts, master_breaks)
   found = gaps.fill(texts, overhangs.trim(matches, texts, master_breaks))
   if not are_sound(found, texts) { panic("the alignment doesn't agree with the texts") }

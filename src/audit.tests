@@ -265,3 +265,16 @@ test "a chapter that's posted again in place of the next doesn't match that one'
   expect audit_of(free(first) + paid(second), free(first) + free(first)).brief()
     == ["missing 100..200 100..100", "repeated 0..100 100..200"]
 }
+
+test "an edit near a lost passage doesn't add to the loss" {
+  store = story(0, 94) + "改" + story(95, 100) + story(200, 204) + story(205, 300)
+  expect compare(story(0, 300), store)
+    == ["missing 100..200 100..100", "missing 204..205 104..104", "altered 94..95 94..95"]
+}
+
+test "an edit near a lost chapter doesn't move the paywall" {
+  (first, lost, last) = (story(0, 99) + "。", story(100, 199) + "。", story(200, 300))
+  store = free(first.replace(story(94, 95), "改")) + paid(last)
+  expect audit_of(free(first) + free(lost) + paid(last), store).brief()
+    == ["missing 100..200 100..100", "altered 94..95 94..95"]
+}

@@ -2,14 +2,11 @@
 import diff
 import ./coverage { Coverage }
 import ./links { Link }
-import ./runs { Run, Texts, min_match }
+import ./runs { Run, Texts, min_match, min_unchanged }
 import ./span { Span }
 
 // A longer gap has no match in it at all, so it's a different text. Comparing one is quadratic.
 const max_rewording = 500
-
-// Fewer characters than this, between two changes, are counted as part of one change.
-const min_unchanged = 4
 
 // Whether two texts in the same place are versions of each other, if they share `shared`
 // characters. A phrase can be swapped for any other, but longer text has to keep a third of itself.

@@ -5,6 +5,9 @@ import ./span { Span }
 // Anything shorter than this may be a stock phrase, and can't establish a match.
 pub const min_match = 30
 
+// Fewer characters than this, between two changes, are counted as part of one change.
+pub const min_unchanged = 4
+
 // The master and the store's copy as they're compared. Neither shows where its chapters end.
 pub data Texts { master: [Char], store: [Char] }
 

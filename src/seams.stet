@@ -48,9 +48,11 @@ fn Seam.strength(self, breaks: [Break]) -> Int {
   Int(breaks[@left.master_end()]) + Int(breaks[@right.master])
 }
 
-// Stores cut at the ends of chapters, paragraphs and sentences. A seam starts as late as it can be.
+// Stores cut at the ends of chapters, paragraphs and sentences.
 fn Seam.at_strongest_break(self, texts: Texts, breaks: [Break]) -> Seam {
-  var best = self, seam = self
+  var seam = self
+  while seam.moved(:later, texts) is some(later) { seam = later }
+  var best = seam
   while seam.moved(:earlier, texts) is some(earlier) {
     seam = earlier
     if seam.strength(breaks) > best.strength(breaks) { best = seam }

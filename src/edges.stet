@@ -1,0 +1,79 @@
+// Carries a match past an edit near its edge, where too little text is left to hold a seed.
+// Otherwise, the words between an edit and a lost passage would be counted as lost too.
+import ./runs { Run, Texts, min_unchanged }
+import ./seeds { seed_size }
+import ./span { Span }
+
+// The unmatched text between two anchors, and the way that a match grows into it.
+type Room { master: Span, store: Span, is_forward: Bool }
+
+// Returns the run that's reached by skipping this much of each text, which may be empty.
+fn Room.run_past(self, texts: Texts, master_skip: Size, store_skip: Size) -> Run {
+  (master, store) = (texts.master_part(@master), texts.store_part(@store))
+  if @is_forward {
+    size = master[master_skip..].common_prefix(store[store_skip..]).size
+    Run { master: @master.start + master_skip, store: @store.start + store_skip, size }
+  } else {
+    size = master[..master.size - master_skip].common_suffix(store[..store.size - store_skip]).size
+    Run { master: @master.end - master_skip - size, store: @store.end - store_skip - size, size }
+  }
+}
+
+// Returns the nearest run that's only a small edit away.
+fn Room.next_run(self, texts: Texts) -> Run? {
+  for skip in 1..=2 * seed_size {
+    for master_skip in max(skip - seed_size, 0)..=min(skip, seed_size) {
+      if master_skip > @master.size() or skip - master_skip > @store.size() { continue }
+      run = @run_past(texts, master_skip, skip - master_skip)
+      if run.size >= min_unchanged { return run }
+    }
+  }
+
+  none
+}
+
+// Returns the runs that a match grows by, nearest first.
+fn grow(texts: Texts, whole: Room) -> List<Run> {
+  var grown = List<Run>(), room = whole
+  while room.next_run(texts) is some(run) {
+    grown.push(run)
+    if room.is_forward {
+      room.master.start = run.master_end()
+      room.store.start = run.store_end()
+    } else {
+      room.master.end = run.master
+      room.store.end = run.store
+    }
+  }
+
+  grown
+}
+
+// Neighbors in the store only limit each other in the master if they're in order there too.
+fn room_between(texts: Texts, before: Run?, after: Run?, is_forward: Bool) -> Room {
+  (start, end) = (before?.master_end() else 0, after?.master else texts.master.size)
+  master = if start <= end {
+    Span(start, end)
+  } else if is_forward {
+    Span(start, texts.master.size)
+  } else {
+    Span(0, end)
+  }
+
+  store = Span(before?.store_end() else 0, after?.store else texts.store.size)
+  Room { master, store, is_forward }
+}
+
+// Returns the anchors with the runs that they grew by, in the store's order.
+pub fn extend(texts: Texts, anchors: [Run]) -> List<Run> {
+  var extended = List<Run>()
+  for at, anchor in anchors {
+    behind = room_between(texts, extended.last(), anchor, is_forward: false)
+    extended.append(grow(texts, behind).reversed())
+    extended.push(anchor)
+    ahead = room_between(texts, anchor, anchors.get(at + 1), is_forward: true)
+    extended.append(grow(texts, ahead))
+  }
+
+  extended
+}
