@@ -278,3 +278,10 @@ test "an edit near a lost chapter doesn't move the paywall" {
   expect audit_of(free(first) + free(lost) + paid(last), store).brief()
     == ["missing 100..200 100..100", "altered 94..95 94..95"]
 }
+
+test "an outdated word is recognized close to a store's own edit" {
+  earlier = story(0, 50) + "旧" + story(51, 100)
+  store = earlier.replace(story(55, 56), "改")
+  expect audit_of(free(story(0, 100)), free(store), earlier: [free(earlier)]).brief()
+    == ["altered 50..51 50..51 outdated", "altered 55..56 55..56"]
+}

@@ -5,8 +5,7 @@ import ./equivalents { Equivalents }
 import ./findings { Finding }
 import ./links { Link }
 import ./paywall
-import ./runs { Texts, min_match }
-import ./seeds { seed_size }
+import ./runs { Texts, min_match, min_unchanged }
 import ./span { Span }
 import ./stretches
 
@@ -28,7 +27,7 @@ fn Edition.matches_in(self, span: Span) -> List<Link> {
 
 // Whether the edition reads just as the store does here, and for a few characters on each side.
 fn Edition.agrees_around(self, span: Span) -> Bool {
-  around = Span(max(span.start - seed_size, 0), min(span.end + seed_size, @store_size))
+  around = Span(max(span.start - min_unchanged, 0), min(span.end + min_unchanged, @store_size))
   [link] = @matches_in(around) else return false
   if link.store.overlap(around) < around.size() { return false }
 
