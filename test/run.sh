@@ -27,6 +27,14 @@ expect_text out 'Findings: none'
 expect_exit 1 "$PROGRAM" master empty
 expect_text out 'MISSING 32 characters'
 
+# The example in README.md.
+example=$(dirname "$0")/../example
+expect_exit 1 "$PROGRAM" "$example/master.txt" "$example/store.txt" \
+  --equivalents "$example/equivalents.txt" --notices "$example/notices.txt" \
+  --earlier "$example/first-edition.txt"
+expect_text out '246 characters: 208 present, 1 altered, 37 missing'
+expect_text out 'Findings: 1 exposed, 1 missing, 1 altered (1 outdated)'
+
 expect_exit 2 "$PROGRAM" master absent
 expect_text err 'no such file or folder'
 

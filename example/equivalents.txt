@@ -1,0 +1,7 @@
+// Traditional forms
+旧 舊
+剑 劍
+
+// Quotation marks
+“ 「
+” 」

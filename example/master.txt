@@ -1,0 +1,10 @@
+@chapter free 第一章 下山
+　　雪下了三天三夜，沈青背着师父留下的旧剑，独自走出了白鹿山的山门。
+　　她在山脚的茶棚里坐到天黑，把那封没有署名的信翻来覆去看了七遍，还是猜不出是谁写的。
+@chapter free 第二章 渡口
+　　渡口的老船家说，江面封冻以前，只剩最后一班船肯往南边去了，要走就得趁早。
+　　船舱里已经坐了一个戴斗笠的和尚，膝上横着一根铁杖，从头到尾没有抬过一次眼。
+　　沈青把仅有的三枚铜钱放在船头，回头望了一眼，山上的灯火已经全都灭了。
+@chapter paid 第三章 故人
+　　船到江心，和尚忽然摘下斗笠，露出一张她以为这辈子再也见不到的脸。
+　　“信是我写的。”他说，“你师父没有死，他就关在金陵城外的那座塔里。”

@@ -1,0 +1,1 @@
+喜欢本书请投月票！
