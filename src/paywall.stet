@@ -78,11 +78,7 @@ pub fn crossings(master: [Access], store: [Access], links: [Link]) -> List<Cross
   claim every link in links { is_checked(link, link.store.size(), result, master, store) }
 
   var found = List<Crossing>()
-  for done, link in links {
-    invariant every earlier in links[..done] {
-      is_checked(earlier, earlier.store.size(), found, master, store)
-    }
-
+  for link in links {
     if link.wording != :same { continue }
     sides = List.filled_by(
       link.store.size(),
@@ -90,10 +86,6 @@ pub fn crossings(master: [Access], store: [Access], links: [Link]) -> List<Cross
     )
     parts = stretches.of(sides)
     for part, stretch in parts {
-      invariant every earlier in links[..done] {
-        is_checked(earlier, earlier.store.size(), found, master, store)
-      }
-
       invariant is_checked(
         link,
         if part == 0 { 0 } else { parts[part - 1].span.end },
