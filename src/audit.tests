@@ -285,3 +285,48 @@ test "an outdated word is recognized close to a store's own edit" {
   expect audit_of(free(story(0, 100)), free(store), earlier: [free(earlier)]).brief()
     == ["altered 50..51 50..51 outdated", "altered 55..56 55..56"]
 }
+
+// These lines have 32, 15, 14, 36 and 37 characters.
+const snow = "雪下了三天三夜，沈青背着师父留下的旧剑，独自走出了白鹿山的山门。\n"
+const question = "“姑娘，这么晚了还要过江吗？”\n"
+const answer = "“我有急事，多少钱都可以。”\n"
+const ferry = "渡口的老船家说，江面封冻以前，只剩最后一班船肯往南边去了，要走就得趁早。\n"
+const monk = "船舱里已经坐了一个戴斗笠的和尚，膝上横着一根铁杖，从头到尾没有抬过一次眼。\n"
+
+test "the shorter of two swapped short lines is misplaced" {
+  (shorter, longer) = ("茶棚早就没有人了。\n", "北风卷着碎雪，一阵阵扑在她脸上！\n")
+  result = audit_of(free(snow + shorter + longer + ferry), free(snow + longer + shorter + ferry))
+  expect result.brief() == ["misplaced 32..41 48..57"]
+  expect result.sources == [[Span(0, 32), Span(41, 57), Span(32, 41), Span(57, 93)]]
+}
+
+test "short lines are misplaced across a chapter boundary, and across the paywall" {
+  divided =
+    audit_of(free(snow + question + answer + ferry), free(snow + answer) + free(question + ferry))
+  expect divided.brief() == ["misplaced 47..61 32..46"]
+  expect divided.sources == [[Span(0, 32), Span(47, 61)], [Span(32, 47), Span(61, 97)]]
+
+  crossed = audit_of(
+    free(snow + question) + paid(answer + ferry),
+    free(snow + answer) + paid(question + ferry),
+  )
+  expect crossed.brief()
+    == ["exposed 47..61 32..46", "locked 32..47 46..61", "misplaced 47..61 32..46"]
+  expect crossed.sources == divided.sources
+}
+
+test "swapped short lines and a real repeat are both found" {
+  result = audit_of(
+    free(snow + question + answer + ferry + monk),
+    free(snow + answer + question + ferry + monk) + free(monk),
+  )
+  expect result.brief() == ["misplaced 47..61 32..46", "repeated 97..134 134..171"]
+  expect result.sources
+    == [[Span(0, 32), Span(47, 61), Span(32, 47), Span(61, 134)], [Span(97, 134)]]
+}
+
+test "a stretch of the map runs across a short line that was dropped" {
+  result = audit_of(free(snow + question + answer + ferry), free(snow + answer + ferry))
+  expect result.brief() == ["missing 32..47 32..32"]
+  expect result.sources == [[Span(0, 97)]]
+}

@@ -144,3 +144,37 @@ test "the JSON report has the findings, the map and the whole ledger" with scena
       ]
   })
 }
+
+test "two short lines that changed places are reported as out of order" with scenarios {
+  (question, answer) = ("“姑娘，这么晚了还要过江吗？”", "“我有急事，多少钱都可以。”")
+  ferry = "渡口的老船家说，江面封冻以前，只剩最后一班船肯往南边去了，要走就得趁早。"
+  with_tool(() => {
+    write_file("master", "@chapter free 第一章\n{opening}\n{question}\n{answer}\n{ferry}\n")
+    write_file("store", "@chapter free 第一章\n{opening}\n{answer}\n{question}\n{ferry}\n")
+    expect run_command("master store") == CommandResult {
+      exit_code: 1,
+      stdout: """
+        Master: 1 chapter, 97 characters: 97 present, 0 altered, 0 missing
+        Store: 1 chapter, 97 characters, 0 notices skipped
+        Findings: 1 misplaced
+
+        MISPLACED 14 characters: this passage is out of order
+          master 4:1-4:14 in #1 第一章 (free)
+                 要过江吗？”⟦“我有急事，多少钱都可以。”⟧渡口的老船家
+          store  3:1-3:14 in #1 第一章 (free)
+                 鹿山的山门。⟦“我有急事，多少钱都可以。”⟧“姑娘，这么
+
+        Store chapters
+          #1 第一章 (free)
+            master 2:1-2:32 in #1 第一章 (free): 32 characters
+            master 4:1-4:14 in #1 第一章 (free): 14 characters
+            master 3:1-3:15 in #1 第一章 (free): 15 characters
+            master 5:1-5:36 in #1 第一章 (free): 36 characters
+
+        Master chapters
+          #1 第一章 (free): 97 present, 0 altered, 0 missing
+
+        """,
+    }
+  })
+}
