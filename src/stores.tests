@@ -182,3 +182,67 @@ test "any mangled store can be reported" (seed: u32) {
   expect text_report.render(result).starts_with("Master: ")
   expect json_report.render(result).starts_with(`{"totals":`)
 }
+
+// Returns lines that have no character in common. All but the first and last are mostly short.
+fn distinct_lines(count: Int, edit rng: Rng) -> List<Line> {
+  List.filled_by(count, at => {
+    is_long = at == 0 or at == count - 1 or rng.chance(0.2)
+    size = if is_long { rng.between(45, 70) } else { rng.between(4, 29) }
+    Line { text: story(100 * at, 100 * at + size), source: at, access: :free }
+  })
+}
+
+// Moves a few lines, mostly not far.
+fn disorder(edit lines: List<Line>, edit rng: Rng) {
+  for _ in 0..rng.between(1, 4) {
+    from = rng.below(lines.size)
+    line = lines.remove(from)
+    near = rng.between(max(from - 3, 0), min(from + 3, lines.size))
+    lines.insert(if rng.chance(0.8) { near } else { rng.between(0, lines.size) }, line)
+  }
+}
+
+// What has to hold of any store that has no part of the master twice.
+fn expect_nothing_twice(result: Audit) {
+  expect result.findings.filter(finding => finding.kind == :repeated) == []
+
+  mapped = result.sources.flat_map(spans => spans)
+  for at, status in result.statuses {
+    count = mapped.count(span => span.has(at))
+    expect count == 1 or (count == 0 and status == :missing)
+  }
+}
+
+// Tries every way to keep or drop each line, and returns the most text that can stay where it is.
+fn most_in_place(lines: [Line], from: Int) -> Int {
+  first = lines.first() else return 0
+  source = first.source else panic("each line is from the master")
+  without = most_in_place(lines[1..], from)
+  if source < from { return without }
+  max(without, first.text.char_count() + most_in_place(lines[1..], source))
+}
+
+test "short lines that were moved or lost are never repeats, and are mapped once" (seed: u32) {
+  var rng = random.new(seed)
+  master = distinct_lines(rng.between(4, 10), edit rng)
+  var store = copy master
+  disorder(edit store, edit rng)
+  if rng.chance(0.3) { damage(edit store, :lose, edit rng) }
+
+  result = audit_of(file_of(master, 3), file_of(store, rng.between(1, 10)))
+  expect_nothing_twice(result)
+  if result.statuses.all(status => status == :present) {
+    expect result.size_of(:misplaced) == size_of(store) - most_in_place(store, 0)
+  }
+}
+
+test "the shorter of any two short lines that changed places is the only finding" (seed: u32) {
+  var rng = random.new(seed)
+  (first, second) = (story(100, 100 + rng.between(8, 29)), story(200, 200 + rng.between(8, 29)))
+  result = audit_of(
+    free([story(0, 30), first, second, story(300, 330)].join("\n")),
+    free([story(0, 30), second, first, story(300, 330)].join("\n")),
+  )
+  expect result.findings.map(finding => (finding.kind, finding.size()))
+    == [(:misplaced, min(first.char_count(), second.char_count()))]
+}
