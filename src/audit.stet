@@ -59,7 +59,7 @@ pub fn run(take inputs: Inputs) -> Audit {
   notice_count = inputs.skip_notices(master_keys)
   store_keys = inputs.equivalents.keys(inputs.store.letters)
   links = align.align(Texts { master: master_keys, store: store_keys }, inputs.master.breaks())
-  matched = passages.of(links)
+  matched = passages.of(master_keys.size, links)
   sources = chapter_map.of(inputs.store, matched)
   statuses = ledger.statuses(master_keys.size, links)
   accounts = stretches.of(statuses)

@@ -330,3 +330,47 @@ test "a stretch of the map runs across a short line that was dropped" {
   expect result.brief() == ["missing 32..47 32..32"]
   expect result.sources == [[Span(0, 97)]]
 }
+
+test "a repeat is one finding, whichever copy has dropped a short line" {
+  (master, short) = (story(0, 300), story(100, 140) + story(150, 200))
+  expect compare(master, master + short) == ["repeated 100..200 300..390"]
+  expect compare(master, story(0, 100) + short + story(200, 300) + story(100, 200))
+    == ["repeated 100..200 290..390"]
+  expect compare(master, story(0, 200) + story(100, 190) + story(200, 300))
+    == ["repeated 100..200 200..290"]
+}
+
+test "a short line that was moved past two others is misplaced" {
+  store = story(0, 50) + story(60, 72) + story(72, 86) + story(50, 60) + story(86, 140)
+  expect compare(story(0, 140), store) == ["misplaced 50..60 76..86"]
+}
+
+test "a short line that was moved and isn't matched is missing and added" {
+  store = story(0, 50) + story(60, 150) + story(50, 60) + story(150, 200)
+  result = audit_of(free(story(0, 200)), free(store))
+  expect result.brief() == ["missing 50..60 50..50", "added - 140..150"]
+  expect result.sources == [[Span(0, 200)]]
+}
+
+test "swapped short lines don't change which copy is the repeat" {
+  master = story(0, 300)
+  swapped = story(0, 100) + story(115, 129) + story(100, 115) + story(129, 300)
+  expect compare(master, swapped + story(80, 150))
+    == ["misplaced 115..129 100..114", "repeated 80..150 300..370"]
+  expect compare(master, story(0, 100) + swapped)
+    == ["misplaced 115..129 200..214", "repeated 0..100 100..200"]
+  expect compare(story(0, 220), swapped.trim_suffix(story(150, 300)) + story(100, 220))
+    == ["misplaced 115..129 100..114", "repeated 100..150 150..200"]
+}
+
+test "a second copy with swapped short lines is counted and mapped once" {
+  swapped = story(0, 100) + story(115, 129) + story(100, 115) + story(129, 200)
+  result = audit_of(free(story(0, 200)), free(story(0, 200)) + free(swapped))
+  expect result.brief() == [
+    "repeated 0..100 200..300",
+    "repeated 115..129 300..314",
+    "repeated 100..115 314..329",
+    "repeated 129..200 329..400",
+  ]
+  expect result.sources[1] == [Span(0, 100), Span(115, 129), Span(100, 115), Span(129, 200)]
+}

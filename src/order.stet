@@ -4,21 +4,22 @@ import ./passages { Passage }
 import ./span { Span }
 import ./stretches
 
-// Some or all of a passage.
-type Part { passage: Size, master: Span }
+// Some or all of a passage. `weight` is its size, counting what moved lines have cut off.
+type Part { passage: Size, master: Span, weight: Size }
 
 // A store that starts a chapter by repeating the end of the last one goes back a little in the
 // master. That overlap is made a part of its own, so that the second copy is the one reported.
 fn parts_of(all: [Passage]) -> List<Part> {
   var parts = List<Part>()
   for passage in 0..all.size {
-    master = all[passage].master()
-    if all.get(passage - 1)?.master() is some(last)
-        and last.start <= master.start < last.end < master.end {
-      parts.push(Part { passage, master: Span(master.start, last.end) })
-      parts.push(Part { passage, master: Span(last.end, master.end) })
+    (master, weight) = (all[passage].master(), all[passage].reach.size())
+    if all.get(passage - 1) is some(last)
+        and last.reach.start <= master.start < last.master().end <= master.end {
+      (overlap, rest) = (Span(master.start, last.master().end), Span(last.master().end, master.end))
+      parts.push(Part { passage, master: overlap, weight: overlap.size() })
+      parts.push(Part { passage, master: rest, weight: weight - overlap.size() })
     } else {
-      parts.push(Part { passage, master })
+      parts.push(Part { passage, master, weight })
     }
   }
 
@@ -31,7 +32,7 @@ type Occurrence { master: Span, store: Span, is_repeat: Bool }
 // of a later chapter is the repeat, although it comes first. The result is in the store's order.
 fn occurrences_of(master_size: Size, all: [Passage]) -> List<Occurrence> {
   var occurrences = List<Occurrence>(), is_taken = List.filled(master_size, false)
-  for part in parts_of(all).sorted_by(part => -part.master.size()) {
+  for part in parts_of(all).sorted_by(part => -part.weight) {
     start = part.master.start
     for stretch in stretches.of(is_taken[start..part.master.end]) {
       master = stretch.span.shift(start)
