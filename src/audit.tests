@@ -374,3 +374,39 @@ test "a second copy with swapped short lines is counted and mapped once" {
   ]
   expect result.sources[1] == [Span(0, 100), Span(115, 129), Span(100, 115), Span(129, 200)]
 }
+
+test "a moved line that opens like another isn't a repeat of its first character" {
+  expect compare(snow + question + ferry + monk + answer, question + ferry + snow + answer + monk)
+    == ["missing 120..134 134..134", "misplaced 0..32 51..83", "added - 83..97"]
+  expect compare(snow + question + ferry, question + ferry + snow + "“求票”")
+    == ["misplaced 0..32 51..83", "added - 83..87"]
+}
+
+test "a moved line that opens and closes like another isn't an altered copy of it" {
+  teahouse = "茶棚早就没有人了。\n"
+  expect compare(
+    snow + teahouse + question + ferry + monk + answer,
+    snow + question + teahouse + answer + ferry + monk,
+  ) == ["missing 129..143 143..143", "misplaced 32..41 47..56", "added - 56..70"]
+}
+
+const stock_line = "众人面面相觑，谁也没有说话。\n"
+
+test "a stock line is only a repeat if the store has it once more than the master" {
+  master = snow + stock_line + question + ferry + stock_line + monk
+  expect compare(master, snow + stock_line + question + stock_line + ferry + monk)
+    == ["missing 97..111 111..111", "added - 61..75"]
+
+  // This reads as a copy of two lines that has dropped the second.
+  expect compare(master, snow + stock_line + question + stock_line + ferry + stock_line + monk)
+    == ["repeated 32..61 61..75"]
+}
+
+test "a real repeat is found however short it is, or however it's edited" {
+  expect compare(story(0, 200), story(97, 200) + story(0, 100))
+    == ["misplaced 0..97 103..200", "repeated 97..100 200..203"]
+  expect compare(story(0, 200), story(92, 200) + story(0, 100) + foreign(5))
+    == ["misplaced 0..92 108..200", "repeated 92..100 200..208", "added - 208..213"]
+  expect compare(story(0, 200), story(0, 200) + story(50, 90) + "改" + story(91, 95) + foreign(5))
+    == ["repeated 50..95 200..245", "altered 90..91 240..241", "added - 245..250"]
+}
