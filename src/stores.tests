@@ -24,8 +24,10 @@ const openings: List<Text> = ["“", "他", "他不由得倒吸了一口凉气�
 const endings: List<Text> = ["。", "。”", "，众人面面相觑，谁也没有说话。"]
 
 // Paragraphs share their openings and endings, so the seams between them are often ambiguous.
-fn paragraph(edit rng: Rng) -> Text {
-  body = List.filled_by(rng.between(60, 80), _ => {
+fn paragraph(edit rng: Rng) -> Text { prose(rng.between(60, 80), edit rng) }
+
+fn prose(body_size: Int, edit rng: Rng) -> Text {
+  body = List.filled_by(body_size, _ => {
     at = rng.below(1 + rng.below(200))
     story(at, at + 1)
   })
@@ -245,4 +247,30 @@ test "the shorter of any two short lines that changed places is the only finding
   )
   expect result.findings.map(finding => (finding.kind, finding.size()))
     == [(:misplaced, min(first.char_count(), second.char_count()))]
+}
+
+const stock_lines: List<Text> = ["“嗯。”", "“你说什么？”", "众人面面相觑，谁也没有说话。"]
+
+// Returns a line that's mostly short, and that shares some or all of its wording with others.
+fn dialogue(edit rng: Rng) -> Text {
+  if rng.chance(0.15) { return stock_lines[rng.below(stock_lines.size)] }
+  prose(if rng.chance(0.25) { rng.between(30, 60) } else { rng.between(1, 20) }, edit rng)
+}
+
+test "lines that open and close alike are never repeats, however they're mishandled" (seed: u32) {
+  var rng = random.new(seed)
+  master = List.filled_by(30, at => Line { text: dialogue(edit rng), source: at, access: :free })
+  var store = copy master
+  for _ in 0..3 { disorder(edit store, edit rng) }
+  for _ in 0..rng.below(3) { damage(edit store, :lose, edit rng) }
+  for _ in 0..rng.below(3) {
+    edit line = store[rng.below(store.size)]
+    line.text = line.text.replace("。", ["", "！", "……"][rng.below(3)])
+  }
+
+  if rng.chance(0.5) {
+    store.insert(rng.below(store.size), Line { text: "“求票。”", source: none, access: :free })
+  }
+
+  expect_nothing_twice(audit_of(file_of(master, 10), file_of(store, rng.between(1, 30))))
 }
