@@ -7,14 +7,18 @@ import ./links { Link, are_sound }
 import ./overhangs
 import ./runs { Texts }
 import ./seams
+import ./seeds { Index }
+import ./spares
 
 // Matching is a search with many rules of thumb, so its answer is checked against the texts.
 pub fn align(texts: Texts, master_breaks: [Break]) -> List<Link> {
   claim are_sound(result, texts)
 
-  var matches = edges.extend(texts, anchors.find(texts))
+  index = Index(texts.master)
+  var matches = edges.extend(texts, anchors.find(texts, index))
   seams.settle(edit matches, texts, master_breaks)
-  found = gaps.fill(texts, overhangs.trim(matches, texts, master_breaks))
+  trimmed = overhangs.trim(matches, texts, master_breaks)
+  found = gaps.fill(texts, spares.release(trimmed, texts, index, master_breaks))
   if not are_sound(found, texts) { panic("the alignment doesn't agree with the texts") }
   found
 }

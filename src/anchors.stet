@@ -4,7 +4,7 @@ import ./seeds { Index, seed_size }
 
 // Wording that recurs in the master is what a stock phrase looks like, so it takes this much of it
 // to establish a match.
-const min_recurring_match = 4 * min_match
+pub const min_recurring_match = 4 * min_match
 
 // Runs that follow each other closely in both texts, as they do around small edits. `distinctive`
 // counts those of its `matched` characters whose wording is only in one place in the master.
@@ -62,8 +62,7 @@ fn chain_for(chains: [Chain], run: Run) -> Size? {
   none
 }
 
-fn chains_of(texts: Texts) -> List<Chain> {
-  index = Index(texts.master)
+fn chains_of(texts: Texts, index: Index) -> List<Chain> {
   var chains = List<Chain>()
   for run in runs.find(texts, index) {
     if chain_for(chains, run) is some(at) {
@@ -80,9 +79,9 @@ fn chains_of(texts: Texts) -> List<Chain> {
 }
 
 // Returns the runs that are part of an established match, in the store's order.
-pub fn find(texts: Texts) -> List<Run> {
+pub fn find(texts: Texts, index: Index) -> List<Run> {
   var anchors = List<Run>()
-  for chain in chains_of(texts) {
+  for chain in chains_of(texts, index) {
     if not chain.is_established() { continue }
     for run in chain.runs {
       anchors.push(fit_after(texts, anchors.last() else Run { master: 0, store: 0, size: 0 }, run))

@@ -1,6 +1,7 @@
 // Counts how many times each master character has been matched.
 import ./runs { Run }
 import ./span { Span }
+import ./stretches
 
 pub type Coverage { copies: List<u32> }
 
@@ -11,6 +12,11 @@ pub fn Coverage.new(master_size: Size, matched: [Run]) -> Coverage {
 }
 
 pub fn Coverage.at(self, position: Size) -> Int { @copies[position] }
+
+// Returns the stretches whose characters' counts all pass a test.
+pub fn Coverage.spans_where(self, passes: fn(u32) -> Bool) -> List<Span> {
+  stretches.of(@copies.map(passes)).filter(stretch => stretch.value).map(stretch => stretch.span)
+}
 
 pub fn Coverage.add(edit self, span: Span) {
   for at in span.start..span.end { @copies[at] += 1 }

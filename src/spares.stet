@@ -1,0 +1,118 @@
+// Stops two matches from having the same master characters, unless the store really repeats them.
+//
+// Lines open and close alike. So a match can run on into a moved line that's too short to match,
+// and take its quotation mark for the one in the master's next line, which another match has.
+import ./anchors { min_recurring_match }
+import ./book { Break }
+import ./coverage { Coverage }
+import ./runs { Run, Texts, min_match }
+import ./seeds { Index, seed_size }
+import ./span { Span }
+
+// Master text that's matched more than once, perhaps by chance. One match should stop at `cut`, and
+// the other start there. `is_also_lost` says that unmatched master text has all of its characters,
+// so the store's second copy may have come from there.
+type Overlap { span: Span, cut: Size, is_also_lost: Bool }
+
+fn strongest_break(span: Span, breaks: [Break]) -> Size {
+  offset = breaks[span.start..span.end + 1].find_max_by(kind => Int(kind))
+  span.start + (offset else panic("even an empty span has a break"))
+}
+
+// Whether the master has some of this wording only once. It doesn't count if that's only so across
+// one break, as any stock ending can meet any stock opening there.
+fn is_distinctive(span: Span, index: Index, breaks: [Break]) -> Bool {
+  var unique = List<Size>()
+  for at in span.start..=span.end - seed_size {
+    if index.is_unique(at) { unique.push(at) }
+  }
+
+  first = unique.first() else return false
+  every at in unique[unique.size - 1] + 1..first + seed_size { breaks[at] == :unbroken }
+}
+
+// Returns the text that's matched more than once, but is only stock phrases. Pieces that are close
+// are judged together, since edits break up a real repeat.
+fn stock_spans(matched: Coverage, index: Index, breaks: [Break]) -> List<Span> {
+  doubled = matched.spans_where(count => count > 1)
+  var stock = List<Span>(), start = 0
+  for end in 1..=doubled.size {
+    if end < doubled.size and doubled[end].start - doubled[end - 1].end < min_match { continue }
+    group = doubled[start..end]
+    if group.sum(span => span.size()) < min_recurring_match
+        and not group.any(span => is_distinctive(span, index, breaks)) {
+      stock.extend(group)
+    }
+
+    start = end
+  }
+
+  stock
+}
+
+fn overlaps_of(spans: [Span], matched: Coverage, texts: Texts, breaks: [Break]) -> List<Overlap> {
+  var lost = Set<Char>()
+  for hole in matched.spans_where(count => count == 0) { lost.extend(texts.master_part(hole)) }
+  spans.map(span => Overlap {
+    span,
+    cut: strongest_break(span, breaks),
+    is_also_lost: texts.master_part(span).all(char => lost.has(char)),
+  })
+}
+
+// Either match could let go, so the likeliest goes first. That's one with unmatched store text
+// beside it, and one that has gone past the cut.
+table Round | needs_loose_end: Bool | stops_at_cut: Bool {
+  first     | true                  | true
+  second    | false                 | true
+  last      | false                 | false
+}
+
+type End = front | back
+
+fn Round.frees(self, overlap: Overlap, at: Size, end: End, is_loose: Bool) -> Bool {
+  is_past_cut = if end == :front { at < overlap.cut } else { at >= overlap.cut }
+  (is_loose or (overlap.is_also_lost and not @needs_loose_end))
+    and (is_past_cut or not @stops_at_cut)
+}
+
+// Takes characters off one end of a run, for as long as another match has them by chance.
+fn shorten(
+  edit run: Run,
+  end: End,
+  is_loose: Bool,
+  round: Round,
+  overlaps: [Overlap],
+  edit matched: Coverage,
+) {
+  while run.size > 0 {
+    at = if end == :front { run.master } else { run.master_end() - 1 }
+    if matched.at(at) == 1 { return }
+    overlap = overlaps.get(overlaps.partition_point(next => next.span.end <= at)) else return
+    if not overlap.span.has(at) or not round.frees(overlap, at, end, is_loose) { return }
+    matched.remove(Span(at, at + 1))
+    if end == :front { run = run.move_start(1) } else { run.size -= 1 }
+  }
+}
+
+// Returns the matches without their spare characters, in the store's order.
+pub fn release(take matches: List<Run>, texts: Texts, index: Index, breaks: [Break]) -> List<Run> {
+  var matched = Coverage(texts.master.size, matches)
+  stock = stock_spans(matched, index, breaks)
+  if stock.is_empty() { return matches }
+
+  overlaps = overlaps_of(stock, matched, texts, breaks)
+  for round in Round.all {
+    for at in 0..matches.size {
+      start = matches.get(at - 1)?.store_end() else 0
+      end = matches.get(at + 1)?.store else texts.store.size
+      edit run = matches[at]
+      shorten(edit run, :front, start < run.store, round, overlaps, edit matched)
+      shorten(edit run, :back, run.store_end() < end, round, overlaps, edit matched)
+    }
+
+    matches.retain(run => run.size > 0)
+  }
+
+  matches
+}
