@@ -72,6 +72,15 @@ rng.shuffle(pieces)
 report = check("a shuffled copy", book(text, 2500, "paid"), book("".join(pieces), 1700, "paid"))
 assert report["totals"]["missing"] == 0, report["totals"]
 
+# Two short lines change places after every paragraph.
+lines = [(prose(70), prose(16), prose(14)) for _ in range(len(text) // 100)]
+ending = prose(70)
+ordered = "".join(paragraph + first + second for paragraph, first, second in lines) + ending
+swapped = "".join(paragraph + second + first for paragraph, first, second in lines) + ending
+report = check("swapped short lines", book(ordered, 2500, "paid"), book(swapped, 1700, "paid"))
+assert {finding["kind"] for finding in report["findings"]} == {"misplaced"}
+assert len(report["findings"]) == len(lines)
+
 laughter = "哈" * len(text)
 report = check("one character over and over", book(laughter, 2500, "free"), book(("哈" * 9 + "啊") * (len(text) // 10), 1700, "free"))
 assert sum(report["totals"].values()) == len(laughter)
