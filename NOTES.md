@@ -1,10 +1,8 @@
 # Notes
 
 ## Open questions
-- The spec gives no file formats. Both books are UTF-8 text, with a heading line for each chapter that says whether it's free or paid. A store's own export has to be converted to that.
-- Are spaces, line breaks, invisible characters and chapter titles "master characters"? Stores reflow and retitle as they please, so they aren't: they're never compared or counted. Positions still count them.
-- How short is "a short stock phrase"? Under 30 characters, or under 120 if the master uses it more than once.
-- The master alone can't tell an outdated revision from a store's own edit. Both are reported, and a difference is called outdated only if an earlier edition is supplied and has the store's wording.
+- Should a real repeat be split around a short line that only one of its copies has? It's one finding, which runs across that line, so deleting the reported copy could lose the line.
+- If the master itself has the same 120 characters or more twice, and the store moves one of them away from the text around it, is that "a part of my master twice"? It may be matched to the other one, and then shows as repeated and missing.
 
 ## Rules that must always hold
 1. Every character of my master is counted exactly once, as present, altered or missing.
@@ -13,8 +11,14 @@
 4. Moving a chapter boundary never counts as lost text.
 5. A short stock phrase never establishes a match.
 6. Matched text on the wrong side of the paywall is always reported, and text on the right side never is.
+7. If the store has no part of my master twice, nothing is reported as repeated.
+8. In such a store, no master character is in two stretches of the chapter map.
 
 ## Other rules
+- Both books are UTF-8 text, with a heading line for each chapter that says whether it's free or paid. A store's own export has to be converted to that.
+- Spaces, line breaks, invisible characters and chapter titles aren't master characters, and are never compared or counted. Positions still count them.
+- A short stock phrase is under 30 characters, or under 120 if the master uses it more than once.
+- An outdated revision and a store's own edit are both reported. A difference is called outdated only if an earlier edition is supplied and has the store's wording.
 - Punctuation is text. A store's own quotation marks belong in the equivalents.
 - Groups of equivalents that share a character merge, so `发 發` and `发 髮` make 發 and 髮 the same too.
 - A notice is found anywhere, even across a line or a chapter boundary, and the longest one wins. It isn't skipped where it matches the master along with eight more characters, as the author wrote it there.
@@ -23,7 +27,9 @@
 - A dropped character is missing and an inserted one is added, however few there are.
 - If the store has a character twice, the better copy gives its status. Altered wording is reported in every copy, but text is missing only if no copy has it.
 - Of two copies, the one in the shorter passage is the repeat. Where a chapter starts by going back over the last one's end, the second is.
+- Text that's matched twice, but is under 120 characters and has no eight in a row that the master uses only once, may be chance. It's a repeat only if no unmatched store text is beside it, and the master's unmatched text lacks one of its characters. Otherwise only one copy is matched.
 - Misplaced passages are the least text that would have to move to put the rest in order.
+- A passage, and a stretch of the chapter map, runs across under 30 characters that this copy dropped, but ends at any that are matched out of order.
 - Every copy is checked against the paywall. Only unchanged wording starts or ends a paywall finding, which runs across small edits.
 - A match that reaches fewer than 30 characters into a master chapter, and is followed by other text, doesn't count there if the rest of that chapter is missing.
 - Text that's no longer in the master is exposed if it's free in the store and was paid in an earlier edition.

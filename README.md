@@ -38,7 +38,9 @@ All are UTF-8, and example/ has one of each.
 - **`--earlier`** is an earlier edition of the master, and can be given several times. A finding is marked outdated where the store reads as that edition does.
 
 ## What counts as a match
-It takes at least 30 matching characters, close together and in order, or 120 if the master uses that wording more than once. Shorter text only matches next to such a match, so a moved sentence that's shorter is reported as missing and added. So is text with more than about one character in five changed, so supply the equivalents for a store in another script.
+It takes at least 30 matching characters, close together and in order, or 120 if the master uses that wording more than once. Shorter text only matches next to such a match. Text with more than about one character in five changed is reported as missing and added, so supply the equivalents for a store in another script.
+
+A short line that's matched but out of order is misplaced, by the usual rule of the least text that would have to move. So if two short lines change places, the shorter is misplaced, and the chapter map lists each in the store's order. A moved line that isn't matched is missing and added, or altered if it stands in for another short line. A stretch in the map runs across a short line that the store simply dropped.
 
 Where an edit falls right beside a cut, and the same words are on both sides of that cut, those few words may be matched to the wrong side.
 
@@ -54,4 +56,4 @@ Matching pairs stretches of the store with stretches of the master. The rest is 
 - The three totals add up, and the ledger's stretches cover the master with no gap or overlap, each with its characters' status.
 - Every character of a pair that's the same, but is on different sides of the paywall in the two books, is in a paywall finding. Such a finding covers only text that's paid in one book and free in the other.
 
-**Only tested:** that matching finds the right pairs, which includes that a stock phrase establishes none and that moving a chapter boundary loses nothing. Also reading the files and their positions, notices, repeats, order, the chapter map, everything about earlier editions, and printing the reports.
+**Only tested:** that matching finds the right pairs, which includes that a stock phrase establishes none and that moving a chapter boundary loses nothing. Also that a store with nothing twice gets no repeat, and no character twice in its chapter map. And reading the files and their positions, notices, repeats, order, the chapter map, everything about earlier editions, and printing the reports.
