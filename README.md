@@ -42,6 +42,8 @@ It takes at least 30 matching characters, close together and in order, or 120 if
 
 A short line that's matched but out of order is misplaced, by the usual rule of the least text that would have to move. So if two short lines change places, the shorter is misplaced, and the chapter map lists each in the store's order. A moved line that isn't matched is missing and added, or altered if it stands in for another short line. A stretch in the map runs across a short line that the store simply dropped.
 
+Lines open and close alike, so a quotation mark or a stock phrase may be matched across the paywall by chance, beside lines that were moved or dropped. That isn't reported as exposed or locked. A paywall that has simply moved is found to the character, even if that's a quotation mark.
+
 Where an edit falls right beside a cut, and the same words are on both sides of that cut, those few words may be matched to the wrong side.
 
 A novel of 5 million characters takes about a second. Memory is about 50 bytes for each master character.
@@ -54,6 +56,6 @@ Matching pairs stretches of the store with stretches of the master. The rest is 
 **Proved,** for any pairs:
 - Every master character gets exactly one status. It's present if it's in a pair that's the same, missing if it's in no pair, and altered otherwise.
 - The three totals add up, and the ledger's stretches cover the master with no gap or overlap, each with its characters' status.
-- Every character of a pair that's the same, but is on different sides of the paywall in the two books, is in a paywall finding. Such a finding covers only text that's paid in one book and free in the other.
+- Every character of a pair that's the same, but is on different sides of the paywall in the two books, is found. What's found is only text that's paid in one book and free in the other. Leaving out chance matches is only tested.
 
 **Only tested:** that matching finds the right pairs, which includes that a stock phrase establishes none and that moving a chapter boundary loses nothing. Also that a store with nothing twice gets no repeat, and no character twice in its chapter map. And reading the files and their positions, notices, repeats, order, the chapter map, everything about earlier editions, and printing the reports.

@@ -1,11 +1,13 @@
 // Checks one store's export against the master.
 import ./align
-import ./book { Book }
+import ./book { Book, Break }
+import ./chance
 import ./chapter_map
 import ./editions { Edition }
 import ./equivalents { Equivalents }
 import ./findings { Finding }
 import ./ledger { Status, Totals }
+import ./links { Link }
 import ./notices { Notices }
 import ./order
 import ./passages
@@ -45,6 +47,14 @@ fn Inputs.skip_notices(edit self, master_keys: [Char]) -> Size {
   inserted.size
 }
 
+fn Inputs.check_paywall(self, texts: Texts, breaks: [Break], links: [Link]) -> List<Finding> {
+  intended = @master.access()
+  sides = stretches.of(intended)
+  paywall.crossings(intended, @store.access(), links)
+    .filter(crossing => not chance.explains(crossing, texts, breaks, sides))
+    .map(crossing => crossing.finding())
+}
+
 fn Inputs.compare_with_earlier(self, store_keys: [Char], edit found: List<Finding>) {
   earlier = @earlier.map(edition => Edition(edition, store_keys, @equivalents))
   for edit finding in found {
@@ -58,14 +68,14 @@ pub fn run(take inputs: Inputs) -> Audit {
   master_keys = inputs.equivalents.keys(inputs.master.letters)
   notice_count = inputs.skip_notices(master_keys)
   store_keys = inputs.equivalents.keys(inputs.store.letters)
-  links = align.align(Texts { master: master_keys, store: store_keys }, inputs.master.breaks())
+  (texts, breaks) = (Texts { master: master_keys, store: store_keys }, inputs.master.breaks())
+  links = align.align(texts, breaks)
   matched = passages.of(master_keys.size, links)
   sources = chapter_map.of(inputs.store, matched)
   statuses = ledger.statuses(master_keys.size, links)
   accounts = stretches.of(statuses)
 
-  crossings = paywall.crossings(inputs.master.access(), inputs.store.access(), links)
-  var found = crossings.map(crossing => crossing.finding())
+  var found = inputs.check_paywall(texts, breaks, links)
   found.append(findings.missing(accounts, links))
   found.append(findings.altered(links))
   found.append(findings.added(store_keys.size, links))

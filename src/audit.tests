@@ -410,3 +410,40 @@ test "a real repeat is found however short it is, or however it's edited" {
   expect compare(story(0, 200), story(0, 200) + story(50, 90) + "改" + story(91, 95) + foreign(5))
     == ["repeated 50..95 200..245", "altered 90..91 240..241", "added - 245..250"]
 }
+
+test "quotation marks that are matched across a correct paywall aren't a finding" {
+  master = free(snow + question) + paid(answer + ferry)
+
+  // The paid line's marks are matched to those of the store's note, and then the free line's are.
+  expect audit_of(master, free(snow + question + "“求票。”") + paid(ferry)).brief()
+    == ["altered 48..59 48..50"]
+  expect audit_of(master, free(snow) + paid("“求票”" + answer + ferry)).brief()
+    == ["altered 33..46 33..35"]
+
+  // Here the master has no such mark on the free side.
+  expect audit_of(free(snow) + paid(answer + ferry), free(snow + "“求票。”") + paid(ferry)).brief()
+    == ["altered 33..44 33..35"]
+}
+
+test "a quotation mark is a finding if only the paywall has moved" {
+  master = free(snow + question) + paid(answer + ferry)
+  expect audit_of(master, free(snow + question + "“") + paid(answer.trim_prefix("“") + ferry))
+      .brief()
+    == ["exposed 47..48 47..48"]
+  expect audit_of(master, free(snow + question + "“")).brief()
+    == ["exposed 47..48 47..48", "missing 48..97 48..48"]
+}
+
+test "an edited short line is a leak if it keeps any wording of its own" {
+  master = free(snow + question) + paid(answer + ferry)
+  expect audit_of(master, free(snow + question + "“我求票。”") + paid(ferry)).brief()
+    == ["exposed 47..61 47..53", "altered 49..59 49..51"]
+}
+
+test "wording that's on both sides is a leak from 120 characters, wherever it is" {
+  for size in [119, 120] {
+    (first, recap, last) = (story(0, 200), story(50, 50 + size), story(300, 400))
+    result = audit_of(free(first) + paid(recap + last), free(first + "注" + recap) + paid(last))
+    expect result.findings.any(finding => finding.kind == :exposed) == (size == 120)
+  }
+}

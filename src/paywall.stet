@@ -6,8 +6,9 @@ import ./runs { min_match }
 import ./span { Span }
 import ./stretches
 
-// Text that the master has on one side of the paywall, and the store on the other.
-pub data Crossing { master: Span, store: Span, intended: Access }
+// Text that the master has on one side of the paywall, and the store on the other. `matched` has
+// the parts of `master` that are matched, which leaves out any small edits between them.
+pub data Crossing { master: Span, store: Span, intended: Access, matched: List<Span> }
 
 spec fn is_all(text: [Access], span: Span, access: Access) -> Bool {
   span.end <= text.size and every at in span.start..span.end { text[at] == access }
@@ -61,6 +62,7 @@ fn add(edit found: List<Crossing>, next: Crossing, master: [Access], store: [Acc
       and not store[last.store.end..next.store.start].has(next.intended) {
     last.master.end = next.master.end
     last.store.end = next.store.end
+    last.matched.extend(next.matched)
   } else {
     found.push(next)
   }
@@ -100,6 +102,7 @@ pub fn crossings(master: [Access], store: [Access], links: [Link]) -> List<Cross
         master: stretch.span.shift(link.master.start),
         store: stretch.span.shift(link.store.start),
         intended,
+        matched: [stretch.span.shift(link.master.start)],
       }
 
       add(edit found, crossing, master, store)

@@ -3,11 +3,12 @@ import random { Rng }
 import ./audit { Audit, Inputs }
 import ./book { Access }
 import ./equivalents { Equivalents }
-import ./findings { Kind }
+import ./findings { Finding, Kind }
 import ./json_report
 import ./ledger { Status }
 import ./notices
-import ./samples { foreign, free, story }
+import ./samples { foreign, free, paid, story }
+import ./span { Span }
 import ./text_report
 
 fn audit_of(master: Str, store: Str, earlier: [Text] = [], known: Str = "") -> Audit {
@@ -32,7 +33,11 @@ fn prose(body_size: Int, edit rng: Rng) -> Text {
     story(at, at + 1)
   })
 
-  openings[rng.below(openings.size)] + body.join("") + endings[rng.below(endings.size)]
+  with_stock_ends(body.join(""), edit rng)
+}
+
+fn with_stock_ends(body: Str, edit rng: Rng) -> Text {
+  openings[rng.below(openings.size)] + body + endings[rng.below(endings.size)]
 }
 
 // A line of the store, and which of the master's paragraphs it came from.
@@ -273,4 +278,77 @@ test "lines that open and close alike are never repeats, however they're mishand
   }
 
   expect_nothing_twice(audit_of(file_of(master, 10), file_of(store, rng.between(1, 30))))
+}
+
+// Returns a free paragraph, some free and then paid lines of dialogue, and a paid paragraph. The
+// lines open and close alike, but the rest of each is its own.
+fn around_paywall(per_side: Int, edit rng: Rng) -> List<Line> {
+  is_quoted = rng.chance(0.5)
+  List.filled_by(2 * per_side + 2, at => {
+    is_long = at == 0 or at == 2 * per_side + 1
+    body = story(100 * at, 100 * at + if is_long { 60 } else { rng.between(5, 26) })
+    text = if is_quoted { "“{body}。”" } else { with_stock_ends(body, edit rng) }
+    Line { text, source: at, access: if at <= per_side { :free } else { :paid } }
+  })
+}
+
+fn shuffled_on_each_side(master: [Line], edit rng: Rng) -> List<Line> {
+  var store = copy master
+  rng.shuffle(edit store[1..master.size / 2])
+  rng.shuffle(edit store[master.size / 2..master.size - 1])
+  store
+}
+
+fn Audit.paywall_findings(self) -> List<Finding> {
+  @findings.filter(finding => finding.kind is :exposed | :locked)
+}
+
+test "short lines that stay on their own side of the paywall are never reported" (seed: u32) {
+  var rng = random.new(seed)
+  master = around_paywall(rng.between(2, 6), edit rng)
+  var store = shuffled_on_each_side(master, edit rng)
+  if rng.chance(0.3) { damage(edit store, :lose, edit rng) }
+  if rng.chance(0.3) {
+    at = rng.below(store.size)
+    store.insert(at, Line { text: "“求票。”", source: none, access: store[at].access })
+  }
+
+  expect audit_of(file_of(master, 99), file_of(store, rng.between(1, 9))).paywall_findings() == []
+}
+
+test "among shuffled lines, the one that crossed the paywall is reported if it's matched" (
+  seed: u32,
+) {
+  var rng = random.new(seed)
+  master = around_paywall(3, edit rng)
+  var store = shuffled_on_each_side(master, edit rng)
+  edit crossed = store[rng.between(1, 6)]
+  kind: Kind = if crossed.access == :paid { :exposed } else { :locked }
+  crossed.access = if kind == :exposed { :free } else { :paid }
+  start = size_of(master[..crossed.source else panic("each line is from the master")])
+  line = Span(start, start + crossed.text.char_count())
+
+  result = audit_of(file_of(master, 99), file_of(store, 99))
+  for at in line.start..line.end {
+    is_own_wording = not (openings + endings).join("").contains("{result.master.letters[at].char}")
+    if is_own_wording and result.statuses[at] == :present {
+      expect result.findings.any(
+        finding => finding.kind == kind and finding.master?.has(at) == true
+      )
+    }
+  }
+}
+
+test "a paywall that's cut anywhere in dialogue is found, to the character" (seed: u32) {
+  var rng = random.new(seed)
+  master = around_paywall(3, edit rng)
+  text = master.flat_map(line => line.text.char_list().map(char => "{char}"))
+  right = size_of(master[..4])
+  wall = right + if rng.chance(0.7) { rng.between(-3, 3) } else { rng.between(-80, 80) }
+
+  result = audit_of(file_of(master, 99), free(text[..wall].join("")) + paid(text[wall..].join("")))
+  between = Span(min(wall, right), max(wall, right))
+  kind: Kind = if wall > right { :exposed } else { :locked }
+  expect result.findings
+    == if wall == right { [] } else { [Finding { kind, master: between, store: between }] }
 }
