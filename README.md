@@ -42,6 +42,8 @@ It takes at least 30 matching characters, close together and in order, or 120 if
 
 A short line that's matched but out of order is misplaced, by the usual rule of the least text that would have to move. So if two short lines change places, the shorter is misplaced, and the chapter map lists each in the store's order. A moved line that isn't matched is missing and added, or altered if it stands in for another short line. A stretch in the map runs across a short line that the store simply dropped.
 
+Altered text is exposed or locked too, if it has kept 30 characters and a third of its length. Other altered text may be a different line altogether, so it's only part of such a finding as a small edit inside it.
+
 Lines open and close alike, so a quotation mark or a stock phrase may be matched across the paywall by chance, beside lines that were moved or dropped. That isn't reported as exposed or locked. A paywall that has simply moved is found to the character, even if that's a quotation mark.
 
 Where an edit falls right beside a cut, and the same words are on both sides of that cut, those few words may be matched to the wrong side.

@@ -6,6 +6,7 @@ import ./chapter_map
 import ./editions { Edition }
 import ./equivalents { Equivalents }
 import ./findings { Finding }
+import ./gaps
 import ./ledger { Status, Totals }
 import ./links { Link }
 import ./notices { Notices }
@@ -50,7 +51,7 @@ fn Inputs.skip_notices(edit self, master_keys: [Char]) -> Size {
 fn Inputs.check_paywall(self, texts: Texts, breaks: [Break], links: [Link]) -> List<Finding> {
   intended = @master.access()
   sides = stretches.of(intended)
-  paywall.crossings(intended, @store.access(), links)
+  paywall.crossings(intended, @store.access(), gaps.unchanged(texts, links))
     .filter(crossing => not chance.explains(crossing, texts, breaks, sides))
     .map(crossing => crossing.finding())
 }

@@ -447,3 +447,46 @@ test "wording that's on both sides is a leak from 120 characters, wherever it is
     expect result.findings.any(finding => finding.kind == :exposed) == (size == 120)
   }
 }
+
+// Changes every third character, so that no four in a row are left.
+fn reworded(start: Int, end: Int) -> Text {
+  var text = ""
+  for at in start..end {
+    text.add(if (at - start) % 3 == 0 { "改" } else { story(at, at + 1) })
+  }
+
+  text
+}
+
+test "a paragraph that's reworded throughout is reported on the wrong side of the paywall" {
+  (before, edited, after) = (story(0, 100), reworded(100, 161), story(161, 300))
+  late = free(story(0, 161)) + paid(after)
+  early = free(before) + paid(story(100, 300))
+  expect audit_of(early, free(before + edited) + paid(after)).brief()
+    == ["exposed 101..160 101..160", "altered 100..161 100..161"]
+  expect audit_of(late, free(before) + paid(edited + after)).brief()
+    == ["locked 101..160 101..160", "altered 100..161 100..161"]
+  expect audit_of(early, free(before + edited + after)).brief()
+    == ["exposed 101..300 101..300", "altered 100..161 100..161"]
+  expect audit_of(early, free(before) + paid(edited + after)).brief()
+    == ["altered 100..161 100..161"]
+}
+
+test "it takes 30 shared characters for a rewording to cross the paywall" {
+  master = free(story(0, 100)) + paid(story(100, 300))
+  expect audit_of(master, free(story(0, 100) + reworded(100, 146)) + paid(story(146, 300))).brief()
+    == ["exposed 101..145 101..145", "altered 100..146 100..146"]
+  expect audit_of(master, free(story(0, 100) + reworded(100, 144) + "改") + paid(story(145, 300)))
+      .brief()
+    == ["altered 100..145 100..145"]
+}
+
+test "a rewording that runs across the paywall is reported only where it has changed sides" {
+  master = free(story(0, 100)) + paid(story(100, 300))
+  expect audit_of(
+    master,
+    free(story(0, 70) + reworded(70, 100)) + paid(reworded(100, 131) + story(131, 300)),
+  ).brief() == ["altered 70..131 70..131"]
+  expect audit_of(master, free(story(0, 70) + reworded(70, 131)) + paid(story(131, 300))).brief()
+    == ["exposed 101..130 101..130", "altered 70..131 70..131"]
+}

@@ -105,3 +105,18 @@ pub fn fill(texts: Texts, anchors: [Run]) -> List<Link> {
 
   found
 }
+
+// Returns the characters that an altered link has kept, if there are enough of them to be a match.
+// Otherwise its two sides may be different lines altogether.
+fn kept_by(texts: Texts, link: Link) -> List<Link> {
+  if min(link.master.size(), link.store.size()) < min_match { return [] }
+  shared = shared_runs(texts, link.master, link.store)
+  size = shared.sum(run => run.size)
+  if size < min_match or not is_rewording(link.master, link.store, size) { return [] }
+  shared.map(run => Link.of_run(run))
+}
+
+// Returns all the text that's matched character for character, including inside a long rewording.
+pub fn unchanged(texts: Texts, links: [Link]) -> List<Link> {
+  links.flat_map(link => if link.wording == :same { [link] } else { kept_by(texts, link) })
+}
