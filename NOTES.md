@@ -2,7 +2,6 @@
 
 ## Open questions
 - Should a real repeat be split around a short line that only one of its copies has? It's one finding, which runs across that line, so deleting the reported copy could lose the line.
-- If the master itself has the same 120 characters or more twice, and the store moves one of them away from the text around it, is that "a part of my master twice"? It may be matched to the other one, and then shows as repeated and missing.
 
 ## Rules that must always hold
 1. Every character of my master is counted exactly once, as present, altered or missing.
@@ -28,6 +27,7 @@
 - If the store has a character twice, the better copy gives its status. Altered wording is reported in every copy, but text is missing only if no copy has it.
 - Of two copies, the one in the shorter passage is the repeat. Where a chapter starts by going back over the last one's end, the second is.
 - Text that's matched twice, but is under 120 characters and has no eight in a row that the master uses only once, may be chance. It's a repeat only if no unmatched store text is beside it, and the master's unmatched text lacks one of its characters. Otherwise only one copy is matched.
+- If the master has a passage twice, the store has it twice only if it has more copies than the master. A spare copy is matched to the master's unmatched one, or is added if that's under 120 characters. But one that's part of a longer repeat, with 30 characters that the master uses only once, stays in that repeat.
 - Misplaced passages are the least text that would have to move to put the rest in order.
 - A passage, and a stretch of the chapter map, runs across under 30 characters that this copy dropped, but ends at any that are matched out of order.
 - Stock wording may be matched across the paywall by chance. So there's no paywall finding if its matched text is under 120 characters, and each sentence of that is only punctuation, or is also within 500 characters past the master's paywall, on the side where the store has it. It's still reported if the store reads exactly as the master does there, and for 30 characters on each side.

@@ -46,6 +46,8 @@ Altered text is exposed or locked too, if it has kept 30 characters and a third 
 
 Lines open and close alike, so a quotation mark or a stock phrase may be matched across the paywall by chance, beside lines that were moved or dropped. That isn't reported as exposed or locked. A paywall that has simply moved is found to the character, even if that's a quotation mark.
 
+If the master itself has a passage twice, so can the store, and a copy that was moved is misplaced and not repeated.
+
 Where an edit falls right beside a cut, and the same words are on both sides of that cut, those few words may be matched to the wrong side.
 
 A novel of 5 million characters takes about a second. Memory is about 50 bytes for each master character.

@@ -9,6 +9,7 @@ import ./runs { Texts }
 import ./seams
 import ./seeds { Index }
 import ./spares
+import ./twins
 
 // Matching is a search with many rules of thumb, so its answer is checked against the texts.
 pub fn align(texts: Texts, master_breaks: [Break]) -> List<Link> {
@@ -17,7 +18,8 @@ pub fn align(texts: Texts, master_breaks: [Break]) -> List<Link> {
   index = Index(texts.master)
   var matches = edges.extend(texts, anchors.find(texts, index))
   seams.settle(edit matches, texts, master_breaks)
-  trimmed = overhangs.trim(matches, texts, master_breaks)
+  trimmed =
+    overhangs.trim(twins.separate(matches, texts, index, master_breaks), texts, master_breaks)
   found = gaps.fill(texts, spares.release(trimmed, texts, index, master_breaks))
   if not are_sound(found, texts) { panic("the alignment doesn't agree with the texts") }
   found

@@ -78,15 +78,24 @@ fn chains_of(texts: Texts, index: Index) -> List<Chain> {
   chains
 }
 
-// Returns the runs that are part of an established match, in the store's order.
-pub fn find(texts: Texts, index: Index) -> List<Run> {
+fn runs_of(texts: Texts, index: Index, is_kept: fn(Chain) -> Bool) -> List<Run> {
   var anchors = List<Run>()
   for chain in chains_of(texts, index) {
-    if not chain.is_established() { continue }
+    if not is_kept(chain) { continue }
     for run in chain.runs {
       anchors.push(fit_after(texts, anchors.last() else Run { master: 0, store: 0, size: 0 }, run))
     }
   }
 
   anchors
+}
+
+// Returns the runs that are part of an established match, in the store's order.
+pub fn find(texts: Texts, index: Index) -> List<Run> {
+  runs_of(texts, index, chain => chain.is_established())
+}
+
+// Also returns those that would be a match if the master used their wording only once.
+pub fn find_even_if_stock(texts: Texts, index: Index) -> List<Run> {
+  runs_of(texts, index, chain => chain.matched >= min_match)
 }

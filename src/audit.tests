@@ -490,3 +490,41 @@ test "a rewording that runs across the paywall is reported only where it has cha
   expect audit_of(master, free(story(0, 70) + reworded(70, 131)) + paid(story(131, 300))).brief()
     == ["exposed 101..130 101..130", "altered 70..131 70..131"]
 }
+
+// Returns two poems, with 100 other characters on each side of each.
+fn with_poems(first: Str, second: Str) -> Text {
+  story(0, 100) + first + story(100, 200) + second + story(200, 300)
+}
+
+test "a passage that the master has twice isn't a repeat if the store moves one of them" {
+  poem = story(500, 650)
+  master = with_poems(poem, poem)
+  expect compare(master, story(0, 30) + poem + with_poems(poem, "").trim_prefix(story(0, 30)))
+    == ["misplaced 350..500 30..180"]
+  expect compare(master, story(0, 170) + poem + story(170, 200) + poem + story(200, 300))
+    == ["misplaced 250..320 100..170"]
+
+  // Here both copies have some of the text around the first.
+  expect compare(master, story(0, 100) + poem + story(200, 300) + poem + story(100, 200))
+    == ["misplaced 500..600 250..350", "misplaced 250..350 500..600"]
+}
+
+test "a passage that the master has twice is a repeat if the store has it three times" {
+  poem = story(500, 650)
+  expect compare(with_poems(poem, poem), with_poems(poem, poem) + poem)
+    == ["repeated 100..250 600..750"]
+}
+
+test "twins that differ a little are told apart, even if one is in the other's place" {
+  first = story(500, 750)
+  second =
+    first.replace(story(540, 541), "").replace(story(600, 601), "").replace(story(700, 701), "")
+  expect compare(with_poems(first, second), with_poems(second, "") + first)
+    == ["misplaced 350..450 347..447", "misplaced 100..350 547..797"]
+}
+
+test "a real repeat isn't split around wording that a lost chapter also has" {
+  chapter = story(0, 100) + story(500, 650) + story(100, 200)
+  expect compare(chapter + story(200, 250) + story(500, 650), chapter + chapter)
+    == ["missing 350..550 350..350", "repeated 0..350 350..700"]
+}

@@ -13,6 +13,10 @@ pub fn Coverage.new(master_size: Size, matched: [Run]) -> Coverage {
 
 pub fn Coverage.at(self, position: Size) -> Int { @copies[position] }
 
+pub fn Coverage.has_any(self, span: Span) -> Bool {
+  @copies[span.start..span.end].any(count => count > 0)
+}
+
 // Returns the stretches whose characters' counts all pass a test.
 pub fn Coverage.spans_where(self, passes: fn(u32) -> Bool) -> List<Span> {
   stretches.of(@copies.map(passes)).filter(stretch => stretch.value).map(stretch => stretch.span)

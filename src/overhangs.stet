@@ -31,22 +31,6 @@ fn overhang(edge: Size, end: End, breaks: [Break], matched: Coverage) -> Size {
   if is_rest_of_chapter_missing or could_be_chance { size } else { 0 }
 }
 
-fn are_close(run: Run, next: Run) -> Bool {
-  0 <= next.master - run.master_end() < min_match and next.store - run.store_end() < min_match
-}
-
-// Returns the parts of the runs that are between two positions in the master.
-fn clip(group: [Run], start: Int, end: Int) -> List<Run> {
-  group.filter_map(run => {
-    (from, to) = (max(run.master, start), min(run.master_end(), end))
-    if from < to {
-      Run { master: from, store: run.store + from - run.master, size: to - from }
-    } else {
-      none
-    }
-  })
-}
-
 // Trims a group of close anchors at each end that has unmatched text beside it in the store. `room`
 // is the part of the store between the neighboring groups.
 fn trim_group(group: [Run], room: Span, breaks: [Break], edit matched: Coverage) -> List<Run> {
@@ -57,7 +41,7 @@ fn trim_group(group: [Run], room: Span, breaks: [Break], edit matched: Coverage)
   if start == first.master and end == last.master_end() { return group }
 
   // A short match across two chapters needs both of its halves.
-  trimmed = clip(group, start, end)
+  trimmed = runs.clip(group, start, end)
   if trimmed.sum(run => run.size) < min_match { return group }
   for run in group { matched.remove(run.master_span()) }
   for run in trimmed { matched.add(run.master_span()) }
@@ -65,15 +49,14 @@ fn trim_group(group: [Run], room: Span, breaks: [Break], edit matched: Coverage)
 }
 
 pub fn trim(anchors: [Run], texts: Texts, breaks: [Break]) -> List<Run> {
-  var kept = List<Run>(), matched = Coverage(texts.master.size, anchors), start = 0
-  for end in 1..=anchors.size {
-    if end < anchors.size and are_close(anchors[end - 1], anchors[end]) { continue }
+  var kept = List<Run>(), matched = Coverage(texts.master.size, anchors)
+  groups = runs.groups(anchors)
+  for at, group in groups {
     room = Span(
-      anchors.get(start - 1)?.store_end() else 0,
-      anchors.get(end)?.store else texts.store.size,
+      groups.get(at - 1)?.last()?.store_end() else 0,
+      groups.get(at + 1)?.first()?.store else texts.store.size,
     )
-    kept.append(trim_group(anchors[start..end], room, breaks, edit matched))
-    start = end
+    kept.append(trim_group(group, room, breaks, edit matched))
   }
 
   kept

@@ -31,6 +31,34 @@ pub fn Run.move_start(self, by: Int) -> Run {
   Run { master: @master + by, store: @store + by, size: @size - by }
 }
 
+fn are_close(run: Run, next: Run) -> Bool {
+  0 <= next.master - run.master_end() < min_match and next.store - run.store_end() < min_match
+}
+
+// Cuts the runs into groups whose members are close together, and in order in both texts.
+pub fn groups(all: [Run]) -> List<[Run]> {
+  var found = List<[Run]>(), start = 0
+  for end in 1..=all.size {
+    if end < all.size and are_close(all[end - 1], all[end]) { continue }
+    found.push(all[start..end])
+    start = end
+  }
+
+  found
+}
+
+// Returns the parts of the runs that are between two positions in the master.
+pub fn clip(group: [Run], start: Int, end: Int) -> List<Run> {
+  group.filter_map(run => {
+    (from, to) = (max(run.master, start), min(run.master_end(), end))
+    if from < to {
+      Run { master: from, store: run.store + from - run.master, size: to - from }
+    } else {
+      none
+    }
+  })
+}
+
 // Returns how many of the characters before a run also agree, counting at most `limit`.
 pub fn Texts.agreement_before(self, run: Run, limit: Size) -> Size {
   @store[..run.store].last_items(limit).common_suffix(@master[..run.master]).size

@@ -126,10 +126,14 @@ fn close_holes(
 }
 
 // `breaks` are the master's. The store's own are never consulted, so moving them changes nothing.
-pub fn settle(edit anchors: [Run], texts: Texts, breaks: [Break]) {
+pub fn move_to_breaks(edit anchors: [Run], texts: Texts, breaks: [Break]) {
   for at in 1..anchors.size {
     set_seam(edit anchors, at, seam_at(anchors, at).at_strongest_break(texts, breaks))
   }
+}
+
+pub fn settle(edit anchors: [Run], texts: Texts, breaks: [Break]) {
+  move_to_breaks(edit anchors, texts, breaks)
 
   // One repair can make another possible. Each leaves one character fewer unmatched, so this ends.
   var matched = Coverage(texts.master.size, anchors)

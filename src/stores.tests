@@ -352,3 +352,67 @@ test "a paywall that's cut anywhere in dialogue is found, to the character" (see
   expect result.findings
     == if wall == right { [] } else { [Finding { kind, master: between, store: between }] }
 }
+
+// Returns paragraphs in any order, of which the master has one twice and another three times.
+fn with_twins(min_size: Int, edit rng: Rng) -> List<Line> {
+  first = prose(rng.between(min_size, 200), edit rng)
+  second = prose(rng.between(min_size, 200), edit rng)
+  var texts = [first, first, second, second, second] + List.filled_by(6, _ => paragraph(edit rng))
+  rng.shuffle(edit texts)
+  texts.map(text => Line { text, source: none, access: :free })
+}
+
+fn expect_only_misplaced_twins(seed: u32) {
+  var rng = random.new(seed)
+  master = with_twins(120, edit rng)
+  var store = copy master
+  rng.shuffle(edit store)
+
+  result = audit_of(file_of(master, 3), file_of(store, 4))
+  expect result.findings.filter(finding => finding.kind != :misplaced) == []
+  expect_nothing_twice(result)
+}
+
+test "long twins are only misplaced, however they're shuffled" (seed: u32) {
+  expect_only_misplaced_twins(seed)
+}
+
+test "two spare copies in a row are parted where their paragraphs end" {
+  expect_only_misplaced_twins(262149)
+}
+
+fn expect_no_repeated_twins(seed: u32) {
+  var rng = random.new(seed)
+  master = with_twins(20, edit rng)
+  var store = copy master
+  for _ in 0..3 { disorder(edit store, edit rng) }
+  if rng.chance(0.3) { damage(edit store, :lose, edit rng) }
+  for _ in 0..rng.below(3) {
+    edit line = store[rng.below(store.size)]
+    censored = rng.between(5, 50)
+    line.text = line.text.replace(story(censored, censored + 1), "改")
+  }
+
+  expect_nothing_twice(audit_of(file_of(master, 3), file_of(store, 4)))
+}
+
+test "twins of any size are never repeats, however they're moved, lost or edited" (seed: u32) {
+  expect_no_repeated_twins(seed)
+}
+
+test "a spare copy isn't a repeat if its twin is left over in two halves" {
+  expect_no_repeated_twins(3145731413)
+}
+
+test "one twin more than the master has is a repeat of just that size" (seed: u32) {
+  var rng = random.new(seed)
+  master = with_twins(120, edit rng)
+  twins = master.filter(line => master.count(other => other.text == line.text) > 1)
+  extra = twins[rng.below(twins.size)]
+  var store = master + [extra]
+  disorder(edit store, edit rng)
+
+  result = audit_of(file_of(master, 3), file_of(store, 4))
+  expect result.size_of(:repeated) == extra.text.char_count()
+  expect result.statuses.all(status => status == :present)
+}

@@ -81,6 +81,14 @@ report = check("swapped short lines", book(ordered, 2500, "paid"), book(swapped,
 assert {finding["kind"] for finding in report["findings"]} == {"misplaced"}
 assert len(report["findings"]) == len(lines)
 
+# The author ends every chapter with one of three poems, and the store has each in mid-chapter.
+poems = [prose(150) for _ in range(3)]
+bodies = [(body, rng.choice(poems)) for body in chapters[:len(text) // 1000]]
+ended = "".join(body[:850] + poem for body, poem in bodies)
+moved = "".join(body[:400] + poem + body[400:850] for (body, _), (_, poem) in zip(bodies, reversed(bodies)))
+report = check("the same poems all through", book(ended, 1000, "paid"), book(moved, 1700, "paid"))
+assert {finding["kind"] for finding in report["findings"]} == {"misplaced"}
+
 laughter = "哈" * len(text)
 report = check("one character over and over", book(laughter, 2500, "free"), book(("哈" * 9 + "啊") * (len(text) // 10), 1700, "free"))
 assert sum(report["totals"].values()) == len(laughter)

@@ -1,0 +1,165 @@
+// Where the master has a passage twice, gives each of the store's copies a twin of its own.
+//
+// A copy that was moved away from its context matches either twin. If it takes the one that another
+// copy has, the passage looks repeated, and its own twin looks lost. So spare copies are matched
+// again, against just the master text that's left over.
+import ./anchors { min_recurring_match }
+import ./book { Break }
+import ./coverage { Coverage }
+import ./runs { Run, Texts, min_match }
+import ./seams
+import ./seeds { Index, seed_size }
+import ./span { Span }
+import ./stretches
+
+// Copies that chose the same twin try again in the next round. Most are settled each time, so this
+// limit only keeps a hostile store from taking quadratic time.
+const max_rounds = 32
+
+// Which of two matches keeps the master text that both have.
+table Keeper | sign: Int {
+  longer     | -1
+  shorter    | 1
+}
+
+// Store text whose master text another match keeps. `whole` is the match that it's part of.
+type Spare { store: Span, whole: Span }
+
+fn master_of(group: [Run]) -> Span { Span(group[0].master, group[group.size - 1].master_end()) }
+
+fn store_of(group: [Run]) -> Span { Span(group[0].store, group[group.size - 1].store_end()) }
+
+// Whether the master has a match's length of this wording only once, so that it has no twin.
+// Wording across a break doesn't count, as any ending can meet any opening there.
+fn is_distinctive(spare: [Run], index: Index, breaks: [Break]) -> Bool {
+  var count = 0, counted_to = 0
+  for run in spare {
+    for at in run.master..=run.master_end() - seed_size {
+      if breaks[at + 1..at + seed_size].all(kind => kind == :unbroken) and index.is_unique(at) {
+        count += at + seed_size - max(at, counted_to)
+        counted_to = at + seed_size
+        if count >= min_match { return true }
+      }
+    }
+  }
+
+  false
+}
+
+// Returns the spare copies that could have a twin, in the store's order.
+fn spares_of(
+  matches: [Run],
+  keeper: Keeper,
+  master_size: Size,
+  index: Index,
+  breaks: [Break],
+) -> List<Spare> {
+  var spares = List<Spare>(), is_taken = List.filled(master_size, false)
+  for group in runs.groups(matches).sorted_by(group => keeper.sign * master_of(group).size()) {
+    whole = master_of(group)
+    for stretch in stretches.of(is_taken[whole.start..whole.end]) {
+      if not stretch.value or stretch.span.size() < min_match { continue }
+      taken = stretch.span.shift(whole.start)
+      spare = runs.clip(group, taken.start, taken.end)
+      if not is_distinctive(spare, index, breaks) {
+        spares.push(Spare { store: store_of(spare), whole: store_of(group) })
+      }
+    }
+
+    is_taken[whole.start..whole.end].fill(true)
+  }
+
+  spares.sorted_by(spare => spare.store.start)
+}
+
+// Parts of a text, one after another. `origins` has each character's position in that text.
+type Cuttings { text: List<Char>, origins: List<u32> }
+
+// The separator has to be in neither of the texts that are compared, so that no run crosses it.
+fn Cuttings.new(text: [Char], spans: [Span], separator: Char) -> Cuttings {
+  var cuttings = Cuttings { text: [], origins: [] }
+  for span in spans {
+    for at in span.start..=span.end {
+      cuttings.text.push(if at < span.end { text[at] } else { separator })
+      cuttings.origins.push(u32(at))
+    }
+  }
+
+  cuttings
+}
+
+// Returns the runs that the spares share with the master's unmatched text, in the store's order.
+fn match_again(spares: [Spare], texts: Texts, breaks: [Break], matched: Coverage) -> List<Run> {
+  holes = matched.spans_where(count => count == 0).filter(hole => hole.size() >= min_match)
+  master = Cuttings(texts.master, holes, '\n')
+  store = Cuttings(texts.store, spares.map(spare => spare.store), ' ')
+  left_over = Texts { master: master.text, store: store.text }
+  var found = anchors.find_even_if_stock(left_over, Index(master.text))
+  seams.move_to_breaks(edit found, left_over, master.origins.map(at => breaks[at]))
+  found.map(run => Run {
+    ..run,
+    master: master.origins[run.master],
+    store: store.origins[run.store],
+  })
+}
+
+// Returns `span`, stretched to each end of `whole` that it's within a stock phrase of.
+fn snap(span: Span, whole: Span) -> Span {
+  Span(
+    if span.start - whole.start < min_match { whole.start } else { span.start },
+    if whole.end - span.end < min_match { whole.end } else { span.end },
+  )
+}
+
+// Returns the parts of the matches whose store text hasn't been released.
+fn without(matches: [Run], is_released: [Bool]) -> List<Run> {
+  matches.flat_map(run => {
+    kept = stretches.of(is_released[run.store..run.store_end()]).filter(part => not part.value)
+    kept.map(part => Run { ..run.move_start(part.span.start), size: part.span.size() })
+  })
+}
+
+// Returns the matches with some spares moved to their twins, or none if no spare has one.
+fn move_spares(
+  matches: [Run],
+  keeper: Keeper,
+  texts: Texts,
+  index: Index,
+  breaks: [Break],
+) -> List<Run>? {
+  spares = spares_of(matches, keeper, texts.master.size, index, breaks)
+  if spares.is_empty() { return none }
+
+  var matched = Coverage(texts.master.size, matches), moved = List<Run>()
+  var is_released = List.filled(texts.store.size, false)
+  found = match_again(spares, texts, breaks, matched)
+  for spare in spares {
+    start = found.partition_point(run => run.store < spare.store.start)
+    end = found.partition_point(run => run.store < spare.store.end)
+    for twin in runs.groups(found[start..end]) {
+      size = twin.sum(run => run.size)
+      if size < min_match or twin.any(run => matched.has_any(run.master_span())) { continue }
+      for run in twin { matched.add(run.master_span()) }
+      released = snap(store_of(twin), spare.whole)
+      is_released[released.start..released.end].fill(true)
+
+      // A twin that's too short to be a match still explains why the store has this wording again.
+      if size >= min_recurring_match { moved.extend(twin) }
+    }
+  }
+
+  if not is_released.has(true) { return none }
+  (moved + without(matches, is_released)).sorted_by(run => run.store)
+}
+
+// Returns the matches in the store's order.
+pub fn separate(take matches: List<Run>, texts: Texts, index: Index, breaks: [Break]) -> List<Run> {
+  for _ in 0..max_rounds {
+    // The longer match has the context. But if the twins differ a little, it may be the wrong one.
+    matches = move_spares(matches, :longer, texts, index, breaks)
+      else move_spares(matches, :shorter, texts, index, breaks)
+      else break
+  }
+
+  matches
+}
