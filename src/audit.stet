@@ -1,18 +1,16 @@
 // Checks one store's export against the master.
 import ./align
-import ./book { Book, Break }
-import ./chance
+import ./book { Book }
 import ./chapter_map
 import ./editions { Edition }
 import ./equivalents { Equivalents }
 import ./findings { Finding }
 import ./gaps
+import ./leaks
 import ./ledger { Status, Totals }
-import ./links { Link }
 import ./notices { Notices }
 import ./order
 import ./passages
-import ./paywall
 import ./runs { Texts }
 import ./span { Span }
 import ./stretches { Stretch }
@@ -48,14 +46,6 @@ fn Inputs.skip_notices(edit self, master_keys: [Char]) -> Size {
   inserted.size
 }
 
-fn Inputs.check_paywall(self, texts: Texts, breaks: [Break], links: [Link]) -> List<Finding> {
-  intended = @master.access()
-  sides = stretches.of(intended)
-  paywall.crossings(intended, @store.access(), gaps.unchanged(texts, links))
-    .filter(crossing => not chance.explains(crossing, texts, breaks, sides))
-    .map(crossing => crossing.finding())
-}
-
 fn Inputs.compare_with_earlier(self, store_keys: [Char], edit found: List<Finding>) {
   earlier = @earlier.map(edition => Edition(edition, store_keys, @equivalents))
   for edit finding in found {
@@ -76,7 +66,8 @@ pub fn run(take inputs: Inputs) -> Audit {
   statuses = ledger.statuses(master_keys.size, links)
   accounts = stretches.of(statuses)
 
-  var found = inputs.check_paywall(texts, breaks, links)
+  pairs = gaps.unchanged(texts, links)
+  var found = leaks.find(texts, breaks, inputs.master.access(), inputs.store.access(), pairs)
   found.append(findings.missing(accounts, links))
   found.append(findings.altered(links))
   found.append(findings.added(store_keys.size, links))

@@ -6,6 +6,7 @@
 import unicode
 import ./anchors { min_recurring_match }
 import ./book { Access, Break }
+import ./links { Link }
 import ./paywall { Crossing }
 import ./runs { Texts, min_match }
 import ./span { Span }
@@ -27,8 +28,15 @@ fn is_in_place(crossing: Crossing, texts: Texts) -> Bool {
   texts.master[master - before..master + after] == texts.store[store - before..store + after]
 }
 
-// Returns the master's nearest text on the side where the store has the crossing.
+// Returns the master's nearest text on the side where the store has the crossing. `sides` are its
+// free and paid stretches.
 fn other_side(crossing: Crossing, sides: [Stretch<Access>]) -> List<Span> {
+  claim every place in result {
+    any side in sides {
+      side.value != crossing.intended and side.span.contains(place)
+    }
+  }
+
   at = sides.partition_point(side => side.span.end <= crossing.master.start)
   var near = List<Span>()
   if sides.get(at - 1) is some(side) and side.value != crossing.intended {
@@ -42,20 +50,94 @@ fn other_side(crossing: Crossing, sides: [Stretch<Access>]) -> List<Span> {
   near
 }
 
-// Whether a phrase is only punctuation, or is also in one of the places.
-fn is_stock(master: [Char], phrase: Span, places: [Span]) -> Bool {
-  wording = master[phrase.start..phrase.end]
-  wording.all(char => unicode.is_punctuation_or_symbol(char)) or places.any(place => {
-    any at in place.start..place.end - wording.size + 1 { master[at..at + wording.size] == wording }
-  })
+spec fn is_punctuation(master: [Char], phrase: Span) -> Bool {
+  every at in phrase.start..phrase.end {
+    master.get(at) is some(char) and unicode.is_punctuation_or_symbol(char)
+  }
+}
+
+// Whether the master has a phrase again at `start`.
+spec fn recurs_at(master: [Char], phrase: Span, start: Int) -> Bool {
+  every at in phrase.start..phrase.end { master.get(at - phrase.start + start) == master.get(at) }
+}
+
+spec fn is_in(master: [Char], phrase: Span, places: [Span]) -> Bool {
+  any place in places {
+    any start in place.start..place.end - phrase.size() + 1 { recurs_at(master, phrase, start) }
+  }
+}
+
+spec fn is_unbroken(breaks: [Break], phrase: Span) -> Bool {
+  phrase.start < phrase.end
+    and every at in phrase.start + 1..phrase.end { breaks.get(at) == :unbroken }
+}
+
+spec fn is_across_paywall(master: [Char], access: [Access], phrase: Span) -> Bool {
+  any start in 0..access.size - phrase.size() + 1 {
+    recurs_at(master, phrase, start)
+      and every at in start..start + phrase.size() { access.get(at) != access.get(phrase.start) }
+  }
+}
+
+// Whether some of the master is a short stock phrase, which gives nothing away: each sentence in it
+// is only punctuation, or is also in the master on the other side of the paywall.
+pub spec fn is_stock(master: [Char], breaks: [Break], access: [Access], text: Span) -> Bool {
+  text.size() < 120 and every phrase: Span {
+    if text.contains(phrase) and is_unbroken(breaks, phrase) {
+      is_punctuation(master, phrase) or is_across_paywall(master, access, phrase)
+    }
+  }
+}
+
+// Whether a sentence is only punctuation, or is also in one of the places.
+fn is_explained(master: [Char], sentence: Span, places: [Span]) -> Bool {
+  claim if result {
+    every phrase: Span {
+      if sentence.contains(phrase) {
+        is_punctuation(master, phrase) or is_in(master, phrase, places)
+      }
+    }
+  }
+
+  wording = master[sentence.start..sentence.end]
+  if wording.all(char => unicode.is_punctuation_or_symbol(char)) { return true }
+  for place in places {
+    for at in place.start..place.end - wording.size + 1 {
+      if master[at..at + wording.size] != wording { continue }
+      prove every phrase: Span {
+        if sentence.contains(phrase) { is_in(master, phrase, places) }
+      } by {
+        prove recurs_at(master, phrase, at + phrase.start - sentence.start)
+      }
+
+      return true
+    }
+  }
+
+  false
 }
 
 // A part is judged a sentence at a time, as any stock ending can meet any stock opening.
-fn is_all_stock(master: [Char], breaks: [Break], part: Span, places: [Span]) -> Bool {
+fn is_all_explained(master: [Char], breaks: [Break], part: Span, places: [Span]) -> Bool {
+  claim if result {
+    every phrase: Span {
+      if part.contains(phrase) and is_unbroken(breaks, phrase) {
+        is_punctuation(master, phrase) or is_in(master, phrase, places)
+      }
+    }
+  }
+
   var start = part.start
-  for end in part.start + 1..part.end + 1 {
-    if end < part.end and breaks[end] == :unbroken { continue }
-    if not is_stock(master, Span(start, end), places) { return false }
+  while start < part.end {
+    invariant every phrase: Span {
+      if part.contains(phrase) and is_unbroken(breaks, phrase) and phrase.start < start {
+        is_punctuation(master, phrase) or is_in(master, phrase, places)
+      }
+    }
+
+    var end = start + 1
+    while end < part.end and breaks[end] == :unbroken { end += 1 }
+    if not is_explained(master, Span(start, end), places) { return false }
     start = end
   }
 
@@ -63,15 +145,60 @@ fn is_all_stock(master: [Char], breaks: [Break], part: Span, places: [Span]) -> 
 }
 
 // Whether a crossing is only punctuation, and wording that the master also has on the side where
-// the store has it. `sides` are the master's free and paid stretches.
-pub fn explains(
+// the store has it.
+fn is_chance(
   crossing: Crossing,
   texts: Texts,
   breaks: [Break],
   sides: [Stretch<Access>],
+  access: ProofOnly<[Access]>,
 ) -> Bool {
+  proved require every side in sides { paywall.is_all(access, side.span, side.value) }
+  proved require paywall.is_all(access, crossing.master, crossing.intended)
+  claim if result {
+    every piece: Link {
+      if crossing.has(piece) { is_stock(texts.master, breaks, access, piece.master) }
+    }
+  }
+
   if crossing.matched.sum(part => part.size()) >= min_recurring_match { return false }
   if is_in_place(crossing, texts) { return false }
   places = other_side(crossing, sides)
-  crossing.matched.all(part => is_all_stock(texts.master, breaks, part, places))
+  prove every part in crossing.matched { part.size() < 120 }
+  prove every phrase: Span {
+    if crossing.master.contains(phrase)
+        and phrase.start < phrase.end
+        and is_in(texts.master, phrase, places) {
+      is_across_paywall(texts.master, access, phrase)
+    }
+  }
+
+  crossing.matched.all(part => is_all_explained(texts.master, breaks, part, places))
+}
+
+// Returns the crossings that chance doesn't explain. `breaks` and `access` are the master's.
+pub fn rule_out(
+  crossings: [Crossing],
+  texts: Texts,
+  breaks: [Break],
+  access: [Access],
+) -> List<Crossing> {
+  proved require every crossing in crossings {
+    paywall.is_all(access, crossing.master, crossing.intended)
+  }
+
+  claim every crossing in result { crossings.has(crossing) }
+  claim every crossing in crossings {
+    result.has(crossing) or every piece: Link {
+      if crossing.has(piece) { is_stock(texts.master, breaks, access, piece.master) }
+    }
+  }
+
+  sides = stretches.of(access)
+  var real = List<Crossing>()
+  for crossing in crossings {
+    if not is_chance(crossing, texts, breaks, sides, proof_only(access)) { real.push(crossing) }
+  }
+
+  real
 }

@@ -21,6 +21,13 @@ pub data Finding { kind: Kind, master: Span?, store: Span, is_outdated: Bool = f
 // The size of the text that it's about, in the master if it's there.
 pub fn Finding.size(self) -> Size { (@master else @store).size() }
 
+pub spec fn Finding.covers(self, kind: Kind, text: Link) -> Bool {
+  @kind == kind
+    and @master is some(span)
+    and span.contains(text.master)
+    and @store.contains(text.store)
+}
+
 pub fn missing(ledger: [Stretch<Status>], links: [Link]) -> List<Finding> {
   var store_ends = Map<Size, Size>()
   store_ends[0] = 0

@@ -109,14 +109,33 @@ pub fn fill(texts: Texts, anchors: [Run]) -> List<Link> {
 // Returns the characters that an altered link has kept, if there are enough of them to be a match.
 // Otherwise its two sides may be different lines altogether.
 fn kept_by(texts: Texts, link: Link) -> List<Link> {
+  claim every pair in result {
+    pair.wording == :same and pair.is_true(texts) and pair.is_within(link)
+  }
+
   if min(link.master.size(), link.store.size()) < min_match { return [] }
   shared = shared_runs(texts, link.master, link.store)
   size = shared.sum(run => run.size)
   if size < min_match or not is_rewording(link.master, link.store, size) { return [] }
-  shared.map(run => Link.of_run(run))
+  kept = shared.map(run => Link.of_run(run))
+  if not kept.all(pair => pair.is_true(texts) and pair.is_within(link)) {
+    panic("the diff doesn't agree with the texts")
+  }
+
+  kept
 }
 
 // Returns all the text that's matched character for character, including inside a long rewording.
 pub fn unchanged(texts: Texts, links: [Link]) -> List<Link> {
+  proved require every link in links { link.is_true(texts) }
+  claim every link in links {
+    if link.wording == :same { result.has(link) }
+  }
+
+  claim every pair in result { pair.wording == :same and pair.is_true(texts) }
+  claim every pair in result {
+    any link in links { pair.is_within(link) }
+  }
+
   links.flat_map(link => if link.wording == :same { [link] } else { kept_by(texts, link) })
 }

@@ -31,6 +31,9 @@ pub fn statuses(master_size: Size, links: [Link]) -> List<Status> {
 
 pub fn totals(statuses: [Status]) -> Totals {
   claim result.present + result.altered + result.missing == statuses.size
+  claim result.present == statuses.count_of(:present)
+  claim result.altered == statuses.count_of(:altered)
+  claim result.missing == statuses.count_of(:missing)
 
   Totals {
     present: statuses.count(status => status == :present),

@@ -10,8 +10,26 @@ pub fn Link.of_run(run: Run) -> Link {
   Link { master: run.master_span(), store: run.store_span(), wording: :same }
 }
 
+// Whether a link pairs these two characters as the same.
+pub spec fn Link.pairs(self, master_at: Int, store_at: Int) -> Bool {
+  @wording == :same
+    and @master.has(master_at)
+    and master_at - @master.start == store_at - @store.start
+}
+
+pub fn Link.is_within(self, whole: Link) -> Bool {
+  whole.master.contains(@master) and whole.store.contains(@store)
+}
+
+// Whether `piece` is one or more of this link's pairs of characters, in a row.
+pub spec fn Link.has_piece(self, piece: Link) -> Bool {
+  @pairs(piece.master.start, piece.store.start)
+    and piece.master.start < piece.master.end <= @master.end
+    and piece.master.size() == piece.store.size()
+}
+
 // Whether a link has text on both sides, and is right about whether that text is the same.
-fn Link.is_true(self, texts: Texts) -> Bool {
+pub fn Link.is_true(self, texts: Texts) -> Bool {
   @master.start < @master.end <= texts.master.size
     and @store.start < @store.end <= texts.store.size
     and (@wording == :same)

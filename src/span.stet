@@ -13,6 +13,8 @@ pub fn Span.is_empty(self) -> Bool { @start == @end }
 
 pub fn Span.has(self, at: Int) -> Bool { @start <= at < @end }
 
+pub fn Span.contains(self, part: Span) -> Bool { @start <= part.start and part.end <= @end }
+
 pub fn Span.shift(self, by: Size) -> Span { Span(@start + by, @end + by) }
 
 // Returns how many characters are in both spans.

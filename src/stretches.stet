@@ -19,6 +19,10 @@ pub fn of<T: Equal + Plain>(values: [T]) -> List<Stretch<T>> {
       and every at in stretch.span.start..stretch.span.end { values[at] == stretch.value }
   }
 
+  claim every stretch in result {
+    stretch.span.end == values.size or values[stretch.span.end] != stretch.value
+  }
+
   var stretches = List<Stretch<T>>(), start = 0
   while start < values.size {
     var end = start + 1
