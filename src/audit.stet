@@ -8,9 +8,11 @@ import ./findings { Finding }
 import ./gaps
 import ./leaks
 import ./ledger { Status, Totals }
+import ./links { Link, are_sound }
 import ./notices { Notices }
 import ./order
 import ./passages
+import ./rules
 import ./runs { Texts }
 import ./span { Span }
 import ./stretches { Stretch }
@@ -27,6 +29,7 @@ pub data Audit {
   master: Book,
   store: Book,  // without its notices
   notice_count: Size,
+  links: List<Link>,
   statuses: List<Status>,
   ledger: List<Stretch<Status>>,
   findings: List<Finding>,
@@ -40,22 +43,68 @@ pub fn Audit.chapter_totals(self, master_chapter: Size) -> Totals {
 
 // Takes the store's notices out of it, and returns how many there were.
 fn Inputs.skip_notices(edit self, master_keys: [Char]) -> Size {
+  claim identical(self, Inputs { ..old self, store: @store })
+  claim @store.chapters == old @store.chapters
+  claim every letter in @store.letters { (old @store.letters).has(letter) }
+
   store_keys = @equivalents.keys(@store.letters)
   inserted = @notices.inserted(Texts { master: master_keys, store: store_keys }, @master.breaks())
   @store.remove(inserted)
   inserted.size
 }
 
-fn Inputs.compare_with_earlier(self, store_keys: [Char], edit found: List<Finding>) {
-  earlier = @earlier.map(edition => Edition(edition, store_keys, @equivalents))
-  for edit finding in found {
-    finding.is_outdated = earlier.any(edition => edition.explains(finding))
+// Marks the findings that an earlier edition explains, adds any leaks of its text, and sorts them.
+fn Inputs.finish(self, store_keys: [Char], found: [Finding]) -> List<Finding> {
+  claim every finding in found { result.any(kept => kept.is_like(finding)) }
+  claim every kept in result {
+    kept.is_old_leak() or found.any(finding => kept.is_like(finding))
   }
 
-  found.append(editions.exposed_revisions(earlier, @store.access(), found))
+  earlier = @earlier.map(edition => Edition(edition, store_keys, @equivalents))
+  marked = found.map(finding => {
+    Finding { ..finding, is_outdated: earlier.any(edition => edition.explains(finding)) }
+  })
+
+  all = marked + editions.exposed_revisions(earlier, @store.access(), found)
+  all.sorted_by(finding => (Int(finding.kind), finding.store.start))
 }
 
 pub fn run(take inputs: Inputs) -> Audit {
+  // The books are the ones that were given, and the store's letters keep their positions.
+  claim result.master == old inputs.master and result.store.chapters == old inputs.store.chapters
+  claim every letter in result.store.letters { (old inputs.store.letters).has(letter) }
+
+  // The links are true of those books, and don't depend on where the store's chapters end.
+  spec same = old inputs.equivalents
+  spec compared = Texts {
+    master: same.keys(result.master.letters),
+    store: same.keys(result.store.letters),
+  }
+
+  claim are_sound(result.links, compared)
+  claim result.links == align.align(compared, result.master.breaks())
+
+  claim rules.is_accounted_for(result)
+  claim rules.reports_missing(result)
+  claim rules.reports_altered(result)
+  claim rules.reports_added(result)
+
+  spec matched_pairs = gaps.unchanged(compared, result.links)
+  claim rules.reports_only_leaks(
+    result,
+    result.master.access(),
+    result.store.access(),
+    matched_pairs,
+  )
+  claim rules.reports_all_leaks(
+    result,
+    result.master.access(),
+    result.store.access(),
+    matched_pairs,
+    compared.master,
+    result.master.breaks(),
+  )
+
   master_keys = inputs.equivalents.keys(inputs.master.letters)
   notice_count = inputs.skip_notices(master_keys)
   store_keys = inputs.equivalents.keys(inputs.store.letters)
@@ -72,9 +121,25 @@ pub fn run(take inputs: Inputs) -> Audit {
   found.append(findings.altered(links))
   found.append(findings.added(store_keys.size, links))
   found.append(order.check(master_keys.size, matched))
-  inputs.compare_with_earlier(store_keys, edit found)
-  found.sort_by(finding => (Int(finding.kind), finding.store.start))
+  reported = inputs.finish(store_keys, found)
+
+  prove every at, status in statuses {
+    (status == :missing) == reported.any(finding => finding.is_missing(at))
+  } by {
+    prove (status == :missing)
+      == accounts.any(stretch => stretch.value == :missing and stretch.span.has(at))
+    prove (status == :missing) == found.any(finding => finding.is_missing(at))
+  }
 
   Inputs { master, store, .. } = take inputs
-  Audit { master, store, notice_count, statuses, ledger: accounts, findings: found, sources }
+  Audit {
+    master,
+    store,
+    notice_count,
+    links,
+    statuses,
+    ledger: accounts,
+    findings: reported,
+    sources,
+  }
 }

@@ -62,8 +62,16 @@ fn Book.add_line(edit self, text: Str, line: Int) {
 
 // Takes out some letters, and leaves the rest with their positions. The spans have to be in order.
 pub fn Book.remove(edit self, spans: [Span]) {
+  claim @chapters == old @chapters
+  claim every letter in @letters { (old @letters).has(letter) }
+  claim every at, letter in old @letters { spans.any(span => span.has(at)) or @letters.has(letter) }
+
   var kept = List<Letter>(), start = 0
   for span in spans {
+    invariant every at, letter in @letters {
+      if at < start { spans.any(other => other.has(at)) or kept.has(letter) }
+    }
+
     kept.extend(@letters[start..span.start])
     start = span.end
   }
@@ -81,6 +89,9 @@ pub fn Book.chapter_span(self, chapter: Int) -> Span {
 
 // Returns the side of the paywall that each letter is on.
 pub fn Book.access(self) -> List<Access> {
+  claim result.size == @letters.size
+  claim every at, letter in @letters { @chapters.get(letter.chapter)?.access == result[at] }
+
   @letters.map(letter => @chapters[letter.chapter].access)
 }
 

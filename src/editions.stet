@@ -53,6 +53,8 @@ pub fn Edition.explains(self, finding: Finding) -> Bool {
 // A paid passage that has since been rewritten no longer matches the master, but is still a leak.
 // Returns a finding for each one in the text that was `found` to be added.
 pub fn exposed_revisions(editions: [Edition], store: [Access], found: [Finding]) -> List<Finding> {
+  claim every finding in result { finding.is_old_leak() }
+
   var was_paid = List.filled(store.size, false)
   for edition in editions {
     for crossing in paywall.crossings(edition.access, store, edition.links) {

@@ -12,6 +12,18 @@ pub spec fn has_crossed(kind: Kind, text: Link, master: [Access], store: [Access
     or (kind == :locked and is_all(master, text.master, :free) and is_all(store, text.store, :paid))
 }
 
+// Whether a finding is all on the wrong side, is the right way round, and is matched text.
+pub spec fn is_leak(finding: Finding, master: [Access], store: [Access], pairs: [Link]) -> Bool {
+  finding.master is some(span)
+    and has_crossed(
+      finding.kind,
+      Link { master: span, store: finding.store, wording: :same },
+      master,
+      store,
+    )
+    and paywall.is_matched(span, finding.store, pairs)
+}
+
 pub fn find(
   texts: Texts,
   breaks: [Break],
@@ -21,17 +33,7 @@ pub fn find(
 ) -> List<Finding> {
   require pairs.all(link => link.wording != :same or link.master.size() == link.store.size())
 
-  // A finding is all on the wrong side, is the right way round, and is matched text.
-  claim every finding in result {
-    finding.master is some(span)
-      and has_crossed(
-        finding.kind,
-        Link { master: span, store: finding.store, wording: :same },
-        master,
-        store,
-      )
-      and paywall.is_matched(span, finding.store, pairs)
-  }
+  claim every finding in result { is_leak(finding, master, store, pairs) }
 
   // Every piece of matched text on the wrong side is in a finding, unless it's a stock phrase.
   claim every link in pairs {

@@ -36,8 +36,29 @@ pub fn Link.is_true(self, texts: Texts) -> Bool {
       == (texts.master[@master.start..@master.end] == texts.store[@store.start..@store.end])
 }
 
+pub spec fn are_in_store_order(links: [Link]) -> Bool {
+  every at in 0..links.size {
+    links[at].store.start < links[at].store.end
+      and every later in at + 1..links.size { links[at].store.end <= links[later].store.start }
+  }
+}
+
 // Whether the links are all true, and follow the store's order without using any of it twice.
 pub fn are_sound(links: [Link], texts: Texts) -> Bool {
+  claim if result {
+    are_in_store_order(links) and every link in links { link.is_true(texts) }
+  }
+
+  claim if result {
+    every link in links {
+      every master_at: Int, store_at: Int {
+        if link.pairs(master_at, store_at) {
+          texts.master.get(master_at) is some(char) and texts.store.get(store_at) == char
+        }
+      }
+    }
+  }
+
   links.all(link => link.is_true(texts))
     and every at in 1..links.size { links[at - 1].store.end <= links[at].store.start }
 }

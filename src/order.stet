@@ -83,6 +83,8 @@ fn in_order(spans: [Span]) -> List<Bool> {
 }
 
 pub fn check(master_size: Size, all: [Passage]) -> List<Finding> {
+  claim every finding in result { finding.kind is :repeated | :misplaced }
+
   occurrences = occurrences_of(master_size, all)
   var found = occurrences
     .filter(occurrence => occurrence.is_repeat)

@@ -13,6 +13,7 @@ pub spec fn tiles<T: Plain>(stretches: [Stretch<T>], size: Int) -> Bool {
 
 pub fn of<T: Equal + Plain>(values: [T]) -> List<Stretch<T>> {
   claim tiles(result, values.size)
+  claim every at in 0..values.size { result.any(stretch => stretch.span.has(at)) }
   claim result.sum(stretch => stretch.span.size()) == values.size
   claim every stretch in result {
     stretch.span.start < stretch.span.end <= values.size

@@ -1,0 +1,84 @@
+// What an audit says, given the links that matching found. `audit.run` is proved to keep these
+// rules.
+import ./audit { Audit }
+import ./book { Access, Break }
+import ./chance
+import ./findings { Kind }
+import ./leaks
+import ./links { Link }
+import ./stretches
+
+// Each master character has one status, which the links decide, and is in one stretch of the
+// ledger.
+pub spec fn is_accounted_for(audit: Audit) -> Bool {
+  audit.statuses.size == audit.master.letters.size
+    and stretches.tiles(audit.ledger, audit.statuses.size)
+    and every at, status in audit.statuses {
+      (status == :present) == audit.links.any(link => link.wording == :same and link.master.has(at))
+        and (status == :missing) == not audit.links.any(link => link.master.has(at))
+        and every stretch in audit.ledger {
+          if stretch.span.has(at) { stretch.value == status }
+        }
+    }
+}
+
+// A master character is in a missing finding just if that's its status.
+pub spec fn reports_missing(audit: Audit) -> Bool {
+  every at, status in audit.statuses {
+    (status == :missing) == audit.findings.any(finding => finding.is_missing(at))
+  }
+}
+
+// The altered findings are the altered links.
+pub spec fn reports_altered(audit: Audit) -> Bool {
+  audit.links.all(
+    link => link.wording != :altered
+      or audit.findings.any(finding => finding.kind == :altered and finding.is_about(link))
+  )
+    and audit.findings.all(
+      finding => finding.kind != :altered
+        or audit.links.any(link => link.wording == :altered and finding.is_about(link))
+    )
+}
+
+// A store character is in an added finding just if it's in no link.
+pub spec fn reports_added(audit: Audit) -> Bool {
+  every at in 0..audit.store.letters.size {
+    audit.findings.any(finding => finding.kind == :added and finding.store.has(at))
+      == not audit.links.any(link => link.store.has(at))
+  }
+}
+
+// A paywall finding is matched text that's all on the wrong side, or else is from an earlier
+// edition.
+pub spec fn reports_only_leaks(
+  audit: Audit,
+  master: [Access],
+  store: [Access],
+  pairs: [Link],
+) -> Bool {
+  every finding in audit.findings {
+    if finding.kind is :exposed | :locked {
+      finding.is_old_leak() or leaks.is_leak(finding, master, store, pairs)
+    }
+  }
+}
+
+// Matched text that's on the wrong side is in a paywall finding, unless it's a stock phrase.
+pub spec fn reports_all_leaks(
+  audit: Audit,
+  master: [Access],
+  store: [Access],
+  pairs: [Link],
+  keys: [Char],
+  breaks: [Break],
+) -> Bool {
+  every link in pairs {
+    every piece: Link, kind: Kind {
+      if link.has_piece(piece) and leaks.has_crossed(kind, piece, master, store) {
+        audit.findings.any(finding => finding.covers(kind, piece))
+          or chance.is_stock(keys, breaks, master, piece.master)
+      }
+    }
+  }
+}
