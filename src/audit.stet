@@ -88,6 +88,7 @@ pub fn run(take inputs: Inputs) -> Audit {
   claim rules.reports_missing(result)
   claim rules.reports_altered(result)
   claim rules.reports_added(result)
+  claim rules.reports_no_false_repeat(result)
 
   spec matched_pairs = gaps.unchanged(compared, result.links)
   claim rules.reports_only_leaks(

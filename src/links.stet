@@ -43,6 +43,13 @@ pub spec fn are_in_store_order(links: [Link]) -> Bool {
   }
 }
 
+// Whether no master character is in two links.
+pub spec fn use_master_once(links: [Link]) -> Bool {
+  every link in links {
+    every other in links { link == other or link.master.is_apart(other.master) }
+  }
+}
+
 // Whether the links are all true, and follow the store's order without using any of it twice.
 pub fn are_sound(links: [Link], texts: Texts) -> Bool {
   claim if result {

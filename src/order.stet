@@ -7,11 +7,25 @@ import ./stretches
 // Some or all of a passage. `weight` is its size, counting what moved lines have cut off.
 type Part { passage: Size, master: Span, weight: Size }
 
+spec fn are_apart(parts: [Part]) -> Bool {
+  every at in 0..parts.size {
+    every other in 0..parts.size {
+      at == other or parts[at].master.is_apart(parts[other].master)
+    }
+  }
+}
+
 // A store that starts a chapter by repeating the end of the last one goes back a little in the
 // master. That overlap is made a part of its own, so that the second copy is the one reported.
 fn parts_of(all: [Passage]) -> List<Part> {
+  claim if passages.are_apart(all) { are_apart(result) }
+
   var parts = List<Part>()
   for passage in 0..all.size {
+    invariant if passages.are_apart(all) {
+      parts.size == passage and every at, part in parts { part.master == all[at].master() }
+    }
+
     (master, weight) = (all[passage].master(), all[passage].reach.size())
     if all.get(passage - 1) is some(last)
         and last.reach.start <= master.start < last.master().end <= master.end {
@@ -31,9 +45,25 @@ type Occurrence { master: Span, store: Span, is_repeat: Bool }
 // Of two copies of a text, the one in the longer passage is taken to be the real one. So a preview
 // of a later chapter is the repeat, although it comes first. The result is in the store's order.
 fn occurrences_of(master_size: Size, all: [Passage]) -> List<Occurrence> {
+  claim if passages.are_apart(all) {
+    every occurrence in result { not occurrence.is_repeat }
+  }
+
   var occurrences = List<Occurrence>(), is_taken = List.filled(master_size, false)
-  for part in parts_of(all).sorted_by(part => -part.weight) {
+  parts = parts_of(all).sorted_by(part => -part.weight)
+  prove if passages.are_apart(all) { are_apart(parts) }
+  for done, part in parts {
+    invariant every at in 0..master_size {
+      if is_taken[at] { parts[..done].any(earlier => earlier.master.has(at)) }
+    }
+
+    invariant if are_apart(parts) { occurrences.all(occurrence => not occurrence.is_repeat) }
+
     start = part.master.start
+    prove if are_apart(parts) {
+      every at in start..part.master.end { is_taken.get(at) != true }
+    }
+
     for stretch in stretches.of(is_taken[start..part.master.end]) {
       master = stretch.span.shift(start)
       store = all[part.passage].store_for(master) else continue
@@ -84,6 +114,9 @@ fn in_order(spans: [Span]) -> List<Bool> {
 
 pub fn check(master_size: Size, all: [Passage]) -> List<Finding> {
   claim every finding in result { finding.kind is :repeated | :misplaced }
+  claim if passages.are_apart(all) {
+    every finding in result { finding.kind != :repeated }
+  }
 
   occurrences = occurrences_of(master_size, all)
   var found = occurrences

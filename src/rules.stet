@@ -82,3 +82,12 @@ pub spec fn reports_all_leaks(
     }
   }
 }
+
+// Nothing is called repeated unless some master character is in two links.
+pub spec fn reports_no_false_repeat(audit: Audit) -> Bool {
+  if links.use_master_once(audit.links) {
+    every finding in audit.findings { finding.kind != :repeated }
+  } else {
+    true
+  }
+}

@@ -15,6 +15,8 @@ pub fn Span.has(self, at: Int) -> Bool { @start <= at < @end }
 
 pub fn Span.contains(self, part: Span) -> Bool { @start <= part.start and part.end <= @end }
 
+pub fn Span.is_apart(self, other: Span) -> Bool { @end <= other.start or other.end <= @start }
+
 pub fn Span.shift(self, by: Size) -> Span { Span(@start + by, @end + by) }
 
 // Returns how many characters are in both spans.
