@@ -89,6 +89,9 @@ pub fn run(take inputs: Inputs) -> Audit {
   claim rules.reports_altered(result)
   claim rules.reports_added(result)
   claim rules.reports_no_false_repeat(result)
+  claim rules.maps_every_match(result)
+  claim rules.maps_only_matches(result)
+  claim rules.maps_nothing_twice(result)
 
   spec matched_pairs = gaps.unchanged(compared, result.links)
   claim rules.reports_only_leaks(

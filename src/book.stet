@@ -17,6 +17,14 @@ pub data Letter { char: Char, line: u32, column: u32, chapter: u32 }
 // The letters of all the chapters are in one list, so that matching can ignore where a chapter
 // ends.
 pub type Book { pub readonly chapters: List<Chapter>, pub readonly letters: List<Letter> }
+  claim every letter in @letters { letter.chapter < @chapters.size }
+  claim are_in_chapter_order(@letters)
+
+spec fn are_in_chapter_order(letters: [Letter]) -> Bool {
+  every at in 0..letters.size, later in at..letters.size {
+    letters[at].chapter <= letters[later].chapter
+  }
+}
 
 pub table Problem     | message: Str {
   text_before_heading | "there's text before the first @chapter line"
@@ -81,6 +89,12 @@ pub fn Book.remove(edit self, spans: [Span]) {
 }
 
 pub fn Book.chapter_span(self, chapter: Int) -> Span {
+  claim result.end <= @letters.size
+  claim every at, letter in @letters {
+    (at < result.start) == (letter.chapter < chapter)
+      and (at < result.end) == (letter.chapter <= chapter)
+  }
+
   Span(
     @letters.partition_point(letter => letter.chapter < chapter),
     @letters.partition_point(letter => letter.chapter <= chapter),

@@ -278,8 +278,31 @@ pub fn Passage.store_for(self, part: Span) -> Span? {
   @translate(part, link => link.master, link => link.store)
 }
 
+// Whether a stretch of the master starts and ends where links that are in this part of the store
+// do.
+pub spec fn Passage.gives(self, part: Span, stretch: Span) -> Bool {
+  stretch.start < stretch.end
+    and @links.any(
+      link => not link.store.is_apart(part)
+        and stretch.start == project(part.start, link.store, link.master)
+    )
+    and @links.any(
+      link => not link.store.is_apart(part)
+        and stretch.end == project(part.end, link.store, link.master)
+    )
+}
+
 // Returns where the master has this part of the store, or none if the passage has none of it.
 pub fn Passage.master_for(self, part: Span) -> Span? {
+  claim if result is some(stretch) { @gives(part, stretch) }
+  claim every link in @links, master_at: Int, store_at: Int {
+    if link.pairs(master_at, store_at)
+        and link.master.size() == link.store.size()
+        and part.has(store_at) {
+      result is some(stretch) and stretch.has(master_at)
+    }
+  }
+
   @translate(part, link => link.store, link => link.master)
 }
 

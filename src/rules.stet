@@ -3,6 +3,7 @@
 import ./audit { Audit }
 import ./book { Access, Break }
 import ./chance
+import ./chapter_map
 import ./findings { Kind }
 import ./leaks
 import ./links { Link }
@@ -85,9 +86,36 @@ pub spec fn reports_all_leaks(
 
 // Nothing is called repeated unless some master character is in two links.
 pub spec fn reports_no_false_repeat(audit: Audit) -> Bool {
-  if links.use_master_once(audit.links) {
-    every finding in audit.findings { finding.kind != :repeated }
-  } else {
-    true
+  not links.use_master_once(audit.links) or audit.findings.all(finding => finding.kind != :repeated)
+}
+
+// The map has each matched character under the store chapter that it's in.
+pub spec fn maps_every_match(audit: Audit) -> Bool {
+  every link in audit.links, master_at: Int, store_at: Int {
+    if link.pairs(master_at, store_at) {
+      chapter_map.has(audit.sources, audit.store, master_at, store_at)
+    }
   }
+}
+
+// Whether a link with text in this store chapter reaches this place in the master.
+spec fn is_reached(audit: Audit, chapter: Int, edge: Int) -> Bool {
+  any link in audit.links {
+    link.master.start <= edge <= link.master.end
+      and not link.store.is_apart(audit.store.chapter_span(chapter))
+  }
+}
+
+// Each stretch of the map starts and ends at links that have text in its chapter.
+pub spec fn maps_only_matches(audit: Audit) -> Bool {
+  audit.sources.size == audit.store.chapters.size and every chapter, spans in audit.sources {
+    every span in spans {
+      is_reached(audit, chapter, span.start) and is_reached(audit, chapter, span.end)
+    }
+  }
+}
+
+// No master character is in two stretches of the map unless some master character is in two links.
+pub spec fn maps_nothing_twice(audit: Audit) -> Bool {
+  not links.use_master_once(audit.links) or chapter_map.are_apart(audit.sources)
 }
