@@ -46,7 +46,7 @@ Altered text is exposed or locked too, if it has kept 30 characters and a third 
 
 Lines open and close alike, so a quotation mark or a stock phrase may be matched across the paywall by chance, beside lines that were moved or dropped. That isn't reported as exposed or locked. A paywall that has simply moved is found to the character, even if that's a quotation mark.
 
-If the master itself has a passage twice, so can the store, and a copy that was moved is misplaced and not repeated.
+If the master itself has a passage twice, so can the store, and a copy that was moved is misplaced and not repeated. If one is free and the other paid, and the store too has one on each side, neither is exposed or locked.
 
 Where an edit falls right beside a cut, and the same words are on both sides of that cut, those few words may be matched to the wrong side.
 

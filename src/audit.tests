@@ -528,3 +528,22 @@ test "a real repeat isn't split around wording that a lost chapter also has" {
   expect compare(chapter + story(200, 250) + story(500, 650), chapter + chapter)
     == ["missing 350..550 350..350", "repeated 0..350 350..700"]
 }
+
+test "a passage that's on both sides of the paywall is a leak only if the store has one too many" {
+  (before, poem, after) = (story(0, 100), story(500, 650), story(100, 200))
+  master = free(before + poem) + paid(poem + after)
+  (start, rest) = (story(0, 50), story(50, 100))
+  expect audit_of(master, free(start + poem + rest) + paid(poem + after)).brief()
+    == ["misplaced 250..400 50..200"]
+  expect audit_of(master, free(start + poem + rest + poem) + paid(after)).brief()
+    == ["exposed 250..400 50..200", "misplaced 250..400 50..200"]
+}
+
+test "two paywalls that moved opposite ways are both found, even if the wording is the same" {
+  poem = story(500, 650)
+  (first, second, third) = (story(0, 100), story(100, 200), story(200, 300))
+  expect audit_of(
+    free(first) + paid(poem + second) + free(poem + third),
+    free(first + poem) + paid(second + poem) + free(third),
+  ).brief() == ["exposed 100..250 100..250", "locked 350..500 350..500"]
+}

@@ -1,4 +1,4 @@
-// Tells a real crossing of the paywall from stock wording that was matched across it by chance.
+// Tells a real crossing of the paywall from recurring wording that was matched across it by chance.
 //
 // Lines open and close alike. So where a store has moved or dropped a line near the paywall, a
 // match can run on into a free line's quotation mark, and take it for a paid line's. Matching can't
@@ -17,15 +17,12 @@ import ./stretches { Stretch }
 const reach = 500
 
 // Whether the store reads just as the master does here, and for a match's length on each side, or
-// as far as both books go. Then nothing has moved but the paywall.
+// as far as the store goes. Then nothing has moved but the paywall.
 fn is_in_place(crossing: Crossing, texts: Texts) -> Bool {
   (master, store) = (crossing.master.start, crossing.store.start)
-  before = min(min_match, min(master, store))
-  after = min(
-    crossing.master.size() + min_match,
-    min(texts.master.size - master, texts.store.size - store),
-  )
-  texts.master[master - before..master + after] == texts.store[store - before..store + after]
+  before = texts.store[..store].last_items(min_match)
+  after = texts.store[store..].first_items(crossing.master.size() + min_match)
+  texts.master[..master].ends_with(before) and texts.master[master..].starts_with(after)
 }
 
 // Returns the master's nearest text on the side where the store has the crossing. `sides` are its
@@ -176,6 +173,56 @@ fn is_chance(
   crossing.matched.all(part => is_all_explained(texts.master, breaks, part, places))
 }
 
+// Whether the paywall may overlook some of the master, as its wording is on the other side too.
+pub spec fn is_excused(master: [Char], breaks: [Break], access: [Access], text: Span) -> Bool {
+  is_stock(master, breaks, access, text) or is_across_paywall(master, access, text)
+}
+
+// If the master has a passage on each side, the store's copies may each be matched to the other
+// side's. Pairs off the crossings that have the same wording and go opposite ways.
+fn partners_of(crossings: [Crossing], texts: Texts) -> List<Size?> {
+  var partners = List<Size?>.filled(crossings.size, none), waiting = Map<List<Char>, List<Size>>()
+  for at, crossing in crossings {
+    edit alike = waiting.get_or_insert(texts.master_part(crossing.master), [])
+    if alike.last() is some(other) and crossings[other].intended != crossing.intended {
+      (partners[at], partners[other]) = (other, at)
+      _ = alike.pop()
+    } else {
+      alike.push(at)
+    }
+  }
+
+  partners
+}
+
+// Whether two crossings cancel. They don't if each is plainly a paywall that has moved.
+fn are_swapped(
+  crossing: Crossing,
+  other: Crossing,
+  texts: Texts,
+  access: ProofOnly<[Access]>,
+) -> Bool {
+  proved require paywall.is_all(access, crossing.master, crossing.intended)
+  proved require paywall.is_all(access, other.master, other.intended)
+  claim if result {
+    every text: Span {
+      if crossing.master.contains(text) and text.start < text.end {
+        is_across_paywall(texts.master, access, text)
+      }
+    }
+  } by {
+    prove every text: Span {
+      if crossing.master.contains(text) {
+        recurs_at(texts.master, text, text.start - crossing.master.start + other.master.start)
+      }
+    }
+  }
+
+  crossing.intended != other.intended
+    and texts.master_part(crossing.master) == texts.master_part(other.master)
+    and not (is_in_place(crossing, texts) and is_in_place(other, texts))
+}
+
 // Returns the crossings that chance doesn't explain. `breaks` and `access` are the master's.
 pub fn rule_out(
   crossings: [Crossing],
@@ -190,13 +237,21 @@ pub fn rule_out(
   claim every crossing in result { crossings.has(crossing) }
   claim every crossing in crossings {
     result.has(crossing) or every piece: Link {
-      if crossing.has(piece) { is_stock(texts.master, breaks, access, piece.master) }
+      if crossing.has(piece) and not piece.master.is_empty() {
+        is_excused(texts.master, breaks, access, piece.master)
+      }
     }
   }
 
   sides = stretches.of(access)
+  partners = partners_of(crossings, texts)
   var real = List<Crossing>()
-  for crossing in crossings {
+  for at, crossing in crossings {
+    if partners[at] is some(other)
+        and are_swapped(crossing, crossings[other], texts, proof_only(access)) {
+      continue
+    }
+
     if not is_chance(crossing, texts, breaks, sides, proof_only(access)) { real.push(crossing) }
   }
 

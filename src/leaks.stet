@@ -35,12 +35,12 @@ pub fn find(
 
   claim every finding in result { is_leak(finding, master, store, pairs) }
 
-  // Every piece of matched text on the wrong side is in a finding, unless it's a stock phrase.
+  // Every piece of matched text on the wrong side is in a finding, unless its wording recurs.
   claim every link in pairs {
     every piece: Link, kind: Kind {
       if link.has_piece(piece) and has_crossed(kind, piece, master, store) {
         result.any(finding => finding.covers(kind, piece))
-          or chance.is_stock(texts.master, breaks, master, piece.master)
+          or chance.is_excused(texts.master, breaks, master, piece.master)
       }
     }
   }

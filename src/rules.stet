@@ -65,7 +65,7 @@ pub spec fn reports_only_leaks(
   }
 }
 
-// Matched text that's on the wrong side is in a paywall finding, unless it's a stock phrase.
+// Matched text that's on the wrong side is in a paywall finding, unless its wording recurs.
 pub spec fn reports_all_leaks(
   audit: Audit,
   master: [Access],
@@ -78,7 +78,7 @@ pub spec fn reports_all_leaks(
     every piece: Link, kind: Kind {
       if link.has_piece(piece) and leaks.has_crossed(kind, piece, master, store) {
         audit.findings.any(finding => finding.covers(kind, piece))
-          or chance.is_stock(keys, breaks, master, piece.master)
+          or chance.is_excused(keys, breaks, master, piece.master)
       }
     }
   }

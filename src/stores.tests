@@ -416,3 +416,19 @@ test "one twin more than the master has is a repeat of just that size" (seed: u3
   expect result.size_of(:repeated) == extra.text.char_count()
   expect result.statuses.all(status => status == :present)
 }
+
+test "twins that stay on their own sides of the paywall are never reported" (seed: u32) {
+  var rng = random.new(seed)
+  twin = prose(rng.between(120, 200), edit rng)
+  var master = List.filled_by(10, at => Line {
+    text: if at % 5 == 0 { twin } else { paragraph(edit rng) },
+    source: at,
+    access: if at < 5 { :free } else { :paid },
+  })
+
+  rng.shuffle(edit master[..5])
+  rng.shuffle(edit master[5..])
+  expect audit_of(file_of(master, 3), file_of(shuffled_on_each_side(master, edit rng), 4))
+      .paywall_findings()
+    == []
+}
