@@ -432,3 +432,18 @@ test "twins that stay on their own sides of the paywall are never reported" (see
       .paywall_findings()
     == []
 }
+
+test "phrases from the master match nothing, if they're short or it has them twice" (seed: u32) {
+  var rng = random.new(seed)
+  stock = story(500, 500 + rng.between(30, 119))
+  var store = ""
+  for _ in 0..rng.between(1, 12) {
+    start = rng.below(170)
+    store.add(if rng.chance(0.3) { stock } else { story(start, start + rng.between(1, 29)) })
+    store.add(foreign(rng.between(30, 40)))
+  }
+
+  result = audit_of(free(stock + story(0, 200)) + paid(stock + story(200, 300)), free(store))
+  expect result.statuses.all(status => status == :missing)
+  expect result.findings.map(finding => finding.kind) == [:missing, :added]
+}
