@@ -36,9 +36,34 @@ pub data Audit {
   sources: List<List<Span>>,  // for each store chapter, its stretches of the master
 }
 
+// Counts the characters of a chapter that have a status, among the master's first `size`.
+pub spec fn Audit.count_in(self, chapter: Int, status: Status, size: Int) -> Int {
+  if size <= 0 { return 0 }
+  is_counted =
+    @master.letters.get(size - 1)?.chapter == chapter and @statuses.get(size - 1) == status
+  @count_in(chapter, status, size - 1) + if is_counted { 1 } else { 0 }
+}
+
+proof fn counts_span(audit: Audit, chapter: Int, span: Span, size: Int) {
+  require 0 <= size <= audit.master.letters.size, span.end <= audit.statuses.size
+  require every at, letter in audit.master.letters { span.has(at) == (letter.chapter == chapter) }
+  claim every status: Status {
+    audit.count_in(chapter, status, size)
+      == audit.statuses[min(span.start, size)..min(span.end, size)].count_of(status)
+  }
+
+  if size > 0 { counts_span(audit, chapter, span, size - 1) }
+}
+
 pub fn Audit.chapter_totals(self, master_chapter: Size) -> Totals {
+  claim result.present == @count_in(master_chapter, :present, @master.letters.size)
+  claim result.altered == @count_in(master_chapter, :altered, @master.letters.size)
+  claim result.missing == @count_in(master_chapter, :missing, @master.letters.size)
+
   span = @master.chapter_span(master_chapter)
-  ledger.totals(@statuses[span.start..span.end])
+  counted = @statuses[span.start..span.end]
+  proof counts_span(self, master_chapter, span, @master.letters.size)
+  ledger.totals(counted)
 }
 
 // Takes the store's notices out of it, and returns how many there were.
