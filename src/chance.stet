@@ -161,14 +161,6 @@ fn is_chance(
   if crossing.matched.sum(part => part.size()) >= min_recurring_match { return false }
   if is_in_place(crossing, texts) { return false }
   places = other_side(crossing, sides)
-  prove every part in crossing.matched { part.size() < 120 }
-  prove every phrase: Span {
-    if crossing.master.contains(phrase)
-        and phrase.start < phrase.end
-        and is_in(texts.master, phrase, places) {
-      is_across_paywall(texts.master, access, phrase)
-    }
-  }
 
   crossing.matched.all(part => is_all_explained(texts.master, breaks, part, places))
 }

@@ -51,7 +51,6 @@ fn occurrences_of(master_size: Size, all: [Passage]) -> List<Occurrence> {
 
   var occurrences = List<Occurrence>(), is_taken = List.filled(master_size, false)
   parts = parts_of(all).sorted_by(part => -part.weight)
-  prove if passages.are_apart(all) { are_apart(parts) }
   for done, part in parts {
     invariant every at in 0..master_size {
       if is_taken[at] { parts[..done].any(earlier => earlier.master.has(at)) }

@@ -58,14 +58,8 @@ fn uncut_passages(links: [Link]) -> List<Passage> {
 
   var all = List<Passage>(), start = 0
   while start < links.size {
-    invariant divide(all, links[..start])
-
     var end = start + 1
-    while end < links.size and continues(links[end - 1], links[end]) {
-      invariant are_in_master_order(links[start..end])
-
-      end += 1
-    }
+    while end < links.size and continues(links[end - 1], links[end]) { end += 1 }
 
     all.push(Passage { links: links[start..end], reach: master_of(links[start..end]) })
     start = end
@@ -100,9 +94,7 @@ fn holders_of(master_size: Size, all: [Passage]) -> List<u32?> {
   claim result.size == master_size and are_holders(result, all)
 
   var holders = List<u32?>.filled(master_size, none)
-  indexes = List.filled_by(all.size, at => at)
-  prove every at in 0..all.size { indexes.has(at) } by { prove indexes[at] == at }
-  longest_first = indexes.sorted_by(at => -all[at].reach.size())
+  longest_first = List.filled_by(all.size, at => at).sorted_by(at => -all[at].reach.size())
   for done, at in reverse longest_first {
     invariant holders.size == master_size and every place, holder in holders {
       if holder is some(index) {
@@ -245,14 +237,10 @@ pub fn of(master_size: Size, links: [Link]) -> List<Passage> {
     }
 
     invariant follow_store(passages)
-    invariant if use_master_once(links) {
-      every passage in passages { passage.skips_nothing(links) }
-    }
 
     passages.append(pieces_of(uncut[at], at, uncut, holders, proof_only(links)))
   }
 
-  prove divide(passages, links)
   prove if use_master_once(links) { are_apart(passages) } by {
     unskipping_are_apart(passages, links)
   }

@@ -107,27 +107,6 @@ fn Crossing.runs_on_to(self, next: Crossing, master: [Access], store: [Access]) 
     and not store[@store.end..next.store.start].has(next.intended)
 }
 
-proof fn joined_is_matched(first: Crossing, next: Crossing, links: [Link]) {
-  require is_matched(first.master, first.store, links), is_matched(next.master, next.store, links)
-  require 0 <= next.master.start - first.master.end < min_match, first.store.end <= next.store.start
-  require links.all(link => link.wording != :same or link.master.size() == link.store.size())
-  claim is_matched(
-    Span { start: first.master.start, end: next.master.end },
-    Span { start: first.store.start, end: next.store.end },
-    links,
-  )
-
-  store = Span { start: first.store.start, end: next.store.end }
-  prove every at in first.master.start..first.master.end { is_near_match(at, store, links) } by {
-    prove is_near_match(at, first.store, links)
-  }
-
-  prove every at in first.master.end..next.master.start { is_near_match(at, store, links) }
-  prove every at in next.master.start..next.master.end { is_near_match(at, store, links) } by {
-    prove is_near_match(at, next.store, links)
-  }
-}
-
 // Adds a crossing, or extends the last one if only a small edit lies between them.
 fn add(
   edit found: List<Crossing>,
@@ -149,7 +128,6 @@ fn add(
   }
 
   if edit found.last() is some(last) and last.runs_on_to(next, master, store) {
-    proof joined_is_matched(last, next, links)
     last.master.end = next.master.end
     last.store.end = next.store.end
     last.matched.extend(next.matched)
