@@ -2,6 +2,8 @@
 
 ## Open questions
 - Should a real repeat be split around a short line that only one of its copies has? It's one finding, which runs across that line, so deleting the reported copy could lose the line.
+- Is a quotation mark or stock phrase that's matched across the paywall "matched text on the wrong side"? Rule 6 asks both never to miss such text and never to report text on the right side, and beside moved lines the two can't be told apart. It's left out, under the two rules below on paywall findings, since the master has that wording on the store's side anyway.
+- If the master has the same lines on both sides of the paywall, and the store moves them on their own sides, should that ever be reported? It can still be, if one copy lands where the other belongs, or if only one is matched. That reads just like a paywall that has moved.
 
 ## Rules that must always hold
 1. Every character of my master is counted exactly once, as present, altered or missing.

@@ -44,22 +44,30 @@ A short line that's matched but out of order is misplaced, by the usual rule of 
 
 Altered text is exposed or locked too, if it has kept 30 characters and a third of its length. Other altered text may be a different line altogether, so it's only part of such a finding as a small edit inside it.
 
-Lines open and close alike, so a quotation mark or a stock phrase may be matched across the paywall by chance, beside lines that were moved or dropped. That isn't reported as exposed or locked. A paywall that has simply moved is found to the character, even if that's a quotation mark.
+Lines open and close alike, so a quotation mark or a stock phrase may be matched across the paywall by chance, beside lines that were moved or dropped. That isn't reported as exposed or locked if it's only punctuation, or the master has it nearby on the store's side too. A paywall that has simply moved, with no edit within 30 characters, is found to the character, even if that's a quotation mark.
 
-If the master itself has a passage twice, so can the store, and a copy that was moved is misplaced and not repeated. If one is free and the other paid, and the store too has one on each side, neither is exposed or locked.
+If the master itself has a passage twice, so can the store, and a copy that was moved is misplaced and not repeated. One of under 120 characters may be missing and added instead. If one copy is free and the other paid, and each is matched to the store's copy on the other side, the two findings cancel.
 
 Where an edit falls right beside a cut, and the same words are on both sides of that cut, those few words may be matched to the wrong side.
 
 A novel of 5 million characters takes about a second. Memory is about 50 bytes for each master character.
 
 ## How far it can be trusted
-Matching pairs stretches of the store with stretches of the master. The rest is worked out from those pairs.
+Matching pairs stretches of the store with stretches of the master. The rest is worked out from those pairs. The proofs start at the two books as they were read, and stop at the audit that the reports are printed from. src/rules.stet has their exact words.
 
-**Checked on every run:** each pair that's called the same has the same characters, up to equivalents, each that's called altered differs, and no store text is in two pairs.
+**Checked on every run:** each pair that's called the same has the same characters, up to equivalents, each that's called altered differs, and no store text is in two pairs. The characters that a long rewording has kept are checked in the same way.
 
-**Proved,** for any pairs:
-- Every master character gets exactly one status. It's present if it's in a pair that's the same, missing if it's in no pair, and altered otherwise.
-- The three totals add up, and the ledger's stretches cover the master with no gap or overlap, each with its characters' status.
-- Every character of a pair that's the same, but is on different sides of the paywall in the two books, is found. What's found is only text that's paid in one book and free in the other. Leaving out chance matches is only tested.
+**Proved,** whatever pairs matching finds:
+- Every master character gets exactly one status. It's present if it's in a pair that's the same, missing if it's in no pair, and altered otherwise. The ledger covers the master with no gap or overlap, and each total, of the book or of a chapter, counts the characters with its status.
+- The missing findings cover just the missing characters, the altered findings are just the altered pairs, and the added findings cover just the store text that's in no pair.
+- An exposed finding is all paid in the master and free in the store, and a locked one is the reverse. It starts and ends with matched characters, and runs across at most 30 unmatched master characters in a row. This leaves out leaks of text that only an earlier edition has.
+- Any piece of matched text on the wrong side of the paywall is in such a finding, with two exceptions. One is a piece whose very wording the master also has on the other side. The other is a piece of under 120 characters, each of whose sentences is like that, or is only punctuation.
+- If no master character is in two pairs, nothing is called repeated, and no master character is in two stretches of the chapter map.
+- The map has every character of a pair that's the same under the store chapter that it's in. Each stretch starts and ends at a pair that has text in that chapter.
+- Once notices are skipped, the pairs depend only on the store's characters, and not on its chapters. Each character that's left has the position that it was read with.
 
-**Only tested:** that matching finds the right pairs, which includes that a stock phrase establishes none and that moving a chapter boundary loses nothing. Also that a store with nothing twice gets no repeat, and no character twice in its chapter map. And reading the files and their positions, notices, repeats, order, the chapter map, everything about earlier editions, and printing the reports.
+**Only tested:**
+- That matching finds the right pairs. This includes that a stock phrase establishes none, that a copy which is only divided differently loses nothing, and that a store with nothing twice has no master character in two pairs.
+- Which of the two exceptions' pieces are really left out: that chance matches are, and that a paywall which has simply moved isn't. Also which altered text has kept enough to count as matched.
+- That real repeats are found, what's misplaced, where missing text belongs in the store, and where the map divides a pair that runs across chapters.
+- Reading the files, their positions and their sentences, equivalents, which text is skipped as a notice, everything about earlier editions, and printing the reports.
