@@ -547,3 +547,16 @@ test "two paywalls that moved opposite ways are both found, even if the wording 
     free(first + poem) + paid(second + poem) + free(third),
   ).brief() == ["exposed 100..250 100..250", "locked 350..500 350..500"]
 }
+
+test "a store that only drops a teaser or a recap has no paywall finding" {
+  (before, twin, after) = (story(0, 100), story(500, 650), story(100, 200))
+  teased = audit_of(
+    free("{before}\n{twin}") + paid("{twin}\n{after}"),
+    free(before) + paid("{twin}\n{after}"),
+  )
+  recapped =
+    audit_of(free("{before}\n{twin}") + paid(twin + after), free("{before}\n{twin}") + paid(after))
+  for result in [teased, recapped] {
+    expect result.findings.map(finding => (finding.kind, finding.size())) == [(:missing, 150)]
+  }
+}
