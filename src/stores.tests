@@ -433,6 +433,43 @@ test "twins that stay on their own sides of the paywall are never reported" (see
     == []
 }
 
+// Returns a master of five free and five paid paragraphs, with `twin` once on each side. The twins
+// are often right at the paywall, as a teaser or a recap is.
+fn with_twin_on_each_side(twin: Str, edit rng: Rng) -> List<Line> {
+  free_at = if rng.chance(0.5) { 4 } else { rng.between(1, 4) }
+  paid_at = if rng.chance(0.5) { 5 } else { rng.between(5, 8) }
+  List.filled_by(10, at => Line {
+    text: if at == free_at or at == paid_at { twin } else { prose(300, edit rng) },
+    source: at,
+    access: if at < 5 { :free } else { :paid },
+  })
+}
+
+test "a side has a finding for a twin just if it has more copies than the master's does" (
+  seed: u32,
+) {
+  var rng = random.new(seed)
+  twin = story(500, 500 + rng.between(120, 200))
+  master = with_twin_on_each_side(twin, edit rng)
+  side = Access.all[rng.below(2)]
+
+  // The other side loses its copy. This side's may be moved, and may be joined by a second.
+  var store = master.filter(line => line.text != twin)
+  own = master.find_where(line => line.text == twin and line.access == side) else panic("no twin")
+  copies = rng.between(1, 2)
+  for _ in 0..copies {
+    others = master[..own].count(line => line.text != twin)
+    moved = if side == :free { rng.between(1, 4) } else { rng.between(4, 7) }
+    at = if rng.chance(0.5) { others } else { moved }
+    store.insert(at, master[own])
+  }
+
+  found = audit_of(file_of(master, 5), file_of(store, 4)).paywall_findings()
+  kind: Kind = if side == :free { :exposed } else { :locked }
+  expect found.all(finding => finding.kind == kind)
+  expect found.sum(finding => finding.size()) == (copies - 1) * twin.char_count()
+}
+
 test "phrases from the master match nothing, if they're short or it has them twice" (seed: u32) {
   var rng = random.new(seed)
   stock = story(500, 500 + rng.between(30, 119))
