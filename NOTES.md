@@ -34,6 +34,7 @@
 - A passage, and a stretch of the chapter map, runs across under 30 characters that this copy dropped, but ends at any that are matched out of order.
 - Stock wording may be matched across the paywall by chance. So there's no paywall finding if its matched text is under 120 characters, and each sentence of that is only punctuation, or is also within 500 characters past the master's paywall, on the side where the store has it. It's still reported if the store reads exactly as the master does there, and for 30 characters on each side.
 - Two paywall findings cancel if they have the same master wording and go opposite ways, since that's a passage that the master has on both sides. Not if the store reads exactly as the master does around both.
+- There's no paywall finding for a passage of 30 characters or more if the master also has all of it on the store's side, and the store has no other copy for that place. Not if the store reads exactly as the master does around it. Either of the master's copies may be the one that's called missing.
 - Every copy is checked against the paywall. Only unchanged wording starts or ends a paywall finding, which runs across small edits. That includes the characters that altered text has kept, if they come to 30 and a third of the longer version.
 - A match that reaches fewer than 30 characters into a master chapter, and is followed by other text, doesn't count there if the rest of that chapter is missing.
 - Text that's no longer in the master is exposed if it's free in the store and was paid in an earlier edition.

@@ -46,7 +46,7 @@ Altered text is exposed or locked too, if it has kept 30 characters and a third 
 
 Lines open and close alike, so a quotation mark or a stock phrase may be matched across the paywall by chance, beside lines that were moved or dropped. That isn't reported as exposed or locked if it's only punctuation, or the master has it nearby on the store's side too. A paywall that has simply moved, with no edit within 30 characters, is found to the character, even if that's a quotation mark.
 
-If the master itself has a passage twice, so can the store, and a copy that was moved is misplaced and not repeated. One of under 120 characters may be missing and added instead. If one copy is free and the other paid, and each is matched to the store's copy on the other side, the two findings cancel.
+If the master itself has a passage twice, so can the store, and a copy that was moved is misplaced and not repeated. One of under 120 characters may be missing and added instead. If one copy is free and the other paid, and each is matched to the store's copy on the other side, the two findings cancel. If the store has dropped one of them, such as a teaser or a recap, one is missing and the other isn't exposed or locked. The text may not show which was dropped.
 
 Where an edit falls right beside a cut, and the same words are on both sides of that cut, those few words may be matched to the wrong side.
 

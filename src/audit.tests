@@ -560,3 +560,16 @@ test "a store that only drops a teaser or a recap has no paywall finding" {
     expect result.findings.map(finding => (finding.kind, finding.size())) == [(:missing, 150)]
   }
 }
+
+test "a lost twin excuses only one copy, and never a paywall that has plainly moved" {
+  (twin, first, second, third) = (story(500, 650), story(0, 100), story(100, 200), story(200, 300))
+  doubled = audit_of(
+    free(twin + first) + paid(second + twin + "甲" + twin + third),
+    free(first + twin + "注" + twin) + paid(third),
+  )
+  expect doubled.findings.count(finding => finding.kind == :exposed) == 1
+  expect audit_of(
+    free(first) + paid(twin + second) + free(twin + third),
+    free(first + twin) + paid(second),
+  ).brief() == ["exposed 100..250 100..250", "missing 350..600 350..350"]
+}

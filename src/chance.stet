@@ -6,6 +6,7 @@
 import unicode
 import ./anchors { min_recurring_match }
 import ./book { Access, Break }
+import ./coverage { Coverage }
 import ./links { Link }
 import ./paywall { Crossing }
 import ./runs { Texts, min_match }
@@ -170,6 +171,15 @@ pub spec fn is_excused(master: [Char], breaks: [Break], access: [Access], text: 
   is_stock(master, breaks, access, text) or is_across_paywall(master, access, text)
 }
 
+// Whether the master has all of a crossing's wording on the other side too.
+spec fn has_twin(crossing: Crossing, master: [Char], access: [Access]) -> Bool {
+  every text: Span {
+    if crossing.master.contains(text) and text.start < text.end {
+      is_across_paywall(master, access, text)
+    }
+  }
+}
+
 // If the master has a passage on each side, the store's copies may each be matched to the other
 // side's. Pairs off the crossings that have the same wording and go opposite ways.
 fn partners_of(crossings: [Crossing], texts: Texts) -> List<Size?> {
@@ -196,13 +206,7 @@ fn are_swapped(
 ) -> Bool {
   proved require paywall.is_all(access, crossing.master, crossing.intended)
   proved require paywall.is_all(access, other.master, other.intended)
-  claim if result {
-    every text: Span {
-      if crossing.master.contains(text) and text.start < text.end {
-        is_across_paywall(texts.master, access, text)
-      }
-    }
-  } by {
+  claim if result { has_twin(crossing, texts.master, access) } by {
     prove every text: Span {
       if crossing.master.contains(text) {
         recurs_at(texts.master, text, text.start - crossing.master.start + other.master.start)
@@ -215,9 +219,117 @@ fn are_swapped(
     and not (is_in_place(crossing, texts) and is_in_place(other, texts))
 }
 
+// Returns the crossings that don't cancel each other.
+fn unswapped(crossings: [Crossing], texts: Texts, access: ProofOnly<[Access]>) -> List<Crossing> {
+  proved require every crossing in crossings {
+    paywall.is_all(access, crossing.master, crossing.intended)
+  }
+
+  claim every crossing in result { crossings.has(crossing) }
+  claim every crossing in crossings {
+    result.has(crossing) or has_twin(crossing, texts.master, access)
+  }
+
+  partners = partners_of(crossings, texts)
+  var left = List<Crossing>()
+  for at, crossing in crossings {
+    if partners[at] is some(other) and are_swapped(crossing, crossings[other], texts, access) {
+      continue
+    }
+
+    left.push(crossing)
+  }
+
+  left
+}
+
+// Returns the master text that the store doesn't have on its own side.
+fn vacancies_of(crossings: [Crossing], pairs: [Link], master_size: Size) -> List<Span> {
+  var held = Coverage(master_size, [])
+  for pair in pairs { held.add(pair.master) }
+  for crossing in crossings {
+    for part in crossing.matched { held.remove(part) }
+  }
+
+  held.spans_where(count => count == 0)
+}
+
+// Whether a part of the master starts with a crossing's wording, on the other side of the paywall.
+fn opens_with_twin(part: Span, crossing: Crossing, master: [Char], access: [Access]) -> Bool {
+  proved require paywall.is_all(access, crossing.master, crossing.intended)
+  claim if result { has_twin(crossing, master, access) } by {
+    prove every text: Span {
+      if crossing.master.contains(text) {
+        recurs_at(master, text, text.start - crossing.master.start + part.start)
+      }
+    }
+  }
+
+  end = part.start + crossing.master.size()
+  end <= part.end
+    and not access[part.start..end].has(crossing.intended)
+    and master[part.start..end] == master[crossing.master.start..crossing.master.end]
+}
+
+// If the store has just one copy of a passage that the master has on each side, that may be matched
+// to the wrong side's. Marks the crossings that have a vacant twin, giving each twin to only one.
+fn have_vacant_twins(
+  crossings: [Crossing],
+  pairs: [Link],
+  texts: Texts,
+  access: [Access],
+) -> List<Bool> {
+  proved require every crossing in crossings {
+    paywall.is_all(access, crossing.master, crossing.intended)
+  }
+
+  claim result.size == crossings.size
+  claim every at, crossing in crossings {
+    if result[at] { has_twin(crossing, texts.master, access) }
+  }
+
+  var marks = List.filled(crossings.size, false), by_opening = Map<List<Char>, List<Size>>()
+  for at, crossing in crossings {
+    if crossing.master.size() < min_match or is_in_place(crossing, texts) { continue }
+    by_opening.get_or_insert(texts.master_part(crossing.master)[..min_match], []).push(at)
+  }
+
+  if by_opening.is_empty() { return marks }
+  for vacancy in vacancies_of(crossings, pairs, texts.master.size) {
+    var rest = copy vacancy
+    while rest.size() >= min_match {
+      if edit by_opening.get(texts.master_part(rest)[..min_match]) is some(waiting)
+          and waiting.find_where(at => opens_with_twin(rest, crossings[at], texts.master, access))
+            is some(place) {
+        at = waiting.remove(place)
+        marks[at] = true
+        rest.start += crossings[at].master.size()
+      } else {
+        rest.start += 1
+      }
+    }
+  }
+
+  marks
+}
+
+pub spec fn is_all_excused(
+  crossing: Crossing,
+  master: [Char],
+  breaks: [Break],
+  access: [Access],
+) -> Bool {
+  every piece: Link {
+    if crossing.has(piece) and not piece.master.is_empty() {
+      is_excused(master, breaks, access, piece.master)
+    }
+  }
+}
+
 // Returns the crossings that chance doesn't explain. `breaks` and `access` are the master's.
 pub fn rule_out(
   crossings: [Crossing],
+  pairs: [Link],
   texts: Texts,
   breaks: [Break],
   access: [Access],
@@ -228,22 +340,19 @@ pub fn rule_out(
 
   claim every crossing in result { crossings.has(crossing) }
   claim every crossing in crossings {
-    result.has(crossing) or every piece: Link {
-      if crossing.has(piece) and not piece.master.is_empty() {
-        is_excused(texts.master, breaks, access, piece.master)
-      }
-    }
+    result.has(crossing) or is_all_excused(crossing, texts.master, breaks, access)
   }
 
   sides = stretches.of(access)
-  partners = partners_of(crossings, texts)
+  left = unswapped(crossings, texts, proof_only(access))
+  has_vacant_twin = have_vacant_twins(left, pairs, texts, access)
   var real = List<Crossing>()
-  for at, crossing in crossings {
-    if partners[at] is some(other)
-        and are_swapped(crossing, crossings[other], texts, proof_only(access)) {
-      continue
+  for at, crossing in left {
+    invariant every done in left[..at] {
+      real.has(done) or is_all_excused(done, texts.master, breaks, access)
     }
 
+    if has_vacant_twin[at] { continue }
     if not is_chance(crossing, texts, breaks, sides, proof_only(access)) { real.push(crossing) }
   }
 

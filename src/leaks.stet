@@ -46,5 +46,5 @@ pub fn find(
   }
 
   crossings = paywall.crossings(master, store, pairs)
-  chance.rule_out(crossings, texts, breaks, master).map(crossing => crossing.finding())
+  chance.rule_out(crossings, pairs, texts, breaks, master).map(crossing => crossing.finding())
 }

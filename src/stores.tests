@@ -445,9 +445,7 @@ fn with_twin_on_each_side(twin: Str, edit rng: Rng) -> List<Line> {
   })
 }
 
-test "a side has a finding for a twin just if it has more copies than the master's does" (
-  seed: u32,
-) {
+fn expect_findings_for_extra_twins(seed: u32) {
   var rng = random.new(seed)
   twin = story(500, 500 + rng.between(120, 200))
   master = with_twin_on_each_side(twin, edit rng)
@@ -464,10 +462,25 @@ test "a side has a finding for a twin just if it has more copies than the master
     store.insert(at, master[own])
   }
 
+  // A lone copy that lands between the lost twin's own neighbors is a paywall that has moved.
+  has_moved_paywall = (master[4].text != twin or master[5].text != twin)
+    and store.map(line => line.text) == (master[..own] + master[own + 1..]).map(line => line.text)
+  extra = if has_moved_paywall { 1 } else { copies - 1 }
+
   found = audit_of(file_of(master, 5), file_of(store, 4)).paywall_findings()
   kind: Kind = if side == :free { :exposed } else { :locked }
   expect found.all(finding => finding.kind == kind)
-  expect found.sum(finding => finding.size()) == (copies - 1) * twin.char_count()
+  expect found.sum(finding => finding.size()) == extra * twin.char_count()
+}
+
+test "a side has a finding for a twin just if it has more copies than the master's does" (
+  seed: u32,
+) {
+  expect_findings_for_extra_twins(seed)
+}
+
+test "a twin that lands in its lost twin's place is a paywall that has moved" {
+  expect_findings_for_extra_twins(3714016253)
 }
 
 test "phrases from the master match nothing, if they're short or it has them twice" (seed: u32) {
