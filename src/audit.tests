@@ -573,3 +573,22 @@ test "a lost twin excuses only one copy, and never a paywall that has plainly mo
     free(first + twin) + paid(second),
   ).brief() == ["exposed 100..250 100..250", "missing 350..600 350..350"]
 }
+
+test "a store's notice is skipped even if it's beside the author's own copy" {
+  (first, plea, second) = (story(0, 100), foreign(40), story(100, 200))
+  store = free(first + plea) + paid(plea + second)
+  for master in [free(first + plea) + paid(second), free(first) + paid(plea + second)] {
+    result = audit_of(master, store, known: plea)
+    expect result.brief() == [] and result.notice_count == 1
+  }
+}
+
+test "a notice doesn't take the story's last words, even if they make a longer notice" {
+  (first, second) = (story(0, 100) + "……", story(100, 200) + "……")
+  result = audit_of(
+    free(first) + paid(second),
+    free(first + "\n未完待续") + paid(second + "\n未完待续"),
+    known: "未完待续\n……未完待续",
+  )
+  expect result.brief() == [] and result.notice_count == 2
+}
