@@ -497,3 +497,27 @@ test "phrases from the master match nothing, if they're short or it has them twi
   expect result.statuses.all(status => status == :missing)
   expect result.findings.map(finding => finding.kind) == [:missing, :added]
 }
+
+test "a copy that only has notices put in has no findings, whatever the author wrote" (seed: u32) {
+  var rng = random.new(seed)
+  pleas = List.filled_by(3, at => story(500 + 200 * at, 500 + 200 * at + rng.between(3, 150)))
+
+  // Some notices are listed again with the way that the story's lines end or open.
+  known = pleas + ["。{pleas[0]}", "{pleas[1]}“"]
+  var master = List<Line>()
+  for at in 0..6 {
+    access: Access = if at < 3 { :free } else { :paid }
+    var texts = [paragraph(edit rng)] + pleas.filter(_ => rng.chance(0.2))
+    rng.shuffle(edit texts)
+    master.append(texts.map(text => Line { text, source: at, access }))
+  }
+
+  var store = copy master
+  for _ in 0..rng.between(1, 6) {
+    at = rng.between(0, store.size)
+    neighbor = store[(at - rng.below(2)).clamp(0, store.size - 1)]
+    store.insert(at, Line { text: pleas[rng.below(3)], source: none, access: neighbor.access })
+  }
+
+  expect audit_of(file_of(master, 99), file_of(store, 4), known: known.join("\n")).findings == []
+}
