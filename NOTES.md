@@ -22,7 +22,8 @@
 - An outdated revision and a store's own edit are both reported. A difference is called outdated only if an earlier edition is supplied and has the store's wording.
 - Punctuation is text. A store's own quotation marks belong in the equivalents.
 - Groups of equivalents that share a character merge, so `发 發` and `发 髮` make 發 and 髮 the same too.
-- A notice is found anywhere, even across a line or a chapter boundary, and the longest one wins. It isn't skipped where it matches the master along with eight more characters, as the author wrote it there.
+- A notice is found anywhere, even across a line or a chapter boundary. If skipping some of up to 32 in a row makes the store read as the master does there, just those are skipped, at the master's strongest break if there's a choice.
+- Otherwise the longest notice wins. It isn't skipped where it matches the master along with eight more characters, as the author wrote it there.
 - Text beside a match is altered, and not missing and added, if both versions are under 30 characters, or both are at most 500 and share a third of the longer.
 - Changes with fewer than four characters between them are one change, and those characters count as altered.
 - A dropped character is missing and an inserted one is added, however few there are.

@@ -89,6 +89,13 @@ moved = "".join(body[:400] + poem + body[400:850] for (body, _), (_, poem) in zi
 report = check("the same poems all through", book(ended, 1000, "paid"), book(moved, 1700, "paid"))
 assert {finding["kind"] for finding in report["findings"]} == {"misplaced"}
 
+# The notice is one character, and the author draws long rules with it.
+with open("notices", "w", encoding="utf-8") as file:
+    file.write("*\n")
+ruled, redrawn = ("".join(body + "*" * size for body in chapters[:200]) for size in [900, 1900])
+report = check("long rows of notices", book(ruled, 2500, "paid"), book(redrawn, 1700, "free"), "--notices", "notices")
+assert report["totals"]["missing"] == 0, report["totals"]
+
 laughter = "哈" * len(text)
 report = check("one character over and over", book(laughter, 2500, "free"), book(("哈" * 9 + "啊") * (len(text) // 10), 1700, "free"))
 assert sum(report["totals"].values()) == len(laughter)
