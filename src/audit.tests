@@ -592,3 +592,26 @@ test "a notice doesn't take the story's last words, even if they make a longer n
   )
   expect result.brief() == [] and result.notice_count == 2
 }
+
+test "the old text of a paid paragraph is a leak even if it's like the new, or is reworded" {
+  (opening, rest) = (story(0, 100), story(200, 300))
+  draft = story(100, 170)
+  revised = List.filled_by(14, at => foreign(3) + story(103 + 5 * at, 105 + 5 * at)).join("")
+  earlier = free(opening) + paid(draft + rest)
+  expect audit_of(
+    free(opening) + paid(revised + rest),
+    free(opening + draft) + paid(rest),
+    earlier: [earlier],
+  ).brief()
+    == [
+      "exposed - 100..168 outdated",
+      "exposed 168..170 168..170",
+      "altered 100..168 100..168 outdated",
+    ]
+
+  expect audit_of(
+    free(opening) + paid(rest),
+    free(opening + reworded(100, 170)) + paid(rest),
+    earlier: [earlier],
+  ).brief() == ["exposed - 101..169 outdated", "added - 100..170"]
+}
