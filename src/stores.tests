@@ -521,3 +521,31 @@ test "a copy that only has notices put in has no findings, whatever the author w
 
   expect audit_of(file_of(master, 99), file_of(store, 4), known: known.join("\n")).findings == []
 }
+
+test "an earlier edition's paid paragraph is exposed, however much of it was revised" (seed: u32) {
+  var rng = random.new(seed)
+  (opening, rest, size) = (story(0, 100), story(100, 200), rng.between(50, 300))
+  (kept, is_reworded, is_free) = (rng.float(), rng.chance(0.5), rng.chance(0.8))
+  draft = List.filled_by(size, at => story(500 + at, 501 + at))
+  revised = draft.map(char => if rng.chance(kept) { char } else { "新" }).join("")
+  copied = List.filled_by(size, at => if is_reworded and at % 3 == 1 { "改" } else { draft[at] })
+  wall = if is_free { size } else { 0 }
+
+  result = audit_of(
+    free(opening) + paid(revised + rest),
+    free(opening + copied[..wall].join("")) + paid(copied[wall..].join("") + rest),
+    [free(opening) + paid(draft.join("") + rest)],
+  )
+
+  // Each finding is part of what was given away, which has no match's length outside them all.
+  leak = Span(100, 100 + wall)
+  found = result.paywall_findings()
+  for finding in found {
+    expect finding.kind == :exposed and leak.contains(finding.store)
+    expect found.count(other => not other.store.is_apart(finding.store)) == 1
+  }
+
+  for start in leak.start..=leak.end - 30 {
+    expect found.any(finding => not finding.store.is_apart(Span(start, start + 30)))
+  }
+}
