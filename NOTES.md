@@ -38,6 +38,6 @@
 - There's no paywall finding for a passage of 30 characters or more if the master also has all of it on the store's side, and the store has no other copy for that place. Not if the store reads exactly as the master does around it. Either of the master's copies may be the one that's called missing.
 - Every copy is checked against the paywall. Only unchanged wording starts or ends a paywall finding, which runs across small edits. That includes the characters that altered text has kept, if they come to 30 and a third of the longer version.
 - A match that reaches fewer than 30 characters into a master chapter, and is followed by other text, doesn't count there if the rest of that chapter is missing.
-- Text that's no longer in the master is exposed if it's free in the store and was paid in an earlier edition.
+- Text that's no longer in the master is exposed if 30 characters of it in a row are free in the store and were paid in an earlier edition. Not if it's an altered version of text that's now free.
 - Chapters are numbered by their place in the file, whatever their titles say.
 - A master with no text is refused, but an empty export is checked. A file of 4 GiB or more is refused.

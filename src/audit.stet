@@ -90,7 +90,7 @@ fn Inputs.finish(self, store_keys: [Char], found: [Finding]) -> List<Finding> {
     Finding { ..finding, is_outdated: earlier.any(edition => edition.explains(finding)) }
   })
 
-  all = marked + editions.exposed_revisions(earlier, @store.access(), found)
+  all = marked + editions.exposed_revisions(earlier, @master.access(), @store.access(), found)
   all.sorted_by(finding => (Int(finding.kind), finding.store.start))
 }
 

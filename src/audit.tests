@@ -615,3 +615,12 @@ test "the old text of a paid paragraph is a leak even if it's like the new, or i
     earlier: [earlier],
   ).brief() == ["exposed - 101..169 outdated", "added - 100..170"]
 }
+
+test "the old wording of a paragraph that's now free isn't a leak" {
+  (opening, rest) = (story(0, 100), story(200, 300))
+  expect audit_of(
+    free(opening + reworded(100, 170)) + paid(rest),
+    free(opening + story(100, 170)) + paid(rest),
+    earlier: [free(opening) + paid(story(100, 170) + rest)],
+  ).brief() == ["altered 100..170 100..170 outdated"]
+}

@@ -3,19 +3,23 @@ import ./align
 import ./book { Access, Book }
 import ./equivalents { Equivalents }
 import ./findings { Finding }
+import ./gaps
 import ./links { Link }
 import ./paywall
 import ./runs { Texts, min_match, min_unchanged }
 import ./span { Span }
 import ./stretches
 
-// An earlier edition, and its alignment with the store.
-pub type Edition { access: List<Access>, store_size: Size, links: List<Link> }
+// An earlier edition, and its alignment with the store. `pairs` is the text that's matched
+// character for character.
+pub type Edition { access: List<Access>, store_size: Size, links: List<Link>, pairs: List<Link> }
 
 pub fn Edition.new(earlier: Book, store_keys: [Char], same: Equivalents) -> Edition {
   keys = same.keys(earlier.letters)
-  links = align.align(Texts { master: keys, store: store_keys }, earlier.breaks())
-  Edition { access: earlier.access(), store_size: store_keys.size, links }
+  texts = Texts { master: keys, store: store_keys }
+  links = align.align(texts, earlier.breaks())
+  pairs = gaps.unchanged(texts, links)
+  Edition { access: earlier.access(), store_size: store_keys.size, links, pairs }
 }
 
 // Returns the links that pair any of this part of the store with the same wording.
@@ -50,25 +54,43 @@ pub fn Edition.explains(self, finding: Finding) -> Bool {
   }
 }
 
+// Whether a finding's store text isn't in the master, and doesn't stand in for text that's free.
+fn could_be_old_leak(finding: Finding, master: [Access]) -> Bool {
+  if finding.kind == :added { return true }
+  finding.kind == :altered
+    and finding.master is some(span)
+    and master[span.start..span.end].has(:paid)
+}
+
 // A paid passage that has since been rewritten no longer matches the master, but is still a leak.
-// Returns a finding for each one in the text that was `found` to be added.
-pub fn exposed_revisions(editions: [Edition], store: [Access], found: [Finding]) -> List<Finding> {
+// Returns a finding for each one in the text that was `found` to be added or altered.
+pub fn exposed_revisions(
+  editions: [Edition],
+  master: [Access],
+  store: [Access],
+  found: [Finding],
+) -> List<Finding> {
   claim every finding in result { finding.is_old_leak() }
 
   var was_paid = List.filled(store.size, false)
   for edition in editions {
-    for crossing in paywall.crossings(edition.access, store, edition.links) {
+    for crossing in paywall.crossings(edition.access, store, edition.pairs) {
       if crossing.intended == :paid {
         was_paid[crossing.store.start..crossing.store.end].fill(true)
       }
     }
   }
 
+  // Altered text may have kept enough to be reported already.
+  for known in found.filter(finding => finding.kind == :exposed) {
+    was_paid[known.store.start..known.store.end].fill(false)
+  }
+
   var exposed = List<Finding>()
-  for added in found.filter(finding => finding.kind == :added) {
-    for stretch in stretches.of(was_paid[added.store.start..added.store.end]) {
+  for changed in found.filter(finding => could_be_old_leak(finding, master)) {
+    for stretch in stretches.of(was_paid[changed.store.start..changed.store.end]) {
       if stretch.value and stretch.span.size() >= min_match {
-        span = stretch.span.shift(added.store.start)
+        span = stretch.span.shift(changed.store.start)
         exposed.push(Finding { kind: :exposed, master: none, store: span, is_outdated: true })
       }
     }
