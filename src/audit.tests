@@ -624,3 +624,8 @@ test "the old wording of a paragraph that's now free isn't a leak" {
     earlier: [free(opening) + paid(story(100, 170) + rest)],
   ).brief() == ["altered 100..170 100..170 outdated"]
 }
+
+test "missing text belongs after the real copy of what comes before it, and not a preview" {
+  expect compare(story(0, 600), story(250, 300) + story(0, 300) + story(400, 600))
+    == ["missing 300..400 350..350", "repeated 250..300 0..50"]
+}
