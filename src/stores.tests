@@ -549,3 +549,37 @@ test "an earlier edition's paid paragraph is exposed, however much of it was rev
     expect found.any(finding => not finding.store.is_apart(Span(start, start + 30)))
   }
 }
+
+test "putting back what's missing and taking out the repeats gives the master" (seed: u32) {
+  var rng = random.new(seed)
+
+  // A quotation leaves out at least 30 characters of its paragraph. A repeat can run across fewer,
+  // and deleting it would then lose them, which is an open question in NOTES.md.
+  master = List.filled_by(12, at => {
+    Line { text: story(100 * at, 100 * at + rng.between(65, 99)), source: at, access: :free }
+  })
+
+  // Of each three paragraphs, the last may be lost, and one of the others may be quoted anywhere.
+  var store = master.filter(line => (line.source else 0) % 3 != 2 or rng.chance(0.5))
+  for first in 0..master.size by 3 {
+    if rng.chance(0.5) { continue }
+    text = master[first + rng.below(2)].text.char_list()
+    excerpt = if rng.chance(0.5) { text.first_items(35) } else { text.last_items(35) }
+    line = Line { text: excerpt.map(char => "{char}").join(""), source: none, access: :free }
+    store.insert(rng.between(0, store.size), line)
+  }
+
+  result = audit_of(file_of(master, 3), file_of(store, 4))
+  var mended = copy result.store.letters
+  for finding in reverse result.findings.sorted_by(
+    finding => (finding.store.start, finding.store.end)
+  ) {
+    span = finding.master else panic("nothing was added")
+    lost = if finding.kind == :missing { span } else { Span(0, 0) }
+    mended = mended[..finding.store.start]
+      + result.master.letters[lost.start..lost.end]
+      + mended[finding.store.end..]
+  }
+
+  expect mended.map(letter => "{letter.char}").join("") == master.map(line => line.text).join("")
+}
