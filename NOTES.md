@@ -28,6 +28,7 @@
 - Changes with fewer than four characters between them are one change, and those characters count as altered.
 - A dropped character is missing and an inserted one is added, however few there are.
 - If the store has a character twice, the better copy gives its status. Altered wording is reported in every copy, but text is missing only if no copy has it.
+- Missing text belongs right after the master text before it, in the copy that isn't the repeat.
 - Of two copies, the one in the shorter passage is the repeat. Where a chapter starts by going back over the last one's end, the second is.
 - Text that's matched twice, but is under 120 characters and has no eight in a row that the master uses only once, may be chance. It's a repeat only if no unmatched store text is beside it, and the master's unmatched text lacks one of its characters. Otherwise only one copy is matched.
 - If the master has a passage twice, the store has it twice only if it has more copies than the master. A spare copy is matched to the master's unmatched one, or is added if that's under 120 characters. But one that's part of a longer repeat, with 30 characters that the master uses only once, stays in that repeat.

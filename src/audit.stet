@@ -144,12 +144,15 @@ pub fn run(take inputs: Inputs) -> Audit {
   statuses = ledger.statuses(master_keys.size, links)
   accounts = stretches.of(statuses)
 
+  disorder = order.check(master_keys.size, matched)
+  repeats = disorder.filter(finding => finding.kind == :repeated).map(finding => finding.store)
+
   pairs = gaps.unchanged(texts, links)
   var found = leaks.find(texts, breaks, inputs.master.access(), inputs.store.access(), pairs)
-  found.append(findings.missing(accounts, links))
+  found.append(findings.missing(accounts, links, repeats))
   found.append(findings.altered(links))
   found.append(findings.added(store_keys.size, links))
-  found.append(order.check(master_keys.size, matched))
+  found.append(disorder)
   reported = inputs.finish(store_keys, found)
 
   prove every at, status in statuses {

@@ -46,7 +46,9 @@ pub spec fn Finding.is_old_leak(self) -> Bool {
   @kind == :exposed and @master is none and @is_outdated
 }
 
-pub fn missing(ledger: [Stretch<Status>], links: [Link]) -> List<Finding> {
+// Missing text belongs after the text before it, in the copy that the store should keep. `repeats`
+// are the store's other copies, in order.
+pub fn missing(ledger: [Stretch<Status>], links: [Link], repeats: [Span]) -> List<Finding> {
   claim every finding in result {
     finding.kind == :missing
       and any stretch in ledger { stretch.value == :missing and finding.master == stretch.span }
@@ -58,7 +60,12 @@ pub fn missing(ledger: [Stretch<Status>], links: [Link]) -> List<Finding> {
 
   var store_ends = Map<Size, Size>()
   store_ends[0] = 0
-  for link in reverse links { store_ends[link.master.end] = link.store.end }
+  for link in links {
+    end = link.store.end
+    is_repeat =
+      repeats.get(repeats.partition_point(repeat => repeat.end < end))?.has(end - 1) == true
+    if not is_repeat or not store_ends.has(link.master.end) { store_ends[link.master.end] = end }
+  }
 
   ledger.filter(stretch => stretch.value == :missing).map(stretch => {
     at = store_ends.get(stretch.span.start) else panic("missing text starts where a link ends")

@@ -111,6 +111,7 @@ fn in_order(spans: [Span]) -> List<Bool> {
   is_in_order
 }
 
+// Returns the repeats and then the misplaced passages, each in the store's order.
 pub fn check(master_size: Size, all: [Passage]) -> List<Finding> {
   claim every finding in result { finding.kind is :repeated | :misplaced }
   claim if passages.are_apart(all) {
