@@ -178,3 +178,19 @@ test "two short lines that changed places are reported as out of order" with sce
     }
   })
 }
+
+test "a table whose lines end in a carriage return isn't one big group" with scenarios {
+  with_tool(() => {
+    misprint = middle.replace("南", "北")
+    write_file("store", "@chapter free\n{opening}\n{misprint}\n@chapter paid\n{ending}\n")
+    write_file("same", "南 湳\r北 苝\r")
+    expect run_command("master store --equivalents same").stdout.contains("Findings: 1 altered\n")
+  })
+}
+
+test "a chapter after a carriage return isn't taken for its title" with scenarios {
+  with_tool(() => {
+    write_file("store", "@chapter free 一\r{opening}\r{middle}\r@chapter free 二\r{ending}\r")
+    expect run_command("master store").stdout.contains("Findings: 1 exposed\n")
+  })
+}
