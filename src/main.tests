@@ -1,5 +1,6 @@
 // These tests run the real main on a simulated machine.
 import json
+import random
 import server/scenarios { CommandResult, run_command, start_command, write_file }
 
 const opening = "雪下了三天三夜，沈青背着师父留下的旧剑，独自走出了白鹿山的山门。"
@@ -192,5 +193,34 @@ test "a chapter after a carriage return isn't taken for its title" with scenario
   with_tool(() => {
     write_file("store", "@chapter free 一\r{opening}\r{middle}\r@chapter free 二\r{ending}\r")
     expect run_command("master store").stdout.contains("Findings: 1 exposed\n")
+  })
+}
+
+test "a report doesn't depend on how any line of any file ends" (seed: u32) with scenarios {
+  var rng = random.new(seed)
+  misprint = middle.replace("南", "北")
+  files: List<(Text, List<Text>)> = [
+    ("master", ["@chapter free 一", opening, middle, "@chapter paid 二", ending]),
+    ("old", ["@chapter free 一", opening, misprint, "@chapter paid 二", ending]),
+    (
+      "store",
+      ["@chapter free 1", opening, "求月票", misprint, "@chapter free 2", ending, "请收藏"],
+    ),
+    ("same", ["// 注", "南 湳", "北 苝"]),
+    ("known", ["求月票", "请收藏"]),
+  ]
+
+  command = "master store --earlier old --equivalents same --notices known"
+  with_tool(() => {
+    for (name, lines) in files { write_file("./{name}", lines.join("\n")) }
+    expected = run_command(command)
+    expect expected.stdout.contains("Findings: 1 exposed, 1 altered (1 outdated)\n")
+
+    for (name, lines) in files {
+      ended = lines.map(line => line + ["\n", "\r\n", "\r", "\r\r\n"][rng.below(4)])
+      write_file("./{name}", ended.join(""))
+    }
+
+    expect run_command(command) == expected
   })
 }
