@@ -17,6 +17,7 @@
 
 ## Other rules
 - Both books are UTF-8 text, with a heading line for each chapter that says whether it's free or paid. A store's own export has to be converted to that.
+- In every file, a line ends with LF, CR LF or CR alone.
 - Spaces, line breaks, invisible characters and chapter titles aren't master characters, and are never compared or counted. Positions still count them.
 - A short stock phrase is under 30 characters, or under 120 if the master uses it more than once.
 - An outdated revision and a store's own edit are both reported. A difference is called outdated only if an earlier edition is supplied and has the store's wording.

@@ -36,6 +36,12 @@ pub data BadLine { line: Int, problem: Problem }
 // Stores indent, reflow and watermark text as they please, so these characters aren't compared.
 pub fn is_layout(char: Char) -> Bool { char.is_space() or unicode.is_default_ignorable(char) }
 
+// Splits any of the input files. A line ends at a carriage return too, but those that come just
+// before a line feed are all one ending with it.
+pub fn lines_of(text: Str) -> List<Str> {
+  text.lines().flat_map(line => line.trim_end_chars("\r").split('\r').list())
+}
+
 // Reads what follows the heading mark, such as " paid 第二章".
 fn parse_heading(rest: Str) -> Chapter? {
   (word, title) = unicode.split_prefix_where(unicode.trim(rest), char => not char.is_space())
@@ -46,7 +52,7 @@ pub fn parse(text: Str) -> Book {
   require text.size <= max_file_bytes
 
   var book = Book { chapters: [], letters: [] }
-  for index, line in text.lines() {
+  for index, line in lines_of(text) {
     if unicode.trim_where(line, is_layout).strip_prefix(heading_mark) is some(rest) {
       chapter = parse_heading(rest) else fail BadLine { line: index + 1, problem: :bad_heading }
       book.chapters.push(chapter)

@@ -12,7 +12,7 @@ pub fn Equivalents.new() -> Equivalents { Equivalents { smaller: Map() } }
 // Each line is a group, with spaces between its characters. Groups that share a character merge.
 pub fn parse(text: Str) -> Equivalents {
   var equivalents = Equivalents()
-  for index, line in text.lines() {
+  for index, line in book.lines_of(text) {
     (entries, _comment) = line.cut_text("//")
     group = unicode.words(entries).map(entry => {
       [char] = entry.char_list() else fail BadEntry { line: index + 1, entry }

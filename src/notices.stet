@@ -19,7 +19,7 @@ pub type Notices { by_first: Map<Char, List<List<Char>>> }
 // Each line that isn't blank is a notice.
 pub fn parse(text: Str, same: Equivalents) -> Notices {
   var all = List<List<Char>>()
-  for line in text.lines() {
+  for line in book.lines_of(text) {
     keys = line.char_list().filter(char => not book.is_layout(char)).map(char => same.key(char))
     if not keys.is_empty() { all.push(keys) }
   }
