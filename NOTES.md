@@ -1,9 +1,12 @@
 # Notes
 
 ## Open questions
-- Should a real repeat be split around a short line that only one of its copies has? It's one finding, which runs across that line, so deleting the reported copy could lose the line.
+- Should a real repeat be split around a short line that only one of its copies has? It's one finding, which runs across that line, so deleting the reported copy could lose the line. If a store has a paragraph of 55 characters, then its first 35 again, and then goes on, all 55 are called repeated, and nothing says that the other copy lacks 20 of them. Splitting would be safer, but would give more findings for one repeat.
 - Is a quotation mark or stock phrase that's matched across the paywall "matched text on the wrong side"? Rule 6 asks both never to miss such text and never to report text on the right side, and beside moved lines the two can't be told apart. It's left out, under the two rules below on paywall findings, since the master has that wording on the store's side anyway.
-- If the master has the same lines on both sides of the paywall, and the store moves them on their own sides, should that ever be reported? It can still be, if one copy lands where the other belongs, or if only one is matched. That reads just like a paywall that has moved.
+- If the master has the same lines on both sides of the paywall, and the store moves them on their own sides, should that ever be reported? It can still be, if one copy lands where the other belongs, which reads just like a paywall that has moved. So can some of a footer that ends every chapter, if the store edits or adds a copy, or puts its own text after one, next to a chapter that it has lost, moved or repeated. Leaving out all wording that's on both sides would end this, but an extra free copy would then be only a repeat, or no finding at all.
+- If a chapter has been both rewritten and made free since an earlier edition, is a store that gives away its old text leaking it? It's reported as exposed, since that text was paid in the edition that had it.
+- Should a short line count as present if it's in its right place, but has a lost passage, the end of the book or 30 characters of unlisted store text on each side? By rule 5 it may be missing and added, though the store has it.
+- Should a chapter be matched if the store has changed a character in every eight, all the way through? With no match next to it, it's missing and added, and isn't called exposed. Listing an inserted watermark as a notice, or a swapped character as an equivalent, avoids that.
 
 ## Rules that must always hold
 1. Every character of my master is counted exactly once, as present, altered or missing.

@@ -34,11 +34,11 @@ The report begins like this, and ends with the chapter map and each master chapt
 All are UTF-8, and example/ has one of each.
 - **The master and the store's export** have a line `@chapter free TITLE` or `@chapter paid TITLE` before each chapter. Titles, spaces, line breaks and invisible characters aren't compared or counted.
 - **`--equivalents`** has a group of characters that count as the same on each line, such as `发 發 髮`. `//` starts a comment.
-- **`--notices`** has one known store notice on each line.
+- **`--notices`** has one known store notice on each line. Where the author wrote the same words, the author's copy is kept.
 - **`--earlier`** is an earlier edition of the master, and can be given several times. A finding is marked outdated where the store reads as that edition does.
 
 ## What counts as a match
-It takes at least 30 matching characters, close together and in order, or 120 if the master uses that wording more than once. Shorter text only matches next to such a match. Text with more than about one character in five changed is reported as missing and added, so supply the equivalents for a store in another script.
+It takes at least 30 matching characters, in runs of eight or more that are close together and in order, or 120 if the master uses that wording more than once. Shorter text only matches next to such a match. Text with more than about one character in five changed is reported as missing and added, as is text that never has eight unchanged in a row. It isn't checked against the paywall, so supply the equivalents for a store in another script, and list a watermark as a notice.
 
 A short line that's matched but out of order is misplaced, by the usual rule of the least text that would have to move. So if two short lines change places, the shorter is misplaced, and the chapter map lists each in the store's order. A moved line that isn't matched is missing and added, or altered if it stands in for another short line. A stretch in the map runs across a short line that the store simply dropped.
 
@@ -68,6 +68,6 @@ Matching pairs stretches of the store with stretches of the master. The rest is 
 
 **Only tested:**
 - That matching finds the right pairs. This includes that a stock phrase establishes none, that a copy which is only divided differently loses nothing, and that a store with nothing twice has no master character in two pairs.
-- Which of the two exceptions' pieces are really left out: that chance matches are, and that a paywall which has simply moved isn't. Also which altered text has kept enough to count as matched.
+- Which of the two exceptions' pieces are really left out: that chance matches are, and that a paywall which has simply moved isn't, nor a copy too many. Also which altered text has kept enough to count as matched.
 - That real repeats are found, what's misplaced, where missing text belongs in the store, and where the map divides a pair that runs across chapters.
 - Reading the files, their positions and their sentences, equivalents, which text is skipped as a notice, everything about earlier editions, and printing the reports.
