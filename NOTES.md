@@ -2,11 +2,6 @@
 
 ## Open questions
 - Should a real repeat be split around a short line that only one of its copies has? It's one finding, which runs across that line, so deleting the reported copy could lose the line. If a store has a paragraph of 55 characters, then its first 35 again, and then goes on, all 55 are called repeated, and nothing says that the other copy lacks 20 of them. Splitting would be safer, but would give more findings for one repeat.
-- Is a quotation mark or stock phrase that's matched across the paywall "matched text on the wrong side"? Rule 6 asks both never to miss such text and never to report text on the right side, and beside moved lines the two can't be told apart. It's left out, under the two rules below on paywall findings, since the master has that wording on the store's side anyway.
-- If the master has the same lines on both sides of the paywall, and the store moves them on their own sides, should that ever be reported? It can still be, if one copy lands where the other belongs, which reads just like a paywall that has moved. So can some of a footer that ends every chapter, if the store edits or adds a copy, or puts its own text after one, next to a chapter that it has lost, moved or repeated. Leaving out all wording that's on both sides would end this, but an extra free copy would then be only a repeat, or no finding at all.
-- If a chapter has been both rewritten and made free since an earlier edition, is a store that gives away its old text leaking it? It's reported as exposed, since that text was paid in the edition that had it.
-- Should a short line count as present if it's in its right place, but has a lost passage, the end of the book or 30 characters of unlisted store text on each side? By rule 5 it may be missing and added, though the store has it.
-- Should a chapter be matched if the store has changed a character in every eight, all the way through? With no match next to it, it's missing and added, and isn't called exposed. Listing an inserted watermark as a notice, or a swapped character as an equivalent, avoids that.
 
 ## Rules that must always hold
 1. Every character of my master is counted exactly once, as present, altered or missing.
@@ -14,15 +9,18 @@
 3. Every position points at the right place in the file that I supplied.
 4. Moving a chapter boundary never counts as lost text.
 5. A short stock phrase never establishes a match.
-6. Matched text on the wrong side of the paywall is always reported, and text on the right side never is.
+6. Matched text on the wrong side of the paywall is always reported, and text on the right side never is. But punctuation and stock wording that's matched across the paywall by chance isn't reported, and the rules below cover wording that the master has on both sides.
 7. If the store has no part of my master twice, nothing is reported as repeated.
 8. In such a store, no master character is in two stretches of the chapter map.
+9. A paywall that has simply moved is found to the character.
 
 ## Other rules
 - Both books are UTF-8 text, with a heading line for each chapter that says whether it's free or paid. A store's own export has to be converted to that.
 - In every file, a line ends with LF, CR LF or CR alone.
 - Spaces, line breaks, invisible characters and chapter titles aren't master characters, and are never compared or counted. Positions still count them.
 - A short stock phrase is under 30 characters, or under 120 if the master uses it more than once.
+- A short line with no match beside it may be missing and added, even in its right place.
+- So may a chapter that never has eight unchanged characters in a row, and it then isn't checked against the paywall.
 - An outdated revision and a store's own edit are both reported. A difference is called outdated only if an earlier edition is supplied and has the store's wording.
 - Punctuation is text. A store's own quotation marks belong in the equivalents.
 - Groups of equivalents that share a character merge, so `发 發` and `发 髮` make 發 and 髮 the same too.
@@ -41,8 +39,9 @@
 - Stock wording may be matched across the paywall by chance. So there's no paywall finding if its matched text is under 120 characters, and each sentence of that is only punctuation, or is also within 500 characters past the master's paywall, on the side where the store has it. It's still reported if the store reads exactly as the master does there, and for 30 characters on each side.
 - Two paywall findings cancel if they have the same master wording and go opposite ways, since that's a passage that the master has on both sides. Not if the store reads exactly as the master does around both.
 - There's no paywall finding for a passage of 30 characters or more if the master also has all of it on the store's side, and the store has no other copy for that place. Not if the store reads exactly as the master does around it. Either of the master's copies may be the one that's called missing.
+- Otherwise, wording that the master has on both sides, such as a footer, may still be reported beside moved, repeated or edited text.
 - Every copy is checked against the paywall. Only unchanged wording starts or ends a paywall finding, which runs across small edits. That includes the characters that altered text has kept, if they come to 30 and a third of the longer version.
 - A match that reaches fewer than 30 characters into a master chapter, and is followed by other text, doesn't count there if the rest of that chapter is missing.
-- Text that's no longer in the master is exposed if 30 characters of it in a row are free in the store and were paid in an earlier edition. Not if it's an altered version of text that's now free.
+- Text that's no longer in the master is exposed if 30 characters of it in a row are free in the store and were paid in any earlier edition, even if its chapter has since been rewritten and made free. Not if it's an altered version of text that's now free.
 - Chapters are numbered by their place in the file, whatever their titles say.
 - A master with no text is refused, but an empty export is checked. A file of 4 GiB or more is refused.

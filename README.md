@@ -38,7 +38,7 @@ All are UTF-8, and example/ has one of each.
 - **`--earlier`** is an earlier edition of the master, and can be given several times. A finding is marked outdated where the store reads as that edition does.
 
 ## What counts as a match
-It takes at least 30 matching characters, in runs of eight or more that are close together and in order, or 120 if the master uses that wording more than once. Shorter text only matches next to such a match. Text with more than about one character in five changed is reported as missing and added, as is text that never has eight unchanged in a row. It isn't checked against the paywall, so supply the equivalents for a store in another script, and list a watermark as a notice.
+It takes at least 30 matching characters, in runs of eight or more that are close together and in order, or 120 if the master uses that wording more than once. Shorter text only matches next to such a match, so a short line with no match beside it may be missing and added, even in its right place. Text with more than about one character in five changed is reported as missing and added, and so may be a whole chapter that never has eight unchanged in a row. Such text isn't checked against the paywall, so supply the equivalents for a store in another script, and list a watermark as a notice.
 
 A short line that's matched but out of order is misplaced, by the usual rule of the least text that would have to move. So if two short lines change places, the shorter is misplaced, and the chapter map lists each in the store's order. A moved line that isn't matched is missing and added, or altered if it stands in for another short line. A stretch in the map runs across a short line that the store simply dropped.
 
@@ -46,7 +46,9 @@ Altered text is exposed or locked too, if it has kept 30 characters and a third 
 
 Lines open and close alike, so a quotation mark or a stock phrase may be matched across the paywall by chance, beside lines that were moved or dropped. That isn't reported as exposed or locked if it's only punctuation, or the master has it nearby on the store's side too. A paywall that has simply moved, with no edit within 30 characters, is found to the character, even if that's a quotation mark.
 
-If the master itself has a passage twice, so can the store, and a copy that was moved is misplaced and not repeated. One of under 120 characters may be missing and added instead. If one copy is free and the other paid, and each is matched to the store's copy on the other side, the two findings cancel. If the store has dropped one of them, such as a teaser or a recap, one is missing and the other isn't exposed or locked. The text may not show which was dropped.
+If the master itself has a passage twice, so can the store, and a copy that was moved is misplaced and not repeated. One of under 120 characters may be missing and added instead. If one copy is free and the other paid, and each is matched to the store's copy on the other side, the two findings cancel. If the store has dropped one of them, such as a teaser or a recap, one is missing and the other isn't exposed or locked. The text may not show which was dropped. Wording that's on both sides, such as a footer, may still be reported as exposed or locked beside moved, repeated or edited text.
+
+Old text is exposed if any earlier edition had it paid and the store has it free, even if its chapter has since been rewritten and made free. That leaves out an altered version of text that's now free.
 
 Where an edit falls right beside a cut, and the same words are on both sides of that cut, those few words may be matched to the wrong side.
 
