@@ -629,3 +629,94 @@ test "missing text belongs after the real copy of what comes before it, and not 
   expect compare(story(0, 600), story(250, 300) + story(0, 300) + story(400, 600))
     == ["missing 300..400 350..350", "repeated 250..300 0..50"]
 }
+
+// These have 41 and 34 characters.
+const letter =
+  "她在山脚的茶棚里坐到天黑，把那封没有署名的信翻来覆去看了七遍，还是猜不出是谁写的。\n"
+
+const coins = "沈青把仅有的三枚铜钱放在船头，回头望了一眼，山上的灯火已经全都灭了。\n"
+
+const first_chapter = snow + letter + question + ferry + monk + coins
+
+test "a repeat is split around a line that the kept copy dropped" {
+  result = audit_of(
+    free(first_chapter),
+    free(snow + letter + ferry + monk + coins) + free(letter + question + ferry),
+  )
+  expect result.brief()
+    == ["misplaced 73..88 221..236", "repeated 32..73 180..221", "repeated 88..124 236..272"]
+  expect result.statuses == List.filled(195, Status.present)
+  expect result.sources == [[Span(0, 195)], [Span(32, 124)]]
+}
+
+test "a recap is split around a line that the chapter before it dropped" {
+  result = audit_of(
+    free(first_chapter),
+    free(snow + letter + ferry) + free(letter + question + ferry + monk + coins),
+  )
+  expect result.brief()
+    == ["misplaced 73..88 150..165", "repeated 32..73 109..150", "repeated 88..124 165..201"]
+  expect result.sources == [[Span(0, 124)], [Span(32, 195)]]
+}
+
+test "a repeat that has itself dropped a line is one finding, even if no copy has that line" {
+  master = free(first_chapter)
+  expect audit_of(master, master + free(letter + ferry)).brief() == ["repeated 32..124 195..272"]
+  expect audit_of(master, master.replace(question, "") + free(letter + ferry)).brief()
+    == ["missing 73..88 73..73", "repeated 32..124 180..257"]
+}
+
+// Returns the findings for a store that drops 100..120 of the story, and then ends with `again`.
+fn after_dropping(again: Str) -> List<Text> {
+  compare(story(0, 300), story(0, 100) + story(120, 300) + again)
+}
+
+test "the only copy of a line is one misplaced passage, however it's edited" {
+  expect after_dropping(story(60, 110) + "改" + story(111, 160)) == [
+    "misplaced 100..120 320..340",
+    "repeated 60..100 280..320",
+    "repeated 120..160 340..380",
+    "altered 110..111 330..331",
+  ]
+  expect after_dropping(story(60, 110) + story(111, 160)) == [
+    "missing 110..111 330..330",
+    "misplaced 100..120 320..339",
+    "repeated 60..100 280..320",
+    "repeated 120..160 339..379",
+  ]
+  expect after_dropping(story(60, 100) + "注" + story(100, 110) + "注" + story(110, 160)) == [
+    "misplaced 100..120 321..342",
+    "repeated 60..100 280..320",
+    "repeated 120..160 342..382",
+    "added - 320..321",
+    "added - 331..332",
+  ]
+}
+
+test "a repeat keeps what it has of a dropped line, and another keeps the rest" {
+  half = story(60, 110) + story(120, 160)
+  expect after_dropping(half) == [
+    "missing 110..120 330..330",
+    "misplaced 100..110 320..330",
+    "repeated 60..100 280..320",
+    "repeated 120..160 330..370",
+  ]
+  expect after_dropping(half + story(70, 150)) == [
+    "misplaced 100..110 320..330",
+    "misplaced 110..120 410..420",
+    "repeated 60..100 280..320",
+    "repeated 120..160 330..370",
+    "repeated 70..110 370..410",
+    "repeated 120..150 420..450",
+  ]
+}
+
+test "altered wording is kept whole, if any of it has no other copy" {
+  store = story(0, 100) + story(103, 300) + story(60, 98) + "**" + story(105, 160)
+  expect compare(story(0, 300), store) == [
+    "misplaced 98..105 335..337",
+    "repeated 60..98 297..335",
+    "repeated 105..160 337..392",
+    "altered 98..105 335..337",
+  ]
+}
