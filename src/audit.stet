@@ -114,6 +114,7 @@ pub fn run(take inputs: Inputs) -> Audit {
   claim rules.reports_altered(result)
   claim rules.reports_added(result)
   claim rules.reports_no_false_repeat(result)
+  claim rules.repeats_can_be_deleted(result)
   claim rules.maps_every_match(result)
   claim rules.maps_only_matches(result)
   claim rules.maps_nothing_twice(result)

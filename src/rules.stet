@@ -4,7 +4,7 @@ import ./audit { Audit }
 import ./book { Access, Break }
 import ./chance
 import ./chapter_map
-import ./findings { Kind }
+import ./findings { Finding, Kind }
 import ./leaks
 import ./links { Link }
 import ./stretches
@@ -87,6 +87,24 @@ pub spec fn reports_all_leaks(
 // Nothing is called repeated unless some master character is in two links.
 pub spec fn reports_no_false_repeat(audit: Audit) -> Bool {
   not links.use_master_once(audit.links) or audit.findings.all(finding => finding.kind != :repeated)
+}
+
+// Whether a link has a master character, and no repeat has its copy of that. In altered wording,
+// the copy could be any of the link's text.
+pub spec fn outlasts_repeats(link: Link, master_at: Int, found: [Finding]) -> Bool {
+  link.master.has(master_at) and every finding in found, store_at: Int {
+    if finding.kind == :repeated and finding.store.has(store_at) {
+      not link.pairs(master_at, store_at)
+        and not (link.wording == :altered and link.store.has(store_at))
+    }
+  }
+}
+
+// Deleting all the repeats leaves a copy of each master character that the store has.
+pub spec fn repeats_can_be_deleted(audit: Audit) -> Bool {
+  every at, status in audit.statuses {
+    status == :missing or audit.links.any(link => outlasts_repeats(link, at, audit.findings))
+  }
 }
 
 // The map has each matched character under the store chapter that it's in.

@@ -553,8 +553,8 @@ test "an earlier edition's paid paragraph is exposed, however much of it was rev
 test "putting back what's missing and taking out the repeats gives the master" (seed: u32) {
   var rng = random.new(seed)
 
-  // A quotation leaves out at least 30 characters of its paragraph. A repeat can run across fewer,
-  // and deleting it would then lose them, which is an open question in NOTES.md.
+  // A quotation leaves out at least 30 characters of its paragraph. With fewer, those could be
+  // misplaced, as lines are in the next test.
   master = List.filled_by(12, at => {
     Line { text: story(100 * at, 100 * at + rng.between(65, 99)), source: at, access: :free }
   })
@@ -582,4 +582,40 @@ test "putting back what's missing and taking out the repeats gives the master" (
   }
 
   expect mended.map(letter => "{letter.char}").join("") == master.map(line => line.text).join("")
+}
+
+// Returns the store's text, without any that's in findings of these kinds.
+fn Audit.store_without(self, kinds: [Kind]) -> List<Char> {
+  cuts = @findings.filter(finding => kinds.has(finding.kind))
+  List
+    .filled_by(@store.letters.size, at => at)
+    .filter(at => not cuts.any(cut => cut.store.has(at)))
+    .map(at => @store.letters[at].char)
+}
+
+test "deleting the repeats leaves one copy of each line, whichever copies dropped it" (seed: u32) {
+  var rng = random.new(seed)
+
+  // Long paragraphs take turns with lines of any size.
+  master = List.filled_by(13, at => {
+    size = if at % 2 == 0 { rng.between(30, 70) } else { rng.between(1, 35) }
+    Line { text: story(100 * at, 100 * at + size), source: at, access: :free }
+  })
+
+  // The store has the book and some excerpts, any of which may drop any of the lines.
+  var store = List<Line>()
+  for round in 0..rng.between(2, 4) {
+    first = if round == 0 { 0 } else { 2 * rng.below(6) }
+    last = if round == 0 { 12 } else { 2 * rng.between(first / 2 + 1, 6) }
+    lines = master[first..last + 1].filter(line => (line.source else 0) % 2 == 0 or rng.chance(0.6))
+    at = rng.between(0, store.size)
+    is_anchored = [at - 1, at].all(near => (store.get(near)?.source else 0) % 2 == 0)
+    cut = if is_anchored { at } else { store.size }
+    store = store[..cut] + lines + store[cut..]
+  }
+
+  result = audit_of(file_of(master, 3), file_of(store, 4))
+  had = master.filter(line => store.has(line)).flat_map(line => line.text.char_list())
+  expect result.store_without([:repeated]).sorted() == had
+  expect result.store_without([:repeated, :misplaced]).is_sorted()
 }
