@@ -1,7 +1,7 @@
 # Notes
 
 ## Open questions
-- Should a real repeat be split around a short line that only one of its copies has? It's one finding, which runs across that line, so deleting the reported copy could lose the line. If a store has a paragraph of 55 characters, then its first 35 again, and then goes on, all 55 are called repeated, and nothing says that the other copy lacks 20 of them. Splitting would be safer, but would give more findings for one repeat.
+None.
 
 ## Rules that must always hold
 1. Every character of my master is counted exactly once, as present, altered or missing.
@@ -13,6 +13,7 @@
 7. If the store has no part of my master twice, nothing is reported as repeated.
 8. In such a store, no master character is in two stretches of the chapter map.
 9. A paywall that has simply moved is found to the character.
+10. Deleting everything that's reported as repeated leaves the store a copy, exact or altered, of every master character that it had.
 
 ## Other rules
 - Both books are UTF-8 text, with a heading line for each chapter that says whether it's free or paid. A store's own export has to be converted to that.
@@ -32,6 +33,8 @@
 - If the store has a character twice, the better copy gives its status. Altered wording is reported in every copy, but text is missing only if no copy has it.
 - Missing text belongs right after the master text before it, in the copy that isn't the repeat.
 - Of two copies, the one in the shorter passage is the repeat. Where a chapter starts by going back over the last one's end, the second is.
+- A repeat is split around any master text that it has and no kept copy does, however short. That text is kept, in the longest passage that has it, and is misplaced if it's out of order. Altered wording is kept whole if any of it has no other copy.
+- A repeat that has itself dropped a short line stays one finding, even if the kept copy has dropped it too.
 - Text that's matched twice, but is under 120 characters and has no eight in a row that the master uses only once, may be chance. It's a repeat only if no unmatched store text is beside it, and the master's unmatched text lacks one of its characters. Otherwise only one copy is matched.
 - If the master has a passage twice, the store has it twice only if it has more copies than the master. A spare copy is matched to the master's unmatched one, or is added if that's under 120 characters. But one that's part of a longer repeat, with 30 characters that the master uses only once, stays in that repeat.
 - Misplaced passages are the least text that would have to move to put the rest in order.

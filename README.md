@@ -42,6 +42,8 @@ It takes at least 30 matching characters, in runs of eight or more that are clos
 
 A short line that's matched but out of order is misplaced, by the usual rule of the least text that would have to move. So if two short lines change places, the shorter is misplaced, and the chapter map lists each in the store's order. A moved line that isn't matched is missing and added, or altered if it stands in for another short line. A stretch in the map runs across a short line that the store simply dropped.
 
+A repeat can be deleted safely. If it has text that the other copy dropped, however short, it's split around that text, which is misplaced if it's out of order. Text that's reported as added may lie inside a repeat, and goes with it.
+
 Altered text is exposed or locked too, if it has kept 30 characters and a third of its length. Other altered text may be a different line altogether, so it's only part of such a finding as a small edit inside it.
 
 Lines open and close alike, so a quotation mark or a stock phrase may be matched across the paywall by chance, beside lines that were moved or dropped. That isn't reported as exposed or locked if it's only punctuation, or the master has it nearby on the store's side too. A paywall that has simply moved, with no edit within 30 characters, is found to the character, even if that's a quotation mark.
@@ -64,6 +66,7 @@ Matching pairs stretches of the store with stretches of the master. The rest is 
 - The missing findings cover just the missing characters, the altered findings are just the altered pairs, and the added findings cover just the store text that's in no pair.
 - An exposed finding is all paid in the master and free in the store, and a locked one is the reverse. It starts and ends with matched characters, and runs across at most 30 unmatched master characters in a row. This leaves out leaks of text that only an earlier edition has.
 - Any piece of matched text on the wrong side of the paywall is in such a finding, with two exceptions. One is a piece whose very wording the master also has on the other side. The other is a piece of under 120 characters, each of whose sentences is like that, or is only punctuation.
+- Deleting everything that's called repeated leaves a copy of every master character that isn't missing: either the same character, or the whole of an altered pair that has it.
 - If no master character is in two pairs, nothing is called repeated, and no master character is in two stretches of the chapter map.
 - The map has every character of a pair that's the same under the store chapter that it's in. Each stretch starts and ends at a pair that has text in that chapter.
 - Once notices are skipped, the pairs depend only on the store's characters, and not on its chapters. Each character that's left has the position that it was read with.
@@ -71,5 +74,5 @@ Matching pairs stretches of the store with stretches of the master. The rest is 
 **Only tested:**
 - That matching finds the right pairs. This includes that a stock phrase establishes none, that a copy which is only divided differently loses nothing, and that a store with nothing twice has no master character in two pairs.
 - Which of the two exceptions' pieces are really left out: that chance matches are, and that a paywall which has simply moved isn't, nor a copy too many. Also which altered text has kept enough to count as matched.
-- That real repeats are found, what's misplaced, where missing text belongs in the store, and where the map divides a pair that runs across chapters.
+- That real repeats are found, which copy is kept, what's misplaced, where missing text belongs in the store, and where the map divides a pair that runs across chapters.
 - Reading the files, their positions and their sentences, equivalents, which text is skipped as a notice, everything about earlier editions, and printing the reports.

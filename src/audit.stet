@@ -145,7 +145,7 @@ pub fn run(take inputs: Inputs) -> Audit {
   statuses = ledger.statuses(master_keys.size, links)
   accounts = stretches.of(statuses)
 
-  disorder = order.check(master_keys.size, matched)
+  disorder = order.check(master_keys.size, store_keys.size, matched, proof_only(links))
   repeats = disorder.filter(finding => finding.kind == :repeated).map(finding => finding.store)
 
   pairs = gaps.unchanged(texts, links)
@@ -153,7 +153,7 @@ pub fn run(take inputs: Inputs) -> Audit {
   found.append(findings.missing(accounts, links, repeats))
   found.append(findings.altered(links))
   found.append(findings.added(store_keys.size, links))
-  found.append(disorder)
+  found.extend(disorder)
   reported = inputs.finish(store_keys, found)
 
   prove every at, status in statuses {
@@ -163,6 +163,8 @@ pub fn run(take inputs: Inputs) -> Audit {
       == accounts.any(stretch => stretch.value == :missing and stretch.span.has(at))
     prove (status == :missing) == found.any(finding => finding.is_missing(at))
   }
+
+  proof order.still_outlast(links, disorder, reported)
 
   Inputs { master, store, .. } = take inputs
   Audit {

@@ -331,11 +331,11 @@ test "a stretch of the map runs across a short line that was dropped" {
   expect result.sources == [[Span(0, 97)]]
 }
 
-test "a repeat is one finding, whichever copy has dropped a short line" {
+test "a repeat is one finding if it has dropped a short line, but not if the kept copy has" {
   (master, short) = (story(0, 300), story(100, 140) + story(150, 200))
   expect compare(master, master + short) == ["repeated 100..200 300..390"]
   expect compare(master, story(0, 100) + short + story(200, 300) + story(100, 200))
-    == ["repeated 100..200 290..390"]
+    == ["misplaced 140..150 330..340", "repeated 100..140 290..330", "repeated 150..200 340..390"]
   expect compare(master, story(0, 200) + story(100, 190) + story(200, 300))
     == ["repeated 100..200 200..290"]
 }

@@ -17,6 +17,13 @@ pub spec fn Link.pairs(self, master_at: Int, store_at: Int) -> Bool {
     and master_at - @master.start == store_at - @store.start
 }
 
+// Whether a store character is part of a link's copy of a master character. In altered wording,
+// any of them could be.
+pub spec fn Link.copies(self, master_at: Int, store_at: Int) -> Bool {
+  @pairs(master_at, store_at)
+    or (@wording == :altered and @master.has(master_at) and @store.has(store_at))
+}
+
 pub fn Link.is_within(self, whole: Link) -> Bool {
   whole.master.contains(@master) and whole.store.contains(@store)
 }

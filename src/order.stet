@@ -1,5 +1,7 @@
 // Finds the passages that a store has more than once, or in the wrong place.
 import ./findings { Finding }
+import ./kept { Kept }
+import ./links { Link }
 import ./passages { Passage }
 import ./span { Span }
 import ./stretches
@@ -15,10 +17,20 @@ spec fn are_apart(parts: [Part]) -> Bool {
   }
 }
 
+// Whether all of each passage is in its parts.
+spec fn cover(parts: [Part], all: [Passage]) -> Bool {
+  parts.all(part => part.passage < all.size) and every index, passage in all, at: Int {
+    if passage.master().has(at) {
+      parts.any(part => part.passage == index and part.master.has(at))
+    }
+  }
+}
+
 // A store that starts a chapter by repeating the end of the last one goes back a little in the
 // master. That overlap is made a part of its own, so that the second copy is the one reported.
 fn parts_of(all: [Passage]) -> List<Part> {
   claim if passages.are_apart(all) { are_apart(result) }
+  claim cover(result, all)
 
   var parts = List<Part>()
   for passage in 0..all.size {
@@ -40,17 +52,97 @@ fn parts_of(all: [Passage]) -> List<Part> {
   parts
 }
 
+// Keeps each master character's copy in the first part that has one.
+fn kept_by(
+  parts: [Part],
+  all: [Passage],
+  master_size: Size,
+  store_size: Size,
+  links: ProofOnly<[Link]>,
+) -> Kept {
+  proved require passages.divide(all, links) and cover(parts, all)
+  claim result.is_true(links)
+  claim every link in links, at: Int {
+    if link.master.has(at) { result.master.get(at) == true }
+  }
+
+  var kept = Kept(master_size, store_size)
+  for done, part in parts {
+    invariant kept.is_true(links)
+    invariant every earlier in parts[..done] {
+      every link in all[earlier.passage].links { kept.has_all(link, earlier.master) }
+    }
+
+    kept.add(all[part.passage].links, part.master, links)
+  }
+
+  kept
+}
+
 type Occurrence { master: Span, store: Span, is_repeat: Bool }
 
-// Of two copies of a text, the one in the longer passage is taken to be the real one. So a preview
-// of a later chapter is the repeat, although it comes first. The result is in the store's order.
-fn occurrences_of(master_size: Size, all: [Passage]) -> List<Occurrence> {
-  claim if passages.are_apart(all) {
+spec fn Occurrence.spares(self, kept: Kept) -> Bool {
+  every at: Int {
+    if @is_repeat and @store.has(at) { kept.store.get(at) != true }
+  }
+}
+
+// Whether it's a repeat that has the only copy of some text, or else has dropped some text that's
+// kept in such a repeat.
+fn Occurrence.is_mixed(self, passage: Passage, kept: Kept) -> Bool {
+  if @is_repeat { return kept.store[@store.start..@store.end].has(true) }
+  own = passage.links_in(@store).sum(link => link.master.overlap(@master))
+  kept.master[@master.start..@master.end].count(is_kept => is_kept) > own
+}
+
+// Whether two pieces of a passage can be one, without running across any other text that's kept.
+fn Occurrence.runs_on_to(self, next: Occurrence, kept: Kept) -> Bool {
+  between = if @is_repeat {
+    kept.store[@store.end..next.store.start]
+  } else {
+    kept.master[@master.end..next.master.start]
+  }
+
+  @is_repeat == next.is_repeat and not between.has(true)
+}
+
+// Splits it into repeats that can be deleted, and originals that don't run across each other.
+fn Occurrence.split(self, passage: Passage, kept: Kept) -> List<Occurrence> {
+  claim every piece in result { piece.spares(kept) and (@is_repeat or not piece.is_repeat) }
+
+  if not @is_mixed(passage, kept) { return [self] }
+  var pieces = List<Occurrence>()
+  for link in passage.links_in(@store) {
+    (start, end) = (max(link.store.start, @store.start), min(link.store.end, @store.end))
+    for stretch in stretches.of(kept.store[start..end]) {
+      store = stretch.span.shift(start)
+      master = passage.master_for(store) else continue
+      next = Occurrence { master, store, is_repeat: @is_repeat and not stretch.value }
+      if edit pieces.last() is some(last) and last.runs_on_to(next, kept) {
+        last.master.end = master.end
+        last.store.end = store.end
+      } else {
+        pieces.push(next)
+      }
+    }
+  }
+
+  pieces
+}
+
+// Each part repeats the text of those before it. The result is in the store's order.
+fn occurrences_of(
+  master_size: Size,
+  parts: [Part],
+  all: [Passage],
+  kept: Kept,
+) -> List<Occurrence> {
+  claim every occurrence in result { occurrence.spares(kept) }
+  claim if are_apart(parts) {
     every occurrence in result { not occurrence.is_repeat }
   }
 
   var occurrences = List<Occurrence>(), is_taken = List.filled(master_size, false)
-  parts = parts_of(all).sorted_by(part => -part.weight)
   for done, part in parts {
     invariant every at in 0..master_size {
       if is_taken[at] { parts[..done].any(earlier => earlier.master.has(at)) }
@@ -66,7 +158,8 @@ fn occurrences_of(master_size: Size, all: [Passage]) -> List<Occurrence> {
     for stretch in stretches.of(is_taken[start..part.master.end]) {
       master = stretch.span.shift(start)
       store = all[part.passage].store_for(master) else continue
-      occurrences.push(Occurrence { master, store, is_repeat: stretch.value })
+      whole = Occurrence { master, store, is_repeat: stretch.value }
+      occurrences.append(whole.split(all[part.passage], kept))
     }
 
     is_taken[start..part.master.end].fill(true)
@@ -111,20 +204,64 @@ fn in_order(spans: [Span]) -> List<Bool> {
   is_in_order
 }
 
+// Whether a link has a master character, and no repeat has any of its copy of that.
+pub spec fn outlasts_repeats(link: Link, master_at: Int, found: [Finding]) -> Bool {
+  link.master.has(master_at) and every finding in found, store_at: Int {
+    if finding.kind == :repeated and finding.store.has(store_at) {
+      not link.copies(master_at, store_at)
+    }
+  }
+}
+
+// Whether each master character that's in a link has a copy that no repeat touches.
+pub spec fn lose_nothing(found: [Finding], links: [Link]) -> Bool {
+  every link in links, at: Int {
+    if link.master.has(at) { links.any(other => outlasts_repeats(other, at, found)) }
+  }
+}
+
+// Other findings make no difference to that.
+pub proof fn still_outlast(links: [Link], found: [Finding], all: [Finding]) {
+  require lose_nothing(found, links)
+  require every finding in all {
+    finding.kind != :repeated or found.any(own => finding.is_like(own))
+  }
+
+  claim lose_nothing(all, links)
+}
+
 // Returns the repeats and then the misplaced passages, each in the store's order.
-pub fn check(master_size: Size, all: [Passage]) -> List<Finding> {
+pub fn check(
+  master_size: Size,
+  store_size: Size,
+  all: [Passage],
+  links: ProofOnly<[Link]>,
+) -> List<Finding> {
+  proved require passages.divide(all, links)
   claim every finding in result { finding.kind is :repeated | :misplaced }
   claim if passages.are_apart(all) {
     every finding in result { finding.kind != :repeated }
   }
 
-  occurrences = occurrences_of(master_size, all)
+  claim lose_nothing(result, links)
+
+  // Of two copies of a text, the one in the longer passage is taken to be the real one. So a
+  // preview of a later chapter is the repeat, although it comes first.
+  parts = parts_of(all).sorted_by(part => -part.weight)
+  kept = kept_by(parts, all, master_size, store_size, links)
+  occurrences = occurrences_of(master_size, parts, all, kept)
   var found = occurrences
     .filter(occurrence => occurrence.is_repeat)
     .map(repeat => Finding { kind: :repeated, master: repeat.master, store: repeat.store })
 
   originals = occurrences.filter(occurrence => not occurrence.is_repeat)
   for at, is_in_order in in_order(originals.map(original => original.master)) {
+    invariant every finding in found, store_at: Int {
+      if finding.kind == :repeated and finding.store.has(store_at) {
+        kept.store.get(store_at) != true
+      }
+    }
+
     if not is_in_order {
       found.push(Finding {
         kind: :misplaced,

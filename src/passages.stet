@@ -258,6 +258,13 @@ pub fn Passage.store(self) -> Span {
   Span(@links[0].store.start, @links[@links.size - 1].store.end)
 }
 
+// Returns the links that have any of this part of the store.
+pub fn Passage.links_in(self, part: Span) -> [Link] {
+  first = @links.partition_point(link => link.store.end <= part.start)
+  end = @links.partition_point(link => link.store.start < part.end)
+  @links[first..end]
+}
+
 // Returns where the store has this part of the master, or none if the passage has none of it.
 pub fn Passage.store_for(self, part: Span) -> Span? {
   claim if @links.all(link => link.master.is_apart(part)) { result is none }

@@ -4,9 +4,10 @@ import ./audit { Audit }
 import ./book { Access, Break }
 import ./chance
 import ./chapter_map
-import ./findings { Finding, Kind }
+import ./findings { Kind }
 import ./leaks
 import ./links { Link }
+import ./order
 import ./stretches
 
 // Each master character has one status, which the links decide, and is in one stretch of the
@@ -89,21 +90,10 @@ pub spec fn reports_no_false_repeat(audit: Audit) -> Bool {
   not links.use_master_once(audit.links) or audit.findings.all(finding => finding.kind != :repeated)
 }
 
-// Whether a link has a master character, and no repeat has its copy of that. In altered wording,
-// the copy could be any of the link's text.
-pub spec fn outlasts_repeats(link: Link, master_at: Int, found: [Finding]) -> Bool {
-  link.master.has(master_at) and every finding in found, store_at: Int {
-    if finding.kind == :repeated and finding.store.has(store_at) {
-      not link.pairs(master_at, store_at)
-        and not (link.wording == :altered and link.store.has(store_at))
-    }
-  }
-}
-
 // Deleting all the repeats leaves a copy of each master character that the store has.
 pub spec fn repeats_can_be_deleted(audit: Audit) -> Bool {
   every at, status in audit.statuses {
-    status == :missing or audit.links.any(link => outlasts_repeats(link, at, audit.findings))
+    status == :missing or audit.links.any(link => order.outlasts_repeats(link, at, audit.findings))
   }
 }
 
