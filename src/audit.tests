@@ -720,3 +720,53 @@ test "altered wording is kept whole, if any of it has no other copy" {
     "altered 98..105 335..337",
   ]
 }
+
+const the_end = "（本章完）\n"
+const misprint = letter.replace("猜不出", "猜不到")
+
+test "the author's closing words are kept beside a typo, even if they're also a notice" {
+  master = free(snow + letter + the_end)
+  result = audit_of(master, free(snow + misprint + the_end), known: the_end)
+  expect result.brief() == ["altered 67..68 67..68"] and result.notice_count == 0
+  expect audit_of(master, master.replace("写的", "写得"), known: the_end).brief()
+    == ["altered 71..72 71..72"]
+}
+
+test "just the store's copy of a notice is skipped beside a typo" {
+  result = audit_of(
+    free(snow + letter + the_end) + free(ferry + monk),
+    free(snow + misprint + the_end + the_end) + free(ferry + monk),
+    known: the_end,
+  )
+  expect result.brief() == ["altered 67..68 67..68"] and result.notice_count == 1
+}
+
+test "the author's words are kept beside a typo, whatever the store has on their other side" {
+  (master, edited) = (snow + letter + the_end + ferry + monk, snow + misprint + the_end)
+  expect audit_of(free(master), free(edited + foreign(90) + ferry + monk), known: the_end).brief()
+    == ["altered 67..68 67..68", "added - 78..168"]
+  expect audit_of(free(master), free(ferry + monk + edited), known: the_end).brief()
+    == ["misplaced 78..151 0..73", "altered 67..68 140..141"]
+}
+
+test "a notice beside a typo is the store's if the author wrote something else there" {
+  result =
+    audit_of(free(snow + letter + "（全书完）"), free(snow + misprint + the_end), known: the_end)
+  expect result.brief() == ["missing 73..78 73..73", "altered 67..68 67..68"]
+}
+
+test "a notice doesn't take the story's last words beside a typo" {
+  result = audit_of(
+    free(snow + letter + "……") + paid(ferry + monk),
+    free(snow + misprint + "……\n未完待续") + paid(ferry + monk),
+    known: "未完待续\n……未完待续",
+  )
+  expect result.brief() == ["altered 67..68 67..68"]
+}
+
+test "a typo beside paid text that's listed as a notice doesn't hide a leak" {
+  master = free(story(0, 100)) + paid(story(100, 200))
+  expect audit_of(master, free(story(0, 99) + "改" + story(100, 200)), known: story(100, 200))
+      .brief()
+    == ["exposed 100..200 100..200", "altered 99..100 99..100"]
+}
