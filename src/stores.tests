@@ -498,12 +498,8 @@ test "phrases from the master match nothing, if they're short or it has them twi
   expect result.findings.map(finding => finding.kind) == [:missing, :added]
 }
 
-test "a copy that only has notices put in has no findings, whatever the author wrote" (seed: u32) {
-  var rng = random.new(seed)
-  pleas = List.filled_by(3, at => story(500 + 200 * at, 500 + 200 * at + rng.between(3, 150)))
-
-  // Some notices are listed again with the way that the story's lines end or open.
-  known = pleas + ["。{pleas[0]}", "{pleas[1]}“"]
+// Returns paragraphs on both sides of the paywall, among which the author has written some pleas.
+fn with_authors_pleas(pleas: [Text], edit rng: Rng) -> List<Line> {
   var master = List<Line>()
   for at in 0..6 {
     access: Access = if at < 3 { :free } else { :paid }
@@ -512,14 +508,90 @@ test "a copy that only has notices put in has no findings, whatever the author w
     master.append(texts.map(text => Line { text, source: at, access }))
   }
 
-  var store = copy master
+  master
+}
+
+fn with_stores_pleas(lines: [Line], pleas: [Text], edit rng: Rng) -> List<Line> {
+  var store = copy lines
   for _ in 0..rng.between(1, 6) {
     at = rng.between(0, store.size)
     neighbor = store[(at - rng.below(2)).clamp(0, store.size - 1)]
     store.insert(at, Line { text: pleas[rng.below(3)], source: none, access: neighbor.access })
   }
 
-  expect audit_of(file_of(master, 99), file_of(store, 4), known: known.join("\n")).findings == []
+  store
+}
+
+// Some notices are listed again with the way that the story's lines end or open.
+fn listed(pleas: [Text]) -> Text { (pleas + ["。{pleas[0]}", "{pleas[1]}“"]).join("\n") }
+
+test "a copy that only has notices put in has no findings, whatever the author wrote" (seed: u32) {
+  var rng = random.new(seed)
+  pleas = List.filled_by(3, at => story(500 + 200 * at, 500 + 200 * at + rng.between(3, 150)))
+  master = with_authors_pleas(pleas, edit rng)
+  store = with_stores_pleas(master, pleas, edit rng)
+  expect audit_of(file_of(master, 99), file_of(store, 4), known: listed(pleas)).findings == []
+}
+
+// Changes, drops or inserts a few characters near one end of a paragraph, or near both.
+fn with_typos(line: Line, edit rng: Rng) -> Line {
+  var text = line.text.char_list().map(char => "{char}")
+  for _ in 0..2 {
+    if rng.chance(0.5) {
+      at = rng.below(13)
+      text = text[..at] + [foreign(rng.below(4))] + text[at + rng.below(4)..]
+    }
+
+    text.reverse()
+  }
+
+  Line { ..line, text: text.join("") }
+}
+
+fn expect_same_findings_with_notices(seed: u32) {
+  var rng = random.new(seed)
+  pleas = List.filled_by(3, at => {
+    story(500 + 200 * at, 500 + 200 * at + rng.between(3, if rng.chance(0.5) { 9 } else { 150 }))
+  })
+
+  master = with_authors_pleas(pleas, edit rng)
+  edited = master.map(line => if pleas.has(line.text) { line } else { with_typos(line, edit rng) })
+  store = with_stores_pleas(edited, pleas, edit rng)
+  expect audit_of(file_of(master, 99), file_of(store, 4), known: pleas.join("\n")).findings
+    == audit_of(file_of(master, 99), file_of(edited, 4)).findings
+}
+
+test "listed notices don't change the findings for a copy with typos" (seed: u32) {
+  expect_same_findings_with_notices(seed)
+}
+
+test "a store's notice is skipped beside typos, though the author's has the same stock neighbors" {
+  expect_same_findings_with_notices(each(501, 1308622853))
+}
+
+test "typos don't cost the author a notice, even among moved chapters and ads" (seed: u32) {
+  var rng = random.new(seed)
+
+  // Each chapter opens or closes with its own, as a moved copy of a shared one could be any twin's.
+  pleas = List.filled_by(4, at => story(2000 + 100 * at, 2000 + 100 * at + rng.between(4, 60)))
+  var master = List<Line>(), chapters = List<List<Line>>()
+  for at, plea in pleas {
+    body = Line { text: story(100 * at, 100 * at + 90), source: at, access: :free }
+    (edited, own) = (with_typos(body, edit rng), Line { ..body, text: plea })
+    is_opening = rng.chance(0.5)
+    master.append(if is_opening { [own, body] } else { [body, own] })
+    var chapter: List<Line> = if is_opening { [own, edited] } else { [edited, own] }
+    if rng.chance(0.5) {
+      chapter.push(Line { text: foreign(90), source: none, access: :free })
+    }
+
+    chapters.push(chapter)
+  }
+
+  rng.shuffle(edit chapters)
+  store = file_of(chapters.flat_map(lines => lines), 3)
+  expect audit_of(file_of(master, 2), store, known: pleas.join("\n")).findings
+    == audit_of(file_of(master, 2), store).findings
 }
 
 test "an earlier edition's paid paragraph is exposed, however much of it was revised" (seed: u32) {
