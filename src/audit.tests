@@ -764,6 +764,17 @@ test "a notice doesn't take the story's last words beside a typo" {
   expect result.brief() == ["altered 67..68 67..68"]
 }
 
+test "the author's copy is kept if a short line with a typo is between it and the store's" {
+  plea = foreign(12)
+  result = audit_of(
+    free(story(0, 100) + plea + story(100, 124)) + free(story(124, 200)),
+    free(story(0, 100) + plea + story(100, 105) + "改" + story(106, 124) + plea)
+      + free(story(124, 200)),
+    known: plea,
+  )
+  expect result.brief() == ["altered 117..118 117..118"]
+}
+
 test "a typo beside paid text that's listed as a notice doesn't hide a leak" {
   master = free(story(0, 100)) + paid(story(100, 200))
   expect audit_of(master, free(story(0, 99) + "改" + story(100, 200)), known: story(100, 200))

@@ -3,7 +3,7 @@ import ./align
 import ./book { Break }
 import ./equivalents { Equivalents }
 import ./links { Link }
-import ./runs { Texts }
+import ./runs { Texts, min_match }
 import ./seeds { seed_size }
 import ./span { Span }
 
@@ -12,6 +12,9 @@ const margin = seed_size
 
 // More notices than this in a row are judged one at a time, as trying every choice is too slow.
 const max_row = 32
+
+// A small edit drops no more than this many characters, and adds no more.
+const max_edit = min_match - 1
 
 // The notices' keys, grouped by their first key, with the longest first.
 pub type Notices { by_first: Map<Char, List<List<Char>>> }
@@ -47,70 +50,142 @@ fn Notices.find(self, text: [Char]) -> List<Span> {
   found
 }
 
-// Whether this part of the store matches the master, along with some of the text next to it.
-fn is_story(span: Span, links: [Link]) -> Bool {
-  link = links.get(links.partition_point(link => link.store.end < span.end)) else return false
-  link.wording == :same
-    and link.store.start <= span.start
-    and link.store.size() >= span.size() + seed_size
-}
+// Notices that are too close together to have a margin each. `room` is the part of the store
+// between the neighboring rows.
+type Row { notices: [Span], room: Span }
 
-// Cuts the notices into rows, whose members are too close together to have a margin each.
-fn rows_of(found: [Span]) -> List<[Span]> {
-  var rows = List<[Span]>(), start = 0
+fn rows_of(found: [Span], store_size: Size) -> List<Row> {
+  var rows = List<Row>(), start = 0
   for end in 1..=found.size {
     if end < found.size and found[end].start - found[end - 1].end < 2 * margin { continue }
-    rows.push(found[start..end])
+    room = Span(found.get(start - 1)?.end else 0, found.get(end)?.start else store_size)
+    rows.push(Row { notices: found[start..end], room })
     start = end
   }
 
   rows
 }
 
-// Returns the place in the master that a place in the store is matched to.
-fn master_place(at: Size, texts: Texts, links: [Link]) -> Size? {
-  if at == 0 { return 0 }
-  if at == texts.store.size { return texts.master.size }
-  link = try links.get(links.partition_point(link => link.store.end <= at))
-  if link.wording != :same or not link.store.has(at) { return none }
-  link.master.start + at - link.store.start
+// A place in the store, and the place in the master that it's matched to.
+type Place { store: Size, master: Size }
+
+// Whether the store has as much text between two places as the master, give or take a small edit.
+fn are_in_step(first: Place?, second: Place?) -> Bool {
+  first is some(from)
+    and second is some(to)
+    and ((to.master - from.master) - (to.store - from.store)).abs() <= max_edit
 }
 
-// Notices that could be taken out of some of the store, to leave the master's text.
-type Reading { skipped: List<Span> = [], cost: Int = 0 }
+// Returns the link that matches all of this part of the store.
+fn link_for(span: Span, links: [Link]) -> Link? {
+  link = try links.get(links.partition_point(link => link.store.end < span.end))
+  if link.wording == :same and link.store.start <= span.start { link } else { none }
+}
+
+// Returns where this part of the store starts, if it's all matched.
+fn place_of(span: Span, links: [Link]) -> Place? {
+  link = try link_for(span, links)
+  Place { store: span.start, master: link.master.start + span.start - link.store.start }
+}
+
+// Whether this part of the store matches the master, along with some of the text next to it.
+fn is_story(span: Span, links: [Link]) -> Bool {
+  link_for(span, links) is some(link) and link.store.size() >= span.size() + seed_size
+}
+
+// Returns the first matched place in a row's room, going by `step` past at most a small edit. The
+// ends of the store are taken to be those of the master.
+fn Row.foothold(self, from: Int, step: Int, texts: Texts, links: [Link]) -> Place? {
+  for distance in 0..=max_edit + 1 {
+    at = from + step * distance
+    if at <= 0 and @room.start == 0 { return Place { store: 0, master: 0 } }
+    if at >= @room.end and @room.end == texts.store.size {
+      return Place { store: @room.end, master: texts.master.size }
+    }
+
+    if not @room.has(at) { break }
+    if place_of(Span(at, at + 1), links) is some(place) { return place }
+  }
+
+  none
+}
+
+// The story on each side of a row, which shows where in the master the row is.
+type Footholds { before: Place?, after: Place? }
+
+fn Row.footholds(self, distance: Size, texts: Texts, links: [Link]) -> Footholds {
+  Footholds {
+    before: @foothold(@notices[0].start - distance, -1, texts, links),
+    after: @foothold(@notices[@notices.size - 1].end + distance, 1, texts, links),
+  }
+}
+
+// Notices that could be taken out of some of the store, to leave the master's text, apart from the
+// characters that the store has `dropped` and `added`.
+type Reading { skipped: List<Span> = [], cost: Int = 0, dropped: Size = 0, added: Size = 0 }
 
 // Stores put their notices at the ends of chapters, paragraphs and sentences, in that order.
 fn Reading.skipping(self, notice: Span, place: Break) -> Reading {
-  Reading { skipped: @skipped + [notice], cost: @cost + Break.all.size - Int(place) }
+  Reading { ..self, skipped: @skipped + [notice], cost: @cost + Break.all.size - Int(place) }
 }
 
-fn offer(edit best: Map<Size, Reading>, master_at: Size, take reading: Reading) {
-  if best.get(master_at) is some(rival) and rival.cost <= reading.cost { return }
+fn Reading.rank(self) -> (Int, Int) { (@dropped + @added, @cost) }
+
+// Returns whether the reading is the best so far.
+fn offer(edit best: Map<Size, Reading>, master_at: Size, take reading: Reading) -> Bool {
+  if best.get(master_at) is some(rival) and rival.rank() <= reading.rank() { return false }
   best[master_at] = reading
+  true
 }
 
-// Returns the likeliest notices whose removal turns a part of the store into a part of the master.
+// Adds the readings in which the store goes on to drop some of the master, short of `end`.
+fn offer_drops(edit best: Map<Size, Reading>, end: Size, limit: Size) {
+  for start, reading in copy best {
+    for size in 1..=min(limit - reading.dropped, end - start) {
+      shorter = Reading { ..reading, dropped: reading.dropped + size }
+      if not offer(edit best, start + size, shorter) { break }
+    }
+  }
+}
+
+// Returns the likeliest notices whose removal turns a part of the store into a part of the master,
+// give or take `limit` characters. None of those is in the `row`, since a notice that's only like
+// the master's text is the store's.
 fn Notices.difference(
   self,
+  row: [Span],
   store: Span,
   master: Span,
+  limit: Size,
   texts: Texts,
   breaks: [Break],
 ) -> List<Span>? {
   // For each offset in the store, this has the best reading that gets to each place in the master.
   var readings = List.filled(store.size() + 1, Map<Size, Reading>())
-  offer(edit readings[0], master.start, Reading {})
-  for offset in 0..store.size() {
+  _ = offer(edit readings[0], master.start, Reading {})
+  for offset in 0..=store.size() {
     at = store.start + offset
+    notice = row.first_where(span => span.has(at))
+    if notice is none or notice?.start == at {
+      offer_drops(edit readings[offset], master.end, limit)
+    }
+
+    if at == store.end { break }
+
     sizes = @sizes_at_start(texts.store[at..store.end])
     for master_at, reading in replace(edit readings[offset], Map()) {
       for size in sizes {
         skipped = reading.skipping(Span(at, at + size), breaks[master_at])
-        offer(edit readings[offset + size], master_at, skipped)
+        _ = offer(edit readings[offset + size], master_at, skipped)
       }
 
       if master_at < master.end and texts.master[master_at] == texts.store[at] {
-        offer(edit readings[offset + 1], master_at + 1, reading)
+        _ = offer(edit readings[offset + 1], master_at + 1, reading)
+      }
+
+      if notice is none and reading.added < limit {
+        longer = Reading { ..reading, added: reading.added + 1 }
+        _ = offer(edit readings[offset + 1], master_at, longer)
       }
     }
   }
@@ -118,14 +193,76 @@ fn Notices.difference(
   readings[store.size()].get(master.end)?.skipped
 }
 
-// Returns the notices to take out around a row, if the store then reads just as the master does.
-fn Notices.exactly(self, row: [Span], texts: Texts, links: [Link], breaks: [Break]) -> List<Span>? {
-  if row.size > max_row { return none }
-  store = Span(max(row[0].start - margin, 0), min(row[row.size - 1].end + margin, texts.store.size))
-  start = try master_place(store.start, texts, links)
-  end = try master_place(store.end, texts, links)
-  if start > end { return none }
-  @difference(store, Span(start, end), texts, breaks)
+// Returns the notices to take out around a row, if the store then reads as the master does between
+// the footholds, apart from small edits.
+fn Notices.between(
+  self,
+  row: Row,
+  footholds: Footholds,
+  texts: Texts,
+  breaks: [Break],
+) -> List<Span>? {
+  (start, end) = (try footholds.before, try footholds.after)
+  if row.notices.size > max_row or start.master > end.master { return none }
+  (store, master) = (Span(start.store, end.store), Span(start.master, end.master))
+  if master.size() > store.size() + max_edit { return none }
+
+  // Most edits are far smaller than the limit, and a low one is much quicker to try.
+  for limit in [0, 2, 8, max_edit] {
+    if @difference(row.notices, store, master, limit, texts, breaks) is some(skipped) {
+      return skipped
+    }
+  }
+
+  none
+}
+
+// Returns the store's own notices in a row, if the text on both sides of it settles that.
+fn Notices.settle(self, row: Row, texts: Texts, links: [Link], breaks: [Break]) -> List<Span>? {
+  near = row.footholds(margin, texts, links)
+  further = row.footholds(margin + min_match, texts, links)
+  far = Footholds { before: further.before else near.before, after: further.after else near.after }
+
+  // Past an edit, a notice and the stock phrase beside it may match where the author has them both.
+  is_steady = are_in_step(far.before, near.before) and are_in_step(near.after, far.after)
+  if not is_steady and @between(row, far, texts, breaks) is some(skipped) { return skipped }
+  @between(row, near, texts, breaks)
+}
+
+// Whether a notice in the row is matched, with only a small edit between it and the story on one
+// side.
+fn Row.follows_on(self, notice: Span, texts: Texts, links: [Link]) -> Bool {
+  near = @footholds(margin, texts, links)
+  [near.before, near.after].any(foothold => {
+    foothold is some(place)
+      and 0 < place.store < texts.store.size
+      and are_in_step(place, place_of(notice, links))
+  })
+}
+
+// Returns the `inserted` notices, without any `doubtful` one that would be the store's only copy of
+// the author's words. The rest of those that were `found` are copies already.
+fn without_only_copies(
+  inserted: [Span],
+  doubtful: Set<Span>,
+  found: [Span],
+  links: [Link],
+) -> List<Span> {
+  skipped = Set.of(inserted)
+  others = found.filter(span => not skipped.has(span))
+  var spare = List<Span>()
+  var copied = Set.of(others.filter_map(span => place_of(span, links)?.master))
+  for span in inserted {
+    if doubtful.has(span)
+        and place_of(span, links) is some(place)
+        and not copied.has(place.master) {
+      copied.add(place.master)
+    } else {
+      spare.push(span)
+    }
+  }
+
+  spare
 }
 
 // Returns the notices that the store inserted. The author may have written some or all of the same
@@ -134,8 +271,19 @@ pub fn Notices.inserted(self, texts: Texts, master_breaks: [Break]) -> List<Span
   found = @find(texts.store)
   if found.is_empty() { return found }
   with_notices = align.align(texts, master_breaks)
-  rows_of(found).flat_map(row => {
-    @exactly(row, texts, with_notices, master_breaks)
-      else row.filter(span => not is_story(span, with_notices))
-  })
+  var inserted = List<Span>(), doubtful = Set<Span>()
+  for row in rows_of(found, texts.store.size) {
+    if @settle(row, texts, with_notices, master_breaks) is some(skipped) {
+      inserted.extend(skipped)
+      continue
+    }
+
+    // Beside text that was lost, moved or added, a notice is judged by one side alone.
+    for notice in row.notices.filter(span => not is_story(span, with_notices)) {
+      inserted.push(notice)
+      if row.follows_on(notice, texts, with_notices) { doubtful.add(notice) }
+    }
+  }
+
+  without_only_copies(inserted, doubtful, found, with_notices)
 }

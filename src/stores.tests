@@ -522,15 +522,15 @@ fn with_stores_pleas(lines: [Line], pleas: [Text], edit rng: Rng) -> List<Line> 
   store
 }
 
-// Some notices are listed again with the way that the story's lines end or open.
-fn listed(pleas: [Text]) -> Text { (pleas + ["。{pleas[0]}", "{pleas[1]}“"]).join("\n") }
-
 test "a copy that only has notices put in has no findings, whatever the author wrote" (seed: u32) {
   var rng = random.new(seed)
   pleas = List.filled_by(3, at => story(500 + 200 * at, 500 + 200 * at + rng.between(3, 150)))
+
+  // Some notices are listed again with the way that the story's lines end or open.
+  known = pleas + ["。{pleas[0]}", "{pleas[1]}“"]
   master = with_authors_pleas(pleas, edit rng)
   store = with_stores_pleas(master, pleas, edit rng)
-  expect audit_of(file_of(master, 99), file_of(store, 4), known: listed(pleas)).findings == []
+  expect audit_of(file_of(master, 99), file_of(store, 4), known: known.join("\n")).findings == []
 }
 
 // Changes, drops or inserts a few characters near one end of a paragraph, or near both.

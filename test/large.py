@@ -96,6 +96,16 @@ ruled, redrawn = ("".join(body + "*" * size for body in chapters[:200]) for size
 report = check("long rows of notices", book(ruled, 2500, "paid"), book(redrawn, 1700, "free"), "--notices", "notices")
 assert report["totals"]["missing"] == 0, report["totals"]
 
+# The author and the store both sign off every paragraph, and each has a typo just before that.
+with open("notices", "w", encoding="utf-8") as file:
+    file.write("（本章完）\n")
+paragraphs = [prose(95) for _ in range(5 * len(text) // 100)]
+signed = "".join(paragraph + "（本章完）" for paragraph in paragraphs)
+misprinted = "".join(paragraph[:-5] + "*" + paragraph[-4:] + "（本章完）" * 2 for paragraph in paragraphs)
+report = check("typos beside notices", book(signed, 2500, "paid"), book(misprinted, 1700, "paid"), "--notices", "notices")
+assert sizes(report, "altered") == [1] * len(paragraphs) and len(report["findings"]) == len(paragraphs)
+assert report["notices_skipped"] == len(paragraphs)
+
 laughter = "哈" * len(text)
 report = check("one character over and over", book(laughter, 2500, "free"), book(("哈" * 9 + "啊") * (len(text) // 10), 1700, "free"))
 assert sum(report["totals"].values()) == len(laughter)
