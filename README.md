@@ -66,13 +66,14 @@ Matching pairs stretches of the store with stretches of the master. The rest is 
 - The missing findings cover just the missing characters, the altered findings are just the altered pairs, and the added findings cover just the store text that's in no pair.
 - An exposed finding is all paid in the master and free in the store, and a locked one is the reverse. It starts and ends with matched characters, and runs across at most 30 unmatched master characters in a row. This leaves out leaks of text that only an earlier edition has.
 - Any piece of matched text on the wrong side of the paywall is in such a finding, with two exceptions. One is a piece whose very wording the master also has on the other side. The other is a piece of under 120 characters, each of whose sentences is like that, or is only punctuation.
+- A paywall that has simply moved has a finding of exactly the text that changed sides, whatever its wording. That holds wherever one pair has all of that text, and the store reads exactly as the master does for 30 characters on each side, or as far as the store goes. The one exception is text that cancels against its twin: the master has the same wording on the other side, and that's matched across the paywall the opposite way, at a place where the store doesn't read as the master does.
 - Deleting everything that's called repeated leaves a copy of every master character that isn't missing: either the same character, or the whole of an altered pair that has it.
 - If no master character is in two pairs, nothing is called repeated, and no master character is in two stretches of the chapter map.
 - The map has every character of a pair that's the same under the store chapter that it's in. Each stretch starts and ends at a pair that has text in that chapter.
 - Once notices are skipped, the pairs depend only on the store's characters, and not on its chapters. Each character that's left has the position that it was read with.
 
 **Only tested:**
-- That matching finds the right pairs. This includes that a stock phrase establishes none, that a copy which is only divided differently loses nothing, and that a store with nothing twice has no master character in two pairs.
-- Which of the two exceptions' pieces are really left out: that chance matches are, and that a paywall which has simply moved isn't, nor a copy too many. Also which altered text has kept enough to count as matched.
+- That matching finds the right pairs. This includes that a stock phrase establishes none, that a copy which is only divided differently loses nothing, that the text which a moved paywall passes over is in one pair, and that a store with nothing twice has no master character in two pairs.
+- Which of the exceptions' pieces are really left out: that chance matches are, and that a copy too many isn't. Also which altered text has kept enough to count as matched.
 - That real repeats are found, which copy is kept, what's misplaced, where missing text belongs in the store, and where the map divides a pair that runs across chapters.
 - Reading the files, their positions and their sentences, equivalents, which text is skipped as a notice, everything about earlier editions, and printing the reports.

@@ -134,6 +134,13 @@ pub fn run(take inputs: Inputs) -> Audit {
     compared.master,
     result.master.breaks(),
   )
+  claim rules.reports_moved_paywalls(
+    result,
+    result.master.access(),
+    result.store.access(),
+    matched_pairs,
+    compared,
+  )
 
   master_keys = inputs.equivalents.keys(inputs.master.letters)
   notice_count = inputs.skip_notices(master_keys)

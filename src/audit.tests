@@ -781,3 +781,13 @@ test "a typo beside paid text that's listed as a notice doesn't hide a leak" {
       .brief()
     == ["exposed 100..200 100..200", "altered 99..100 99..100"]
 }
+
+// These have 32 and 34 characters.
+const face = "船到江心，和尚忽然摘下斗笠，露出一张她以为这辈子再也见不到的脸。\n"
+const tower = "“信是我写的。”他说，“你师父没有死，他就关在金陵城外的那座塔里。”\n"
+
+test "a paid paragraph is exposed even if it follows its own teaser" {
+  opening = monk + coins + face
+  expect audit_of(free(opening) + paid(face + tower), free(opening + face) + paid(tower)).brief()
+    == ["exposed 103..135 103..135"]
+}

@@ -17,9 +17,21 @@ import ./stretches { Stretch }
 // few characters somewhere.
 const reach = 500
 
-// Whether the store reads just as the master does here, and for a match's length on each side, or
-// as far as the store goes. Then nothing has moved but the paywall.
+// Whether the store reads exactly as the master does here, and for 30 characters on each side, or
+// as far as the store goes.
+pub spec fn reads_alike(texts: Texts, master: Span, store: Span) -> Bool {
+  (before, after) = (min(store.start, 30), min(texts.store.size - store.end, 30))
+  master.size() == store.size()
+    and before <= master.start
+    and 0 <= after <= texts.master.size - master.end
+    and texts.master[master.start - before..master.end + after]
+      == texts.store[store.start - before..store.end + after]
+}
+
+// Whether nothing has moved here but the paywall.
 fn is_in_place(crossing: Crossing, texts: Texts) -> Bool {
+  claim if reads_alike(texts, crossing.master, crossing.store) { result }
+
   (master, store) = (crossing.master.start, crossing.store.start)
   before = texts.store[..store].last_items(min_match)
   after = texts.store[store..].first_items(crossing.master.size() + min_match)
@@ -159,6 +171,8 @@ fn is_chance(
     }
   }
 
+  claim if result { not reads_alike(texts, crossing.master, crossing.store) }
+
   if crossing.matched.sum(part => part.size()) >= min_recurring_match { return false }
   if is_in_place(crossing, texts) { return false }
   places = other_side(crossing, sides)
@@ -197,6 +211,19 @@ fn partners_of(crossings: [Crossing], texts: Texts) -> List<Size?> {
   partners
 }
 
+pub spec fn are_twins(master: [Char], first: Span, second: Span) -> Bool {
+  first.size() == second.size() and recurs_at(master, first, second.start)
+}
+
+// Whether a crossing's wording also crosses the other way, where more than the paywall has moved.
+pub spec fn has_stray_twin(crossing: Crossing, crossings: [Crossing], texts: Texts) -> Bool {
+  any twin in crossings {
+    twin.intended != crossing.intended
+      and are_twins(texts.master, crossing.master, twin.master)
+      and not reads_alike(texts, twin.master, twin.store)
+  }
+}
+
 // Whether two crossings cancel. They don't if each is plainly a paywall that has moved.
 fn are_swapped(
   crossing: Crossing,
@@ -214,6 +241,10 @@ fn are_swapped(
     }
   }
 
+  claim if result and reads_alike(texts, crossing.master, crossing.store) {
+    has_stray_twin(crossing, [other], texts)
+  }
+
   crossing.intended != other.intended
     and texts.master_part(crossing.master) == texts.master_part(other.master)
     and not (is_in_place(crossing, texts) and is_in_place(other, texts))
@@ -228,6 +259,12 @@ fn unswapped(crossings: [Crossing], texts: Texts, access: ProofOnly<[Access]>) -
   claim every crossing in result { crossings.has(crossing) }
   claim every crossing in crossings {
     result.has(crossing) or has_twin(crossing, texts.master, access)
+  }
+
+  claim every crossing in crossings {
+    if reads_alike(texts, crossing.master, crossing.store) {
+      result.has(crossing) or has_stray_twin(crossing, crossings, texts)
+    }
   }
 
   partners = partners_of(crossings, texts)
@@ -271,6 +308,20 @@ fn opens_with_twin(part: Span, crossing: Crossing, master: [Char], access: [Acce
     and master[part.start..end] == master[crossing.master.start..crossing.master.end]
 }
 
+// Whether none of the crossings that are listed is a paywall that has simply moved.
+spec fn are_displaced(
+  lists: Map<List<Char>, List<Size>>,
+  crossings: [Crossing],
+  texts: Texts,
+) -> Bool {
+  every _, list in lists {
+    every at in list {
+      crossings.get(at) is some(crossing)
+        and not reads_alike(texts, crossing.master, crossing.store)
+    }
+  }
+}
+
 // If the store has just one copy of a passage that the master has on each side, that may be matched
 // to the wrong side's. Marks the crossings that have a vacant twin, giving each twin to only one.
 fn have_vacant_twins(
@@ -288,16 +339,26 @@ fn have_vacant_twins(
     if result[at] { has_twin(crossing, texts.master, access) }
   }
 
+  claim every at, crossing in crossings {
+    if result[at] { not reads_alike(texts, crossing.master, crossing.store) }
+  }
+
   var marks = List.filled(crossings.size, false), by_opening = Map<List<Char>, List<Size>>()
   for at, crossing in crossings {
+    invariant are_displaced(by_opening, crossings, texts)
+
     if crossing.master.size() < min_match or is_in_place(crossing, texts) { continue }
     by_opening.get_or_insert(texts.master_part(crossing.master)[..min_match], []).push(at)
   }
 
   if by_opening.is_empty() { return marks }
   for vacancy in vacancies_of(crossings, pairs, texts.master.size) {
+    invariant are_displaced(by_opening, crossings, texts)
+
     var rest = copy vacancy
     while rest.size() >= min_match {
+      invariant are_displaced(by_opening, crossings, texts)
+
       if edit by_opening.get(texts.master_part(rest)[..min_match]) is some(waiting)
           and waiting.find_where(at => opens_with_twin(rest, crossings[at], texts.master, access))
             is some(place) {
@@ -343,6 +404,13 @@ pub fn rule_out(
     result.has(crossing) or is_all_excused(crossing, texts.master, breaks, access)
   }
 
+  // A paywall that has simply moved is never put down to chance.
+  claim every crossing in crossings {
+    if reads_alike(texts, crossing.master, crossing.store) {
+      result.has(crossing) or has_stray_twin(crossing, crossings, texts)
+    }
+  }
+
   sides = stretches.of(access)
   left = unswapped(crossings, texts, proof_only(access))
   has_vacant_twin = have_vacant_twins(left, pairs, texts, access)
@@ -350,6 +418,10 @@ pub fn rule_out(
   for at, crossing in left {
     invariant every done in left[..at] {
       real.has(done) or is_all_excused(done, texts.master, breaks, access)
+    }
+
+    invariant every done in left[..at] {
+      real.has(done) or not reads_alike(texts, done.master, done.store)
     }
 
     if has_vacant_twin[at] { continue }

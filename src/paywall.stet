@@ -16,7 +16,7 @@ pub spec fn is_all(text: [Access], span: Span, access: Access) -> Bool {
 
 // Whether all of a crossing's text is on the side that it says in the master, and none in the
 // store.
-spec fn is_real(crossing: Crossing, master: [Access], store: [Access]) -> Bool {
+pub spec fn is_real(crossing: Crossing, master: [Access], store: [Access]) -> Bool {
   is_all(master, crossing.master, crossing.intended)
     and is_all(store, crossing.store, if crossing.intended == :paid { :free } else { :paid })
 }
@@ -47,9 +47,12 @@ pub spec fn has_crossed(piece: Link, master: [Access], store: [Access]) -> Bool 
     or (is_all(master, piece.master, :free) and is_all(store, piece.store, :paid))
 }
 
+// A crossing that goes past a piece does so in both texts.
 pub spec fn Crossing.has(self, piece: Link) -> Bool {
   @master.contains(piece.master)
     and @store.contains(piece.store)
+    and (@master.start == piece.master.start) == (@store.start == piece.store.start)
+    and (@master.end == piece.master.end) == (@store.end == piece.store.end)
     and any part in @matched { part.contains(piece.master) }
 }
 

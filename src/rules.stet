@@ -8,6 +8,7 @@ import ./findings { Kind }
 import ./leaks
 import ./links { Link }
 import ./order
+import ./runs { Texts }
 import ./stretches
 
 // Each master character has one status, which the links decide, and is in one stretch of the
@@ -80,6 +81,25 @@ pub spec fn reports_all_leaks(
       if link.has_piece(piece) and leaks.has_crossed(kind, piece, master, store) {
         audit.findings.any(finding => finding.covers(kind, piece))
           or chance.is_excused(keys, breaks, master, piece.master)
+      }
+    }
+  }
+}
+
+// A paywall that has simply moved has a finding of just that text, unless it cancels against its
+// twin.
+pub spec fn reports_moved_paywalls(
+  audit: Audit,
+  master: [Access],
+  store: [Access],
+  pairs: [Link],
+  texts: Texts,
+) -> Bool {
+  every link in pairs {
+    every piece: Link, kind: Kind {
+      if link.has_piece(piece) and leaks.has_simply_moved(kind, piece, texts, master, store) {
+        audit.findings.any(finding => finding.kind == kind and finding.is_about(piece))
+          or leaks.cancels(kind, piece, texts, master, store, pairs)
       }
     }
   }

@@ -483,6 +483,24 @@ test "a twin that lands in its lost twin's place is a paywall that has moved" {
   expect_findings_for_extra_twins(3714016253)
 }
 
+test "a paywall that has simply moved is found to the character, even over a twin" (seed: u32) {
+  var rng = random.new(seed)
+  twin = story(500, 500 + rng.between(1, 200))
+  master = with_twin_on_each_side(twin, edit rng)
+  text = master.flat_map(line => line.text.char_list().map(char => "{char}"))
+  (right, size) = (size_of(master[..5]), rng.between(1, twin.char_count() + 5))
+  is_late = rng.chance(0.5)
+  (wall, between) = if is_late {
+    (right + size, Span(right, right + size))
+  } else {
+    (right - size, Span(right - size, right))
+  }
+
+  result = audit_of(file_of(master, 5), free(text[..wall].join("")) + paid(text[wall..].join("")))
+  kind: Kind = if is_late { :exposed } else { :locked }
+  expect result.findings == [Finding { kind, master: between, store: between }]
+}
+
 test "phrases from the master match nothing, if they're short or it has them twice" (seed: u32) {
   var rng = random.new(seed)
   stock = story(500, 500 + rng.between(30, 119))
