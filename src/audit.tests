@@ -791,3 +791,36 @@ test "a paid paragraph is exposed even if it follows its own teaser" {
   expect audit_of(free(opening) + paid(face + tower), free(opening + face) + paid(tower)).brief()
     == ["exposed 103..135 103..135"]
 }
+
+// These are only in earlier editions, and have 33 characters each.
+const torches = "对岸火把连成长龙，官兵早已布下罗网，单等这条小舟靠岸便要拿人问罪！\n"
+const shadows = "水底猛然窜起九条黑影，刀光过处桅杆齐腰折断，满舱乘客顿时乱作一团！\n"
+
+test "every earlier edition is searched for leaks" {
+  opening = free(monk + coins)
+  expect audit_of(
+    opening + paid(face),
+    free(torches) + opening + paid(face) + free(shadows),
+    earlier: [opening + paid(torches), opening + paid(shadows)],
+  ).brief()
+    == [
+      "exposed - 0..33 outdated",
+      "exposed - 136..169 outdated",
+      "added - 0..33 outdated",
+      "added - 136..169 outdated",
+    ]
+}
+
+test "old text that was free isn't exposed in a paid chapter" {
+  expect audit_of(
+    free(monk + coins) + paid(face),
+    free(monk + coins) + paid(torches + face),
+    earlier: [free(monk + coins + torches) + paid(face)],
+  ).brief() == ["added - 71..104 outdated"]
+}
+
+test "old paid text is exposed even if its chapter was rewritten and made free" {
+  expect audit_of(free(monk + coins) + free(face), free(monk + coins) + free(torches), earlier: [
+    free(monk + coins) + paid(torches),
+  ]).brief()[0] == "exposed - 71..104 outdated"
+}

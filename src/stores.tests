@@ -640,6 +640,45 @@ test "an earlier edition's paid paragraph is exposed, however much of it was rev
   }
 }
 
+test "old text is exposed just if some edition had it paid and the store has it free" (seed: u32) {
+  var rng = random.new(seed)
+
+  // Each edition has some of the paragraphs that were since cut, on either side of its paywall.
+  master = List.filled_by(5, at => Line {
+    text: story(100 * at, 100 * at + 50),
+    source: at,
+    access: :free,
+  })
+
+  drafts = List.filled_by(4, at => story(1000 + 100 * at, 1000 + 100 * at + rng.between(30, 90)))
+  books = List.filled_by(rng.between(2, 5), _ => {
+    var lines = copy master[..1]
+    for at, text in drafts {
+      if rng.chance(0.7) {
+        lines.push(Line { text, source: none, access: Access.all[rng.below(2)] })
+      }
+
+      lines.push(master[at + 1])
+    }
+
+    lines
+  })
+
+  (store, earlier) = (books[0], books[1..])
+  var expected = List<Finding>()
+  for at, line in store {
+    if line.access == :free
+        and earlier.any(edition => edition.has(Line { ..line, access: :paid })) {
+      span = Span(size_of(store[..at]), size_of(store[..at + 1]))
+      expected.push(Finding { kind: :exposed, master: none, store: span, is_outdated: true })
+    }
+  }
+
+  result =
+    audit_of(file_of(master, 3), file_of(store, 4), earlier.map(edition => file_of(edition, 3)))
+  expect result.paywall_findings() == expected
+}
+
 test "putting back what's missing and taking out the repeats gives the master" (seed: u32) {
   var rng = random.new(seed)
 
