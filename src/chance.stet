@@ -345,8 +345,6 @@ fn have_vacant_twins(
 
   var marks = List.filled(crossings.size, false), by_opening = Map<List<Char>, List<Size>>()
   for at, crossing in crossings {
-    invariant are_displaced(by_opening, crossings, texts)
-
     if crossing.master.size() < min_match or is_in_place(crossing, texts) { continue }
     by_opening.get_or_insert(texts.master_part(crossing.master)[..min_match], []).push(at)
   }
@@ -357,8 +355,6 @@ fn have_vacant_twins(
 
     var rest = copy vacancy
     while rest.size() >= min_match {
-      invariant are_displaced(by_opening, crossings, texts)
-
       if edit by_opening.get(texts.master_part(rest)[..min_match]) is some(waiting)
           and waiting.find_where(at => opens_with_twin(rest, crossings[at], texts.master, access))
             is some(place) {

@@ -68,7 +68,6 @@ fn kept_by(
 
   var kept = Kept(master_size, store_size)
   for done, part in parts {
-    invariant kept.is_true(links)
     invariant every earlier in parts[..done] {
       every link in all[earlier.passage].links { kept.has_all(link, earlier.master) }
     }
@@ -144,6 +143,7 @@ fn occurrences_of(
 
   var occurrences = List<Occurrence>(), is_taken = List.filled(master_size, false)
   for done, part in parts {
+    // Only an earlier part takes text, so parts that are apart can't repeat any.
     invariant every at in 0..master_size {
       if is_taken[at] { parts[..done].any(earlier => earlier.master.has(at)) }
     }
