@@ -39,7 +39,7 @@ None.
 - Text that's matched twice, but is under 120 characters and has no eight in a row that the master uses only once, may be chance. It's a repeat only if no unmatched store text is beside it, and the master's unmatched text lacks one of its characters. Otherwise only one copy is matched.
 - If the master has a passage twice, the store has it twice only if it has more copies than the master. A spare copy is matched to the master's unmatched one, or is added if that's under 120 characters. But one that's part of a longer repeat, with 30 characters that the master uses only once, stays in that repeat.
 - Misplaced passages are the least text that would have to move to put the rest in order.
-- A passage, and a stretch of the chapter map, runs across under 30 characters that this copy dropped, but ends at any that are matched out of order.
+- A passage, and a stretch of the chapter map, runs across under 30 characters that this copy dropped, but ends at any that are matched out of order. The map still runs across a line that a repeat was split around.
 - Stock wording may be matched across the paywall by chance. So there's no paywall finding if its matched text is under 120 characters, and each sentence of that is only punctuation, or is also within 500 characters past the master's paywall, on the side where the store has it. It's still reported if the store reads exactly as the master does there, and for 30 characters on each side.
 - Two paywall findings cancel if they have the same master wording and go opposite ways, since that's a passage that the master has on both sides. Not if the store reads exactly as the master does around both.
 - There's no paywall finding for a passage of 30 characters or more if the master also has all of it on the store's side, and the store has no other copy for that place. Not if the store reads exactly as the master does around it. Either of the master's copies may be the one that's called missing.

@@ -81,6 +81,13 @@ report = check("swapped short lines", book(ordered, 2500, "paid"), book(swapped,
 assert {finding["kind"] for finding in report["findings"]} == {"misplaced"}
 assert len(report["findings"]) == len(lines)
 
+# The store drops a line after every paragraph, and then posts the whole text again.
+abridged = "".join(paragraph + second for paragraph, _, second in lines) + ending
+report = check("dropped lines in a repeat", book(ordered, 2500, "paid"), book(abridged + ordered, 1700, "paid"))
+assert report["totals"]["missing"] == 0, report["totals"]
+assert sum(sizes(report, "repeated")) == len(abridged)
+assert sizes(report, "misplaced") == [16] * len(lines)
+
 # The author ends every chapter with one of three poems, and the store has each in mid-chapter.
 poems = [prose(150) for _ in range(3)]
 bodies = [(body, rng.choice(poems)) for body in chapters[:len(text) // 1000]]
