@@ -14,6 +14,9 @@ None.
 8. In such a store, no master character is in two stretches of the chapter map.
 9. A paywall that has simply moved is found to the character.
 10. Deleting everything that's reported as repeated leaves the store a copy, exact or altered, of every master character that it had.
+11. A finding leaves the report only if an entry has its whole wording, and an exposed or locked one never does.
+12. Accepting changes no character's status, no total and no chapter map.
+13. Once I've appended everything that `--entries` prints, the same texts leave only paywall findings open, however the store divides or renumbers its chapters.
 
 ## Other rules
 - Both books are UTF-8 text, with a heading line for each chapter that says whether it's free or paid. A store's own export has to be converted to that.
@@ -49,3 +52,8 @@ None.
 - Text that's no longer in the master is exposed if 30 characters of it in a row are free in the store and were paid in any earlier edition, even if its chapter has since been rewritten and made free. Not if it's an altered version of text that's now free.
 - Chapters are numbered by their place in the file, whatever their titles say.
 - A master with no text is refused, but an empty export is checked. A file of 4 GiB or more is refused.
+- In the accepted file, any spaces or tabs may indent a line or separate its fields, and invisible characters are ignored. A space inside a field is refused, and so is a comment after an entry.
+- An entry that has the right form but could fit no finding, such as one whose BEFORE is too long, is unused and not refused.
+- Of two entries that are the same up to equivalents, the earlier is used first. So a second `always` is unused, and so is an entry for a finding that an `always` has taken.
+- An outdated finding can be accepted by an entry of its own. `--entries` always gives it one, and doesn't count it toward an `always`.
+- The fourth line can be `Accepted: 0 findings`. It says `unused lines` even of one, and their numbers have no thousands commas.
