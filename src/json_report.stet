@@ -5,6 +5,7 @@ import ./book { Access, Book, Letter }
 import ./excerpts
 import ./findings { Finding, Kind }
 import ./ledger { Status, Totals }
+import ./review { Review }
 import ./span { Span }
 
 // Chapters count from 1 in the order of the file, whatever their titles say.
@@ -33,6 +34,8 @@ data Report {
   totals: Totals,
   notices_skipped: Int,
   findings: List<FindingEntry>,
+  accepted: List<FindingEntry>?,
+  unused_lines: List<Int>?,
   store_chapters: List<StoreChapter>,
   master_chapters: List<MasterChapter>,
   ledger: List<LedgerEntry>,
@@ -40,11 +43,15 @@ data Report {
 
 Report is Json
 
-pub fn render(result: Audit) -> Text {
+// There's a review only if an accepted file was given.
+pub fn render(result: Audit, reviewed: Review? = none) -> Text {
+  open = reviewed?.open else result.findings
   report = Report {
     totals: ledger.totals(result.statuses),
     notices_skipped: result.notice_count,
-    findings: result.findings.map(finding => finding_entry(result, finding)),
+    findings: open.map(finding => finding_entry(result, finding)),
+    accepted: reviewed?.accepted.map(finding => finding_entry(result, finding)),
+    unused_lines: reviewed?.unused_lines,
     store_chapters: List.filled_by(result.store.chapters.size, at => store_chapter(result, at)),
     master_chapters: List.filled_by(result.master.chapters.size, at => master_chapter(result, at)),
     ledger: result.ledger.map(stretch => LedgerEntry {

@@ -4,13 +4,15 @@ import io
 import system
 import ./audit { Inputs }
 import ./book { Book }
+import ./entries { Line }
 import ./equivalents { Equivalents }
 import ./json_report
 import ./notices
+import ./review
 import ./text_report
 
 // Checks a storefront's copy of a serial novel against the master text.
-// Exits with 0 if nothing is wrong, 1 if there are findings, and 2 if the input can't be used.
+// Exits with 0 if nothing is wrong, 1 if findings are open, and 2 if the input can't be used.
 data Options {
   // the publisher's text, with a line "@chapter free|paid TITLE" before each chapter
   master: cli.File,
@@ -18,6 +20,7 @@ data Options {
   equivalents: cli.File?,   // groups of characters that count as the same, one group on each line
   notices: cli.File?,       // text that the store is known to insert, one notice on each line
   earlier: List<cli.File>,  // an earlier edition of the master, to recognize outdated revisions
+  accepted: cli.File?,      // findings to leave out of the report, one entry on each line
   json: Bool,               // print the report as JSON, with the status of every master character
 }
 
@@ -26,7 +29,8 @@ Options is cli.Cli {
   store as "STORE",
   equivalents as "--equivalents FILE",
   notices as "--notices FILE",
-  earlier as "--earlier FILE"
+  earlier as "--earlier FILE",
+  accepted as "--accepted FILE"
 }
 
 type BadInput { message: Text }
@@ -71,17 +75,36 @@ fn read_inputs(options: Options) -> Inputs {
   }
 }
 
+fn read_accepted(file: cli.File?, same: Equivalents) -> List<Line>? {
+  named = try file
+  text = read_file(named)
+  entries.parse(text, same) catch e {
+    fail BadInput { message: "{named}:{e.line}: {e.problem.message}" }
+  }
+}
+
+fn refuse(input: BadInput) -> u8 {
+  io.report(2, "storecheck: {system.unquoted_line(input.message)}")
+}
+
 fn main() -> u8 {
   options = cli.read<Options>("storecheck") catch e { return cli.report(e) }
-  inputs = read_inputs(options) catch e {
-    return io.report(2, "storecheck: {system.unquoted_line(e.message)}")
-  }
+  inputs = read_inputs(options) catch e { return refuse(e) }
+  same = copy inputs.equivalents
+  accepted = read_accepted(options.accepted, same) catch e { return refuse(e) }
 
   result = audit.run(inputs)
-  report = if options.json { json_report.render(result) } else { text_report.render(result) }
+  reviewed = accepted.map(lines => review.of(result, lines, same))
+  open = reviewed?.open else result.findings
+  report = if options.json {
+    json_report.render(result, reviewed)
+  } else {
+    text_report.render(result, reviewed)
+  }
+
   io.write_stdout(report) catch e {
     return io.report(3, "storecheck: the report was cut short: {e}")
   }
 
-  if result.findings.is_empty() { 0 } else { 1 }
+  if open.is_empty() { 0 } else { 1 }
 }

@@ -224,3 +224,285 @@ test "a report doesn't depend on how any line of any file ends" (seed: u32) with
     expect run_command(command) == expected
   })
 }
+
+// The lines of the story that the accepted findings are tested on.
+const prologue = "这个故事发生在大梁末年，那时候江湖上还有人记得白鹿山的名号。"
+
+const teahouse =
+  "她在山脚的茶棚里坐到天黑，把那封没有署名的信翻来覆去看了七遍，还是猜不出是谁写的。"
+
+const boatman = "渡口的老船家说，江面封冻以前，只剩最后一班船肯往南边去了，要走就得趁早。"
+const monk = "船舱里已经坐了一个戴斗笠的和尚，膝上横着一根铁杖，从头到尾没有抬过一次眼。"
+const coins = "沈青把仅有的三枚铜钱放在船头，回头望了一眼，山上的灯火已经全都灭了。"
+const face = "船到江心，和尚忽然摘下斗笠，露出一张她以为这辈子再也见不到的脸。"
+const letter = "“信是我写的。”他说，“你师父没有死，他就关在金陵城外的那座塔里。”"
+const dawn = "天亮时分，两人在瓜洲上了岸，码头上贴满了捉拿白鹿山弟子的告示。"
+const guards = "守城的兵丁挨个盘问过往行人，轮到她时，只朝背上那把剑多看了两眼，便挥手放行。"
+const inn = "那一夜，黑衣人杀进了镇东的客栈，掌柜和伙计都躲在柜台底下不敢出声。"
+const alley = "沈青从后窗翻出去，看见巷口的青石板上有一摊血，还没有被雪盖住。"
+const warning = "和尚说，这些人杀过朝廷的命官，身上带着三道海捕文书，千万不要招惹。"
+const sleeve = "她低头看了看袖口，不知什么时候也沾上了血，怎么擦都擦不干净。"
+const threat = "更夫敲过四更，领头的那个才放话，说天亮以前要杀光整条街的活口。"
+
+const five_coins = coins.replace("三", "五")
+const old_sword = opening.replace("旧剑", "舊劍")
+const indent = "\u{3000}\u{3000}"
+const advert = "[广告]下载客户端"
+const plea = "喜欢本书请投月票！"
+
+fn chapter(heading: Str, lines: [Str], margin: Str = "") -> Text {
+  "@chapter {heading}\n" + lines.map(line => "{margin}{line}\n").join("")
+}
+
+const first_chapters = chapter("free 第一章", [opening, teahouse], indent)
+  + chapter("free 第二章", [boatman, monk, coins], indent)
+  + chapter("paid 第三章", [face, letter], indent)
+
+const first_entries = """
+  missing [说，江面封冻以前，只剩最后一班船肯往南边去了，要走就得趁早。] [{monk}] []
+  altered [和尚，膝上横着一根铁杖，从头到尾没有抬过一次眼。沈青把仅有的] [三] [五]
+  added [了三天三夜，沈青背着师父留下的舊劍，独自走出了白鹿山的山门。] [] [[广告]下载客户端]
+
+  """
+
+// Runs the weekly check, with the store's equivalents and notices.
+fn check_weekly(options: Str) -> CommandResult {
+  write_file("same", "旧 舊\n剑 劍\n")
+  write_file("known", "{plea}\n")
+  run_command("master store --equivalents same --notices known {options}")
+}
+
+test "findings stay accepted when both books have grown and been divided again" with scenarios {
+  with_tool(() => {
+    write_file(
+      "master",
+      chapter("free 楔子", [prologue], indent)
+        + first_chapters
+        + chapter("paid 第四章", [dawn, guards], indent),
+    )
+    write_file(
+      "store",
+      chapter("free 第1节", [prologue, opening, advert])
+        + chapter("free 第2节", [teahouse, boatman, plea, five_coins])
+        + chapter("paid 第3节", [face, letter, dawn])
+        + chapter("paid 第4节", [guards]),
+    )
+    write_file("accepted", "// 第一周\n\n{first_entries}")
+    expect check_weekly("--accepted accepted") == CommandResult {
+      exit_code: 0,
+      stdout: """
+        Master: 5 chapters, 345 characters: 307 present, 1 altered, 37 missing
+        Store: 4 chapters, 317 characters, 1 notice skipped
+        Findings: none
+        Accepted: 3 findings
+
+        Store chapters
+          #1 第1节 (free)
+            master 2:3-4:34 from #1 楔子 (free) to #2 第一章 (free): 62 characters
+          #2 第2节 (free)
+            master 5:3-7:38 from #2 第一章 (free) to #3 第二章 (free): 77 characters
+            master 9:3-9:36 in #3 第二章 (free): 34 characters
+          #3 第3节 (paid)
+            master 11:3-14:33 from #4 第三章 (paid) to #5 第四章 (paid): 97 characters
+          #4 第4节 (paid)
+            master 15:3-15:40 in #5 第四章 (paid): 38 characters
+
+        Master chapters
+          #1 楔子 (free): 30 present, 0 altered, 0 missing
+          #2 第一章 (free): 73 present, 0 altered, 0 missing
+          #3 第二章 (free): 69 present, 1 altered, 37 missing
+          #4 第三章 (paid): 66 present, 0 altered, 0 missing
+          #5 第四章 (paid): 69 present, 0 altered, 0 missing
+
+        """,
+    }
+  })
+}
+
+test "a loss that has grown is new, and so is the same edit somewhere else" with scenarios {
+  with_tool(() => {
+    write_file("master", first_chapters)
+    write_file(
+      "store",
+      chapter("free 第1节", [opening, teahouse, boatman, five_coins.trim_prefix("沈青")])
+        + chapter("paid 第2节", [face, advert, letter]),
+    )
+    write_file("accepted", first_entries)
+    expect check_weekly("--accepted accepted") == CommandResult {
+      exit_code: 1,
+      stdout: """
+        Master: 3 chapters, 246 characters: 206 present, 1 altered, 39 missing
+        Store: 2 chapters, 216 characters, 0 notices skipped
+        Findings: 1 missing, 1 added
+        Accepted: 1 finding (unused lines: 1, 3)
+
+        MISSING 39 characters: master text that the store doesn't have
+          master 6:3-7:4 in #2 第二章 (free)
+                 走就得趁早。⟦船舱里已经坐了一个戴斗笠的和尚，膝上横着一根铁杖，从头到尾没有抬过一次眼。 沈青⟧把仅有的三枚
+          store  after 4:36 in #1 第1节 (free)
+                 走就得趁早。⟦⟧把仅有的五枚
+
+        ADDED 9 characters: store text that isn't in the master
+          store  8:1-8:9 in #2 第2节 (paid)
+                 见不到的脸。⟦[广告]下载客户端⟧“信是我写的
+
+        Store chapters
+          #1 第1节 (free)
+            master 2:3-5:38 from #1 第一章 (free) to #2 第二章 (free): 109 characters
+            master 7:5-7:36 in #2 第二章 (free): 32 characters
+          #2 第2节 (paid)
+            master 9:3-10:36 in #3 第三章 (paid): 66 characters
+
+        Master chapters
+          #1 第一章 (free): 73 present, 0 altered, 0 missing
+          #2 第二章 (free): 67 present, 1 altered, 39 missing
+          #3 第三章 (paid): 66 present, 0 altered, 0 missing
+
+        """,
+    }
+  })
+}
+
+test "always entries go first, and leave outdated and paywall findings open" with scenarios {
+  with_tool(() => {
+    edition = chapter("free 第一章", [inn, alley, warning])
+      + chapter("paid 第二章", [sleeve, threat, coins])
+    store = chapter("free 第1节", [inn, alley, warning])
+      + chapter("free 第2节", [sleeve, threat])
+      + chapter("paid 第3节", [coins])
+
+    write_file("master", edition)
+    write_file("old", edition.replace(coins, five_coins))
+    write_file("store", store.replace("杀", "*").replace("三", "五"))
+    write_file(
+      "accepted",
+      "altered [那一夜，黑衣人] [杀] [*]\nalways [杀] [*]\nalways [三] [五]\nalways [杀人] [**]\n",
+    )
+    expect run_command("master store --earlier old --accepted accepted") == CommandResult {
+      exit_code: 1,
+      stdout: """
+        Master: 2 chapters, 192 characters: 187 present, 5 altered, 0 missing
+        Store: 3 chapters, 192 characters, 0 notices skipped
+        Findings: 1 exposed, 1 altered (1 outdated)
+        Accepted: 4 findings (unused lines: 1, 4)
+
+        EXPOSED 61 characters: paid text that the store gives away
+          master 6:1-7:31 in #2 第二章 (paid)
+                 万不要招惹。⟦她低头看了看袖口，不知什么时候也沾上了血 ⋯ 个才放话，说天亮以前要杀光整条街的活口。⟧沈青把仅有的
+          store  6:1-7:31 in #2 第2节 (free)
+                 万不要招惹。⟦她低头看了看袖口，不知什么时候也沾上了血 ⋯ 个才放话，说天亮以前要*光整条街的活口。⟧沈青把仅有的
+
+        ALTERED 1 character: the store words this differently
+          outdated: the store follows an earlier edition here
+          master 8:7-8:7 in #2 第二章 (paid)
+                 沈青把仅有的⟦三⟧枚铜钱放在船
+          store  9:7-9:7 in #3 第3节 (paid)
+                 沈青把仅有的⟦五⟧枚铜钱放在船
+
+        Store chapters
+          #1 第1节 (free)
+            master 2:1-4:33 in #1 第一章 (free): 97 characters
+          #2 第2节 (free)
+            master 6:1-7:31 in #2 第二章 (paid): 61 characters
+          #3 第3节 (paid)
+            master 8:1-8:34 in #2 第二章 (paid): 34 characters
+
+        Master chapters
+          #1 第一章 (free): 94 present, 3 altered, 0 missing
+          #2 第二章 (paid): 93 present, 2 altered, 0 missing
+
+        """,
+    }
+  })
+}
+
+test "an entry accepts the first of two findings that it fits, and JSON lists both" with scenarios {
+  with_tool(() => {
+    write_file("master", chapter("free 第一章", [boatman, monk, coins, face]))
+    write_file(
+      "store",
+      chapter("free 第1节", [boatman, monk, five_coins, face])
+        + chapter("free 第2节", [monk, five_coins]),
+    )
+    write_file(
+      "accepted",
+      """
+        altered [和尚，膝上横着一根铁杖，从头到尾没有抬过一次眼。沈青把仅有的] [三] [五]
+        repeated [江心，和尚忽然摘下斗笠，露出一张她以为这辈子再也见不到的脸。] [{monk}{coins}] [{monk}{five_coins}]
+        """,
+    )
+
+    expected = [
+      `{"totals":{"present":138,"altered":1,"missing":0},"notices_skipped":0,"findings":[`,
+      `{"kind":"altered","outdated":false,"master":{"first":{"chapter":1,"line":4,"column":7},`,
+      `"last":{"chapter":1,"line":4,"column":7},"characters":1},"master_text":"三",`,
+      `"store":{"first":{"chapter":2,"line":8,"column":7},`,
+      `"last":{"chapter":2,"line":8,"column":7},"characters":1},"store_text":"五"}],"accepted":[`,
+      `{"kind":"repeated","outdated":false,"master":{"first":{"chapter":1,"line":3,"column":1},`,
+      `"last":{"chapter":1,"line":4,"column":34},"characters":71},`,
+      `"master_text":"船舱里已经坐了一个戴斗笠的和尚，膝上横着 ⋯ ，回头望了一眼，山上的灯火已经全都灭了。",`,
+      `"store":{"first":{"chapter":2,"line":7,"column":1},`,
+      `"last":{"chapter":2,"line":8,"column":34},"characters":71},`,
+      `"store_text":"船舱里已经坐了一个戴斗笠的和尚，膝上横着 ⋯ ，回头望了一眼，山上的灯火已经全都灭了。"},`,
+      `{"kind":"altered","outdated":false,"master":{"first":{"chapter":1,"line":4,"column":7},`,
+      `"last":{"chapter":1,"line":4,"column":7},"characters":1},"master_text":"三",`,
+      `"store":{"first":{"chapter":1,"line":4,"column":7},`,
+      `"last":{"chapter":1,"line":4,"column":7},"characters":1},"store_text":"五"}],`,
+      `"unused_lines":[],"store_chapters":[{"chapter":1,"title":"第1节","access":"free",`,
+      `"master":[{"first":{"chapter":1,"line":2,"column":1},`,
+      `"last":{"chapter":1,"line":5,"column":32},"characters":139}]},`,
+      `{"chapter":2,"title":"第2节","access":"free",`,
+      `"master":[{"first":{"chapter":1,"line":3,"column":1},`,
+      `"last":{"chapter":1,"line":4,"column":34},"characters":71}]}],"master_chapters":[`,
+      `{"chapter":1,"title":"第一章","access":"free","totals":{"present":138,"altered":1,"missing":0}}],`,
+      `"ledger":[{"status":"present","master":{"first":{"chapter":1,"line":2,"column":1},`,
+      `"last":{"chapter":1,"line":4,"column":6},"characters":79}},{"status":"altered",`,
+      `"master":{"first":{"chapter":1,"line":4,"column":7},`,
+      `"last":{"chapter":1,"line":4,"column":7},"characters":1}},{"status":"present",`,
+      `"master":{"first":{"chapter":1,"line":4,"column":8},`,
+      `"last":{"chapter":1,"line":5,"column":32},"characters":59}}]}`,
+    ]
+
+    expect run_command("master store --accepted accepted --json")
+      == CommandResult { exit_code: 1, stdout: expected.join("") + "\n" }
+  })
+}
+
+test "an accepted file that can't be used exits with 2, and says where" with scenarios {
+  with_tool(() => {
+    write_file("master", chapter("free 第一章", [coins]) + chapter("paid 第二章", [face]))
+    write_file("store", chapter("free 第1节", [coins, face]))
+    write_file(
+      "leak",
+      "// 限时免费\nalways [杀] [*]\nexposed [{coins.trim_prefix("沈青把仅")}] [{face}] [{face}]\n",
+    )
+    write_file("blanket", "always [] []")
+    write_file("short", "\nmissing [雪] []")
+    expect run_command("master store --accepted leak")
+      == refusal("leak:3: exposed and locked findings can't be accepted")
+    expect run_command("master store --accepted blanket")
+      == refusal("blanket:1: an always entry needs some wording")
+    expect run_command("master store --accepted short")
+      == refusal("short:2: expected KIND [BEFORE] [MASTER] [STORE], or always [MASTER] [STORE]")
+    expect run_command("master store --accepted absent")
+      == refusal("absent: no such file or folder")
+  })
+}
+
+test "a file that accepts nothing only adds to the report" with scenarios {
+  with_tool(() => {
+    write_file("store", chapter("free", [opening, ending]))
+    write_file("empty", "")
+    write_file("stale", "\n".repeat(1233) + "always [杀] [*]")
+    (plain, counts) = (run_command("master store").stdout, "Findings: 1 exposed, 1 missing\n")
+    expect run_command("master store --accepted empty").stdout
+      == plain.replace(counts, "{counts}Accepted: 0 findings\n")
+    expect run_command("master store --accepted stale").stdout
+      .contains("Accepted: 0 findings (unused lines: 1234)\n")
+
+    added = `"accepted":[],"unused_lines":[1234],`
+    with_stale = run_command("master store --json --accepted stale").stdout
+    expect with_stale.contains(added)
+    expect with_stale.replace(added, "") == run_command("master store --json").stdout
+  })
+}

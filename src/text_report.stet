@@ -5,11 +5,15 @@ import ./book { Book }
 import ./excerpts
 import ./findings { Finding, Kind }
 import ./ledger { Totals }
+import ./review { Review }
 import ./span { Span }
 
-pub fn render(result: Audit) -> Text {
-  var lines = summary(result)
-  for finding in result.findings { lines.append(describe(result, finding)) }
+// There's a review only if an accepted file was given.
+pub fn render(result: Audit, reviewed: Review? = none) -> Text {
+  open = reviewed?.open else result.findings
+  var lines = summary(result, open)
+  if reviewed is some(done) { lines.push(accepted_line(done)) }
+  for finding in open { lines.append(describe(result, finding)) }
   lines.append(store_chapters(result))
   lines.append(master_chapters(result))
 
@@ -17,9 +21,9 @@ pub fn render(result: Audit) -> Text {
   lines.map(line => printf.replace_control_chars(line) + "\n").join("")
 }
 
-fn summary(result: Audit) -> List<Text> {
+fn summary(result: Audit, open: [Finding]) -> List<Text> {
   counts = Kind.all.filter_map(kind => {
-    found = result.findings.filter(finding => finding.kind == kind)
+    found = open.filter(finding => finding.kind == kind)
     if found.is_empty() { return none }
     outdated = found.count(finding => finding.is_outdated)
     note = if outdated == 0 { "" } else { " ({outdated.with_commas()} outdated)" }
@@ -31,6 +35,12 @@ fn summary(result: Audit) -> List<Text> {
     "Store: {size_of(result.store)}, {result.notice_count.with_noun("notice")} skipped",
     if counts.is_empty() { "Findings: none" } else { "Findings: {counts.join(", ")}" },
   ]
+}
+
+fn accepted_line(reviewed: Review) -> Text {
+  numbers = reviewed.unused_lines.map(number => "{number}")
+  note = if numbers.is_empty() { "" } else { " (unused lines: {numbers.join(", ")})" }
+  "Accepted: {reviewed.accepted.size.with_noun("finding")}{note}"
 }
 
 fn describe(result: Audit, finding: Finding) -> List<Text> {
