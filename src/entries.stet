@@ -2,6 +2,7 @@
 import unicode
 import ./book
 import ./equivalents { Equivalents }
+import ./escapes
 import ./findings { Kind }
 
 // A finding's whole wording in each book.
@@ -63,5 +64,5 @@ fn parse_change(master: [Char], store: [Char], same: Equivalents) -> Change {
 
 fn parse_field(word: [Char], same: Equivalents) -> List<Char> {
   if word.first() != '[' or word.last() != ']' { fail Problem.bad_form }
-  word[1..word.size - 1].map(char => same.key(char))
+  escapes.decode(word[1..word.size - 1]).map(char => same.key(char))
 }

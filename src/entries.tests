@@ -30,6 +30,11 @@ test "equivalents apply to the wording, and not to the brackets around it" {
   expect parse("added 【剑] [] [雪]", same) fails BadLine { line: 1, problem: :bad_form }
 }
 
+test "an escape is read before the equivalents are applied" {
+  same = equivalents.parse("\u{1b} \u{7}\nu U\nb B")
+  expect parse(`always [] [\u{1b}]`, same)[0].entry == :always(change("", "\u{7}"))
+}
+
 test "a line that fits neither form is refused" {
   line = each(
     "always",
