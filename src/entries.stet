@@ -66,3 +66,16 @@ fn parse_field(word: [Char], same: Equivalents) -> List<Char> {
   if word.first() != '[' or word.last() != ']' { fail Problem.bad_form }
   escapes.decode(word[1..word.size - 1]).map(char => same.key(char))
 }
+
+// Returns the entries as lines of an accepted file.
+pub fn render(all: [Entry]) -> Text {
+  all
+    .map(entry => match entry {
+      :always(change) => "always {field(change.master)} {field(change.store)}\n"
+      :once(kind, before, change) =>
+        "{kind.name} {field(before)} {field(change.master)} {field(change.store)}\n"
+    })
+    .join("")
+}
+
+fn field(wording: [Char]) -> Text { "[{escapes.encode(wording)}]" }

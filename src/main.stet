@@ -22,7 +22,8 @@ data Options {
   earlier: List<cli.File>,  // an earlier edition of the master, to recognize outdated revisions
   accepted: cli.File?,      // findings to leave out of the report, one entry on each line
   json: Bool,               // print the report as JSON, with the status of every master character
-}
+  entries: Bool,            // print entries that would accept the open findings, and no report
+} where not (json and entries), "--entries can't be used with --json"
 
 Options is cli.Cli {
   master as "MASTER",
@@ -96,7 +97,9 @@ fn main() -> u8 {
   result = audit.run(inputs)
   reviewed = accepted.map(lines => review.of(result, lines, same))
   open = reviewed?.open else result.findings
-  report = if options.json {
+  report = if options.entries {
+    entries.render(review.entries_for(open, result, same))
+  } else if options.json {
     json_report.render(result, reviewed)
   } else {
     text_report.render(result, reviewed)

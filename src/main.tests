@@ -506,3 +506,75 @@ test "a file that accepts nothing only adds to the report" with scenarios {
     expect with_stale.replace(added, "") == run_command("master store --json").stdout
   })
 }
+
+test "entries have the books' own spelling, without layout, headings or notices" with scenarios {
+  with_tool(() => {
+    write_file("master", first_chapters)
+    write_file(
+      "store",
+      chapter("free 第1节", [old_sword, plea, advert, teahouse, boatman])
+        + chapter("free 第2节", [five_coins, face])
+        + chapter("paid 第3节", [letter]),
+    )
+    expect check_weekly("--entries") == CommandResult { exit_code: 1, stdout: first_entries }
+  })
+}
+
+test "one always entry is printed for three open findings that are alike" with scenarios {
+  with_tool(() => {
+    store = chapter("free 第1节", [inn, alley])
+      + chapter("free 第2节", [warning, sleeve, threat, dawn, guards])
+      + chapter("free 第3节", [dawn])
+
+    write_file(
+      "master",
+      chapter("free 第一章", [inn, alley, warning])
+        + chapter("free 第二章", [sleeve, threat, dawn, guards]),
+    )
+    write_file("store", store.replace("杀", "*").replace("血", "*"))
+    write_file(
+      "accepted",
+      "altered [柜台底下不敢出声。沈青从后窗翻出去，看见巷口的青石板上有一摊] [血] [*]\n",
+    )
+    expect run_command("master store --accepted accepted --entries") == CommandResult {
+      exit_code: 1,
+      stdout: """
+        repeated [问过往行人，轮到她时，只朝背上那把剑多看了两眼，便挥手放行。] [{dawn}] [{dawn}]
+        always [杀] [*]
+        altered [捕文书，千万不要招惹。她低头看了看袖口，不知什么时候也沾上了] [血] [*]
+
+        """,
+    }
+  })
+}
+
+test "--entries has the report's exit code, and can't be used with --json" with scenarios {
+  with_tool(() => {
+    write_file("master", chapter("free 第一章", [coins]) + chapter("paid 第二章", [face]))
+    write_file("store", chapter("free 第1节", [coins, face]))
+    expect run_command("master store --entries") == CommandResult { exit_code: 1 }
+    expect run_command("master master --entries") == CommandResult { exit_code: 0 }
+
+    both = run_command("master store --entries --json")
+    expect both.exit_code == 2 and both.stdout == ""
+    expect both.stderr.contains("--entries can't be used with --json")
+  })
+}
+
+test "the entry for a control character fits only that character" with scenarios {
+  with_tool(() => {
+    write_file("master", chapter("free", [opening]))
+    write_file("store", chapter("free", ["\u{1b}[2J", opening]))
+    printed = run_command("master store --entries").stdout
+    expect printed == `added [] [] [\u{1b}[2J]` + "\n"
+
+    write_file("accepted", printed)
+    expect run_command("master store --accepted accepted --entries")
+      == CommandResult { exit_code: 0 }
+    for other in ["\u{7}[2J", "\u{fffd}[2J", `\u{1b}[2J`, "[2J"] {
+      write_file("store", chapter("free", [other, opening]))
+      expect run_command("master store --accepted accepted").stdout
+        .contains("Findings: 1 added\nAccepted: 0 findings (unused lines: 1)\n")
+    }
+  })
+}

@@ -8,6 +8,9 @@ import ./span { Span }
 
 const before_size = 30
 
+// An `always` is offered if it would accept this many open findings.
+const min_for_always = 3
+
 // Both lists of findings are in the report's order.
 pub data Review { open: List<Finding>, accepted: List<Finding>, unused_lines: List<Int> }
 
@@ -80,4 +83,26 @@ pub fn of(audit: Audit, lines: [Line], same: Equivalents) -> Review {
 
   unused_lines = lines.map(line => line.number).filter(number => not used.has(number))
   Review { open, accepted, unused_lines }
+}
+
+// Returns entries that would accept the open findings, in the books' own spelling.
+pub fn entries_for(open: [Finding], audit: Audit, same: Equivalents) -> List<Entry> {
+  shared = open.map(finding => always_entry(finding, audit, same))
+  var counts = Map<Entry, Int>()
+  for key in shared {
+    if key is some(entry) { counts.increment(entry) }
+  }
+
+  as_written = Equivalents()
+  var offered = List<Entry>(), seen = Set<Entry>()
+  for at, finding in open {
+    if shared[at] is some(key) and counts[key] >= min_for_always {
+      if not seen.has(key) { offered.push(:always(change_of(finding, audit, as_written))) }
+      seen.add(key)
+    } else if once_entry(finding, audit, as_written) is some(entry) {
+      offered.push(entry)
+    }
+  }
+
+  offered
 }

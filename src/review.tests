@@ -141,3 +141,35 @@ test "the review is what trying each entry in turn would give" (seed: u32) {
   expect review_of(audit, lines.join("\n"), equivalents.parse(same_table))
     == model_review(audit, lines)
 }
+
+fn printed(audit: Audit, file: Str, same: Equivalents) -> Text {
+  entries.render(entries_for(review_of(audit, file, same).open, audit, same))
+}
+
+// Compares each open finding with all the others.
+fn model_entries(open: [Finding], audit: Audit) -> Text {
+  var text = ""
+  for at, finding in open {
+    if finding.kind is :exposed | :locked { continue }
+    line = model_line(finding, audit, true)
+    if not model_fits(line, finding, audit)
+        or open.count(other => model_fits(line, other, audit)) < 3 {
+      text.add("{model_line(finding, audit, false)}\n")
+    } else if not open[..at].any(earlier => model_fits(line, earlier, audit)) {
+      text.add("{line}\n")
+    }
+  }
+
+  text
+}
+
+test "the printed entries are the model's, and leave only the paywall findings" (seed: u32) {
+  var rng = random.new(seed)
+  (audit, same) = (drawn_audit(edit rng), equivalents.parse(same_table))
+  lines = if rng.chance(0.5) { drawn_lines(audit, edit rng) } else { [] }
+  file = lines.map(line => "{line}\n").join("")
+  added = printed(audit, file, same)
+  expect added == model_entries(model_review(audit, lines).open, audit)
+  expect review_of(audit, file + added, same).open
+    == audit.findings.filter(finding => finding.kind is :exposed | :locked)
+}
