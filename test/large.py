@@ -29,15 +29,19 @@ def book(text, chapter_size, access):
     )
 
 
-def check(name, master, store, *options):
+def output(name, master, store, *options):
     for path, text in [("master", master), ("store", store)]:
         with open(path, "w", encoding="utf-8") as file:
             file.write(text)
     start = time.time()
-    run = subprocess.run([os.environ["PROGRAM"], "master", "store", "--json", *options], capture_output=True)
+    run = subprocess.run([os.environ["PROGRAM"], "master", "store", *options], capture_output=True)
     print(f"{name}: {time.time() - start:.1f} s")
     assert run.returncode == 1, run.stderr
-    return json.loads(run.stdout)
+    return run.stdout
+
+
+def check(name, master, store, *options):
+    return json.loads(output(name, master, store, "--json", *options))
 
 
 def sizes(report, kind):
@@ -116,3 +120,24 @@ assert report["notices_skipped"] == len(paragraphs)
 laughter = "哈" * len(text)
 report = check("one character over and over", book(laughter, 2500, "free"), book(("哈" * 9 + "啊") * (len(text) // 10), 1700, "free"))
 assert sum(report["totals"].values()) == len(laughter)
+
+# Last week the store had 50,000 different typos and starred out one word. Now it has new chapter
+# breaks, and has lost a paragraph too.
+paragraphs = [prose(48) + "杀" + prose(51) for _ in range(50_000 * SCALE)]
+edited = [
+    (paragraph.replace("杀", "*") if at % 10 == 0 else paragraph)[:80] + chr(0x20000 + at % 40_000) + paragraph[81:]
+    for at, paragraph in enumerate(paragraphs)
+]
+lost, ending = "".join(chr(0x9000 + at) for at in range(100)), prose(100)
+master = book("".join(paragraphs) + lost + ending, 2500, "paid")
+entries = output("printing entries", master, book("".join(edited) + lost + ending, 1700, "paid"), "--entries")
+assert entries.count(b"\n") == len(paragraphs) + 1 and entries.startswith("always [杀] [*]\n".encode())
+with open("accepted", "wb") as file:
+    file.write(entries)
+store = book("".join(edited) + ending, 2100, "paid")
+plain = check("a week later, with no entries", master, store)
+report = check("a week later, with 50,000 entries", master, store, "--accepted", "accepted")
+assert sizes(report, "missing") == [100] and report["unused_lines"] == []
+assert report["findings"] + report["accepted"] == plain["findings"] and len(report["findings"]) == 1
+for part in ["totals", "store_chapters", "master_chapters", "ledger"]:
+    assert report[part] == plain[part], part
