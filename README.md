@@ -28,7 +28,7 @@ The report begins like this, and ends with the chapter map and each master chapt
 | altered | Text that the store words differently |
 | added | Store text that's neither in the master nor a known notice |
 
-`--json` prints the same for other programs, with a `ledger` that gives the status of every stretch of the master. The exit code is 0 with no findings, 1 with any, 2 if the input can't be used, and 3 if the report couldn't be written.
+`--json` prints the same for other programs, with a `ledger` that gives the status of every stretch of the master. The exit code is 0 with no open findings, 1 with any, 2 if the input can't be used, and 3 if the report couldn't be written.
 
 ## The files
 All are UTF-8, and example/ has one of each.
@@ -36,6 +36,35 @@ All are UTF-8, and example/ has one of each.
 - **`--equivalents`** has a group of characters that count as the same on each line, such as `发 發 髮`. `//` starts a comment.
 - **`--notices`** has one known store notice on each line. Where the author wrote the same words, the author's copy is kept, even beside a small edit of under 30 characters. Beside lost text the input may not settle whose it is, so the author's may be skipped and called missing, or the store's kept. The same goes for one between two moved passages, or beside a long stretch of unlisted store text.
 - **`--earlier`** is an earlier edition of the master, and can be given several times. A finding is marked outdated where the store reads as that edition does.
+- **`--accepted`** lists the findings that you've reviewed, as below.
+
+## The weekly routine
+Keep an accepted file for each store. It can start empty.
+
+    # 1. See what's new. Use the same equivalents, notices and earlier editions in each command.
+    out/storecheck master.txt store.txt --accepted accepted.txt
+
+    # 2. Print entries for that, and delete from new.txt the ones that you object to.
+    out/storecheck master.txt store.txt --accepted accepted.txt --entries > new.txt
+
+    # 3. Append the rest. The echo ends the file's last line, in case your editor didn't.
+    { echo; cat new.txt; } >> accepted.txt
+
+Accepted findings aren't listed or counted, and don't cause exit 1. The statuses, totals and chapter map stay the same. The report gets a fourth line, such as `Accepted: 12 findings (unused lines: 2, 7)`. Those lines accepted nothing, perhaps because the store has mended the text, so you can clear them out. In JSON, `findings` has the open ones, and is followed by `accepted` and `unused_lines`.
+
+The file has one entry on each line. Blank lines and lines that start with `//` are skipped.
+
+    KIND [BEFORE] [MASTER] [STORE]      altered [那一夜，黑衣人] [杀] [*]
+    always [MASTER] [STORE]             always [杀] [*]
+
+MASTER and STORE are the finding's whole wording in each book, or `[]` if it has none there. BEFORE is the 30 characters before it, or all that there are. Those are the master's for a missing or altered finding, and otherwise the store's. All three leave out spaces, line breaks, invisible characters, headings and skipped notices, and are compared up to the equivalents. Brackets in the wording are written as they are.
+- **`always` entries go first.** Each accepts every missing, altered or added finding with just those wordings, anywhere in the book, unless it's outdated.
+- **Each other entry accepts one finding,** the first open one with its kind and all three fields. So a loss that has grown or shrunk is new, and so is the same edit somewhere else. A finding also comes back if its 30 characters before have changed.
+- **Exposed and locked findings can't be accepted.** An entry for one, `always [] []` or a line of neither form is refused with exit 2.
+
+`--entries` prints a line for each open finding, apart from exposed and locked ones, or one `always` where that would accept three or more. It has the report's exit code, and can't be used with `--json`.
+
+A control character is spelled as its code in hexadecimal, so ESC is `\u{1b}`. If a book itself has the six characters `\u{1b}`, or another such escape, its backslash is spelled `\u{5c}`, which gives `\u{5c}u{1b}`. Any other backslash is just a backslash.
 
 ## What counts as a match
 It takes at least 30 matching characters, in runs of eight or more that are close together and in order, or 120 if the master uses that wording more than once. Shorter text only matches next to such a match, so a short line with no match beside it may be missing and added, even in its right place. Text with more than about one character in five changed is reported as missing and added, and so may be a whole chapter that never has eight unchanged in a row. Such text isn't checked against the paywall, so supply the equivalents for a store in another script, and list a watermark as a notice.
@@ -54,10 +83,10 @@ Old text is exposed if any earlier edition had it paid and the store has it free
 
 Where an edit falls right beside a cut, and the same words are on both sides of that cut, those few words may be matched to the wrong side.
 
-A novel of 5 million characters takes about a second. Memory is about 50 bytes for each master character.
+A novel of 5 million characters takes about a second, and 50,000 entries add under half a second. Memory is about 50 bytes for each master character.
 
 ## How far it can be trusted
-Matching pairs stretches of the store with stretches of the master. The rest is worked out from those pairs. The proofs start at the two books as they were read, and stop at the audit that the reports are printed from. src/rules.stet has their exact words.
+Matching pairs stretches of the store with stretches of the master. The rest is worked out from those pairs. The proofs start at the two books as they were read, and stop at the audit that the reports are printed from. src/rules.stet has their exact words, and src/review.stet has those about accepting.
 
 **Checked on every run:** each pair that's called the same has the same characters, up to equivalents, each that's called altered differs, and no store text is in two pairs. The characters that a long rewording has kept are checked in the same way.
 
@@ -72,8 +101,14 @@ Matching pairs stretches of the store with stretches of the master. The rest is 
 - The map has every character of a pair that's the same under the store chapter that it's in. Each stretch starts and ends at a pair that has text in that chapter.
 - Once notices are skipped, the pairs depend only on the store's characters, and not on its chapters. Each character that's left has the position that it was read with.
 
+**Proved of accepting,** from the entries as they were read:
+- Each finding is either open or accepted. An exposed or locked one is never accepted.
+- A finding is accepted only if an entry has its whole wording in both books. That's either an `always`, and the finding is missing, altered or added and isn't outdated, or else it has the finding's kind and the 30 characters before it.
+- An `always` leaves no such finding open. Another entry leaves one that it fits open only if one that it fits has been accepted.
+
 **Only tested:**
 - That matching finds the right pairs. This includes that a stock phrase establishes none, that a copy which is only divided differently loses nothing, that the text which a moved paywall passes over is in one pair, and that a store with nothing twice has no master character in two pairs.
 - Which of the exceptions' pieces are really left out: that chance matches are, and that a copy too many isn't. Also which altered text has kept enough to count as matched.
 - That real repeats are found, which copy is kept, what's misplaced, where missing text belongs in the store, and where the map divides a pair that runs across chapters.
 - Reading the files, their positions and their sentences, equivalents, which text is skipped as a notice, everything about earlier editions, and printing the reports.
+- Reading the accepted file, that an entry other than `always` accepts just one finding and which, the unused lines, and that the report's totals and map are the same with it. Also what `--entries` prints, and that appending it leaves only paywall findings open, however the store is divided.

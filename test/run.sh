@@ -35,6 +35,23 @@ expect_exit 1 "$PROGRAM" "$example/master.txt" "$example/store.txt" \
 expect_text out '246 characters: 208 present, 1 altered, 37 missing'
 expect_text out 'Findings: 1 exposed, 1 missing, 1 altered (1 outdated)'
 
+# The weekly routine in README.md.
+check_example() {
+  "$PROGRAM" "$example/master.txt" "$example/store.txt" \
+    --equivalents "$example/equivalents.txt" --notices "$example/notices.txt" \
+    --earlier "$example/first-edition.txt" "$@"
+}
+
+printf '// This line has no ending.' > accepted
+expect_exit 1 check_example --accepted accepted --entries
+{ echo; cat out; } >> accepted
+expect_exit 1 check_example --accepted accepted
+expect_text out 'Findings: 1 exposed'
+expect_text out 'Accepted: 2 findings'
+
+expect_exit 1 check_example --accepted "$example/accepted.txt"
+expect_text out 'Findings: 1 exposed, 1 altered (1 outdated)'
+
 expect_exit 2 "$PROGRAM" master absent
 expect_text err 'no such file or folder'
 
