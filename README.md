@@ -103,7 +103,7 @@ Matching pairs stretches of the store with stretches of the master. The rest is 
 
 **Proved of accepting,** from the entries as they were read:
 - Each finding is either open or accepted. An exposed or locked one is never accepted.
-- A finding is accepted only if an entry has its whole wording in both books. That's either an `always`, and the finding is missing, altered or added and isn't outdated, or else it has the finding's kind and the 30 characters before it.
+- A finding is accepted only if an entry has its whole wording in both books, up to equivalents. That's either an `always`, and the finding is missing, altered or added and isn't outdated, or else it has the finding's kind and the 30 characters before it.
 - An `always` leaves no such finding open. Another entry leaves one that it fits open only if one that it fits has been accepted.
 
 **Only tested:**
