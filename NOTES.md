@@ -17,6 +17,8 @@ None.
 11. A finding leaves the report only if an entry has its whole wording, and an exposed or locked one never does.
 12. Accepting changes no character's status, no total and no chapter map.
 13. Once I've appended everything that `--entries` prints, the same texts leave only paywall findings open, however the store divides or renumbers its chapters.
+14. A store's notice is skipped whatever number it has.
+15. With no `{n}` in the notices file, no character is treated as a digit, so numbers change no answer.
 
 ## Other rules
 - Both books are UTF-8 text, with a heading line for each chapter that says whether it's free or paid. A store's own export has to be converted to that.
@@ -28,9 +30,10 @@ None.
 - An outdated revision and a store's own edit are both reported. A difference is called outdated only if an earlier edition is supplied and has the store's wording.
 - Punctuation is text. A store's own quotation marks belong in the equivalents.
 - Groups of equivalents that share a character merge, so `发 發` and `发 髮` make 發 and 髮 the same too.
+- In a notice, `{n}` stands for a number of any length. It's recognized before spaces, invisible characters and equivalents are dealt with, so `{ n }` is ordinary wording, and so is `｛n｝` whatever the equivalents say.
 - A notice is found anywhere, even across a line or a chapter boundary. If skipping some of up to 32 in a row makes the store read as the master does there, just those are skipped, at the master's strongest break if there's a choice.
 - A small edit beside the author's copy of a notice doesn't make it the store's. So failing an exact reading, the one with the fewest edits is taken, if they drop under 30 characters and add under 30. A notice that's only like the master's text is still skipped.
-- Otherwise the longest notice wins. It isn't skipped where it matches the master along with eight more characters, as the author wrote it there. Nor if it's matched just a small edit away from the story on one side, and the store has no other copy of it for that place.
+- Otherwise the longest notice wins, which is the one that covers the most of the store's text. It isn't skipped where it matches the master along with eight more characters, as the author wrote it there. Nor if it's matched just a small edit away from the story on one side, and the store has no other copy of it for that place.
 - Text beside a match is altered, and not missing and added, if both versions are under 30 characters, or both are at most 500 and share a third of the longer.
 - Changes with fewer than four characters between them are one change, and those characters count as altered.
 - A dropped character is missing and an inserted one is added, however few there are.
