@@ -7,7 +7,7 @@ import ./book { Book }
 import ./entries { Line }
 import ./equivalents { Equivalents }
 import ./json_report
-import ./notices
+import ./notices { Notices }
 import ./review
 import ./text_report
 
@@ -64,15 +64,23 @@ fn read_equivalents(file: cli.File?) -> Equivalents {
   }
 }
 
+fn read_notices(file: cli.File?, same: Equivalents) -> Notices {
+  named = file else return Notices()
+  text = read_file(named)
+  notices.parse(text, same) catch e {
+    fail BadInput { message: "{named}:{e.line}: a notice needs some wording besides \{n}" }
+  }
+}
+
 fn read_inputs(options: Options) -> Inputs {
   same = read_equivalents(options.equivalents)
-  known = if options.notices is some(file) { read_file(file) } else { "" }
+  known = read_notices(options.notices, same)
   Inputs {
     master: read_master(options.master),
     store: read_book(options.store),
     earlier: options.earlier.map(file => read_book(file)),
     equivalents: same,
-    notices: notices.parse(known, same),
+    notices: known,
   }
 }
 

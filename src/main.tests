@@ -578,3 +578,144 @@ test "the entry for a control character fits only that character" with scenarios
     }
   })
 }
+
+// Checks a store's copy of the first chapters, with these notices.
+fn check_notices(store: Str, known: Str, options: Str = "") -> CommandResult {
+  write_file("master", first_chapters)
+  write_file("store", store)
+  write_file("known", known)
+  write_file("same", "页 頁\n两 兩\n萬 万\n")
+  run_command("master store --notices known --equivalents same {options}")
+}
+
+const word_count = `本章字数：{n}`
+
+test "a notice is skipped whatever number it has" with scenarios {
+  with_tool(() => {
+    store = chapter("free 第1节", [opening, teahouse, boatman, "本章字数：109"])
+      + chapter("free 第2节", [monk, coins, "本章字数：71"])
+      + chapter("paid 第3节", [face, letter, "本章字数：000000000000000000000066"])
+
+    expect check_notices(store, word_count) == CommandResult {
+      exit_code: 0,
+      stdout: """
+        Master: 3 chapters, 246 characters: 246 present, 0 altered, 0 missing
+        Store: 3 chapters, 246 characters, 3 notices skipped
+        Findings: none
+
+        Store chapters
+          #1 第1节 (free)
+            master 2:3-5:38 from #1 第一章 (free) to #2 第二章 (free): 109 characters
+          #2 第2节 (free)
+            master 6:3-7:36 in #2 第二章 (free): 71 characters
+          #3 第3节 (paid)
+            master 9:3-10:36 in #3 第三章 (paid): 66 characters
+
+        Master chapters
+          #1 第一章 (free): 73 present, 0 altered, 0 missing
+          #2 第二章 (free): 107 present, 0 altered, 0 missing
+          #3 第三章 (paid): 66 present, 0 altered, 0 missing
+
+        """,
+    }
+
+    expect check_notices(store, word_count, "--json").stdout.contains(`"notices_skipped":3,`)
+  })
+}
+
+test "numbers can be anywhere in a notice, however they're spelled or spaced" with scenarios {
+  with_tool(() => {
+    store = chapter("free 第1节", ["更新时间：2027-01-09 12:00", opening, "第一页/共十二页"])
+      + "{teahouse}\n第２頁 / 共 1\u{200b}2 頁\n{plea}\n{boatman}\n{monk}\n{coins}\n"
+      + chapter("paid 第2节", ["更新时间：二〇二七-1-9", "8:05", face, "兩萬3千人正在阅读", letter])
+
+    known = [plea, `第{n}页/共{n}页`, `更新时间：{n}-{n}-{n} {n}:{n}`, `{n}人正在阅读`]
+    result = check_notices(store, known.join("\n"))
+    expect result.exit_code == 0
+    expect result.stdout.contains("Store: 2 chapters, 246 characters, 6 notices skipped\n")
+  })
+}
+
+fn with_word_counts(first: Str) -> Text {
+  chapter("free 第1节", [opening, teahouse, "本章字数：{first}"])
+    + chapter("free 第2节", [boatman, monk, coins, "本章字数：3,021"])
+    + chapter("paid 第3节", [face, letter, "本章字数：66"])
+}
+
+test "a number needs a digit, and has no comma" with scenarios {
+  with_tool(() => {
+    result = check_notices(with_word_counts("未知"), word_count)
+    expect result.exit_code == 1
+    expect result.stdout.contains("""
+      Store: 3 chapters, 257 characters, 2 notices skipped
+      Findings: 2 added
+
+      ADDED 7 characters: store text that isn't in the master
+        store  4:1-4:7 in #1 第1节 (free)
+               出是谁写的。⟦本章字数：未知⟧渡口的老船家
+
+      ADDED 4 characters: store text that isn't in the master
+        store  9:7-9:10 in #2 第2节 (free)
+               经全都灭了。⟦,021⟧船到江心，和
+      """)
+  })
+}
+
+test "the notice that covers the most of the store's text wins" with scenarios {
+  with_tool(() => {
+    known = ["本章字数：123456", word_count, `本章字数：{n},{n}`].join("\n")
+    store = with_word_counts("12345678")
+    result = check_notices(store, known)
+    expect result.exit_code == 0 and result.stdout.contains("246 characters, 3 notices skipped\n")
+
+    // Beside lost text, the master can't settle where a notice ends.
+    expect check_notices(store.replace(boatman, "").replace(coins, ""), known).stdout
+      .contains("176 characters, 3 notices skipped\nFindings: 2 missing\n")
+  })
+}
+
+test "other braces are ordinary wording" with scenarios {
+  with_tool(() => {
+    store = chapter("free 第1节", [opening, `广告位{N}`, teahouse, "广告位7", boatman])
+      + `{}推荐{25}`
+      + "\n{monk}\n{coins}\n"
+      + chapter("paid 第2节", [face, letter])
+
+    result = check_notices(store, `广告位{N}` + "\n" + `{}推荐{{n}}`)
+    expect result.exit_code == 1 and result.stdout.contains("⟦广告位7⟧")
+    expect result.stdout.contains("250 characters, 2 notices skipped\nFindings: 1 added\n")
+  })
+}
+
+test "findings beside a notice with a number keep their positions" with scenarios {
+  with_tool(() => {
+    store = chapter("free 第1节", [opening, teahouse, boatman, monk])
+      + chapter("free 第2节", ["（第12页）{five_coins}", "（第13页）{face}"])
+      + chapter("paid 第3节", [letter])
+
+    stdout = check_notices(store, `（第{n}页）`).stdout
+    expect stdout.contains("246 characters, 2 notices skipped\nFindings: 1 exposed, 1 altered\n")
+    expect stdout.contains("store  8:7-8:38 in #2") and stdout.contains("store  7:13-7:13 in #2")
+  })
+}
+
+test "an entry leaves out a notice with a number" with scenarios {
+  with_tool(() => {
+    store = chapter("free 第1节", [opening, teahouse, "本章字数：73", "下载客户端"])
+      + chapter("free 第2节", [boatman, monk, coins, "本章字数：107"])
+      + chapter("paid 第3节", [face, letter])
+
+    expect check_notices(store, word_count, "--entries") == CommandResult {
+      exit_code: 1,
+      stdout: "added [黑，把那封没有署名的信翻来覆去看了七遍，还是猜不出是谁写的。] [] [下载客户端]\n",
+    }
+  })
+}
+
+test "a notice with nothing but numbers is refused" with scenarios {
+  with_tool(() => {
+    line = each(`{n}`, ` {n} {n}`, "\{n}\u{200b}")
+    expect check_notices(first_chapters, "{word_count}\n\n{line}\n")
+      == refusal(`known:3: a notice needs some wording besides {n}`)
+  })
+}

@@ -3,6 +3,7 @@ import ./align
 import ./book { Break }
 import ./equivalents { Equivalents }
 import ./links { Link }
+import ./pattern { Digits, Pattern }
 import ./runs { Texts, min_match }
 import ./seeds { seed_size }
 import ./span { Span }
@@ -16,24 +17,36 @@ const max_row = 32
 // A small edit drops no more than this many characters, and adds no more.
 const max_edit = min_match - 1
 
-// The notices' keys, grouped by their first key, with the longest first.
-pub type Notices { by_first: Map<Char, List<List<Char>>> }
+// The notices, under each key that they can start with. There are no digits unless one has a
+// number.
+pub type Notices { by_first: Map<Char, List<Pattern>>, digits: Digits }
+
+// A line with nothing but numbers, which would be found all through the story.
+pub data BadLine { line: Int }
+
+pub fn Notices.new() -> Notices { Notices { by_first: Map(), digits: Digits { keys: Set() } } }
 
 // Each line that isn't blank is a notice.
 pub fn parse(text: Str, same: Equivalents) -> Notices {
-  var all = List<List<Char>>()
-  for line in book.lines_of(text) {
-    keys = line.char_list().filter(char => not book.is_layout(char)).map(char => same.key(char))
-    if not keys.is_empty() { all.push(keys) }
+  var known = Notices()
+  for index, line in book.lines_of(text) {
+    notice = pattern.parse(line, same)
+    if notice.has_number() { known.digits = Digits.of(same) }
+    if notice.has_wording() {
+      firsts = if notice.opening.first() is some(key) { [key] } else { known.digits.keys.keys() }
+      for key in firsts { known.by_first.get_or_insert(key, []).push(notice) }
+    } else if notice.has_number() {
+      fail BadLine { line: index + 1 }
+    }
   }
 
-  Notices { by_first: all.sorted_by(keys => -keys.size).group_by(keys => keys[0]) }
+  known
 }
 
 // Returns the sizes of the notices that a text starts with, longest first.
 fn Notices.sizes_at_start(self, text: [Char]) -> List<Size> {
   candidates = @by_first.get(text[0]) else return []
-  candidates.filter_map(notice => if text.starts_with(notice) { notice.size } else { none })
+  candidates.flat_map(notice => notice.sizes_at_start(text, @digits)).sorted_by(size => -size)
 }
 
 fn Notices.find(self, text: [Char]) -> List<Span> {
