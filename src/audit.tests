@@ -824,3 +824,23 @@ test "old paid text is exposed even if its chapter was rewritten and made free" 
     free(monk + coins) + paid(torches),
   ]).brief()[0] == "exposed - 71..104 outdated"
 }
+
+const word_count = `本章字数：{n}`
+const readers = `{n}人正在阅读`
+
+test "a number leaves the next notice the digits that it starts with" {
+  site = "一秒记住{foreign(40)}"
+  known = [word_count, readers, site].join("\n")
+  row = "本章字数：3021\n" + each(site, "500人正在阅读")
+  lost = each(0, 50)
+  result =
+    audit_of(free(snow + story(500, 500 + lost) + ferry), free(snow + row + ferry), known: known)
+  expect result.notice_count == 2
+  expect result.brief() == if lost == 0 { [] } else { ["missing 32..82 32..32"] }
+}
+
+test "notices without numbers don't make way for each other, even at a digit" {
+  store = free(snow + "第11页完" + ferry)
+  expect audit_of(free(snow + story(500, 550) + ferry), store, known: "第1\n第11\n1页完").brief()
+    == ["missing 32..82 32..32", "added - 32..34"]
+}

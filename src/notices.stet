@@ -49,14 +49,31 @@ fn Notices.sizes_at_start(self, text: [Char]) -> List<Size> {
   candidates.flat_map(notice => notice.sizes_at_start(text, @digits)).sorted_by(size => -size)
 }
 
+// Returns the longest of a notice's `sizes`, unless its last digits are the start of another
+// notice, and the two then cover more of the text.
+fn Notices.size_before_next(self, sizes: [Size], text: [Char]) -> Size {
+  longest = sizes[0]
+  first_digit = longest - @digits.count_at_end(text[..longest])
+  var best = longest, reach = longest
+  for size in sizes.filter(size => first_digit <= size < text.size) {
+    if @sizes_at_start(text[size..]).first() is some(next) and size + next > reach {
+      (best, reach) = (size, size + next)
+    }
+  }
+
+  best
+}
+
 fn Notices.find(self, text: [Char]) -> List<Span> {
   var found = List<Span>(), at = 0
   while at < text.size {
-    if @sizes_at_start(text[at..]).first() is some(size) {
+    sizes = @sizes_at_start(text[at..])
+    if sizes.is_empty() {
+      at += 1
+    } else {
+      size = @size_before_next(sizes, text[at..])
       found.push(Span(at, at + size))
       at += size
-    } else {
-      at += 1
     }
   }
 

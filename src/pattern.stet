@@ -18,6 +18,10 @@ pub fn Digits.count_at_start(self, text: [Char]) -> Size {
   text.find_where(key => not @has(key)) else text.size
 }
 
+pub fn Digits.count_at_end(self, text: [Char]) -> Size {
+  text.size - 1 - (text.find_last_where(key => not @has(key)) else -1)
+}
+
 // The keys before the first number, and those after each number. Any of these can be empty.
 pub data Pattern { opening: List<Char>, after_numbers: List<List<Char>> }
 
