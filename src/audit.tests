@@ -844,3 +844,41 @@ test "notices without numbers don't make way for each other, even at a digit" {
   expect audit_of(free(snow + story(500, 550) + ferry), store, known: "第1\n第11\n1页完").brief()
     == ["missing 32..82 32..32", "added - 32..34"]
 }
+
+// These have 43 characters each.
+const days_later = "三十七天后{story(600, 637)}。"
+const cut_short = "{story(700, 740)}三千零"
+
+test "a number doesn't take the digits that the story has beside it" {
+  (master, known) = (cut_short + "\n" + days_later, "{word_count}\n{readers}")
+  number = each("7", "三", "三十七", "三千零")
+  notice = each("本章字数：{number}", "{number}人正在阅读")
+  result = audit_of(free(master), free(cut_short + notice + days_later), known: known)
+  expect result.brief() == [] and result.notice_count == 1
+}
+
+test "nor does it where the story on its other side is lost" {
+  (lost, known) = ("\n{story(500, 550)}\n", "{word_count}\n{readers}")
+  number = each("7", "三", "三十七", "三千零")
+  notice = each("本章字数：{number}", "{number}人正在阅读")
+  result = audit_of(
+    free(cut_short + lost + days_later),
+    free(cut_short + notice + days_later),
+    known: known,
+  )
+  expect result.brief() == ["missing 43..93 43..43"] and result.notice_count == 1
+}
+
+test "a number isn't a copy of the digits that a lost line starts or ends with" {
+  (master, known) =
+    (free(snow + days_later + "\n" + cut_short + "\n" + ferry), "{word_count}\n{readers}")
+  notice = each("本章字数：一万三千零", "三十七万人正在阅读")
+  expect audit_of(master, free(snow + notice + ferry), known: known).brief()
+    == ["missing 32..118 32..32"]
+}
+
+test "a leak that starts with a digit is found to the character after a number" {
+  master = free(snow) + paid(story(500, 550) + "\n" + days_later)
+  expect audit_of(master, free(snow + "本章字数：32\n" + days_later), known: word_count).brief()
+    == ["exposed 82..125 32..75", "missing 32..82 32..32"]
+}

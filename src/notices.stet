@@ -123,6 +123,43 @@ fn is_story(span: Span, links: [Link]) -> Bool {
   link_for(span, links) is some(link) and link.store.size() >= span.size() + seed_size
 }
 
+// Returns the `cuts` that the `story` beside a notice is matched up to, with the likeliest first.
+// That's the one at the master's strongest break, and then the one that's listed first.
+fn likeliest_cuts(cuts: [Int], story: Span, links: [Link], breaks: [Break]) -> List<Int> {
+  link = link_for(story, links) else return []
+  cuts
+    .filter(at => link.store.start <= at <= link.store.end)
+    .sorted_by(at => -Int(breaks[link.master.start + at - link.store.start]))
+}
+
+// Returns a notice without any of its first digits that belong to the story before it.
+fn Notices.trim_start(self, notice: Span, store: [Char], links: [Link], breaks: [Break]) -> Span {
+  if notice.start < margin { return notice }
+  count = @digits.count_at_start(store[notice.start..notice.end - 1])
+  starts = List.filled_by(count + 1, kept => notice.start + count - kept)
+  start = likeliest_cuts(starts, Span(notice.start - margin, notice.start), links, breaks)
+    .first_where(at => @sizes_at_start(store[at..notice.end]).has(notice.end - at))
+
+  Span(start else notice.start, notice.end)
+}
+
+// Returns a notice without any of its last digits that belong to the story after it, as when the
+// line after a word count starts with 三天后.
+fn Notices.trim_end(self, notice: Span, store: [Char], links: [Link], breaks: [Break]) -> Span {
+  text = store[notice.start..notice.end]
+  first_digit = notice.end - @digits.count_at_end(text)
+  ends = @sizes_at_start(text).map(size => notice.start + size).filter(at => at >= first_digit)
+  end = likeliest_cuts(ends.reversed(), Span(notice.end, notice.end + margin), links, breaks)
+    .first()
+  Span(notice.start, end else notice.end)
+}
+
+// Returns a notice without the story's digits, which a number takes when it's as long as it can be.
+fn Notices.trim(self, notice: Span, store: [Char], links: [Link], breaks: [Break]) -> Span {
+  if is_story(notice, links) { return notice }
+  @trim_end(@trim_start(notice, store, links, breaks), store, links, breaks)
+}
+
 // Returns the first matched place in a row's room, going by `step` past at most a small edit. The
 // ends of the store are taken to be those of the master.
 fn Row.foothold(self, from: Int, step: Int, texts: Texts, links: [Link]) -> Place? {
@@ -298,9 +335,10 @@ fn without_only_copies(
 // Returns the notices that the store inserted. The author may have written some or all of the same
 // words, and taking those out would make them look lost.
 pub fn Notices.inserted(self, texts: Texts, master_breaks: [Break]) -> List<Span> {
-  found = @find(texts.store)
-  if found.is_empty() { return found }
+  longest = @find(texts.store)
+  if longest.is_empty() { return longest }
   with_notices = align.align(texts, master_breaks)
+  found = longest.map(span => @trim(span, texts.store, with_notices, master_breaks))
   var inserted = List<Span>(), doubtful = Set<Span>()
   for row in rows_of(found, texts.store.size) {
     if @settle(row, texts, with_notices, master_breaks) is some(skipped) {
