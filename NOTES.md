@@ -36,6 +36,7 @@ None.
 - Otherwise the longest notice wins, which is the one that covers the most of the store's text. It isn't skipped where it matches the master along with eight more characters, as the author wrote it there. Nor if it's matched just a small edit away from the story on one side, and the store has no other copy of it for that place.
 - A number at the end of a notice leaves its last digits to a notice that starts with them, such as `一秒记住`, if the two then cover more.
 - A number at either end of a notice leaves the story any digits that match the master along with the eight characters beyond them, even beside lost text. It's cut at the master's strongest break, so it isn't a copy of a lost line's first or last digits.
+- Beside a small edit, a number is cut short only at a break in the master, or where the store then has the master's character on both sides of the cut. So a notice with another number than the author's is skipped whole, unless all of it is part of the author's.
 - Text beside a match is altered, and not missing and added, if both versions are under 30 characters, or both are at most 500 and share a third of the longer.
 - Changes with fewer than four characters between them are one change, and those characters count as altered.
 - A dropped character is missing and an inserted one is added, however few there are.

@@ -882,3 +882,31 @@ test "a leak that starts with a digit is found to the character after a number" 
   expect audit_of(master, free(snow + "本章字数：32\n" + days_later), known: word_count).brief()
     == ["exposed 82..125 32..75", "missing 32..82 32..32"]
 }
+
+test "the author's copy of a notice is kept if the store has the same number" {
+  master = snow + "本章字数：3021\n" + days_later
+  store = snow + "本章字数：3021\n" + each("", "本章字数：3\n", "本章字数：30211\n") + days_later
+  expect audit_of(free(master), free(store), known: word_count).brief() == []
+}
+
+test "a notice with another number than the author's is skipped whole, whatever digits they share" {
+  number = each("4567", "2871", "3456", "13021", "30219", "3921")
+  notice = each(word_count, readers)
+  master = snow + notice.replace(`{n}`, "3021") + "\n" + ferry
+  result = audit_of(free(master), free(master.replace("3021", number)), known: notice)
+  expect result.brief() == ["missing 32..41 32..32"] and result.notice_count == 1
+}
+
+test "a number isn't a copy of a digit inside a dropped line" {
+  (master, known) = (free(snow + "她看了一眼。" + ferry), "{word_count}\n{readers}")
+  store = free(snow + each("本章字数：三千零一", "一万人正在阅读") + ferry)
+  expect audit_of(master, store, known: known).brief() == ["missing 32..38 32..32"]
+}
+
+test "a number doesn't take the story's digits beside a typo, even in the middle of a sentence" {
+  (master, known) = (cut_short + each("\n", "") + days_later, "{word_count}\n{readers}")
+  store = cut_short + each("本章字数：3021", "500人正在阅读") + days_later
+  misprinted = store.replace("天", "夭").replace(story(738, 739), "改")
+  expect audit_of(free(master), free(misprinted), known: known).brief()
+    == ["altered 38..39 38..39", "altered 46..47 46..47"]
+}

@@ -215,6 +215,20 @@ fn offer_drops(edit best: Map<Size, Reading>, end: Size, limit: Size) {
   }
 }
 
+// Whether a `part` of a notice leaves out a digit at either end of it.
+fn Notices.cuts_number(self, notice: Span, part: Span, store: [Char]) -> Bool {
+  (notice.start < part.start and @digits.has(store[notice.start]))
+    or (part.end < notice.end and @digits.has(store[notice.end - 1]))
+}
+
+// Whether taking this part out of the store leaves a break in the master, or else the characters
+// that the master has on both sides of that place.
+fn leaves_clean_join(part: Span, master_at: Size, texts: Texts, breaks: [Break]) -> Bool {
+  breaks[master_at] != :unbroken
+    or (texts.store.get(part.start - 1) == texts.master[master_at - 1]
+      and texts.store.get(part.end) == texts.master[master_at])
+}
+
 // Returns the likeliest notices whose removal turns a part of the store into a part of the master,
 // give or take `limit` characters. None of those is in the `row`, since a notice that's only like
 // the master's text is the store's.
@@ -242,7 +256,16 @@ fn Notices.difference(
     sizes = @sizes_at_start(texts.store[at..store.end])
     for master_at, reading in replace(edit readings[offset], Map()) {
       for size in sizes {
-        skipped = reading.skipping(Span(at, at + size), breaks[master_at])
+        part = Span(at, at + size)
+
+        // Otherwise any digit in a dropped line could be matched to one of the number's, to save an
+        // edit.
+        is_cut = notice is some(whole) and @cuts_number(whole, part, texts.store)
+        if limit > 0 and is_cut and not leaves_clean_join(part, master_at, texts, breaks) {
+          continue
+        }
+
+        skipped = reading.skipping(part, breaks[master_at])
         _ = offer(edit readings[offset + size], master_at, skipped)
       }
 
