@@ -656,6 +656,69 @@ test "typos don't cost the author a notice, even among moved chapters and ads" (
     == audit_of(file_of(master, 2), store).findings
 }
 
+const numbered: List<Text> = [
+  `本章字数：{n}`,
+  `{n}人正在阅读`,
+  `第{n}页/共{n}页`,
+  `{n}万{n}字/{n}`,
+  "一秒记住本站",
+]
+
+// There are few digits to choose from, so that a number often looks like the story beside it.
+fn digits(size: Int, edit rng: Rng) -> Text {
+  List.filled_by(size, _ => ["一", "万", "0", "７"][rng.below(4)]).join("")
+}
+
+// Returns from one to three notices in a row, and how many there are.
+fn numbered_row(edit rng: Rng) -> (Text, Int) {
+  row = List.filled_by(rng.between(1, 3), _ => {
+    parts = numbered[rng.below(numbered.size)].split_text(`{n}`)
+    longest = if rng.chance(0.1) { 300 } else { 4 }
+    parts[0] + parts[1..].map(part => digits(rng.between(1, longest), edit rng) + part).join("")
+  })
+
+  (row.join(""), row.size)
+}
+
+// Returns paragraphs that often start or end with digits.
+fn among_digits(edit rng: Rng) -> List<Line> {
+  List.filled_by(8, at => {
+    body = story(1000 + 100 * at, 1070 + 100 * at)
+    text = digits(rng.below(4), edit rng) + body + digits(rng.below(4), edit rng)
+    Line { text, source: at, access: if at < 4 { :free } else { :paid } }
+  })
+}
+
+fn expect_numbers_to_be_skipped(master: [Line], lines: [Line], edit rng: Rng) {
+  var store = List<Line>(), count = 0
+  for line in lines {
+    store.push(line)
+    if rng.chance(0.6) {
+      (text, size) = numbered_row(edit rng)
+      store.push(Line { ..line, text })
+      count += size
+    }
+  }
+
+  result = audit_of(file_of(master, 2), file_of(store, 3), known: numbered.join("\n"))
+  expect result.findings == audit_of(file_of(master, 2), file_of(lines, 3)).findings
+  expect result.notice_count == count
+}
+
+test "a faithful copy has no findings, whatever numbers its notices have" (seed: u32) {
+  var rng = random.new(seed)
+  master = among_digits(edit rng)
+  expect_numbers_to_be_skipped(master, master, edit rng)
+}
+
+test "notices with numbers don't change the findings for lost, moved or leaked text" (seed: u32) {
+  var rng = random.new(seed)
+  master = among_digits(edit rng)
+  var lines = master.filter(_ => rng.chance(0.8))
+  if rng.chance(0.5) { rng.shuffle(edit lines) }
+  expect_numbers_to_be_skipped(master, lines.map(line => Line { ..line, access: :free }), edit rng)
+}
+
 test "an earlier edition's paid paragraph is exposed, however much of it was revised" (seed: u32) {
   var rng = random.new(seed)
   (opening, rest, size) = (story(0, 100), story(100, 200), rng.between(50, 300))
