@@ -31,7 +31,7 @@ None.
 - Punctuation is text. A store's own quotation marks belong in the equivalents.
 - Groups of equivalents that share a character merge, so `发 發` and `发 髮` make 發 and 髮 the same too.
 - In a notice, `{n}` stands for a number of any length. It's recognized before spaces, invisible characters and equivalents are dealt with, so `{ n }` is ordinary wording, and so is `｛n｝` whatever the equivalents say.
-- A notice is found anywhere, even across a line or a chapter boundary. If skipping some of up to 32 in a row makes the store read as the master does there, just those are skipped, at the master's strongest break if there's a choice.
+- A notice is found anywhere, even across a line or a chapter boundary. If skipping some of up to 32 in a row, with no more than 100 digits together, makes the store read as the master does there, just those are skipped, at the master's strongest break if there's a choice.
 - A small edit beside the author's copy of a notice doesn't make it the store's. So failing an exact reading, the one with the fewest edits is taken, if they drop under 30 characters and add under 30. A notice that's only like the master's text is still skipped.
 - Otherwise the longest notice wins, which is the one that covers the most of the store's text. It isn't skipped where it matches the master along with eight more characters, as the author wrote it there. Nor if it's matched just a small edit away from the story on one side, and the store has no other copy of it for that place.
 - A number at the end of a notice leaves its last digits to a notice that starts with them, such as `一秒记住`, if the two then cover more.

@@ -14,6 +14,9 @@ const margin = seed_size
 // More notices than this in a row are judged one at a time, as trying every choice is too slow.
 const max_row = 32
 
+// The same goes for notices with more digits than this in a row.
+const max_digits = 100
+
 // A small edit drops no more than this many characters, and adds no more.
 const max_edit = min_match - 1
 
@@ -55,7 +58,7 @@ fn Notices.size_before_next(self, sizes: [Size], text: [Char]) -> Size {
   longest = sizes[0]
   first_digit = longest - @digits.count_at_end(text[..longest])
   var best = longest, reach = longest
-  for size in sizes.filter(size => first_digit <= size < text.size) {
+  for size in sizes.filter(size => first_digit <= size < text.size).first_items(max_digits) {
     if @sizes_at_start(text[size..]).first() is some(next) and size + next > reach {
       (best, reach) = (size, size + next)
     }
@@ -64,10 +67,32 @@ fn Notices.size_before_next(self, sizes: [Size], text: [Char]) -> Size {
   best
 }
 
+// Does what `sizes_at_start` does, for a search that goes forward through the text. A notice that
+// opens among some digits but doesn't fit can't start later among them either. Trying it at each
+// would be quadratic, so `ruled_out` has where those digits end.
+fn Notices.sizes_at(
+  self,
+  text: [Char],
+  at: Size,
+  edit ruled_out: Map<Pattern, Size>,
+) -> List<Size> {
+  candidates = @by_first.get(text[at]) else return []
+  var sizes = List<Size>()
+  for notice in candidates {
+    if not text[at..].starts_with(notice.opening) { continue }
+    if ruled_out.get(notice) is some(end) and at < end { continue }
+    own = notice.sizes_at_start(text[at..], @digits)
+    if own.is_empty() { ruled_out[notice] = at + @digits.count_at_start(text[at..]) }
+    sizes.append(own)
+  }
+
+  sizes.sorted_by(size => -size)
+}
+
 fn Notices.find(self, text: [Char]) -> List<Span> {
-  var found = List<Span>(), at = 0
+  var found = List<Span>(), at = 0, ruled_out = Map<Pattern, Size>()
   while at < text.size {
-    sizes = @sizes_at_start(text[at..])
+    sizes = @sizes_at(text, at, edit ruled_out)
     if sizes.is_empty() {
       at += 1
     } else {
@@ -296,6 +321,7 @@ fn Notices.between(
   if row.notices.size > max_row or start.master > end.master { return none }
   (store, master) = (Span(start.store, end.store), Span(start.master, end.master))
   if master.size() > store.size() + max_edit { return none }
+  if @digits.longest_run(texts.store_part(store)) > max_digits { return none }
 
   // Most edits are far smaller than the limit, and a low one is much quicker to try.
   for limit in [0, 2, 8, max_edit] {

@@ -22,6 +22,16 @@ pub fn Digits.count_at_end(self, text: [Char]) -> Size {
   text.size - 1 - (text.find_last_where(key => not @has(key)) else -1)
 }
 
+pub fn Digits.longest_run(self, text: [Char]) -> Size {
+  var longest = 0, size = 0
+  for key in text {
+    size = if @has(key) { size + 1 } else { 0 }
+    longest = max(longest, size)
+  }
+
+  longest
+}
+
 // The keys before the first number, and those after each number. Any of these can be empty.
 pub data Pattern { opening: List<Char>, after_numbers: List<List<Char>> }
 
