@@ -181,7 +181,8 @@ fn Notices.trim_end(self, notice: Span, store: [Char], links: [Link], breaks: [B
 
 // Returns a notice without the story's digits, which a number takes when it's as long as it can be.
 fn Notices.trim(self, notice: Span, store: [Char], links: [Link], breaks: [Break]) -> Span {
-  if is_story(notice, links) { return notice }
+  has_outer_digit = @digits.has(store[notice.start]) or @digits.has(store[notice.end - 1])
+  if not has_outer_digit or is_story(notice, links) { return notice }
   @trim_end(@trim_start(notice, store, links, breaks), store, links, breaks)
 }
 
