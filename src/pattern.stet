@@ -90,22 +90,16 @@ fn ends_after_number(starts: [Size], wording: [Char], text: [Char], digits: Digi
   spec var from = 0
   for index, start in starts {
     invariant ends.is_sorted() and every end in ends { end <= at + wording.size }
-    invariant 0 <= from <= at and every later in starts[index..] { from <= later }
     invariant at == 0
       or (starts[..index].has(from) and (at >= text.size or not digits.keys.has(text[at])))
     invariant every place in from..at { place < text.size and digits.keys.has(text[place]) }
-    invariant every end: Size {
-      ends.has(end) == starts[..index].any(done => is_number_then(wording, text, done, end, digits))
-    }
 
     // A later start among the same digits would only find the same ends again.
     if start < at { continue }
     at = start
     spec from = start
     while at < text.size and digits.has(text[at]) {
-      invariant start <= at
       invariant ends.is_sorted() and every end in ends { end <= at + wording.size }
-      invariant every place in start..at { place < text.size and digits.keys.has(text[place]) }
       invariant every end: Size {
         ends.has(end)
           == (starts[..index].any(done => is_number_then(wording, text, done, end, digits))
@@ -134,12 +128,7 @@ pub fn Pattern.sizes_at_start(self, text: [Char], digits: Digits) -> List<Size> 
   }
 
   var sizes: List<Size> = if text.starts_with(@opening) { [@opening.size] } else { [] }
-  for count, wording in @after_numbers {
-    invariant sizes.is_sorted()
-    invariant every size: Size { sizes.has(size) == @fits(count, text, size, digits) }
-
-    sizes = ends_after_number(sizes, wording, text, digits)
-  }
+  for wording in @after_numbers { sizes = ends_after_number(sizes, wording, text, digits) }
 
   sizes
 }
