@@ -18,7 +18,6 @@ None.
 12. Accepting changes no character's status, no total and no chapter map.
 13. Once I've appended everything that `--entries` prints, the same texts leave only paywall findings open, however the store divides or renumbers its chapters.
 14. A store's notice is skipped whatever number it has.
-15. With no `{n}` in the notices file, no character is treated as a digit, so numbers change no answer.
 
 ## Other rules
 - Both books are UTF-8 text, with a heading line for each chapter that says whether it's free or paid. A store's own export has to be converted to that.
@@ -33,7 +32,7 @@ None.
 - In a notice, `{n}` stands for a number of any length. It's recognized before spaces, invisible characters and equivalents are dealt with, so `{ n }` is ordinary wording, and so is `｛n｝` whatever the equivalents say.
 - A notice is found anywhere, even across a line or a chapter boundary. If skipping some of up to 32 in a row, with no more than 100 digits together, makes the store read as the master does there, just those are skipped, at the master's strongest break if there's a choice.
 - A small edit beside the author's copy of a notice doesn't make it the store's. So failing an exact reading, the one with the fewest edits is taken, if they drop under 30 characters and add under 30. A notice that's only like the master's text is still skipped.
-- Otherwise the longest notice wins, which is the one that covers the most of the store's text. It isn't skipped where it matches the master along with eight more characters, as the author wrote it there. Nor if it's matched just a small edit away from the story on one side, and the store has no other copy of it for that place.
+- Otherwise the longest notice wins, which is the one that covers the most of the store's text, once its numbers have left out any digits that the next two rules give to others. It isn't skipped where it matches the master along with eight more characters, as the author wrote it there. Nor if it's matched just a small edit away from the story on one side, and the store has no other copy of it for that place.
 - A number at the end of a notice leaves its last digits to a notice that starts with them, such as `一秒记住`, if the two then cover more.
 - A number at either end of a notice leaves the story any digits that match the master along with the eight characters beyond them, even beside lost text. It's cut at the master's strongest break, so it isn't a copy of a lost line's first or last digits.
 - Beside a small edit, a number is cut short only at a break in the master, or where the store then has the master's character on both sides of the cut. So a notice with another number than the author's is skipped whole, unless all of it is part of the author's.

@@ -34,9 +34,23 @@ The report begins like this, and ends with the chapter map and each master chapt
 All are UTF-8, and example/ has one of each.
 - **The master and the store's export** have a line `@chapter free TITLE` or `@chapter paid TITLE` before each chapter. Titles, spaces, line breaks and invisible characters aren't compared or counted.
 - **`--equivalents`** has a group of characters that count as the same on each line, such as `发 發 髮`. `//` starts a comment.
-- **`--notices`** has one known store notice on each line. Where the author wrote the same words, the author's copy is kept, even beside a small edit of under 30 characters. Beside lost text the input may not settle whose it is, so the author's may be skipped and called missing, or the store's kept. The same goes for one between two moved passages, or beside a long stretch of unlisted store text.
+- **`--notices`** has one known store notice on each line, in which `{n}` stands for a number, as below. Where the author wrote the same words, the author's copy is kept, even beside a small edit of under 30 characters. Beside lost text the input may not settle whose it is, so the author's may be skipped and called missing, or the store's kept. The same goes for one between two moved passages, or beside a long stretch of unlisted store text.
 - **`--earlier`** is an earlier edition of the master, and can be given several times. A finding is marked outdated where the store reads as that edition does.
 - **`--accepted`** lists the findings that you've reviewed, as below.
+
+## Notices with numbers
+In the notices file, `{n}` stands for a number. It can come anywhere in a notice, and more than once.
+
+    本章字数：{n}
+    第{n}页/共{n}页
+    更新时间：{n}-{n}-{n} {n}:{n}
+
+- A number is one or more of `0123456789`, `０１２３４５６７８９` and `〇零一二两三四五六七八九十百千万`, or their equivalents, in any mix and of any length. So `本章字数：未知` isn't the first notice above.
+- Commas, points and signs aren't part of a number. For `3,021`, list `本章字数：{n},{n}` too. Where several notices fit, the longest is the one that covers the most of the store's text.
+- Only those three characters, exactly as written, are special. `{N}`, `{}` and `{ n }` are ordinary wording.
+- A line with nothing but `{n}`, once or several times, is refused with exit 2.
+
+Line breaks aren't compared, so a number at either end of a notice runs straight into any digits beside it. The story keeps its own, as when `本章字数：3021` is followed by `三天后`, and so does a next notice such as `一秒记住`. But an edit to those very digits can't be told from the number. Digits that the store changed there are called missing, any that it added are skipped, and one that it dropped may be called present if the number has the same digit at that end.
 
 ## The weekly routine
 Keep an accepted file for each store. It can start empty.
@@ -83,10 +97,10 @@ Old text is exposed if any earlier edition had it paid and the store has it free
 
 Where an edit falls right beside a cut, and the same words are on both sides of that cut, those few words may be matched to the wrong side.
 
-A novel of 5 million characters takes about a second, and 50,000 entries add under half a second. Memory is about 50 bytes for each master character.
+A novel of 5 million characters takes about a second, even with a numbered notice in every chapter, and 50,000 entries add under half a second. Memory is about 50 bytes for each master character.
 
 ## How far it can be trusted
-Matching pairs stretches of the store with stretches of the master. The rest is worked out from those pairs. The proofs start at the two books as they were read, and stop at the audit that the reports are printed from. src/rules.stet has their exact words, and src/review.stet has those about accepting.
+Matching pairs stretches of the store with stretches of the master. The rest is worked out from those pairs. The proofs start at the two books as they were read, and stop at the audit that the reports are printed from. src/rules.stet has their exact words, src/review.stet has those about accepting, and src/pattern.stet those about notices.
 
 **Checked on every run:** each pair that's called the same has the same characters, up to equivalents, each that's called altered differs, and no store text is in two pairs. The characters that a long rewording has kept are checked in the same way.
 
@@ -106,9 +120,11 @@ Matching pairs stretches of the store with stretches of the master. The rest is 
 - A finding is accepted only if an entry has its whole wording in both books, up to equivalents. That's either an `always`, and the finding is missing, altered or added and isn't outdated, or else it has the finding's kind and the 30 characters before it.
 - An `always` leaves no such finding open. Another entry leaves one that it fits open only if one that it fits has been accepted.
 
+**Proved of one notice at one place,** from the notice and the list of digits as they were read: it fits just the text that has its wording, with one or more digits for each `{n}`, whatever digits and however many. With no `{n}`, it fits just its wording.
+
 **Only tested:**
 - That matching finds the right pairs. This includes that a stock phrase establishes none, that a copy which is only divided differently loses nothing, that the text which a moved paywall passes over is in one pair, and that a store with nothing twice has no master character in two pairs.
 - Which of the exceptions' pieces are really left out: that chance matches are, and that a copy too many isn't. Also which altered text has kept enough to count as matched.
 - That real repeats are found, which copy is kept, what's misplaced, where missing text belongs in the store, and where the map divides a pair that runs across chapters.
-- Reading the files, their positions and their sentences, equivalents, which text is skipped as a notice, everything about earlier editions, and printing the reports.
+- Reading the files, their positions and their sentences, equivalents, which characters are digits, searching the store for notices, which of those that fit are skipped and where a number is cut, everything about earlier editions, and printing the reports.
 - Reading the accepted file, that an entry other than `always` accepts just one finding and which, the unused lines, and that the report's totals and map are the same with it. Also what `--entries` prints, and that appending it leaves only paywall findings open, however the store is divided.

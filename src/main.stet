@@ -18,7 +18,7 @@ data Options {
   master: cli.File,
   store: cli.File,          // the store's export, in the same form
   equivalents: cli.File?,   // groups of characters that count as the same, one group on each line
-  notices: cli.File?,       // text that the store is known to insert, one notice on each line
+  notices: cli.File?,       // text that the store inserts, one notice a line, with {n} for a number
   earlier: List<cli.File>,  // an earlier edition of the master, to recognize outdated revisions
   accepted: cli.File?,      // findings to leave out of the report, one entry on each line
   json: Bool,               // print the report as JSON, with the status of every master character
