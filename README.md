@@ -100,31 +100,38 @@ Where an edit falls right beside a cut, and the same words are on both sides of 
 A novel of 5 million characters takes about a second, even with a numbered notice in every chapter, and 50,000 entries add under half a second. Memory is about 50 bytes for each master character.
 
 ## How far it can be trusted
-Matching pairs stretches of the store with stretches of the master. The rest is worked out from those pairs. The proofs start at the two books as they were read, and stop at the audit that the reports are printed from. src/rules.stet has their exact words, src/review.stet has those about accepting, and src/pattern.stet those about notices.
+The program reads the books, takes the store's notices out, and then matches stretches of the store with stretches of the master. Each such *pair* is either the same or altered, and the report is worked out from the pairs.
 
-**Checked on every run:** each pair that's called the same has the same characters, up to equivalents, each that's called altered differs, and no store text is in two pairs. The characters that a long rewording has kept are checked in the same way.
+**The proofs cover only that working out, and accepting.** They don't show that the right text was taken out as notices, or that the right pairs were found. So text that the store has can still be called missing, and a leak that isn't matched isn't called exposed. Below, the store's text means what's left once notices are out, and "the same" allows for the equivalents.
 
-**Proved,** whatever pairs matching finds:
-- Every master character gets exactly one status. It's present if it's in a pair that's the same, missing if it's in no pair, and altered otherwise. The ledger covers the master with no gap or overlap, and each total, of the book or of a chapter, counts the characters with its status.
-- The missing findings cover just the missing characters, the altered findings are just the altered pairs, and the added findings cover just the store text that's in no pair.
-- An exposed finding is all paid in the master and free in the store, and a locked one is the reverse. It starts and ends with matched characters, and runs across at most 30 unmatched master characters in a row. This leaves out leaks of text that only an earlier edition has.
-- Any piece of matched text on the wrong side of the paywall is in such a finding, with two exceptions. One is a piece whose very wording the master also has on the other side. The other is a piece of under 120 characters, each of whose sentences is like that, or is only punctuation.
-- A paywall that has simply moved has a finding of exactly the text that changed sides, whatever its wording. That holds wherever one pair has all of that text, and the store reads exactly as the master does for 30 characters on each side, or as far as the store goes. The one exception is text that cancels against its twin: the master has the same wording on the other side, and that's matched across the paywall the opposite way, at a place where the store doesn't read as the master does.
-- Deleting everything that's called repeated leaves a copy of every master character that isn't missing: either the same character, or the whole of an altered pair that has it.
-- If no master character is in two pairs, nothing is called repeated, and no master character is in two stretches of the chapter map.
-- The map has every character of a pair that's the same under the store chapter that it's in. Each stretch starts and ends at a pair that has text in that chapter.
-- Once notices are skipped, the pairs depend only on the store's characters, and not on its chapters. Each character that's left has the position that it was read with.
+**Checked on every run:** a pair that's called the same really is, one that's called altered really differs, and no store text is in two pairs. The characters that a long rewording has kept are checked too.
 
-**Proved of accepting,** from the entries as they were read:
+**Proved of the report,** whatever pairs were found:
+- Every master character has exactly one status. It's present if it's in a pair that's the same, missing if it's in no pair, and altered otherwise. The ledger has no gap or overlap, and the totals for the book and for each chapter are right.
+- The missing findings are exactly the missing characters, the altered findings are the altered pairs, and the added findings are the store text that's in no pair.
+- An exposed finding is all paid in the master and free in the store, and a locked one is the reverse. It starts and ends with matched characters, and has at most 30 unmatched master characters in a row. This doesn't cover text that only an earlier edition has.
+- Matched text on the wrong side of the paywall is reported, with two exceptions. It may be left out if the master also has that wording on the other side. It may also be left out if it's under 120 characters, and each of its sentences is on the other side too, or is only punctuation.
+- A paywall that has simply moved is found to the character, whatever the wording. That needs the text that changed sides to be in one pair, with no edit within 30 characters. The exception is a passage that the master has on both sides: its two findings may cancel, if the other copy has crossed the opposite way and the store differs from the master around it.
+- If you delete everything that's called repeated, each master character that the store had still has a copy there, exact or altered.
+- If no master character is in two pairs, nothing is called repeated, and the chapter map lists no character twice.
+- The map lists every present character under each store chapter where it was matched. Each stretch starts and ends at text that's paired with that chapter.
+- Where the store's chapters end makes no difference to the pairs, once notices are out. Taking notices out changes no other character's position.
+
+**Proved of accepting:**
 - Each finding is either open or accepted. An exposed or locked one is never accepted.
-- A finding is accepted only if an entry has its whole wording in both books, up to equivalents. That's either an `always`, and the finding is missing, altered or added and isn't outdated, or else it has the finding's kind and the 30 characters before it.
-- An `always` leaves no such finding open. Another entry leaves one that it fits open only if one that it fits has been accepted.
+- A finding is accepted only if an entry has its whole wording in both books. An `always` accepts only missing, altered or added findings that aren't marked outdated. Any other entry also needs the finding's kind and the 30 characters before it.
+- An `always` accepts every finding that it fits. If another entry fits any findings, at least one of them is accepted.
 
-**Proved of one notice at one place,** from the notice and the list of digits as they were read: it fits just the text that has its wording, with one or more digits for each `{n}`, whatever digits and however many. With no `{n}`, it fits just its wording.
+**Proved of notices:** a notice fits just the text that has its wording, with one or more digits for each `{n}`, whatever digits and however many. That it's then found and skipped is only tested.
 
 **Only tested:**
-- That matching finds the right pairs. This includes that a stock phrase establishes none, that a copy which is only divided differently loses nothing, that the text which a moved paywall passes over is in one pair, and that a store with nothing twice has no master character in two pairs.
-- Which of the exceptions' pieces are really left out: that chance matches are, and that a copy too many isn't. Also which altered text has kept enough to count as matched.
-- That real repeats are found, which copy is kept, what's misplaced, where missing text belongs in the store, and where the map divides a pair that runs across chapters.
-- Reading the files, their positions and their sentences, equivalents, which characters are digits, searching the store for notices, which of those that fit are skipped and where a number is cut, everything about earlier editions, and printing the reports.
-- Reading the accepted file, that an entry other than `always` accepts just one finding and which, the unused lines, and that the report's totals and map are the same with it. Also what `--entries` prints, and that appending it leaves only paywall findings open, however the store is divided.
+- Reading the files: positions, sentences, equivalents, notices, entries and which characters are digits.
+- Skipping notices: that the store's are all skipped, that nothing else is, that the author's copy is kept, and that a number leaves the story its digits.
+- That matching finds the right pairs. So it's only tested that a stock phrase makes no match, that a copy which is only divided differently loses nothing, that a moved paywall's text is in one pair, and that a store with nothing twice has no character in two pairs.
+- Which of the paywall's exceptions are really left out, and which altered text has kept enough to count as matched.
+- That real repeats are found, which copy is kept, what's misplaced, and where missing text belongs in the store. In the map, what a stretch runs across, and where a pair is divided between chapters.
+- Everything about earlier editions, including what's marked outdated.
+- That an entry other than `always` accepts just one finding, and which. Also the unused lines, and that accepting leaves the totals and the map the same.
+- Printing the reports, and the exit code. Also what `--entries` prints, and that appending it leaves only paywall findings open, however the store is divided.
+
+The proved rules' exact words are in src/rules.stet, src/review.stet for accepting, and src/pattern.stet for notices.
