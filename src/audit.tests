@@ -910,3 +910,12 @@ test "a number doesn't take the story's digits beside a typo, even in the middle
   expect audit_of(free(master), free(misprinted), known: known).brief()
     == ["altered 38..39 38..39", "altered 46..47 46..47"]
 }
+
+const stock_phrase = "说时迟，那时快，"
+
+test "an announcement is only added, though the next chapter has its stock phrase" {
+  opening = each("江上起了大雾，", "江上起了大雾，十步之外便看不见人，她刚在船头坐下。")
+  (first, second) = (free(snow + ferry), paid(opening + stock_phrase + face))
+  announcement = free("{stock_phrase}本书明天就要上架了。")
+  expect audit_of(first + second, first + announcement + second).brief() == ["added - 68..86"]
+}
