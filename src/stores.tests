@@ -855,3 +855,42 @@ test "deleting the repeats leaves one copy of each line, whichever copies droppe
   expect result.store_without([:repeated]).sorted() == had
   expect result.store_without([:repeated, :misplaced]).is_sorted()
 }
+
+// Returns the text with a phrase put in, at its start or not far after it.
+fn with_phrase(text: Str, phrase: Str, is_from_end: Bool, edit rng: Rng) -> Text {
+  chars = text.char_list().map(char => "{char}")
+  distance = min(rng.below([1, 8, 40][rng.below(3)]), chars.size)
+  at = if is_from_end { chars.size - distance } else { distance }
+  chars[..at].join("") + phrase + chars[at..].join("")
+}
+
+fn expect_announcement_to_be_added(seed: u32) {
+  var rng = random.new(seed)
+  var master = List.filled_by(5, at => {
+    Line { text: paragraph(edit rng), source: at, access: if at < 2 { :free } else { :paid } }
+  })
+
+  // The chapters on either side of the announcement may have its phrases, and a long one recurs.
+  (at, is_long) = (rng.between(0, master.size), rng.chance(0.2))
+  sizes: List<Int> = if is_long { [rng.between(30, 100)] } else { [rng.between(4, 14), 12] }
+  var announcement = foreign(rng.between(1, if rng.chance(0.5) { 8 } else { 60 }))
+  for index, size in sizes {
+    phrase = story(500 + 200 * index, 500 + 200 * index + size)
+    announcement = with_phrase(announcement, phrase, rng.chance(0.5), edit rng)
+    for near, edit line in master {
+      if is_long or rng.chance(if at - 1 <= near <= at { 0.6 } else { 0.1 }) {
+        line.text = with_phrase(line.text, phrase, is_from_end: near < at, edit rng)
+      }
+    }
+  }
+
+  var store = copy master
+  store.insert(at, Line { text: announcement, source: none, access: Access.all[rng.below(2)] })
+  added = Span(size_of(store[..at]), size_of(store[..at + 1]))
+  expect audit_of(file_of(master, 1), file_of(store, 1)).findings
+    == [Finding { kind: :added, master: none, store: added }]
+}
+
+test "an announcement is added and that's all, whatever stock phrases it has" (seed: u32) {
+  expect_announcement_to_be_added(seed)
+}
