@@ -18,6 +18,7 @@ None.
 12. Accepting changes no character's status, no total and no chapter map.
 13. Once I've appended everything that `--entries` prints, the same texts leave only paywall findings open, however the store divides or renumbers its chapters.
 14. A store's notice is skipped whatever number it has.
+15. A short stock phrase in the store's own text never makes an intact chapter exposed, missing, misplaced or repeated.
 
 ## Other rules
 - Both books are UTF-8 text, with a heading line for each chapter that says whether it's free or paid. A store's own export has to be converted to that.
@@ -44,6 +45,7 @@ None.
 - Of two copies, the one in the shorter passage is the repeat. Where a chapter starts by going back over the last one's end, the second is.
 - A repeat is split around any master text that it has and no kept copy does, however short. That text is kept, in the longest passage that has it, and is misplaced if it's out of order. Altered wording is kept whole if any of it has no other copy.
 - A repeat that has itself dropped a short line stays one finding, even if the kept copy has dropped it too.
+- A phrase of under 30 characters at either end of a match is added if the store also has that master text elsewhere. It stays matched if it follows on past a typo of under four characters, unless that's at the end of a paragraph and the phrase doesn't complete a chapter. A whole line that the store has again, with none of its own text beside it, may still be a repeat.
 - Text that's matched twice, but is under 120 characters and has no eight in a row that the master uses only once, may be chance. It's a repeat only if no unmatched store text is beside it, and the master's unmatched text lacks one of its characters. Otherwise only one copy is matched.
 - If the master has a passage twice, the store has it twice only if it has more copies than the master. A spare copy is matched to the master's unmatched one, or is added if that's under 120 characters. But one that's part of a longer repeat, with 30 characters that the master uses only once, stays in that repeat.
 - Misplaced passages are the least text that would have to move to put the rest in order.

@@ -83,6 +83,8 @@ A control character is spelled as its code in hexadecimal, so ESC is `\u{1b}`. I
 ## What counts as a match
 It takes at least 30 matching characters, in runs of eight or more that are close together and in order, or 120 if the master uses that wording more than once. Shorter text only matches next to such a match, so a short line with no match beside it may be missing and added, even in its right place. Text with more than about one character in five changed is reported as missing and added, and so may be a whole chapter that never has eight unchanged in a row. Such text isn't checked against the paywall, so supply the equivalents for a store in another script, and list a watermark as a notice.
 
+A store's announcement is added, and that's all, even if it shares a stock phrase with the chapter before or after it. Matching doesn't see where the store's chapters end, though. So if the store cuts in mid-paragraph, and its announcement has the very words that come at that cut, those may be taken for the story's.
+
 A short line that's matched but out of order is misplaced, by the usual rule of the least text that would have to move. So if two short lines change places, the shorter is misplaced, and the chapter map lists each in the store's order. A moved line that isn't matched is missing and added, or altered if it stands in for another short line. A stretch in the map runs across a short line that the store simply dropped.
 
 A repeat can be deleted safely. If it has text that the other copy dropped, however short, it's split around that text, which is misplaced if it's out of order. Text that's reported as added may lie inside a repeat, and goes with it.

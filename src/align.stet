@@ -5,6 +5,7 @@ import ./edges
 import ./gaps
 import ./links { Link, are_sound }
 import ./overhangs
+import ./phrases
 import ./runs { Texts }
 import ./seams
 import ./seeds { Index }
@@ -16,7 +17,10 @@ pub fn align(texts: Texts, master_breaks: [Break]) -> List<Link> {
   claim are_sound(result, texts)
 
   index = Index(texts.master)
-  var matches = edges.extend(texts, anchors.find(texts, index))
+  real = phrases.release(anchors.find(texts, index), texts, index, master_breaks)
+
+  // A match can grow back over a phrase that it has just let go of.
+  var matches = phrases.release(edges.extend(texts, real), texts, index, master_breaks)
   seams.settle(edit matches, texts, master_breaks)
   trimmed =
     overhangs.trim(twins.separate(matches, texts, index, master_breaks), texts, master_breaks)

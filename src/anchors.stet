@@ -16,10 +16,22 @@ fn Chain.is_established(self) -> Bool {
 
 fn Chain.last(self) -> Run { @runs[@runs.size - 1] }
 
-fn Chain.add(edit self, run: Run, index: Index) {
+// `fresh` is the part of the run that counts, which leaves out any text that the last run has.
+fn Chain.add(edit self, run: Run, fresh: Run, index: Index) {
   @runs.push(run)
-  @matched += run.size
-  if not @is_established() { @distinctive += distinctive_size(run, index) }
+  @matched += fresh.size
+  if not @is_established() { @distinctive += distinctive_size(fresh, index) }
+}
+
+fn Chain.new(run: Run, index: Index) -> Chain {
+  var chain = Chain { runs: [], matched: 0, distinctive: 0 }
+  chain.add(run, run, index)
+  chain
+}
+
+// Whether a run is enough to establish a match alone. Otherwise it may be a stock phrase.
+pub fn is_enough(run: Run, index: Index) -> Bool {
+  run.size >= min_match and Chain(run, index).is_established()
 }
 
 // Counts the run's characters that are part of some unique seed.
@@ -67,35 +79,34 @@ fn chains_of(texts: Texts, index: Index) -> List<Chain> {
   for run in runs.find(texts, index) {
     if chain_for(chains, run) is some(at) {
       chains.truncate(at + 1)
-      chains[at].add(fit_after(texts, chains[at].last(), run), index)
+      chains[at].add(run, fit_after(texts, chains[at].last(), run), index)
     } else {
-      var chain = Chain { runs: [], matched: 0, distinctive: 0 }
-      chain.add(run, index)
-      chains.push(chain)
+      chains.push(Chain(run, index))
     }
   }
 
   chains
 }
 
-fn runs_of(texts: Texts, index: Index, is_kept: fn(Chain) -> Bool) -> List<Run> {
-  var anchors = List<Run>()
-  for chain in chains_of(texts, index) {
-    if not is_kept(chain) { continue }
-    for run in chain.runs {
-      anchors.push(fit_after(texts, anchors.last() else Run { master: 0, store: 0, size: 0 }, run))
-    }
-  }
-
-  anchors
-}
-
-// Returns the runs that are part of an established match, in the store's order.
+// Returns the runs that are part of an established match, in the store's order. They aren't fitted
+// yet, so neighbors may have the same master text.
 pub fn find(texts: Texts, index: Index) -> List<Run> {
-  runs_of(texts, index, chain => chain.is_established())
+  chains_of(texts, index)
+    .filter(chain => chain.is_established() or chain.runs.any(run => is_enough(run, index)))
+    .flat_map(chain => chain.runs)
 }
 
 // Also returns those that would be a match if the master used their wording only once.
 pub fn find_even_if_stock(texts: Texts, index: Index) -> List<Run> {
-  runs_of(texts, index, chain => chain.matched >= min_match)
+  chains_of(texts, index).filter(chain => chain.matched >= min_match).flat_map(chain => chain.runs)
+}
+
+// Returns the runs with each one fitted to the one before it.
+pub fn fit(texts: Texts, found: [Run]) -> List<Run> {
+  var anchors = List<Run>()
+  for run in found {
+    anchors.push(fit_after(texts, anchors.last() else Run { master: 0, store: 0, size: 0 }, run))
+  }
+
+  anchors
 }

@@ -3,8 +3,8 @@ import ./samples { foreign, story }
 // Returns each anchor's position in the master, its position in the store and its size.
 fn anchors_of(master: Str, store: Str) -> List<(Int, Int, Int)> {
   (master_keys, store_keys) = (master.char_list(), store.char_list())
-  find(Texts { master: master_keys, store: store_keys }, Index(master_keys))
-    .map(run => (run.master, run.store, run.size))
+  texts = Texts { master: master_keys, store: store_keys }
+  fit(texts, find(texts, Index(master_keys))).map(run => (run.master, run.store, run.size))
 }
 
 test "it takes 30 characters to establish a match" {

@@ -919,3 +919,19 @@ test "an announcement is only added, though the next chapter has its stock phras
   announcement = free("{stock_phrase}本书明天就要上架了。")
   expect audit_of(first + second, first + announcement + second).brief() == ["added - 68..86"]
 }
+
+test "a short chapter isn't lost to a phrase that the store has just before it" {
+  chapter = story(100, 120) + stock_phrase + story(120, 125)
+  expect audit_of(
+    free(snow) + paid(chapter),
+    free(snow + foreign(40) + stock_phrase) + paid(chapter),
+  ).brief() == ["added - 32..80"]
+}
+
+test "a typo in a chapter's last words doesn't hand them to a short recap" {
+  (ending, rest) = (story(80, 90) + "改" + story(91, 100), story(100, 200))
+  expect audit_of(
+    free(story(0, 100)) + paid(rest),
+    free(story(0, 80) + ending) + paid(ending + rest),
+  ).brief() == ["altered 90..91 90..91", "added - 100..120"]
+}

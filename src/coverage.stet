@@ -17,6 +17,15 @@ pub fn Coverage.has_any(self, span: Span) -> Bool {
   @copies[span.start..span.end].any(count => count > 0)
 }
 
+// Counts the characters at the start of a span that are matched more than once.
+pub fn Coverage.doubled_at_start(self, span: Span) -> Size {
+  @copies[span.start..span.end].find_where(count => count < 2) else span.size()
+}
+
+pub fn Coverage.doubled_at_end(self, span: Span) -> Size {
+  span.size() - 1 - (@copies[span.start..span.end].find_last_where(count => count < 2) else -1)
+}
+
 // Returns the stretches whose characters' counts all pass a test.
 pub fn Coverage.spans_where(self, passes: fn(u32) -> Bool) -> List<Span> {
   stretches.of(@copies.map(passes)).filter(stretch => stretch.value).map(stretch => stretch.span)

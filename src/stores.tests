@@ -894,3 +894,7 @@ fn expect_announcement_to_be_added(seed: u32) {
 test "an announcement is added and that's all, whatever stock phrases it has" (seed: u32) {
   expect_announcement_to_be_added(seed)
 }
+
+test "an announcement may open with two of the next chapter's phrases, a character apart" {
+  expect_announcement_to_be_added(1207908252)
+}

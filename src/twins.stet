@@ -94,7 +94,7 @@ fn match_again(spares: [Spare], texts: Texts, breaks: [Break], matched: Coverage
   master = Cuttings(texts.master, holes, '\n')
   store = Cuttings(texts.store, spares.map(spare => spare.store), ' ')
   left_over = Texts { master: master.text, store: store.text }
-  var found = anchors.find_even_if_stock(left_over, Index(master.text))
+  var found = anchors.fit(left_over, anchors.find_even_if_stock(left_over, Index(master.text)))
   seams.move_to_breaks(edit found, left_over, master.origins.map(at => breaks[at]))
   found.map(run => Run {
     ..run,
