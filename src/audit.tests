@@ -935,3 +935,16 @@ test "a typo in a chapter's last words doesn't hand them to a short recap" {
     free(story(0, 80) + ending) + paid(ending + rest),
   ).brief() == ["altered 90..91 90..91", "added - 100..120"]
 }
+
+const first_published = "本书由青石小说网首发，未经授权请勿转载，违者必究。读者编号："
+
+test "a short line between two notices keeps its first digit, and the author's own notice" {
+  (line, known) = each(
+    ("三天后，她终于赶到了江边的那个渡口。", "{first_published}\{n}"),
+    ("今天两更已送到，感谢各位书友的支持，求月票！", "{first_published}3021\n求月票！"),
+  )
+  notice = "{first_published}3021\n"
+  store = free(snow + notice + "{line}\n" + notice + ferry)
+  result = audit_of(free(snow + "{line}\n" + ferry), store, known: known)
+  expect result.brief() == [] and result.notice_count == 2
+}
