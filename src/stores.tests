@@ -670,10 +670,10 @@ fn digits(size: Int, edit rng: Rng) -> Text {
 }
 
 // Returns from one to three notices in a row, and how many there are.
-fn numbered_row(edit rng: Rng) -> (Text, Int) {
+fn numbered_row(max_digits: Int, edit rng: Rng) -> (Text, Int) {
   row = List.filled_by(rng.between(1, 3), _ => {
     parts = numbered[rng.below(numbered.size)].split_text(`{n}`)
-    longest = if rng.chance(0.1) { 300 } else { 4 }
+    longest = if rng.chance(0.1) { max_digits } else { 4 }
     parts[0] + parts[1..].map(part => digits(rng.between(1, longest), edit rng) + part).join("")
   })
 
@@ -694,7 +694,7 @@ fn expect_numbers_to_be_skipped(master: [Line], lines: [Line], edit rng: Rng) {
   for line in lines {
     store.push(line)
     if rng.chance(0.6) {
-      (text, size) = numbered_row(edit rng)
+      (text, size) = numbered_row(300, edit rng)
       store.push(Line { ..line, text })
       count += size
     }
@@ -897,4 +897,61 @@ test "an announcement is added and that's all, whatever stock phrases it has" (s
 
 test "an announcement may open with two of the next chapter's phrases, a character apart" {
   expect_announcement_to_be_added(1207908252)
+}
+
+const listed_pleas: List<Text> = [
+  "求月票！", "本书由青石小说网首发，未经授权请勿转载，违者必究，请到本站阅读。",
+]
+
+// Returns lines that are mostly short. They often start or end with digits, and the author has
+// written some of the pleas among them.
+fn short_lines(count: Int, edit rng: Rng) -> List<Line> {
+  longest = [4, 20, 60][rng.below(3)]
+  List.filled_by(count, at => {
+    body = story(1000 + 60 * at, 1000 + 60 * at + rng.between(1, longest))
+    plea = if rng.chance(0.2) { listed_pleas[rng.below(2)] } else { "" }
+    parts = [digits(rng.below(3), edit rng), body, plea, digits(rng.below(3), edit rng)]
+    Line { text: parts.join(""), source: at, access: :free }
+  })
+}
+
+// Returns the lines with notices after most of them, and how many there are.
+fn with_notices_between(lines: [Line], edit rng: Rng) -> (List<Line>, Int) {
+  var store = List<Line>(), count = 0
+  for line in lines {
+    store.push(line)
+    for _ in 0..rng.below(3) {
+      (text, size) = if rng.chance(0.5) {
+        (listed_pleas[rng.below(2)], 1)
+      } else {
+        numbered_row(12, edit rng)
+      }
+
+      store.push(Line { ..line, text })
+      count += size
+    }
+  }
+
+  (store, count)
+}
+
+fn expect_notices_to_lose_nothing(seed: u32) {
+  var rng = random.new(seed)
+  var master = short_lines(rng.between(1, 50), edit rng)
+  master.insert(rng.between(0, master.size), Line {
+    text: story(0, 30),
+    source: none,
+    access: :free,
+  })
+
+  (store, count) = with_notices_between(master, edit rng)
+  result =
+    audit_of(file_of(master, 9), file_of(store, 7), known: (numbered + listed_pleas).join("\n"))
+  expect result.findings == [] and result.notice_count == count
+}
+
+test "notices between the lines of a faithful copy lose nothing, however short those are" (
+  seed: u32,
+) {
+  expect_notices_to_lose_nothing(seed)
 }
