@@ -19,6 +19,7 @@ None.
 13. Once I've appended everything that `--entries` prints, the same texts leave only paywall findings open, however the store divides or renumbers its chapters.
 14. A store's notice is skipped whatever number it has.
 15. A short stock phrase in the store's own text never makes an intact chapter exposed, missing, misplaced or repeated.
+16. Putting listed notices between the lines of a faithful copy makes none of my text missing.
 
 ## Other rules
 - Both books are UTF-8 text, with a heading line for each chapter that says whether it's free or paid. A store's own export has to be converted to that.
@@ -31,8 +32,8 @@ None.
 - Punctuation is text. A store's own quotation marks belong in the equivalents.
 - Groups of equivalents that share a character merge, so `发 發` and `发 髮` make 發 and 髮 the same too.
 - In a notice, `{n}` stands for a number of any length. It's recognized before spaces, invisible characters and equivalents are dealt with, so `{ n }` is ordinary wording, and so is `｛n｝` whatever the equivalents say.
-- A notice is found anywhere, even across a line or a chapter boundary. If skipping some of up to 32 in a row, with no more than 100 digits together, makes the store read as the master does there, just those are skipped, at the master's strongest break if there's a choice.
-- A small edit beside the author's copy of a notice doesn't make it the store's. So failing an exact reading, the one with the fewest edits is taken, if they drop under 30 characters and add under 30. A notice that's only like the master's text is still skipped.
+- A notice is found anywhere, even across a line or a chapter boundary. If skipping some makes the store read as the master does there, just those are skipped, at the master's strongest break if there's a choice. That's so however short the lines between them are, if no more than 32 are in doubt at once, and there are no more than 100 digits together.
+- A small edit beside the author's copy of a notice doesn't make it the store's. So failing an exact reading, the one with the fewest edits is taken, for up to 32 notices in a row, if they drop under 30 characters and add under 30. A notice that's only like the master's text is still skipped.
 - Otherwise the longest notice wins, which is the one that covers the most of the store's text, once its numbers have left out any digits that the next two rules give to others. It isn't skipped where it matches the master along with eight more characters, as the author wrote it there. Nor if it's matched just a small edit away from the story on one side, and the store has no other copy of it for that place.
 - A number at the end of a notice leaves its last digits to a notice that starts with them, such as `一秒记住`, if the two then cover more.
 - A number at either end of a notice leaves the story any digits that match the master along with the eight characters beyond them, even beside lost text. It's cut at the master's strongest break, so it isn't a copy of a lost line's first or last digits.

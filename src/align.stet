@@ -9,15 +9,18 @@ import ./phrases
 import ./runs { Texts }
 import ./seams
 import ./seeds { Index }
+import ./span { Span }
 import ./spares
 import ./twins
 
 // Matching is a search with many rules of thumb, so its answer is checked against the texts.
-pub fn align(texts: Texts, master_breaks: [Break]) -> List<Link> {
+// `asides` are parts of the store, such as notices, that a match can go on past however long they
+// are.
+pub fn align(texts: Texts, master_breaks: [Break], asides: [Span] = []) -> List<Link> {
   claim are_sound(result, texts)
 
   index = Index(texts.master)
-  real = phrases.release(anchors.find(texts, index), texts, index, master_breaks)
+  real = phrases.release(anchors.find(texts, index, asides), texts, index, master_breaks)
 
   // A match can grow back over a phrase that it has just let go of.
   var matches = phrases.release(edges.extend(texts, real), texts, index, master_breaks)

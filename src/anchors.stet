@@ -1,10 +1,14 @@
 // Decides which runs are real matches, and not stock phrases that two texts share by chance.
 import ./runs { Run, Texts, min_match }
 import ./seeds { Index, seed_size }
+import ./span { Span }
 
 // Wording that recurs in the master is what a stock phrase looks like, so it takes this much of it
 // to establish a match.
 pub const min_recurring_match = 4 * min_match
+
+// Asides can hold any number of phrases, so this limit keeps a long row from taking quadratic time.
+const max_phrases = 32
 
 // Runs that follow each other closely in both texts, as they do around small edits. `distinctive`
 // counts those of its `matched` characters whose wording is only in one place in the master.
@@ -63,10 +67,30 @@ fn fit_after(texts: Texts, run: Run, next: Run) -> Run {
   next.move_start(-texts.agreement_before(next, room))
 }
 
+// Parts of the store, in order, that don't count toward the distance between two runs. `totals`
+// has the size of those before each one, and then of them all.
+type Asides { spans: [Span], totals: List<Size> }
+
+fn Asides.new(spans: [Span]) -> Asides {
+  var totals: List<Size> = [0]
+  for at, span in spans { totals.push(totals[at] + span.size()) }
+  Asides { spans, totals }
+}
+
+// Counts the store's other characters before a place.
+fn Asides.text_before(self, at: Size) -> Int {
+  passed = @spans.partition_point(span => span.end <= at)
+  min(at, @spans.get(passed)?.start else at) - @totals[passed]
+}
+
 // Returns the chain that a run continues. Stock phrases may lie between the two, but no real match.
-fn chain_for(chains: [Chain], run: Run) -> Size? {
-  for at, chain in reverse chains {
-    if run.store - chain.last().store_end() >= min_match { break }
+fn chain_for(chains: [Chain], run: Run, asides: Asides) -> Size? {
+  for at in reverse max(chains.size - max_phrases, 0)..chains.size {
+    chain = chains[at]
+    if asides.text_before(run.store) - asides.text_before(chain.last().store_end()) >= min_match {
+      break
+    }
+
     if continues(chain.last(), run) { return at }
     if chain.is_established() { break }
   }
@@ -74,10 +98,10 @@ fn chain_for(chains: [Chain], run: Run) -> Size? {
   none
 }
 
-fn chains_of(texts: Texts, index: Index) -> List<Chain> {
+fn chains_of(texts: Texts, index: Index, asides: Asides) -> List<Chain> {
   var chains = List<Chain>()
   for run in runs.find(texts, index) {
-    if chain_for(chains, run) is some(at) {
+    if chain_for(chains, run, asides) is some(at) {
       chains.truncate(at + 1)
       chains[at].add(run, fit_after(texts, chains[at].last(), run), index)
     } else {
@@ -90,15 +114,17 @@ fn chains_of(texts: Texts, index: Index) -> List<Chain> {
 
 // Returns the runs that are part of an established match, in the store's order. They aren't fitted
 // yet, so neighbors may have the same master text.
-pub fn find(texts: Texts, index: Index) -> List<Run> {
-  chains_of(texts, index)
+pub fn find(texts: Texts, index: Index, asides: [Span] = []) -> List<Run> {
+  chains_of(texts, index, Asides(asides))
     .filter(chain => chain.is_established() or chain.runs.any(run => is_enough(run, index)))
     .flat_map(chain => chain.runs)
 }
 
 // Also returns those that would be a match if the master used their wording only once.
 pub fn find_even_if_stock(texts: Texts, index: Index) -> List<Run> {
-  chains_of(texts, index).filter(chain => chain.matched >= min_match).flat_map(chain => chain.runs)
+  chains_of(texts, index, Asides([]))
+    .filter(chain => chain.matched >= min_match)
+    .flat_map(chain => chain.runs)
 }
 
 // Returns the runs with each one fitted to the one before it.

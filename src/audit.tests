@@ -948,3 +948,12 @@ test "a short line between two notices keeps its first digit, and the author's o
   result = audit_of(free(snow + "{line}\n" + ferry), store, known: known)
   expect result.brief() == [] and result.notice_count == 2
 }
+
+test "a short line between two notices keeps its first digit, though the next lines are lost" {
+  (line, notice) = ("三天后，她终于赶到了江边的那个渡口。\n", "{first_published}3021\n")
+  expect audit_of(
+    free(snow + line + ferry + monk),
+    free(snow + notice + line + notice + monk),
+    known: "{first_published}\{n}",
+  ).brief() == ["missing 50..86 50..50"]
+}

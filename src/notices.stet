@@ -11,7 +11,8 @@ import ./span { Span }
 // How much text on each side of some notices is used to find their place in the master.
 const margin = seed_size
 
-// More notices than this in a row are judged one at a time, as trying every choice is too slow.
+// If more notices than this in a row are in doubt, they're judged one at a time, as trying every
+// choice is too slow.
 const max_row = 32
 
 // The same goes for notices with more digits than this in a row.
@@ -346,6 +347,91 @@ fn Notices.settle(self, row: Row, texts: Texts, links: [Link], breaks: [Break]) 
   @between(row, near, texts, breaks)
 }
 
+// Counts the characters that two texts start with alike, up to one that could start a notice.
+fn Notices.story_size(self, store: [Char], master: [Char]) -> Size {
+  var size = 0
+  while store.get(size) is some(key) and master.get(size) == key and not @by_first.has(key) {
+    size += 1
+  }
+
+  size
+}
+
+// The store's own notices, up to `end` and perhaps a little further.
+type Followed { skipped: List<Span>, end: Size }
+
+// Follows the store from a place, for as long as it's exactly the master with notices put in. That
+// needs no footholds, so the lines between the notices can be too short to be matched.
+fn Notices.follow(self, from: Place, texts: Texts, breaks: [Break]) -> Followed {
+  // For each place ahead in the store, this has the best reading for each place in the master.
+  var ahead = Map.of_pairs([(from.store, Map.of_pairs([(from.master, Reading {})]))])
+  var skipped = List<Span>(), passed = List<Place>(), at = from.store, reached = from.master
+  while not ahead.is_empty() {
+    var readings = ahead.swap_remove(at) else Map()
+
+    // An only reading is right so far, and has nothing to choose until a notice could start.
+    if ahead.is_empty() and readings.entry_list() is [only] {
+      skipped.extend(only.value.skipped)
+      passed.push(Place { store: at, master: only.key })
+      size = @story_size(texts.store[at..], texts.master[only.key..])
+      (at, reached) = (at + size, only.key + size)
+      readings = Map.of_pairs([(reached, Reading {})])
+    }
+
+    if at == texts.store.size {
+      last = readings.get(texts.master.size) else break
+      return Followed { skipped: skipped + last.skipped, end: at }
+    }
+
+    if not readings.is_empty() and not @read_on(readings, at, edit ahead, texts, breaks) { break }
+    at += 1
+  }
+
+  // The last few characters may have agreed by chance.
+  end = passed.last_where(place => reached - place.master >= margin + min_match)?.store
+  Followed { skipped, end: end else from.store }
+}
+
+// Takes each of the readings at a place one step further, or returns false if there's too much
+// choice.
+fn Notices.read_on(
+  self,
+  readings: Map<Size, Reading>,
+  at: Size,
+  edit ahead: Map<Size, Map<Size, Reading>>,
+  texts: Texts,
+  breaks: [Break],
+) -> Bool {
+  if @digits.count_at_start(texts.store[at..].first_items(max_digits + 1)) > max_digits {
+    return false
+  }
+
+  sizes = @sizes_at_start(texts.store[at..])
+  if sizes.size > max_digits or readings.any((_, reading) => reading.skipped.size > max_row) {
+    return false
+  }
+
+  for master_at, reading in readings {
+    for size in sizes {
+      skipping = reading.skipping(Span(at, at + size), breaks[master_at])
+      _ = offer(edit ahead.get_or_insert(at + size, Map()), master_at, skipping)
+    }
+
+    if texts.master.get(master_at) == texts.store[at] {
+      _ = offer(edit ahead.get_or_insert(at + 1, Map()), master_at + 1, reading)
+    }
+  }
+
+  true
+}
+
+// Returns the notices that were skipped in a row, if the store was followed past it.
+fn Followed.skipped_in(self, row: Row) -> List<Span>? {
+  if @end < row.notices[row.notices.size - 1].end { return none }
+  first = @skipped.partition_point(span => span.end <= row.notices[0].start)
+  @skipped[first..@skipped.partition_point(span => span.end <= row.room.end)]
+}
+
 // Whether a notice in the row is matched, with only a small edit between it and the story on one
 // side.
 fn Row.follows_on(self, notice: Span, texts: Texts, links: [Link]) -> Bool {
@@ -387,11 +473,18 @@ fn without_only_copies(
 pub fn Notices.inserted(self, texts: Texts, master_breaks: [Break]) -> List<Span> {
   longest = @find(texts.store)
   if longest.is_empty() { return longest }
-  with_notices = align.align(texts, master_breaks)
+  with_notices = align.align(texts, master_breaks, asides: longest)
   found = longest.map(span => @trim(span, texts.store, with_notices, master_breaks))
   var inserted = List<Span>(), doubtful = Set<Span>()
+  var followed = @follow(Place { store: 0, master: 0 }, texts, master_breaks)
   for row in rows_of(found, texts.store.size) {
-    if @settle(row, texts, with_notices, master_breaks) is some(skipped) {
+    if followed.skipped_in(row) is none
+        and row.footholds(margin, texts, with_notices).before is some(place) {
+      followed = @follow(place, texts, master_breaks)
+    }
+
+    if (followed.skipped_in(row) else @settle(row, texts, with_notices, master_breaks))
+        is some(skipped) {
       inserted.extend(skipped)
       continue
     }

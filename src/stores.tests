@@ -955,3 +955,23 @@ test "notices between the lines of a faithful copy lose nothing, however short t
 ) {
   expect_notices_to_lose_nothing(seed)
 }
+
+fn expect_notices_not_to_add_to_a_loss(seed: u32) {
+  var rng = random.new(seed)
+  lines = short_lines(rng.between(1, 50), edit rng)
+  (store, count) = with_notices_between(lines, edit rng)
+  (last, lost) = (free(story(0, 60)), free(story(60, 160)))
+  known = (numbered + listed_pleas).join("\n")
+  result = audit_of(file_of(lines, 9) + last + lost, file_of(store, 7) + last, known: known)
+  expect result.findings.map(finding => (finding.kind, finding.size())) == [(:missing, 100)]
+  expect result.notice_count == count
+}
+
+test "notices between short lines don't add to a loss that's a paragraph further on" (seed: u32) {
+  expect_notices_not_to_add_to_a_loss(seed)
+}
+
+test "a short line between notices loses nothing, though it's first matched in the wrong place" {
+  expect_notices_to_lose_nothing(5260)
+  expect_notices_not_to_add_to_a_loss(2050249523)
+}
