@@ -957,3 +957,31 @@ test "a short line between two notices keeps its first digit, though the next li
     known: "{first_published}\{n}",
   ).brief() == ["missing 50..86 50..50"]
 }
+
+// Returns a status panel of 128 characters.
+fn panel(level: Str) -> Text {
+  "【境界：炼气{level}层】【功法：白鹿心经，已练到小成，每日可以运转九个周天】"
+    + "【兵器：师父留下的旧剑，剑身有缺口，尚未认主】【身法：踏雪无痕，刚刚入门，不能持久】"
+    + "【随身物品：干粮半袋，碎银少许，没有署名的信一封】"
+    + "【当前任务：赶在江面封冻以前渡江，找到写信的那个人】\n"
+}
+
+const dawn = "天亮的时候，南岸的城门已经开了，卖炭的车一辆接着一辆往城里赶。\n"
+
+test "a panel in its place is altered, though a paid chapter has the store's wording" {
+  master = free(snow + panel("三") + ferry) + paid(face + panel("四") + dawn)
+  expect audit_of(master, free(snow + panel("四") + ferry)).brief()
+    == ["missing 196..387 196..196", "altered 38..39 38..39"]
+}
+
+test "a paid panel is exposed if it's anywhere else, or the free one is there too" {
+  master = free(snow + panel("三") + ferry) + paid(face + panel("四") + dawn)
+  store = each(
+    snow + ferry + panel("四"),
+    snow + panel("四") + panel("三") + ferry,
+    snow + panel("三") + panel("四") + ferry,
+    snow + panel("四") + dawn,
+  )
+  expect audit_of(master, free(store)).findings
+    .any(finding => finding.kind == :exposed and finding.size() >= 128)
+}
