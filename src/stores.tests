@@ -975,3 +975,52 @@ test "a short line between notices loses nothing, though it's first matched in t
   expect_notices_to_lose_nothing(5260)
   expect_notices_not_to_add_to_a_loss(2050249523)
 }
+
+// Returns a passage with a few of its characters changed, dropped or added, none at either end.
+fn revision_of(passage: Span, edit rng: Rng) -> Text {
+  var text = "", at = passage.start
+  for index in 0..rng.between(1, 3) {
+    place = at + rng.between(9, 13) + rng.below(passage.size() / 3 - 12)
+    if place + 12 > passage.end { break }
+    (dropped, added) = [(1, 1), (2, 2), (3, 1), (0, 2), (2, 0)][rng.below(5)]
+    own = 3000 + 10 * index
+    text.add(story(at, place) + story(own, own + added))
+    at = place + dropped
+  }
+
+  text + story(at, passage.end)
+}
+
+fn expect_twin_in_place_to_be_altered(seed: u32) {
+  var rng = random.new(seed)
+  passage = Span(500, 500 + rng.between(40, if rng.chance(0.2) { 900 } else { 200 }))
+  (own, twin) = (story(passage.start, passage.end), revision_of(passage, edit rng))
+
+  // Two chapters on each side have three paragraphs each. One has the passage, and one its twin.
+  var plain = List.filled_by(12, at => {
+    Line { text: paragraph(edit rng), source: at / 3, access: if at < 6 { :free } else { :paid } }
+  })
+
+  (here, step) = (rng.below(12), rng.between(1, 3))
+  there = (here / 3 + step) % 4 * 3 + 1
+  plain[here].text = own
+  var master = copy plain
+  master[there].text = twin
+
+  // The store has the twin's wording in the passage's place. It lacks the twin's own chapter, and
+  // perhaps others.
+  is_kept = List.filled_by(4, at => at == here / 3 or (at != there / 3 and rng.chance(0.6)))
+  var edited = copy plain
+  edited[here].text = twin
+  store = file_of(edited.filter(line => is_kept[line.source else 0]), 3)
+
+  // The answer has to be the one for a master with other text in the twin's place.
+  plain[there].text = foreign(twin.char_count())
+  expect audit_of(file_of(master, 3), store).findings == audit_of(file_of(plain, 3), store).findings
+}
+
+test "an edited passage in its place is altered, even if the master has that wording elsewhere" (
+  seed: u32,
+) {
+  expect_twin_in_place_to_be_altered(seed)
+}
