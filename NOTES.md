@@ -1,7 +1,7 @@
 # Notes
 
 ## Open questions
-None.
+1. If a passage has another's wording, and the store also has the passage itself somewhere else, is the first one altered? The ticket's rule says so, but an old case has the two as misplaced, and old answers weren't to change. So it's still matched to the text that it reads as, and is exposed if that's paid.
 
 ## Rules that must always hold
 1. Every character of my master is counted exactly once, as present, altered or missing.
@@ -49,6 +49,7 @@ None.
 - A phrase of under 30 characters at either end of a match is added if the store also has that master text elsewhere. It stays matched if it follows on past a typo of under four characters, unless that's at the end of a paragraph and the phrase doesn't complete a chapter. A whole line that the store has again, with none of its own text beside it, may still be a repeat.
 - Text that's matched twice, but is under 120 characters and has no eight in a row that the master uses only once, may be chance. It's a repeat only if no unmatched store text is beside it, and the master's unmatched text lacks one of its characters. Otherwise only one copy is matched.
 - If the master has a passage twice, the store has it twice only if it has more copies than the master. A spare copy is matched to the master's unmatched one, or is added if that's under 120 characters. But one that's part of a longer repeat, with 30 characters that the master uses only once, stays in that repeat.
+- A passage that goes on from the text on either side of it, with edits of under 30 characters that change at most a third, is the master's passage there, even if the master has its exact wording elsewhere. Not if it comes with a neighboring line from that other place, or the store has the master's own passage as well.
 - Misplaced passages are the least text that would have to move to put the rest in order.
 - A passage, and a stretch of the chapter map, runs across under 30 characters that this copy dropped, but ends at any that are matched out of order. The map still runs across a line that a repeat was split around.
 - Stock wording may be matched across the paywall by chance. So there's no paywall finding if its matched text is under 120 characters, and each sentence of that is only punctuation, or is also within 500 characters past the master's paywall, on the side where the store has it. It's still reported if the store reads exactly as the master does there, and for 30 characters on each side.

@@ -95,6 +95,8 @@ Lines open and close alike, so a quotation mark or a stock phrase may be matched
 
 If the master itself has a passage twice, so can the store, and a copy that was moved is misplaced and not repeated. One of under 120 characters may be missing and added instead. If one copy is free and the other paid, and each is matched to the store's copy on the other side, the two findings cancel. If the store has dropped one of them, such as a teaser or a recap, one is missing and the other isn't exposed or locked. The text may not show which was dropped. Wording that's on both sides, such as a footer, may still be reported as exposed or locked beside moved, repeated or edited text.
 
+A passage that's in its place and has only small edits is altered, even if the master has the store's exact wording elsewhere, as a later status panel might. That other passage is still exposed if the store has it anywhere else, or has both.
+
 Old text is exposed if any earlier edition had it paid and the store has it free, even if its chapter has since been rewritten and made free. That leaves out an altered version of text that's now free.
 
 Where an edit falls right beside a cut, and the same words are on both sides of that cut, those few words may be matched to the wrong side.

@@ -1,6 +1,7 @@
 // Aligns a store's text with the master's.
 import ./anchors
 import ./book { Break }
+import ./detours
 import ./edges
 import ./gaps
 import ./links { Link, are_sound }
@@ -23,7 +24,12 @@ pub fn align(texts: Texts, master_breaks: [Break], asides: [Span] = []) -> List<
   real = phrases.release(anchors.find(texts, index, asides), texts, index, master_breaks)
 
   // A match can grow back over a phrase that it has just let go of.
-  var matches = phrases.release(edges.extend(texts, real), texts, index, master_breaks)
+  var matches = phrases.release(
+    edges.extend(texts, detours.straighten(real, texts, master_breaks)),
+    texts,
+    index,
+    master_breaks,
+  )
   seams.settle(edit matches, texts, master_breaks)
   trimmed =
     overhangs.trim(twins.separate(matches, texts, index, master_breaks), texts, master_breaks)

@@ -127,11 +127,18 @@ pub fn find_even_if_stock(texts: Texts, index: Index) -> List<Run> {
     .flat_map(chain => chain.runs)
 }
 
-// Returns the runs with each one fitted to the one before it.
+// Returns the runs with each one fitted to the one before it, or joined to it if they then meet.
 pub fn fit(texts: Texts, found: [Run]) -> List<Run> {
   var anchors = List<Run>()
   for run in found {
-    anchors.push(fit_after(texts, anchors.last() else Run { master: 0, store: 0, size: 0 }, run))
+    next = fit_after(texts, anchors.last() else Run { master: 0, store: 0, size: 0 }, run)
+    if edit anchors.last() is some(last)
+        and last.master_end() == next.master
+        and last.store_end() == next.store {
+      last.size += next.size
+    } else {
+      anchors.push(next)
+    }
   }
 
   anchors

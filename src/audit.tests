@@ -985,3 +985,17 @@ test "a paid panel is exposed if it's anywhere else, or the free one is there to
   expect audit_of(master, free(store)).findings
     .any(finding => finding.kind == :exposed and finding.size() >= 128)
 }
+
+test "two panels that have changed places are both altered" {
+  expect audit_of(
+    free(snow + panel("三") + ferry) + paid(face + panel("四") + dawn),
+    free(snow + panel("四") + ferry) + paid(face + panel("三") + dawn),
+  ).brief() == ["altered 38..39 38..39", "altered 234..235 234..235"]
+}
+
+test "a paid paragraph in a free one's place is exposed, if they only share stock phrases" {
+  (own, given) =
+    (story(0, 25) + stock_line + story(25, 50), story(100, 125) + stock_line + story(125, 150))
+  master = free(snow + own + ferry) + paid(face + given + dawn)
+  expect audit_of(master, free(snow + given + ferry)).brief()[0] == "exposed 164..228 32..96"
+}

@@ -4,8 +4,9 @@ import ./runs { Run, Texts, min_unchanged }
 import ./seeds { seed_size }
 import ./span { Span }
 
-// The unmatched text between two anchors, and the way that a match grows into it.
-type Room { master: Span, store: Span, is_forward: Bool }
+// The unmatched text between two anchors, and the way that a match grows into it. An edit may
+// skip `max_skip` characters of each text.
+pub data Room { master: Span, store: Span, is_forward: Bool, max_skip: Size = seed_size }
 
 // Returns the run that's reached by skipping this much of each text, which may be empty.
 fn Room.run_past(self, texts: Texts, master_skip: Size, store_skip: Size) -> Run {
@@ -21,10 +22,23 @@ fn Room.run_past(self, texts: Texts, master_skip: Size, store_skip: Size) -> Run
 
 // Returns the nearest run that's only a small edit away.
 fn Room.next_run(self, texts: Texts) -> Run? {
-  for skip in 1..=2 * seed_size {
-    for master_skip in max(skip - seed_size, 0)..=min(skip, seed_size) {
-      if master_skip > @master.size() or skip - master_skip > @store.size() { continue }
-      run = @run_past(texts, master_skip, skip - master_skip)
+  (master, store) = (texts.master_part(@master), texts.store_part(@store))
+  (step, master_edge, store_edge) = if @is_forward {
+    (1, 0, 0)
+  } else {
+    (-1, master.size - 1, store.size - 1)
+  }
+
+  (master_limit, store_limit) = (min(@max_skip, master.size - 1), min(@max_skip, store.size - 1))
+  for skip in 1..=master_limit + store_limit {
+    for master_skip in max(skip - store_limit, 0)..=min(skip, master_limit) {
+      // Nearly every try fails at its first character, so that's tested first for speed.
+      store_skip = skip - master_skip
+      if master[master_edge + step * master_skip] != store[store_edge + step * store_skip] {
+        continue
+      }
+
+      run = @run_past(texts, master_skip, store_skip)
       if run.size >= min_unchanged { return run }
     }
   }
@@ -33,7 +47,7 @@ fn Room.next_run(self, texts: Texts) -> Run? {
 }
 
 // Returns the runs that a match grows by, nearest first.
-fn grow(texts: Texts, whole: Room) -> List<Run> {
+pub fn grow(texts: Texts, whole: Room) -> List<Run> {
   var grown = List<Run>(), room = whole
   while room.next_run(texts) is some(run) {
     grown.push(run)

@@ -47,6 +47,10 @@ pub fn groups(all: [Run]) -> List<[Run]> {
   found
 }
 
+pub fn master_of(group: [Run]) -> Span { Span(group[0].master, group[group.size - 1].master_end()) }
+
+pub fn store_of(group: [Run]) -> Span { Span(group[0].store, group[group.size - 1].store_end()) }
+
 // Returns the parts of the runs that are between two positions in the master.
 pub fn clip(group: [Run], start: Int, end: Int) -> List<Run> {
   group.filter_map(run => {

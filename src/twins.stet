@@ -6,7 +6,7 @@
 import ./anchors { min_recurring_match }
 import ./book { Break }
 import ./coverage { Coverage }
-import ./runs { Run, Texts, min_match }
+import ./runs { Run, Texts, master_of, min_match, store_of }
 import ./seams
 import ./seeds { Index, seed_size }
 import ./span { Span }
@@ -24,10 +24,6 @@ table Keeper | sign: Int {
 
 // Store text whose master text another match keeps. `whole` is the match that it's part of.
 type Spare { store: Span, whole: Span }
-
-fn master_of(group: [Run]) -> Span { Span(group[0].master, group[group.size - 1].master_end()) }
-
-fn store_of(group: [Run]) -> Span { Span(group[0].store, group[group.size - 1].store_end()) }
 
 // Whether the master has a match's length of this wording only once, so that it has no twin.
 // Wording across a break doesn't count, as any ending can meet any opening there.
