@@ -999,3 +999,27 @@ test "a paid paragraph in a free one's place is exposed, if they only share stoc
   master = free(snow + own + ferry) + paid(face + given + dawn)
   expect audit_of(master, free(snow + given + ferry)).brief()[0] == "exposed 164..228 32..96"
 }
+
+const schedule = "本书每日两更，中午十二点和晚上八点准时发布，喜欢的朋友请收藏推荐。\n"
+
+test "a lost chapter isn't outdated if the edition has it, though they all end alike" {
+  (first, lost, last) =
+    (free(snow + ferry + schedule), free(face + schedule), free(dawn + schedule))
+  (master, store, draft) = (first + lost + last, first + last, free(snow + schedule))
+  expect audit_of(master, store, earlier: [draft + lost + last]).brief()
+    == ["missing 101..166 101..101"]
+  expect audit_of(master, store, earlier: [draft + last]).brief()
+    == ["missing 101..166 101..101 outdated"]
+}
+
+test "a chapter that's posted again is outdated only if the edition has it twice" {
+  master = free(snow + ferry) + free(face + dawn)
+  store = master.replace("独自", "") + free(snow + ferry)
+  found: List<Text> = [
+    "misplaced 20..22 149..151",
+    "repeated 0..20 129..149",
+    "repeated 22..68 151..197",
+  ]
+  expect audit_of(master, store, earlier: [master]).brief() == found
+  expect audit_of(master, store, earlier: [store]).brief() == found.map(line => "{line} outdated")
+}
