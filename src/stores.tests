@@ -1024,3 +1024,76 @@ test "an edited passage in its place is altered, even if the master has that wor
 ) {
   expect_twin_in_place_to_be_altered(seed)
 }
+
+// Returns the lines of some chapters, which may all open and close alike.
+fn chapters_with_footers(edit rng: Rng) -> List<List<Text>> {
+  header = story(500, 500 + [0, 0, 6, 35][rng.below(4)])
+  footer = story(600, 600 + [0, 5, 33, 130][rng.below(4)])
+  List.filled_by(rng.between(3, 6), at => {
+    body = List.filled_by(rng.between(1, 3), line => {
+      start = 1000 + 300 * at + 100 * line
+      story(start, start + rng.between(35, 60))
+    })
+
+    [header] + body + [footer]
+  })
+}
+
+fn file_of_chapters(chapters: [List<Text>]) -> Text {
+  chapters.map(lines => free(lines.join("\n"))).join("")
+}
+
+// Returns the chapters with one lost, moved or posted again, or with an announcement among them.
+fn with_fault(chapters: [List<Text>], edit rng: Rng) -> List<List<Text>> {
+  var faulty = copy chapters
+  (at, kind) = (rng.below(chapters.size), rng.below(4))
+  chapter = chapters[at]
+  if kind < 2 { _ = faulty.remove(at) }
+
+  // The first posting may have dropped a word that the second has.
+  if kind == 2 and rng.chance(0.5) {
+    faulty[at][1] = chapter[1].replace(story(1020 + 300 * at, 1022 + 300 * at), "")
+  }
+
+  posted: List<Text> = if kind == 3 { [foreign(20), chapter[chapter.size - 1]] } else { chapter }
+  if kind > 0 { faulty.insert(rng.between(0, faulty.size), posted) }
+  faulty
+}
+
+// Returns the chapters with a few lines dropped, added or reworded, apart from each one's first
+// paragraph.
+fn revised(chapters: [List<Text>], edit rng: Rng) -> List<List<Text>> {
+  var edition = copy chapters
+  for index in 0..rng.below(4) {
+    edit lines = edition[rng.below(edition.size)]
+    (at, draft) = (
+      rng.between(2, lines.size),
+      story(4000 + 100 * index, 4000 + 100 * index + rng.between(2, 60)),
+    )
+    if at < lines.size and rng.chance(0.6) { _ = lines.remove(at) }
+    if rng.chance(0.5) { lines.insert(at, draft) }
+  }
+
+  edition
+}
+
+fn expect_outdated_just_if_the_edition_has_the_fault(seed: u32) {
+  var rng = random.new(seed)
+  chapters = chapters_with_footers(edit rng)
+  (master, store) = (file_of_chapters(chapters), file_of_chapters(with_fault(chapters, edit rng)))
+  edition = file_of_chapters(revised(chapters, edit rng))
+  expect audit_of(master, store, [edition]).findings.filter(finding => finding.is_outdated) == []
+  expect audit_of(master, store, [edition, store]).findings.all(finding => finding.is_outdated)
+}
+
+test "a store's fault is outdated if an edition has it, and not for other revisions" (seed: u32) {
+  expect_outdated_just_if_the_edition_has_the_fault(seed)
+}
+
+test "the master itself explains nothing, however the store is mangled" (seed: u32) {
+  var rng = random.new(seed)
+  prose_text = List.filled_by(5, _ => paragraph(edit rng)).join("").char_list()
+  text = if rng.chance(0.5) { prose_text } else { repetitive(300, edit rng) }
+  (master, store) = (cut(text, edit rng), cut(spliced(text, edit rng), edit rng))
+  expect audit_of(master, store, [master]).findings == audit_of(master, store).findings
+}
