@@ -20,6 +20,7 @@
 14. A store's notice is skipped whatever number it has.
 15. A short stock phrase in the store's own text never makes an intact chapter exposed, missing, misplaced or repeated.
 16. Putting listed notices between the lines of a faithful copy makes none of my text missing.
+17. A finding is outdated only where an earlier edition differs from my master, and the store follows that edition.
 
 ## Other rules
 - Both books are UTF-8 text, with a heading line for each chapter that says whether it's free or paid. A store's own export has to be converted to that.
@@ -28,7 +29,7 @@
 - A short stock phrase is under 30 characters, or under 120 if the master uses it more than once.
 - A short line with no match beside it may be missing and added, even in its right place.
 - So may a chapter that never has eight unchanged characters in a row, and it then isn't checked against the paywall.
-- An outdated revision and a store's own edit are both reported. A difference is called outdated only if an earlier edition is supplied and has the store's wording.
+- An outdated revision and a store's own edit are both reported. A difference is called outdated only if an earlier edition is supplied and has the store's wording. Missing text isn't outdated if that edition has it nearby, even reworded, and a repeated or misplaced passage isn't if it's repeated or out of order by that edition too. Added text isn't outdated just for a footer or other wording that the master has beside it.
 - Punctuation is text. A store's own quotation marks belong in the equivalents.
 - Groups of equivalents that share a character merge, so `发 發` and `发 髮` make 發 and 髮 the same too.
 - In a notice, `{n}` stands for a number of any length. It's recognized before spaces, invisible characters and equivalents are dealt with, so `{ n }` is ordinary wording, and so is `｛n｝` whatever the equivalents say.

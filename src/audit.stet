@@ -79,18 +79,19 @@ fn Inputs.skip_notices(edit self, master_keys: [Char]) -> Size {
 }
 
 // Marks the findings that an earlier edition explains, adds any leaks of its text, and sorts them.
-fn Inputs.finish(self, store_keys: [Char], found: [Finding]) -> List<Finding> {
+fn Inputs.finish(self, texts: Texts, pairs: [Link], found: [Finding]) -> List<Finding> {
   claim every finding in found { result.any(kept => kept.is_like(finding)) }
   claim every kept in result {
     kept.is_old_leak() or found.any(finding => kept.is_like(finding))
   }
 
-  earlier = @earlier.map(edition => Edition(edition, store_keys, @equivalents))
+  earlier = @earlier.map(edition => Edition(edition, texts.store, @equivalents, found))
   marked = found.map(finding => {
-    Finding { ..finding, is_outdated: earlier.any(edition => edition.explains(finding)) }
+    Finding { ..finding, is_outdated: earlier.any(edition => edition.explains(finding, texts)) }
   })
 
-  all = marked + editions.exposed_revisions(earlier, @master.access(), @store.access(), found)
+  all = marked
+    + editions.exposed_revisions(earlier, @master.access(), @store.access(), pairs, found)
   all.sorted_by(finding => (Int(finding.kind), finding.store.start))
 }
 
@@ -161,7 +162,7 @@ pub fn run(take inputs: Inputs) -> Audit {
   found.append(findings.altered(links))
   found.append(findings.added(store_keys.size, links))
   found.extend(disorder)
-  reported = inputs.finish(store_keys, found)
+  reported = inputs.finish(texts, pairs, found)
 
   prove every at, status in statuses {
     (status == :missing) == reported.any(finding => finding.is_missing(at))

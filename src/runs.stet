@@ -1,6 +1,7 @@
 // Finds runs: text that's the same, character for character, in the master and the store.
 import ./seeds { Index, seed_at, seed_size }
 import ./span { Span }
+import ./stretches
 
 // Anything shorter than this may be a stock phrase, and can't establish a match.
 pub const min_match = 30
@@ -60,6 +61,14 @@ pub fn clip(group: [Run], start: Int, end: Int) -> List<Run> {
     } else {
       none
     }
+  })
+}
+
+// Returns the parts of the runs whose store text isn't marked.
+pub fn without(all: [Run], is_marked: [Bool]) -> List<Run> {
+  all.flat_map(run => {
+    kept = stretches.of(is_marked[run.store..run.store_end()]).filter(part => not part.value)
+    kept.map(part => Run { ..run.move_start(part.span.start), size: part.span.size() })
   })
 }
 

@@ -1090,10 +1090,26 @@ test "a store's fault is outdated if an edition has it, and not for other revisi
   expect_outdated_just_if_the_edition_has_the_fault(seed)
 }
 
-test "the master itself explains nothing, however the store is mangled" (seed: u32) {
+test "an announcement isn't outdated for a footer that the edition has only once" {
+  expect_outdated_just_if_the_edition_has_the_fault(673817571)
+}
+
+fn expect_the_master_to_explain_nothing(seed: u32) {
   var rng = random.new(seed)
   prose_text = List.filled_by(5, _ => paragraph(edit rng)).join("").char_list()
   text = if rng.chance(0.5) { prose_text } else { repetitive(300, edit rng) }
   (master, store) = (cut(text, edit rng), cut(spliced(text, edit rng), edit rng))
   expect audit_of(master, store, [master]).findings == audit_of(master, store).findings
+}
+
+test "the master itself explains nothing, however the store is mangled" (seed: u32) {
+  expect_the_master_to_explain_nothing(seed)
+}
+
+test "stock wording that the paywall excuses doesn't come back as an old leak" {
+  expect_the_master_to_explain_nothing(781)
+}
+
+test "a repeat isn't outdated if its other copy is altered" {
+  expect_the_master_to_explain_nothing(754726108)
 }

@@ -107,14 +107,6 @@ fn snap(span: Span, whole: Span) -> Span {
   )
 }
 
-// Returns the parts of the matches whose store text hasn't been released.
-fn without(matches: [Run], is_released: [Bool]) -> List<Run> {
-  matches.flat_map(run => {
-    kept = stretches.of(is_released[run.store..run.store_end()]).filter(part => not part.value)
-    kept.map(part => Run { ..run.move_start(part.span.start), size: part.span.size() })
-  })
-}
-
 // Returns the matches with some spares moved to their twins, or none if no spare has one.
 fn move_spares(
   matches: [Run],
@@ -145,7 +137,7 @@ fn move_spares(
   }
 
   if not is_released.has(true) { return none }
-  (moved + without(matches, is_released)).sorted_by(run => run.store)
+  (moved + runs.without(matches, is_released)).sorted_by(run => run.store)
 }
 
 // Returns the matches in the store's order.
