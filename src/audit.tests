@@ -1023,3 +1023,11 @@ test "a chapter that's posted again is outdated only if the edition has it twice
   expect audit_of(master, store, earlier: [master]).brief() == found
   expect audit_of(master, store, earlier: [store]).brief() == found.map(line => "{line} outdated")
 }
+
+test "a dropped line of speech is missing whole, though its chapter is posted twice" {
+  reply = "“要过。我等的人就在南岸，再迟一天，只怕就见不着了。”\n"
+  (master, posted) = (free(ferry + question + reply + face), free(ferry + reply + face))
+  expect audit_of(free(snow) + master + free(dawn), free(snow) + posted + posted + free(dawn))
+      .brief()
+    == ["missing 68..83 68..68", "repeated 32..142 127..222"]
+}
