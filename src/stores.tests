@@ -1113,3 +1113,37 @@ test "stock wording that the paywall excuses doesn't come back as an old leak" {
 test "a repeat isn't outdated if its other copy is altered" {
   expect_the_master_to_explain_nothing(754726108)
 }
+
+// Returns a line of speech that only shares its quotation marks and its stop with others.
+fn speech(index: Int, edit rng: Rng) -> Text {
+  "“{story(1000 + 30 * index, 1000 + 30 * index + rng.between(1, 26))}{["。", "？"][rng.below(2)]}”"
+}
+
+fn expect_second_posting_to_be_one_repeat(seed: u32) {
+  var rng = random.new(seed)
+
+  // Each chapter has a paragraph among its speech, so that it's always matched.
+  chapters = List.filled_by(4, at => {
+    var lines = List.filled_by(rng.between(2, 4), line => speech(4 * at + line, edit rng))
+    lines.insert(rng.between(0, lines.size), story(100 * at, 100 * at + rng.between(30, 70)))
+    lines
+  })
+
+  at = rng.below(chapters.size)
+  var once = copy chapters
+  spoken = once[at].filter(line => line.starts_with("“"))
+  dropped = spoken[rng.below(spoken.size)]
+  once[at].retain(line => line != dropped)
+  var twice = copy once
+  twice.insert(rng.between(at + 1, twice.size), once[at])
+
+  result = audit_of(file_of_chapters(chapters), file_of_chapters(twice))
+  start = chapters.flat_map(lines => lines).join("").cut_text(dropped).0.char_count()
+  expect result.findings.map(finding => finding.kind) == [:missing, :repeated]
+  expect result.findings[0].master == Span(start, start + dropped.char_count())
+  expect result.store_without([:repeated]) == once.flat_map(lines => lines).join("").char_list()
+}
+
+test "a chapter that drops a line of speech and is posted again is one repeat" (seed: u32) {
+  expect_second_posting_to_be_one_repeat(seed)
+}
