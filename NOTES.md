@@ -46,7 +46,7 @@
 - Missing text belongs right after the master text before it, in the copy that isn't the repeat.
 - Of two copies, the one in the shorter passage is the repeat. Where a chapter starts by going back over the last one's end, the second is.
 - A repeat is split around any master text that it has and no kept copy does, however short. That text is kept, in the longest passage that has it, and is misplaced if it's out of order. Altered wording is kept whole if any of it has no other copy.
-- A repeat that has itself dropped a short line stays one finding, even if the kept copy has dropped it too.
+- A repeat that has itself dropped a short line stays one finding, even if the kept copy has dropped it too. That line is then missing whole, though it opens and closes like the lines beside it.
 - A phrase of under 30 characters at either end of a match is added if the store also has that master text elsewhere. It stays matched if it follows on past a typo of under four characters, unless that's at the end of a paragraph and the phrase doesn't complete a chapter. A whole line that the store has again, with none of its own text beside it, may still be a repeat.
 - Text that's matched twice, but is under 120 characters and has no eight in a row that the master uses only once, may be chance. It's a repeat only if no unmatched store text is beside it, and the master's unmatched text lacks one of its characters. Otherwise only one copy is matched.
 - If the master has a passage twice, the store has it twice only if it has more copies than the master. A spare copy is matched to the master's unmatched one, or is added if that's under 120 characters. But one that's part of a longer repeat, with 30 characters that the master uses only once, stays in that repeat.

@@ -7,6 +7,7 @@ import ./gaps
 import ./links { Link, are_sound }
 import ./overhangs
 import ./phrases
+import ./repeats
 import ./runs { Texts }
 import ./seams
 import ./seeds { Index }
@@ -22,14 +23,11 @@ pub fn align(texts: Texts, master_breaks: [Break], asides: [Span] = []) -> List<
 
   index = Index(texts.master)
   real = phrases.release(anchors.find(texts, index, asides), texts, index, master_breaks)
+  extended = edges.extend(texts, detours.straighten(real, texts, master_breaks))
 
   // A match can grow back over a phrase that it has just let go of.
-  var matches = phrases.release(
-    edges.extend(texts, detours.straighten(real, texts, master_breaks)),
-    texts,
-    index,
-    master_breaks,
-  )
+  pruned = phrases.release(extended, texts, index, master_breaks)
+  var matches = repeats.complete(pruned, texts, master_breaks)
   seams.settle(edit matches, texts, master_breaks)
   trimmed =
     overhangs.trim(twins.separate(matches, texts, index, master_breaks), texts, master_breaks)

@@ -1031,3 +1031,16 @@ test "a dropped line of speech is missing whole, though its chapter is posted tw
       .brief()
     == ["missing 68..83 68..68", "repeated 32..142 127..222"]
 }
+
+test "a repeat keeps a very short first or last line, beyond one that it dropped" {
+  (short, rest) = ("“嗯。”\n", answer + ferry + face)
+  (whole, posted) =
+    each((short + question + rest, short + rest), (rest + question + short, rest + short))
+  result = audit_of(
+    free(snow) + free(whole) + free(dawn),
+    free(snow) + free(posted) + free(dawn) + free(posted),
+  )
+  expect result.findings.map(finding => (finding.kind, finding.store.size()))
+    == [(:missing, 0), (:repeated, 86)]
+  expect result.findings[0].size() == 15
+}

@@ -130,3 +130,8 @@ pub fn Book.breaks(self) -> List<Break> {
     if 0 < at < @letters.size { break_between(@letters[at - 1], @letters[at]) } else { :chapter }
   })
 }
+
+// Whether some letters include a whole line, given their book's `breaks`.
+pub fn has_line(breaks: [Break], span: Span) -> Bool {
+  breaks[span.start..span.end + 1].count(kind => kind is :paragraph | :chapter) > 1
+}

@@ -17,7 +17,12 @@ pub fn Coverage.has_any(self, span: Span) -> Bool {
   @copies[span.start..span.end].any(count => count > 0)
 }
 
-// Counts the characters at the start of a span that are matched more than once.
+// Counts the characters in a span that are matched more than once.
+pub fn Coverage.doubled_in(self, span: Span) -> Size {
+  @copies[span.start..span.end].count(count => count > 1)
+}
+
+// Counts just those in a row at its start.
 pub fn Coverage.doubled_at_start(self, span: Span) -> Size {
   @copies[span.start..span.end].find_where(count => count < 2) else span.size()
 }

@@ -16,13 +16,21 @@ const max_rounds = 8
 
 type End = front | back
 
-// Returns the part at one end of a run that another match has too.
-fn doubled_part(run: Run, end: End, matched: Coverage) -> Run {
-  if end == :front {
-    return Run { ..run, size: matched.doubled_at_start(run.master_span()) }
-  }
+fn end_of(run: Run, end: End, size: Size) -> Run {
+  if end == :front { Run { ..run, size } } else { run.move_start(run.size - size) }
+}
 
-  run.move_start(run.size - matched.doubled_at_end(run.master_span()))
+// Returns the part at one end of a run that another match has too. In a real repeat, that runs on
+// across the other copy's small edits.
+fn doubled_part(run: Run, end: End, matched: Coverage) -> Run {
+  whole = run.master_span()
+  size = if end == :front { matched.doubled_at_start(whole) } else { matched.doubled_at_end(whole) }
+  near = end_of(run, end, min(run.size, 2 * min_match))
+  if size < near.size and matched.doubled_in(near.master_span()) > min_match {
+    near
+  } else {
+    end_of(run, end, size)
+  }
 }
 
 // Two runs in a group, of which the first is nearer to one `end` of it. `inner` is only the doubled
@@ -97,7 +105,7 @@ fn is_copied(
   }
 
   start = run.master - texts.agreement_before(run, min_recurring_match)
-  is_line = breaks[start..run.master_end() + 1].count(kind => kind is :paragraph | :chapter) > 1
+  is_line = book.has_line(breaks, Span(start, run.master_end()))
   beside = matched.doubled_at_end(Span(max(run.master - min_match, 0), run.master))
     + matched.doubled_at_start(
       Span(run.master_end(), min(run.master_end() + min_match, texts.master.size))

@@ -5,6 +5,7 @@
 import ./book { Break }
 import ./coverage { Coverage }
 import ./runs { Run, Texts, min_match }
+import ./span { Span }
 
 // Two anchors that are next to each other in the store.
 type Seam { left: Run, right: Run }
@@ -61,21 +62,43 @@ fn Seam.at_strongest_break(self, texts: Texts, breaks: [Break]) -> Seam {
   best
 }
 
-// A large hole is a lost passage, which gets no words back from a repeat that took its place.
-fn Seam.faces_small_hole(self, direction: Direction, matched: Coverage) -> Bool {
-  hole = match direction {
+// A large hole is a lost passage, which gets no words back from a repeat that took its place. Nor
+// does one that the store simply dropped here, as moving the seam would only drop other text.
+fn Seam.small_hole(self, direction: Direction, matched: Coverage) -> Span? {
+  hole = try match direction {
     :earlier => matched.hole_before(@right.master, min_match)
     :later => matched.hole_after(@left.master_end(), min_match)
   }
 
-  hole is some(span) and not span.is_empty()
+  is_dropped = hole.start == @left.master_end() and hole.end == @right.master
+  if hole.is_empty() or is_dropped { none } else { hole }
+}
+
+// Whether the store has all of a hole's text just across this seam.
+fn Seam.could_fill(self, hole: Span, direction: Direction, texts: Texts) -> Bool {
+  match direction {
+    :earlier => texts.store[..@right.store].ends_with(texts.master_part(hole))
+    :later => texts.store[@left.store_end()..].starts_with(texts.master_part(hole))
+  }
+}
+
+// Whether the character that a move would let go of is only matched as often as most of the text
+// beside it. Its other copy is then part of a real repeat.
+fn Seam.releases_repeat(self, direction: Direction, matched: Coverage) -> Bool {
+  (run, step) = if direction == :earlier { (@left, -1) } else { (@right, 1) }
+  at = @releases(direction)
+  near = List.filled_by(min(run.size, 2 * min_match), distance => matched.at(at + step * distance))
+  2 * near.count(copies => copies >= near[0]) > near.size
 }
 
 // Passages that were moved from mid-sentence can leave one character unmatched, and another matched
 // twice. Each seam that moves to take up the first releases a character for the next seam to take,
-// until one releases a spare. Returns those seams, or none if there's no such series.
+// until one releases a spare. Returns those seams, or none if there's no such series. A real repeat
+// has none to spare for part of a `hole`, or a dropped line would take its neighbor's quotation
+// mark.
 fn repair_from(
   first: Size,
+  hole: Span,
   direction: Direction,
   anchors: [Run],
   texts: Texts,
@@ -87,7 +110,12 @@ fn repair_from(
     seam = seam_at(anchors, at)
     _ = try seam.moved(direction, texts)
     series.add(at)
-    if matched.at(seam.releases(direction)) > 1 { return series }
+    if matched.at(seam.releases(direction)) > 1 {
+      is_spare = not seam.releases_repeat(direction, matched)
+        or seam_at(anchors, first).could_fill(hole, direction, texts)
+      return if is_spare { series } else { none }
+    }
+
     at = try by_gain.get(seam.releases(direction))
   }
 
@@ -104,8 +132,8 @@ fn close_holes(
   var by_gain = Map<Int, Size>(), has_repaired = false
   for at in 1..anchors.size { by_gain[seam_at(anchors, at).gains(direction)] = at }
   for first in 1..anchors.size {
-    while seam_at(anchors, first).faces_small_hole(direction, matched) {
-      series = repair_from(first, direction, anchors, texts, matched, by_gain) else break
+    while seam_at(anchors, first).small_hole(direction, matched) is some(hole) {
+      series = repair_from(first, hole, direction, anchors, texts, matched, by_gain) else break
       for at in series {
         _ = by_gain.swap_remove(seam_at(anchors, at).gains(direction))
       }

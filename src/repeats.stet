@@ -1,0 +1,72 @@
+// Carries a repeat across a dropped line, to a short line at its very start or end.
+//
+// That line is too short to be matched alone, and the other copy has filled its place. So it would
+// be taken for an altered version of the dropped line, and be left behind when the repeat is
+// deleted.
+import ./book { Break }
+import ./coverage { Coverage }
+import ./runs { Run, Texts, min_match }
+import ./seeds { seed_size }
+import ./span { Span }
+
+// Returns the whole of the run through these two places, as far as a stock phrase each way.
+fn run_through(master: Size, store: Size, texts: Texts) -> Run {
+  size = texts.store[store..].first_items(min_match).common_prefix(texts.master[master..]).size
+  ahead = Run { master, store, size }
+  ahead.move_start(-texts.agreement_before(ahead, min_match))
+}
+
+// Whether another match has the text at one end of a run too.
+fn is_repeat(run: Run, is_forward: Bool, matched: Coverage) -> Bool {
+  size = min(run.size, min_match)
+  start = if is_forward { run.master_end() - size } else { run.master }
+  matched.doubled_in(Span(start, start + size)) >= min(size, seed_size)
+}
+
+// Returns a run in the store's unmatched `room` that's part of a whole line of the master, if
+// that's just a short drop away from the run at the `edge` of a repeat.
+fn line_beyond(
+  edge: Run,
+  room: Span,
+  is_forward: Bool,
+  texts: Texts,
+  breaks: [Break],
+  matched: Coverage,
+) -> Run? {
+  if room.is_empty() or not is_repeat(edge, is_forward, matched) { return none }
+  for dropped in 1..min_match {
+    (master, store) = if is_forward {
+      (edge.master_end() + dropped, room.start)
+    } else {
+      (edge.master - dropped, room.end)
+    }
+
+    if not 0 <= master <= texts.master.size { break }
+    run = run_through(master, store, texts)
+    size = run.store_span().overlap(room)
+    if size > 0 and book.has_line(breaks, run.master_span()) {
+      return Run { ..run.move_start(max(room.start - run.store, 0)), size }
+    }
+  }
+
+  none
+}
+
+// Returns the matches with any such lines, in the store's order.
+pub fn complete(matches: [Run], texts: Texts, breaks: [Break]) -> List<Run> {
+  var completed = List<Run>()
+  (groups, matched) = (runs.groups(matches), Coverage(texts.master.size, matches))
+  for at, group in groups {
+    (first, last) = (group[0], group[group.size - 1])
+    behind = Span(completed.last()?.store_end() else 0, first.store)
+    ahead = Span(last.store_end(), groups.get(at + 1)?.first()?.store else texts.store.size)
+    if line_beyond(first, behind, false, texts, breaks, matched) is some(line) {
+      completed.push(line)
+    }
+
+    completed.extend(group)
+    if line_beyond(last, ahead, true, texts, breaks, matched) is some(line) { completed.push(line) }
+  }
+
+  completed
+}
