@@ -160,11 +160,15 @@ pub fn move_to_breaks(edit anchors: [Run], texts: Texts, breaks: [Break]) {
   }
 }
 
-pub fn settle(edit anchors: [Run], texts: Texts, breaks: [Break]) {
-  move_to_breaks(edit anchors, texts, breaks)
-
-  // One repair can make another possible. Each leaves one character fewer unmatched, so this ends.
-  var matched = Coverage(texts.master.size, anchors)
+// Closes the small holes in what's `matched`. One repair can make another possible. Each leaves one
+// character fewer unmatched, so this ends.
+pub fn repair(edit anchors: [Run], texts: Texts, take matched: Coverage) {
   while close_holes(edit anchors, :earlier, texts, edit matched)
     or close_holes(edit anchors, :later, texts, edit matched) {}
+}
+
+pub fn settle(edit anchors: [Run], texts: Texts, breaks: [Break]) {
+  move_to_breaks(edit anchors, texts, breaks)
+  matched = Coverage(texts.master.size, anchors)
+  repair(edit anchors, texts, matched)
 }

@@ -448,7 +448,7 @@ test "a spare copy isn't a repeat if its twin is left over in two halves" {
   expect_no_repeated_twins(3145731413)
 }
 
-test "one twin more than the master has is a repeat of just that size" (seed: u32) {
+fn expect_extra_twin_to_be_repeated(seed: u32) {
   var rng = random.new(seed)
   master = with_twins(120, edit rng)
   twins = master.filter(line => master.count(other => other.text == line.text) > 1)
@@ -459,6 +459,14 @@ test "one twin more than the master has is a repeat of just that size" (seed: u3
   result = audit_of(file_of(master, 3), file_of(store, 4))
   expect result.size_of(:repeated) == extra.text.char_count()
   expect result.statuses.all(status => status == :present)
+}
+
+test "one twin more than the master has is a repeat of just that size" (seed: u32) {
+  expect_extra_twin_to_be_repeated(seed)
+}
+
+test "a copy that's given its own twin gets its stock opening back" {
+  expect_extra_twin_to_be_repeated(each(1739290668, 3677881989))
 }
 
 test "twins that stay on their own sides of the paywall are never reported" (seed: u32) {

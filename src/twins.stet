@@ -140,6 +140,25 @@ fn move_spares(
   (moved + runs.without(matches, is_released)).sorted_by(run => run.store)
 }
 
+// A copy that has moved may have left its first or last words to its neighbor. That's unless
+// there's unmatched store text beside it, which will fill the hole.
+fn take_back_words(edit matches: [Run], texts: Texts) {
+  var matched = Coverage(texts.master.size, matches)
+  for at, run in matches {
+    if (matches.get(at - 1)?.store_end() else 0) < run.store
+        and matched.hole_before(run.master, min_match) is some(hole) {
+      matched.add(hole)
+    }
+
+    if run.store_end() < (matches.get(at + 1)?.store else texts.store.size)
+        and matched.hole_after(run.master_end(), min_match) is some(hole) {
+      matched.add(hole)
+    }
+  }
+
+  seams.repair(edit matches, texts, matched)
+}
+
 // Returns the matches in the store's order.
 pub fn separate(take matches: List<Run>, texts: Texts, index: Index, breaks: [Break]) -> List<Run> {
   for _ in 0..max_rounds {
@@ -147,6 +166,7 @@ pub fn separate(take matches: List<Run>, texts: Texts, index: Index, breaks: [Br
     matches = move_spares(matches, :longer, texts, index, breaks)
       else move_spares(matches, :shorter, texts, index, breaks)
       else break
+    take_back_words(edit matches, texts)
   }
 
   matches
