@@ -121,16 +121,16 @@ fn Edition.also_lost(self, lost: Span, at: Size, master: [Char]) -> Bool {
   (start, end) =
     (at - (lost.end - core.end) - min_match, at + (core.start - lost.start) + min_match)
   first = @holes.partition_point(hole => hole.span.end < start)
-  @holes[first..@holes.partition_point(hole => hole.span.start <= end)].any(hole => {
-    size = 2 * lost.size() + min_match
-    near = if hole.span.start < at {
+  size = 2 * lost.size() + min_match
+  near = @holes[first..@holes.partition_point(hole => hole.span.start <= end)].flat_map(hole => {
+    copy (if hole.span.start < at {
       hole.text.last_items(size)
     } else {
       hole.text.first_items(size)
-    }
-
-    are_alike(master[lost.start..lost.end], near)
+    })
   })
+
+  not near.is_empty() and are_alike(master[lost.start..lost.end], near)
 }
 
 // Whether the edition has a place for this part of the store alone, which is in order with the
