@@ -117,6 +117,41 @@ report = check("typos beside notices", book(signed, 2500, "paid"), book(misprint
 assert sizes(report, "altered") == [1] * len(paragraphs) and len(report["findings"]) == len(paragraphs)
 assert report["notices_skipped"] == len(paragraphs)
 
+# A long notice follows every line, and most lines are short. The store lacks the last paragraph.
+with open("notices", "w", encoding="utf-8") as file:
+    file.write("本书由青石小说网首发，未经授权请勿转载，违者必究。读者编号：{n}\n求月票！\n")
+lines = [rng.choice(["三天后", "", ""]) + prose(rng.choice([3, 15, 90])) + rng.choice(["求月票！", "。"]) for _ in range(125_000 * SCALE)]
+ending = prose(100)
+noticed = "".join(line + "本书由青石小说网首发，未经授权请勿转载，违者必究。读者编号：3021" for line in lines) + ending
+report = check("short lines between notices", book("".join(lines) + ending + "完" * 100, 2500, "paid"), book(noticed, 1700, "paid"), "--notices", "notices")
+assert sizes(report, "missing") == [100] and len(report["findings"]) == 1
+assert report["notices_skipped"] == len(lines)
+
+# Every chapter has a panel, for which the store has the next one's. It also announces each chapter
+# with a phrase from that chapter's first line.
+start, end = prose(60), prose(70)
+panels = [start + chr(0x20000 + at) + end for at in range(len(chapters) + 1)]
+bodies = [(prose(7) + "说时迟，那时快，" + prose(1100), prose(1100)) for _ in chapters]
+paneled = "".join(f"@chapter paid\n{first}\n{panel}\n{last}\n" for (first, last), panel in zip(bodies, panels))
+announced = "".join(
+    f"@chapter free\n说时迟，那时快，aaaaa\n@chapter paid\n{first}\n{panel}\n{last}\n" for (first, last), panel in zip(bodies, panels[1:])
+)
+report = check("panels and announcements", paneled, announced)
+assert sizes(report, "altered") == [1] * len(bodies) and sizes(report, "added") == [13] * len(bodies)
+assert len(report["findings"]) == 2 * len(bodies)
+
+# The chapters end alike, and an earlier edition lacks the line before that ending. The store has
+# lost every third chapter, and posts the one after it twice.
+footer = prose(40)
+bodies = [(prose(2400), prose(60)) for _ in chapters]
+current = [f"@chapter paid\n{body}\n{line}\n{footer}\n" for body, line in bodies]
+with open("earlier", "w", encoding="utf-8") as file:
+    file.write("".join(f"@chapter paid\n{body}\n{footer}\n" for body, _ in bodies))
+faulty = "".join(text * [1, 0, 2][at % 3] for at, text in enumerate(current))
+report = check("a store's own faults", "".join(current), faulty, "--earlier", "earlier")
+assert sizes(report, "missing") == [2500] * len(current[1::3]) and sizes(report, "repeated") == [2500] * len(current[2::3])
+assert not any(finding["outdated"] for finding in report["findings"])
+
 laughter = "哈" * len(text)
 report = check("one character over and over", book(laughter, 2500, "free"), book(("哈" * 9 + "啊") * (len(text) // 10), 1700, "free"))
 assert sum(report["totals"].values()) == len(laughter)
