@@ -130,10 +130,10 @@ The program reads the books, takes the store's notices out, and then matches str
 
 **Only tested:**
 - Reading the files: positions, sentences, equivalents, notices, entries and which characters are digits.
-- Skipping notices: that the store's are all skipped, that nothing else is, that the author's copy is kept, and that a number leaves the story its digits.
-- That matching finds the right pairs. So it's only tested that a stock phrase makes no match, that a copy which is only divided differently loses nothing, that a moved paywall's text is in one pair, and that a store with nothing twice has no character in two pairs.
+- Skipping notices: that the store's are all skipped, that nothing else is, that the author's copy is kept, that short lines between them lose nothing, and that a number leaves the story its digits.
+- That matching finds the right pairs. So it's only tested that a stock phrase makes no match, that an announcement leaves the chapters beside it intact, that an edited passage is matched in its own place, that a copy which is only divided differently loses nothing, that a moved paywall's text is in one pair, and that a store with nothing twice has no character in two pairs.
 - Which of the paywall's exceptions are really left out, and which altered text has kept enough to count as matched.
-- That real repeats are found, which copy is kept, what's misplaced, and where missing text belongs in the store. In the map, what a stretch runs across, and where a pair is divided between chapters.
+- That real repeats are found, that a dropped line doesn't split one, which copy is kept, what's misplaced, and where missing text belongs in the store. In the map, what a stretch runs across, and where a pair is divided between chapters.
 - Everything about earlier editions, including what's marked outdated.
 - That an entry other than `always` accepts just one finding, and which. Also the unused lines, and that accepting leaves the totals and the map the same.
 - Printing the reports, and the exit code. Also what `--entries` prints, and that appending it leaves only paywall findings open, however the store is divided.
