@@ -1,5 +1,6 @@
 #!/usr/bin/env python3
 """Runs the built program on a novel of 5 million characters, and on text that's hard to match."""
+import itertools
 import json
 import os
 import random
@@ -9,12 +10,12 @@ import time
 SCALE = int(os.environ.get("SCALE", "1"))
 rng = random.Random(1)
 CHARACTERS = [chr(0x4E00 + rank) for rank in range(3000)]
-FREQUENCIES = [1 / (rank + 5) for rank in range(3000)]
+CUMULATIVE_FREQUENCIES = list(itertools.accumulate(1 / (rank + 5) for rank in range(3000)))
 STOCK_PHRASES = ["他不由得倒吸了一口凉气，", "说时迟，那时快，", "众人面面相觑，谁也没有说话，", "", "", ""]
 
 
 def prose(size):
-    return "".join(rng.choices(CHARACTERS, FREQUENCIES, k=size))
+    return "".join(rng.choices(CHARACTERS, cum_weights=CUMULATIVE_FREQUENCIES, k=size))
 
 
 def chapter():
