@@ -32,7 +32,7 @@ The report begins like this, and ends with the chapter map and each master chapt
 
 ## The files
 All are UTF-8, and example/ has one of each.
-- **The master and the store's export** have a line `@chapter free TITLE` or `@chapter paid TITLE` before each chapter. Titles, spaces, line breaks and invisible characters aren't compared or counted.
+- **The master and the store's export** have a line `@chapter free TITLE` or `@chapter paid TITLE` before each chapter, so a store's own format has to be converted first. Titles, spaces, line breaks and invisible characters aren't compared or counted, though positions allow for them.
 - **`--equivalents`** has a group of characters that count as the same on each line, such as `发 發 髮`. `//` starts a comment.
 - **`--notices`** has one known store notice on each line, in which `{n}` stands for a number, as below. Where the author wrote the same words, the author's copy is kept, even in a short line between other notices, or beside a small edit of under 30 characters. Beside lost text the input may not settle whose it is, so the author's may be skipped and called missing, or the store's kept. The same goes for one between two moved passages, or beside a long stretch of unlisted store text.
 - **`--earlier`** is an earlier edition of the master, and can be given several times. A finding is marked outdated where that edition differs from the master, and the store reads as the edition does. A loss, repeat or move that's a fault by that edition too is the store's own, and isn't marked.
