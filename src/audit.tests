@@ -1,4 +1,7 @@
-import ./samples { foreign, free, paid, story }
+import ./samples {
+  answer, coins, dawn, face, ferry, foreign, free, letter, monk, paid, panel, question, schedule,
+  shadows, snow, stock_line, story, the_end, torches, tower, word_count,
+}
 
 fn audit_of(
   master: Str,
@@ -286,13 +289,6 @@ test "an outdated word is recognized close to a store's own edit" {
     == ["altered 50..51 50..51 outdated", "altered 55..56 55..56"]
 }
 
-// These lines have 32, 15, 14, 36 and 37 characters.
-const snow = "雪下了三天三夜，沈青背着师父留下的旧剑，独自走出了白鹿山的山门。\n"
-const question = "“姑娘，这么晚了还要过江吗？”\n"
-const answer = "“我有急事，多少钱都可以。”\n"
-const ferry = "渡口的老船家说，江面封冻以前，只剩最后一班船肯往南边去了，要走就得趁早。\n"
-const monk = "船舱里已经坐了一个戴斗笠的和尚，膝上横着一根铁杖，从头到尾没有抬过一次眼。\n"
-
 test "the shorter of two swapped short lines is misplaced" {
   (shorter, longer) = ("茶棚早就没有人了。\n", "北风卷着碎雪，一阵阵扑在她脸上！\n")
   result = audit_of(free(snow + shorter + longer + ferry), free(snow + longer + shorter + ferry))
@@ -389,8 +385,6 @@ test "a moved line that opens and closes like another isn't an altered copy of i
     snow + question + teahouse + answer + ferry + monk,
   ) == ["missing 129..143 143..143", "misplaced 32..41 47..56", "added - 56..70"]
 }
-
-const stock_line = "众人面面相觑，谁也没有说话。\n"
 
 test "a stock line is only a repeat if the store has it once more than the master" {
   master = snow + stock_line + question + ferry + stock_line + monk
@@ -630,12 +624,6 @@ test "missing text belongs after the real copy of what comes before it, and not 
     == ["missing 300..400 350..350", "repeated 250..300 0..50"]
 }
 
-// These have 41 and 34 characters.
-const letter =
-  "她在山脚的茶棚里坐到天黑，把那封没有署名的信翻来覆去看了七遍，还是猜不出是谁写的。\n"
-
-const coins = "沈青把仅有的三枚铜钱放在船头，回头望了一眼，山上的灯火已经全都灭了。\n"
-
 const first_chapter = snow + letter + question + ferry + monk + coins
 
 test "a repeat is split around a line that the kept copy dropped" {
@@ -721,7 +709,6 @@ test "altered wording is kept whole, if any of it has no other copy" {
   ]
 }
 
-const the_end = "（本章完）\n"
 const misprint = letter.replace("猜不出", "猜不到")
 
 test "the author's closing words are kept beside a typo, even if they're also a notice" {
@@ -782,19 +769,11 @@ test "a typo beside paid text that's listed as a notice doesn't hide a leak" {
     == ["exposed 100..200 100..200", "altered 99..100 99..100"]
 }
 
-// These have 32 and 34 characters.
-const face = "船到江心，和尚忽然摘下斗笠，露出一张她以为这辈子再也见不到的脸。\n"
-const tower = "“信是我写的。”他说，“你师父没有死，他就关在金陵城外的那座塔里。”\n"
-
 test "a paid paragraph is exposed even if it follows its own teaser" {
   opening = monk + coins + face
   expect audit_of(free(opening) + paid(face + tower), free(opening + face) + paid(tower)).brief()
     == ["exposed 103..135 103..135"]
 }
-
-// These are only in earlier editions, and have 33 characters each.
-const torches = "对岸火把连成长龙，官兵早已布下罗网，单等这条小舟靠岸便要拿人问罪！\n"
-const shadows = "水底猛然窜起九条黑影，刀光过处桅杆齐腰折断，满舱乘客顿时乱作一团！\n"
 
 test "every earlier edition is searched for leaks" {
   opening = free(monk + coins)
@@ -825,7 +804,6 @@ test "old paid text is exposed even if its chapter was rewritten and made free" 
   ]).brief()[0] == "exposed - 71..104 outdated"
 }
 
-const word_count = `本章字数：{n}`
 const readers = `{n}人正在阅读`
 
 test "a number leaves the next notice the digits that it starts with" {
@@ -958,16 +936,6 @@ test "a short line between two notices keeps its first digit, though the next li
   ).brief() == ["missing 50..86 50..50"]
 }
 
-// Returns a status panel of 128 characters.
-fn panel(level: Str) -> Text {
-  "【境界：炼气{level}层】【功法：白鹿心经，已练到小成，每日可以运转九个周天】"
-    + "【兵器：师父留下的旧剑，剑身有缺口，尚未认主】【身法：踏雪无痕，刚刚入门，不能持久】"
-    + "【随身物品：干粮半袋，碎银少许，没有署名的信一封】"
-    + "【当前任务：赶在江面封冻以前渡江，找到写信的那个人】\n"
-}
-
-const dawn = "天亮的时候，南岸的城门已经开了，卖炭的车一辆接着一辆往城里赶。\n"
-
 test "a panel in its place is altered, though a paid chapter has the store's wording" {
   master = free(snow + panel("三") + ferry) + paid(face + panel("四") + dawn)
   expect audit_of(master, free(snow + panel("四") + ferry)).brief()
@@ -999,8 +967,6 @@ test "a paid paragraph in a free one's place is exposed, if they only share stoc
   master = free(snow + own + ferry) + paid(face + given + dawn)
   expect audit_of(master, free(snow + given + ferry)).brief()[0] == "exposed 164..228 32..96"
 }
-
-const schedule = "本书每日两更，中午十二点和晚上八点准时发布，喜欢的朋友请收藏推荐。\n"
 
 test "a lost chapter isn't outdated if the edition has it, though they all end alike" {
   (first, lost, last) =

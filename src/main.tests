@@ -2,14 +2,14 @@
 import json
 import random
 import server/scenarios { CommandResult, run_command, start_command, write_file }
-
-const opening = "雪下了三天三夜，沈青背着师父留下的旧剑，独自走出了白鹿山的山门。"
-const middle = "渡口的老船家说，江面封冻以前，只剩最后一班船肯往南边去了。"
-const ending = "她把仅有的三枚铜钱放在船头，回头望了一眼，山上的灯火已经全都灭了。"
+import ./samples {
+  alley, answer, coins, face, ferry, guards, inn, lamps, last_boat, letter, monk, prologue,
+  question, sleeve, snow, threat, tower, warning, wharf, word_count,
+}
 
 // Runs a test's commands on a machine that has a master of two chapters.
 fn with_tool(scene: fn()) {
-  master = "@chapter free 下山\n{opening}\n{middle}\n@chapter paid 渡江\n{ending}\n"
+  master = "@chapter free 下山\n{snow}{last_boat}@chapter paid 渡江\n{lamps}"
   scenarios.run(main, autostart: false, files: [("master", master)], scene)
 }
 
@@ -26,7 +26,7 @@ test "a faithful copy exits with 0" with scenarios {
 
 test "the report gives positions in the original files" with scenarios {
   with_tool(() => {
-    write_file("store", "@chapter free 1\n\n\u{3000}\u{3000}{opening}\n@chapter paid 2\n{ending}\n")
+    write_file("store", "@chapter free 1\n\n\u{3000}\u{3000}{snow}@chapter paid 2\n{lamps}")
     expect run_command("master store") == CommandResult {
       exit_code: 1,
       stdout: """
@@ -36,7 +36,7 @@ test "the report gives positions in the original files" with scenarios {
 
         MISSING 29 characters: master text that the store doesn't have
           master 3:1-3:29 in #1 下山 (free)
-                 鹿山的山门。⟦{middle}⟧她把仅有的三
+                 鹿山的山门。⟦{last_boat.trim()}⟧她把仅有的三
           store  after 3:34 in #1 1 (free)
                  鹿山的山门。⟦⟧她把仅有的三
 
@@ -90,8 +90,8 @@ test "a report that's lost exits with 3" with scenarios {
 
 test "equivalents and notices are read from their files" with scenarios {
   with_tool(() => {
-    traditional = (opening + middle).replace("剑", "劍")
-    write_file("store", "@chapter free\n{traditional}\n求月票！\n@chapter paid\n{ending}\n")
+    traditional = (snow.trim() + last_boat).replace("剑", "劍")
+    write_file("store", "@chapter free\n{traditional}求月票！\n@chapter paid\n{lamps}")
     write_file("same", "剑 劍\n")
     write_file("known", "求月票！\n")
     result = run_command("master store --equivalents same --notices known")
@@ -104,7 +104,7 @@ test "earlier editions are read from their files" with scenarios {
   with_tool(() => {
     write_file(
       "old",
-      "@chapter free\n{opening}{middle.replace("南", "北")}\n@chapter paid\n{ending}\n",
+      "@chapter free\n{snow.trim()}{last_boat.replace("南", "北")}@chapter paid\n{lamps}",
     )
     stdout = run_command("master old --earlier old --earlier master").stdout
     expect stdout.contains("Findings: 1 altered (1 outdated)\n")
@@ -119,17 +119,18 @@ fn range(chapter: Int, line: Int, first: Int, last: Int) -> Text {
 
 test "the JSON report has the findings, the map and the whole ledger" with scenarios {
   with_tool(() => {
-    write_file("store", "@chapter free 全\n{opening}\n{ending}\n")
+    write_file("store", "@chapter free 全\n{snow}{lamps}")
     result = run_command("master store --json")
     expect result.exit_code == 1
 
     report = json.parse(result.stdout)
     expect report.at("totals").json() == `{"present":65,"altered":0,"missing":29}`
     (exposed, missing) = (report.at("findings").item(0), report.at("findings").item(1))
-    expect exposed.at("kind").text() == "exposed" and exposed.at("store_text").text() == ending
+    expect exposed.at("kind").text() == "exposed"
+      and exposed.at("store_text").text() == lamps.trim()
     expect exposed.at("master").json() == range(2, 5, 1, 33)
     expect exposed.at("store").json() == range(1, 3, 1, 33)
-    expect missing.at("master_text").text() == middle
+    expect missing.at("master_text").text() == last_boat.trim()
     expect missing.at("store_after").json() == `{"chapter":1,"line":2,"column":32}`
     expect report.at("store_chapters").item(0).at("master").item(0).at("first").json()
       == `{"chapter":1,"line":2,"column":1}`
@@ -147,11 +148,9 @@ test "the JSON report has the findings, the map and the whole ledger" with scena
 }
 
 test "two short lines that changed places are reported as out of order" with scenarios {
-  (question, answer) = ("“姑娘，这么晚了还要过江吗？”", "“我有急事，多少钱都可以。”")
-  ferry = "渡口的老船家说，江面封冻以前，只剩最后一班船肯往南边去了，要走就得趁早。"
   with_tool(() => {
-    write_file("master", "@chapter free 第一章\n{opening}\n{question}\n{answer}\n{ferry}\n")
-    write_file("store", "@chapter free 第一章\n{opening}\n{answer}\n{question}\n{ferry}\n")
+    write_file("master", "@chapter free 第一章\n{snow}{question}{answer}{ferry}")
+    write_file("store", "@chapter free 第一章\n{snow}{answer}{question}{ferry}")
     expect run_command("master store") == CommandResult {
       exit_code: 1,
       stdout: """
@@ -182,8 +181,8 @@ test "two short lines that changed places are reported as out of order" with sce
 
 test "a table whose lines end in a carriage return isn't one big group" with scenarios {
   with_tool(() => {
-    misprint = middle.replace("南", "北")
-    write_file("store", "@chapter free\n{opening}\n{misprint}\n@chapter paid\n{ending}\n")
+    misprint = last_boat.replace("南", "北")
+    write_file("store", "@chapter free\n{snow}{misprint}@chapter paid\n{lamps}")
     write_file("same", "南 湳\r北 苝\r")
     expect run_command("master store --equivalents same").stdout.contains("Findings: 1 altered\n")
   })
@@ -191,33 +190,34 @@ test "a table whose lines end in a carriage return isn't one big group" with sce
 
 test "a chapter after a carriage return isn't taken for its title" with scenarios {
   with_tool(() => {
-    write_file("store", "@chapter free 一\r{opening}\r{middle}\r@chapter free 二\r{ending}\r")
+    store = "@chapter free 一\n{snow}{last_boat}@chapter free 二\n{lamps}"
+    write_file("store", store.replace("\n", "\r"))
     expect run_command("master store").stdout.contains("Findings: 1 exposed\n")
   })
 }
 
 test "a report doesn't depend on how any line of any file ends" (seed: u32) with scenarios {
   var rng = random.new(seed)
-  misprint = middle.replace("南", "北")
+  misprint = last_boat.replace("南", "北")
   files: List<(Text, List<Text>)> = [
-    ("master", ["@chapter free 一", opening, middle, "@chapter paid 二", ending]),
-    ("old", ["@chapter free 一", opening, misprint, "@chapter paid 二", ending]),
-    (
-      "store",
-      ["@chapter free 1", opening, "求月票", misprint, "@chapter free 2", ending, "请收藏"],
-    ),
+    ("master", ["@chapter free 一", snow, last_boat, "@chapter paid 二", lamps]),
+    ("old", ["@chapter free 一", snow, misprint, "@chapter paid 二", lamps]),
+    ("store", ["@chapter free 1", snow, "求月票", misprint, "@chapter free 2", lamps, "请收藏"]),
     ("same", ["// 注", "南 湳", "北 苝"]),
     ("known", ["求月票", "请收藏"]),
   ]
 
   command = "master store --earlier old --equivalents same --notices known"
   with_tool(() => {
-    for (name, lines) in files { write_file("./{name}", lines.join("\n")) }
+    for (name, lines) in files {
+      write_file("./{name}", lines.map(line => copy line.trim()).join("\n"))
+    }
+
     expected = run_command(command)
     expect expected.stdout.contains("Findings: 1 exposed, 1 altered (1 outdated)\n")
 
     for (name, lines) in files {
-      ended = lines.map(line => line + ["\n", "\r\n", "\r", "\r\r\n"][rng.below(4)])
+      ended = lines.map(line => line.trim() + ["\n", "\r\n", "\r", "\r\r\n"][rng.below(4)])
       write_file("./{name}", ended.join(""))
     }
 
@@ -225,41 +225,22 @@ test "a report doesn't depend on how any line of any file ends" (seed: u32) with
   })
 }
 
-// The lines of the story that the accepted findings are tested on.
-const prologue = "这个故事发生在大梁末年，那时候江湖上还有人记得白鹿山的名号。"
-
-const teahouse =
-  "她在山脚的茶棚里坐到天黑，把那封没有署名的信翻来覆去看了七遍，还是猜不出是谁写的。"
-
-const boatman = "渡口的老船家说，江面封冻以前，只剩最后一班船肯往南边去了，要走就得趁早。"
-const monk = "船舱里已经坐了一个戴斗笠的和尚，膝上横着一根铁杖，从头到尾没有抬过一次眼。"
-const coins = "沈青把仅有的三枚铜钱放在船头，回头望了一眼，山上的灯火已经全都灭了。"
-const face = "船到江心，和尚忽然摘下斗笠，露出一张她以为这辈子再也见不到的脸。"
-const letter = "“信是我写的。”他说，“你师父没有死，他就关在金陵城外的那座塔里。”"
-const dawn = "天亮时分，两人在瓜洲上了岸，码头上贴满了捉拿白鹿山弟子的告示。"
-const guards = "守城的兵丁挨个盘问过往行人，轮到她时，只朝背上那把剑多看了两眼，便挥手放行。"
-const inn = "那一夜，黑衣人杀进了镇东的客栈，掌柜和伙计都躲在柜台底下不敢出声。"
-const alley = "沈青从后窗翻出去，看见巷口的青石板上有一摊血，还没有被雪盖住。"
-const warning = "和尚说，这些人杀过朝廷的命官，身上带着三道海捕文书，千万不要招惹。"
-const sleeve = "她低头看了看袖口，不知什么时候也沾上了血，怎么擦都擦不干净。"
-const threat = "更夫敲过四更，领头的那个才放话，说天亮以前要杀光整条街的活口。"
-
 const five_coins = coins.replace("三", "五")
-const old_sword = opening.replace("旧剑", "舊劍")
+const old_sword = snow.replace("旧剑", "舊劍")
 const indent = "\u{3000}\u{3000}"
 const advert = "[广告]下载客户端"
 const plea = "喜欢本书请投月票！"
 
 fn chapter(heading: Str, lines: [Str], margin: Str = "") -> Text {
-  "@chapter {heading}\n" + lines.map(line => "{margin}{line}\n").join("")
+  "@chapter {heading}\n" + lines.map(line => "{margin}{line.trim()}\n").join("")
 }
 
-const first_chapters = chapter("free 第一章", [opening, teahouse], indent)
-  + chapter("free 第二章", [boatman, monk, coins], indent)
-  + chapter("paid 第三章", [face, letter], indent)
+const first_chapters = chapter("free 第一章", [snow, letter], indent)
+  + chapter("free 第二章", [ferry, monk, coins], indent)
+  + chapter("paid 第三章", [face, tower], indent)
 
 const first_entries = """
-  missing [说，江面封冻以前，只剩最后一班船肯往南边去了，要走就得趁早。] [{monk}] []
+  missing [说，江面封冻以前，只剩最后一班船肯往南边去了，要走就得趁早。] [{monk.trim()}] []
   altered [和尚，膝上横着一根铁杖，从头到尾没有抬过一次眼。沈青把仅有的] [三] [五]
   added [了三天三夜，沈青背着师父留下的舊劍，独自走出了白鹿山的山门。] [] [[广告]下载客户端]
 
@@ -278,13 +259,13 @@ test "findings stay accepted when both books have grown and been divided again" 
       "master",
       chapter("free 楔子", [prologue], indent)
         + first_chapters
-        + chapter("paid 第四章", [dawn, guards], indent),
+        + chapter("paid 第四章", [wharf, guards], indent),
     )
     write_file(
       "store",
-      chapter("free 第1节", [prologue, opening, advert])
-        + chapter("free 第2节", [teahouse, boatman, plea, five_coins])
-        + chapter("paid 第3节", [face, letter, dawn])
+      chapter("free 第1节", [prologue, snow, advert])
+        + chapter("free 第2节", [letter, ferry, plea, five_coins])
+        + chapter("paid 第3节", [face, tower, wharf])
         + chapter("paid 第4节", [guards]),
     )
     write_file("accepted", "// 第一周\n\n{first_entries}")
@@ -324,8 +305,8 @@ test "a loss that has grown is new, and so is the same edit somewhere else" with
     write_file("master", first_chapters)
     write_file(
       "store",
-      chapter("free 第1节", [opening, teahouse, boatman, five_coins.trim_prefix("沈青")])
-        + chapter("paid 第2节", [face, advert, letter]),
+      chapter("free 第1节", [snow, letter, ferry, five_coins.trim_prefix("沈青")])
+        + chapter("paid 第2节", [face, advert, tower]),
     )
     write_file("accepted", first_entries)
     expect check_weekly("--accepted accepted") == CommandResult {
@@ -418,17 +399,17 @@ test "always entries go first, and leave outdated and paywall findings open" wit
 
 test "an entry accepts the first of two findings that it fits, and JSON lists both" with scenarios {
   with_tool(() => {
-    write_file("master", chapter("free 第一章", [boatman, monk, coins, face]))
+    write_file("master", chapter("free 第一章", [ferry, monk, coins, face]))
     write_file(
       "store",
-      chapter("free 第1节", [boatman, monk, five_coins, face])
+      chapter("free 第1节", [ferry, monk, five_coins, face])
         + chapter("free 第2节", [monk, five_coins]),
     )
     write_file(
       "accepted",
       """
         altered [和尚，膝上横着一根铁杖，从头到尾没有抬过一次眼。沈青把仅有的] [三] [五]
-        repeated [江心，和尚忽然摘下斗笠，露出一张她以为这辈子再也见不到的脸。] [{monk}{coins}] [{monk}{five_coins}]
+        repeated [江心，和尚忽然摘下斗笠，露出一张她以为这辈子再也见不到的脸。] [{monk.trim()}{coins.trim()}] [{monk.trim()}{five_coins.trim()}]
         """,
     )
 
@@ -474,7 +455,7 @@ test "an accepted file that can't be used exits with 2, and says where" with sce
     write_file("store", chapter("free 第1节", [coins, face]))
     write_file(
       "leak",
-      "// 限时免费\nalways [杀] [*]\nexposed [{coins.trim_prefix("沈青把仅")}] [{face}] [{face}]\n",
+      "// 限时免费\nalways [杀] [*]\nexposed [{coins.trim_prefix("沈青把仅").trim()}] [{face.trim()}] [{face.trim()}]\n",
     )
     write_file("blanket", "always [] []")
     write_file("short", "\nmissing [雪] []")
@@ -491,7 +472,7 @@ test "an accepted file that can't be used exits with 2, and says where" with sce
 
 test "a file that accepts nothing only adds to the report" with scenarios {
   with_tool(() => {
-    write_file("store", chapter("free", [opening, ending]))
+    write_file("store", chapter("free", [snow, lamps]))
     write_file("empty", "")
     write_file("stale", "\n".repeat(1233) + "always [杀] [*]")
     (plain, counts) = (run_command("master store").stdout, "Findings: 1 exposed, 1 missing\n")
@@ -512,9 +493,9 @@ test "entries have the books' own spelling, without layout, headings or notices"
     write_file("master", first_chapters)
     write_file(
       "store",
-      chapter("free 第1节", [old_sword, plea, advert, teahouse, boatman])
+      chapter("free 第1节", [old_sword, plea, advert, letter, ferry])
         + chapter("free 第2节", [five_coins, face])
-        + chapter("paid 第3节", [letter]),
+        + chapter("paid 第3节", [tower]),
     )
     expect check_weekly("--entries") == CommandResult { exit_code: 1, stdout: first_entries }
   })
@@ -523,13 +504,13 @@ test "entries have the books' own spelling, without layout, headings or notices"
 test "one always entry is printed for three open findings that are alike" with scenarios {
   with_tool(() => {
     store = chapter("free 第1节", [inn, alley])
-      + chapter("free 第2节", [warning, sleeve, threat, dawn, guards])
-      + chapter("free 第3节", [dawn])
+      + chapter("free 第2节", [warning, sleeve, threat, wharf, guards])
+      + chapter("free 第3节", [wharf])
 
     write_file(
       "master",
       chapter("free 第一章", [inn, alley, warning])
-        + chapter("free 第二章", [sleeve, threat, dawn, guards]),
+        + chapter("free 第二章", [sleeve, threat, wharf, guards]),
     )
     write_file("store", store.replace("杀", "*").replace("血", "*"))
     write_file(
@@ -539,7 +520,7 @@ test "one always entry is printed for three open findings that are alike" with s
     expect run_command("master store --accepted accepted --entries") == CommandResult {
       exit_code: 1,
       stdout: """
-        repeated [问过往行人，轮到她时，只朝背上那把剑多看了两眼，便挥手放行。] [{dawn}] [{dawn}]
+        repeated [问过往行人，轮到她时，只朝背上那把剑多看了两眼，便挥手放行。] [{wharf.trim()}] [{wharf.trim()}]
         always [杀] [*]
         altered [捕文书，千万不要招惹。她低头看了看袖口，不知什么时候也沾上了] [血] [*]
 
@@ -563,8 +544,8 @@ test "--entries has the report's exit code, and can't be used with --json" with 
 
 test "the entry for a control character fits only that character" with scenarios {
   with_tool(() => {
-    write_file("master", chapter("free", [opening]))
-    write_file("store", chapter("free", ["\u{1b}[2J", opening]))
+    write_file("master", chapter("free", [snow]))
+    write_file("store", chapter("free", ["\u{1b}[2J", snow]))
     printed = run_command("master store --entries").stdout
     expect printed == `added [] [] [\u{1b}[2J]` + "\n"
 
@@ -572,7 +553,7 @@ test "the entry for a control character fits only that character" with scenarios
     expect run_command("master store --accepted accepted --entries")
       == CommandResult { exit_code: 0 }
     for other in ["\u{7}[2J", "\u{fffd}[2J", `\u{1b}[2J`, "[2J"] {
-      write_file("store", chapter("free", [other, opening]))
+      write_file("store", chapter("free", [other, snow]))
       expect run_command("master store --accepted accepted").stdout
         .contains("Findings: 1 added\nAccepted: 0 findings (unused lines: 1)\n")
     }
@@ -588,13 +569,11 @@ fn check_notices(store: Str, known: Str, options: Str = "") -> CommandResult {
   run_command("master store --notices known --equivalents same {options}")
 }
 
-const word_count = `本章字数：{n}`
-
 test "a notice is skipped whatever number it has" with scenarios {
   with_tool(() => {
-    store = chapter("free 第1节", [opening, teahouse, boatman, "本章字数：109"])
+    store = chapter("free 第1节", [snow, letter, ferry, "本章字数：109"])
       + chapter("free 第2节", [monk, coins, "本章字数：71"])
-      + chapter("paid 第3节", [face, letter, "本章字数：000000000000000000000066"])
+      + chapter("paid 第3节", [face, tower, "本章字数：000000000000000000000066"])
 
     expect check_notices(store, word_count) == CommandResult {
       exit_code: 0,
@@ -625,9 +604,9 @@ test "a notice is skipped whatever number it has" with scenarios {
 
 test "numbers can be anywhere in a notice, however they're spelled or spaced" with scenarios {
   with_tool(() => {
-    store = chapter("free 第1节", ["更新时间：2027-01-09 12:00", opening, "第一页/共十二页"])
-      + "{teahouse}\n第２頁 / 共 1\u{200b}2 頁\n{plea}\n{boatman}\n{monk}\n{coins}\n"
-      + chapter("paid 第2节", ["更新时间：二〇二七-1-9", "8:05", face, "兩萬3千人正在阅读", letter])
+    store = chapter("free 第1节", ["更新时间：2027-01-09 12:00", snow, "第一页/共十二页"])
+      + "{letter}第２頁 / 共 1\u{200b}2 頁\n{plea}\n{ferry}{monk}{coins}"
+      + chapter("paid 第2节", ["更新时间：二〇二七-1-9", "8:05", face, "兩萬3千人正在阅读", tower])
 
     known = [plea, `第{n}页/共{n}页`, `更新时间：{n}-{n}-{n} {n}:{n}`, `{n}人正在阅读`]
     result = check_notices(store, known.join("\n"))
@@ -637,9 +616,9 @@ test "numbers can be anywhere in a notice, however they're spelled or spaced" wi
 }
 
 fn with_word_counts(first: Str) -> Text {
-  chapter("free 第1节", [opening, teahouse, "本章字数：{first}"])
-    + chapter("free 第2节", [boatman, monk, coins, "本章字数：3,021"])
-    + chapter("paid 第3节", [face, letter, "本章字数：66"])
+  chapter("free 第1节", [snow, letter, "本章字数：{first}"])
+    + chapter("free 第2节", [ferry, monk, coins, "本章字数：3,021"])
+    + chapter("paid 第3节", [face, tower, "本章字数：66"])
 }
 
 test "a number needs a digit, and has no comma" with scenarios {
@@ -669,17 +648,17 @@ test "the notice that covers the most of the store's text wins" with scenarios {
     expect result.exit_code == 0 and result.stdout.contains("246 characters, 3 notices skipped\n")
 
     // Beside lost text, the master can't settle where a notice ends.
-    expect check_notices(store.replace(boatman, "").replace(coins, ""), known).stdout
+    expect check_notices(store.replace(ferry.trim(), "").replace(coins.trim(), ""), known).stdout
       .contains("176 characters, 3 notices skipped\nFindings: 2 missing\n")
   })
 }
 
 test "other braces are ordinary wording" with scenarios {
   with_tool(() => {
-    store = chapter("free 第1节", [opening, `广告位{N}`, teahouse, "广告位7", boatman])
+    store = chapter("free 第1节", [snow, `广告位{N}`, letter, "广告位7", ferry])
       + `{}推荐{25}`
-      + "\n{monk}\n{coins}\n"
-      + chapter("paid 第2节", [face, letter])
+      + "\n{monk}{coins}"
+      + chapter("paid 第2节", [face, tower])
 
     result = check_notices(store, `广告位{N}` + "\n" + `{}推荐{{n}}`)
     expect result.exit_code == 1 and result.stdout.contains("⟦广告位7⟧")
@@ -689,9 +668,9 @@ test "other braces are ordinary wording" with scenarios {
 
 test "findings beside a notice with a number keep their positions" with scenarios {
   with_tool(() => {
-    store = chapter("free 第1节", [opening, teahouse, boatman, monk])
+    store = chapter("free 第1节", [snow, letter, ferry, monk])
       + chapter("free 第2节", ["（第12页）{five_coins}", "（第13页）{face}"])
-      + chapter("paid 第3节", [letter])
+      + chapter("paid 第3节", [tower])
 
     stdout = check_notices(store, `（第{n}页）`).stdout
     expect stdout.contains("246 characters, 2 notices skipped\nFindings: 1 exposed, 1 altered\n")
@@ -701,9 +680,9 @@ test "findings beside a notice with a number keep their positions" with scenario
 
 test "an entry leaves out a notice with a number" with scenarios {
   with_tool(() => {
-    store = chapter("free 第1节", [opening, teahouse, "本章字数：73", "下载客户端"])
-      + chapter("free 第2节", [boatman, monk, coins, "本章字数：107"])
-      + chapter("paid 第3节", [face, letter])
+    store = chapter("free 第1节", [snow, letter, "本章字数：73", "下载客户端"])
+      + chapter("free 第2节", [ferry, monk, coins, "本章字数：107"])
+      + chapter("paid 第3节", [face, tower])
 
     expect check_notices(store, word_count, "--entries") == CommandResult {
       exit_code: 1,
