@@ -3,13 +3,12 @@ import ./align
 import ./book { Break }
 import ./equivalents { Equivalents }
 import ./links { Link }
+import ./notice_digits
+import ./notice_rows { Footholds, Row, is_story, margin, rows_of }
 import ./pattern { Digits, Pattern }
-import ./runs { Texts, min_match }
-import ./seeds { seed_size }
+import ./places { Place, are_in_step, place_of }
+import ./runs { Texts, max_edit, min_match }
 import ./span { Span }
-
-// How much text on each side of some notices is used to find their place in the master.
-const margin = seed_size
 
 // If more notices than this in a row are in doubt, they're judged one at a time, as trying every
 // choice is too slow.
@@ -18,12 +17,9 @@ const max_row = 32
 // The same goes for notices with more digits than this in a row.
 const max_digits = 100
 
-// A small edit drops no more than this many characters, and adds no more.
-const max_edit = min_match - 1
-
 // The notices, under each key that they can start with. There are no digits unless one has a
 // number.
-pub type Notices { by_first: Map<Char, List<Pattern>>, digits: Digits }
+pub type Notices { by_first: Map<Char, List<Pattern>>, pub readonly digits: Digits }
 
 // A line with nothing but numbers, which would be found all through the story.
 pub data BadLine { line: Int }
@@ -48,7 +44,7 @@ pub fn parse(text: Str, same: Equivalents) -> Notices {
 }
 
 // Returns the sizes of the notices that a text starts with, longest first.
-fn Notices.sizes_at_start(self, text: [Char]) -> List<Size> {
+pub fn Notices.sizes_at_start(self, text: [Char]) -> List<Size> {
   candidates = @by_first.get(text[0]) else return []
   candidates.flat_map(notice => notice.sizes_at_start(text, @digits)).sorted_by(size => -size)
 }
@@ -104,114 +100,6 @@ fn Notices.find(self, text: [Char]) -> List<Span> {
   }
 
   found
-}
-
-// Notices that are too close together to have a margin each. `room` is the part of the store
-// between the neighboring rows.
-type Row { notices: [Span], room: Span }
-
-fn rows_of(found: [Span], store_size: Size) -> List<Row> {
-  var rows = List<Row>(), start = 0
-  for end in 1..=found.size {
-    if end < found.size and found[end].start - found[end - 1].end < 2 * margin { continue }
-    room = Span(found.get(start - 1)?.end else 0, found.get(end)?.start else store_size)
-    rows.push(Row { notices: found[start..end], room })
-    start = end
-  }
-
-  rows
-}
-
-// A place in the store, and the place in the master that it's matched to.
-type Place { store: Size, master: Size }
-
-// Whether the store has as much text between two places as the master, give or take a small edit.
-fn are_in_step(first: Place?, second: Place?) -> Bool {
-  first is some(from)
-    and second is some(to)
-    and ((to.master - from.master) - (to.store - from.store)).abs() <= max_edit
-}
-
-// Returns the link that matches all of this part of the store.
-fn link_for(span: Span, links: [Link]) -> Link? {
-  link = try links.get(links.partition_point(link => link.store.end < span.end))
-  if link.wording == :same and link.store.start <= span.start { link } else { none }
-}
-
-// Returns where this part of the store starts, if it's all matched.
-fn place_of(span: Span, links: [Link]) -> Place? {
-  link = try link_for(span, links)
-  Place { store: span.start, master: link.master.start + span.start - link.store.start }
-}
-
-// Whether this part of the store matches the master, along with some of the text next to it.
-fn is_story(span: Span, links: [Link]) -> Bool {
-  link_for(span, links) is some(link) and link.store.size() >= span.size() + seed_size
-}
-
-// Returns the `cuts` that the `story` beside a notice is matched up to, with the likeliest first.
-// That's the one at the master's strongest break, and then the one that's listed first.
-fn likeliest_cuts(cuts: [Int], story: Span, links: [Link], breaks: [Break]) -> List<Int> {
-  link = link_for(story, links) else return []
-  cuts
-    .filter(at => link.store.start <= at <= link.store.end)
-    .sorted_by(at => -Int(breaks[link.master.start + at - link.store.start]))
-}
-
-// Returns a notice without any of its first digits that belong to the story before it.
-fn Notices.trim_start(self, notice: Span, store: [Char], links: [Link], breaks: [Break]) -> Span {
-  if notice.start < margin { return notice }
-  count = @digits.count_at_start(store[notice.start..notice.end - 1])
-  starts = List.filled_by(count + 1, kept => notice.start + count - kept)
-  start = likeliest_cuts(starts, Span(notice.start - margin, notice.start), links, breaks)
-    .first_where(at => @sizes_at_start(store[at..notice.end]).has(notice.end - at))
-
-  Span(start else notice.start, notice.end)
-}
-
-// Returns a notice without any of its last digits that belong to the story after it, as when the
-// line after a word count starts with 三天后.
-fn Notices.trim_end(self, notice: Span, store: [Char], links: [Link], breaks: [Break]) -> Span {
-  text = store[notice.start..notice.end]
-  first_digit = notice.end - @digits.count_at_end(text)
-  ends = @sizes_at_start(text).map(size => notice.start + size).filter(at => at >= first_digit)
-  end = likeliest_cuts(ends.reversed(), Span(notice.end, notice.end + margin), links, breaks)
-    .first()
-  Span(notice.start, end else notice.end)
-}
-
-// Returns a notice without the story's digits, which a number takes when it's as long as it can be.
-fn Notices.trim(self, notice: Span, store: [Char], links: [Link], breaks: [Break]) -> Span {
-  has_outer_digit = @digits.has(store[notice.start]) or @digits.has(store[notice.end - 1])
-  if not has_outer_digit or is_story(notice, links) { return notice }
-  @trim_end(@trim_start(notice, store, links, breaks), store, links, breaks)
-}
-
-// Returns the first matched place in a row's room, going by `step` past at most a small edit. The
-// ends of the store are taken to be those of the master.
-fn Row.foothold(self, from: Int, step: Int, texts: Texts, links: [Link]) -> Place? {
-  for distance in 0..=max_edit + 1 {
-    at = from + step * distance
-    if at <= 0 and @room.start == 0 { return Place { store: 0, master: 0 } }
-    if at >= @room.end and @room.end == texts.store.size {
-      return Place { store: @room.end, master: texts.master.size }
-    }
-
-    if not @room.has(at) { break }
-    if place_of(Span(at, at + 1), links) is some(place) { return place }
-  }
-
-  none
-}
-
-// The story on each side of a row, which shows where in the master the row is.
-type Footholds { before: Place?, after: Place? }
-
-fn Row.footholds(self, distance: Size, texts: Texts, links: [Link]) -> Footholds {
-  Footholds {
-    before: @foothold(@notices[0].start - distance, -1, texts, links),
-    after: @foothold(@notices[@notices.size - 1].end + distance, 1, texts, links),
-  }
 }
 
 // Notices that could be taken out of some of the store, to leave the master's text, apart from the
@@ -434,8 +322,8 @@ fn Followed.skipped_in(self, row: Row) -> List<Span>? {
 
 // Whether a notice in the row is matched, with only a small edit between it and the story on one
 // side.
-fn Row.follows_on(self, notice: Span, texts: Texts, links: [Link]) -> Bool {
-  near = @footholds(margin, texts, links)
+fn follows_on(notice: Span, row: Row, texts: Texts, links: [Link]) -> Bool {
+  near = row.footholds(margin, texts, links)
   [near.before, near.after].any(foothold => {
     foothold is some(place)
       and 0 < place.store < texts.store.size
@@ -474,7 +362,8 @@ pub fn Notices.inserted(self, texts: Texts, master_breaks: [Break]) -> List<Span
   longest = @find(texts.store)
   if longest.is_empty() { return longest }
   with_notices = align.align(texts, master_breaks, asides: longest)
-  found = longest.map(span => @trim(span, texts.store, with_notices, master_breaks))
+  found =
+    longest.map(span => notice_digits.trim(span, self, texts.store, with_notices, master_breaks))
   var inserted = List<Span>(), doubtful = Set<Span>()
   var followed = @follow(Place { store: 0, master: 0 }, texts, master_breaks)
   for row in rows_of(found, texts.store.size) {
@@ -492,7 +381,7 @@ pub fn Notices.inserted(self, texts: Texts, master_breaks: [Break]) -> List<Span
     // Beside text that was lost, moved or added, a notice is judged by one side alone.
     for notice in row.notices.filter(span => not is_story(span, with_notices)) {
       inserted.push(notice)
-      if row.follows_on(notice, texts, with_notices) { doubtful.add(notice) }
+      if follows_on(notice, row, texts, with_notices) { doubtful.add(notice) }
     }
   }
 

@@ -6,6 +6,10 @@ import ./stretches
 // Anything shorter than this may be a stock phrase, and can't establish a match.
 pub const min_match = 30
 
+// A small edit drops no more than this many characters, and adds no more. A larger one could hold a
+// match of its own.
+pub const max_edit = min_match - 1
+
 // Fewer characters than this, between two changes, are counted as part of one change.
 pub const min_unchanged = 4
 
