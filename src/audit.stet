@@ -9,6 +9,7 @@ import ./gaps
 import ./leaks
 import ./ledger { Status, Totals }
 import ./links { Link, are_sound }
+import ./notice_owners
 import ./notices { Notices }
 import ./order
 import ./passages
@@ -73,7 +74,8 @@ fn Inputs.skip_notices(edit self, master_keys: [Char]) -> Size {
   claim every letter in @store.letters { (old @store.letters).has(letter) }
 
   store_keys = @equivalents.keys(@store.letters)
-  inserted = @notices.inserted(Texts { master: master_keys, store: store_keys }, @master.breaks())
+  texts = Texts { master: master_keys, store: store_keys }
+  inserted = notice_owners.inserted(@notices, texts, @master.breaks())
   @store.remove(inserted)
   inserted.size
 }

@@ -1,14 +1,8 @@
-// Known store notices, such as a plea for votes, which are taken out before the texts are compared.
-import ./align
-import ./book { Break }
+// The list of known store notices, such as a plea for votes, and where a text has their wording.
+// notice_owners.stet decides which of those the store put in.
+import ./book
 import ./equivalents { Equivalents }
-import ./links { Link }
-import ./notice_digits
-import ./notice_readings { Reader }
-import ./notice_rows { Footholds, Row, is_story, margin, rows_of }
 import ./pattern { Digits, Pattern }
-import ./places { Place, are_in_step, place_of }
-import ./runs { Texts, min_match }
 import ./span { Span }
 
 // A number could be cut after any of its digits. Trying more places than this is too slow.
@@ -85,7 +79,8 @@ fn Notices.sizes_at(
   sizes.sorted_by(size => -size)
 }
 
-fn Notices.find(self, text: [Char]) -> List<Span> {
+// Returns the longest notice at each place, going forward, whoever wrote it.
+pub fn Notices.find(self, text: [Char]) -> List<Span> {
   var found = List<Span>(), at = 0, ruled_out = Map<Pattern, Size>()
   while at < text.size {
     sizes = @sizes_at(text, at, edit ruled_out)
@@ -99,84 +94,4 @@ fn Notices.find(self, text: [Char]) -> List<Span> {
   }
 
   found
-}
-
-// Returns the store's own notices in a row, if the text on both sides of it settles that.
-fn settle(row: Row, reader: Reader, texts: Texts, links: [Link]) -> List<Span>? {
-  near = row.footholds(margin, texts, links)
-  further = row.footholds(margin + min_match, texts, links)
-  far = Footholds { before: further.before else near.before, after: further.after else near.after }
-
-  // Past an edit, a notice and the stock phrase beside it may match where the author has them both.
-  is_steady = are_in_step(far.before, near.before) and are_in_step(near.after, far.after)
-  if not is_steady and reader.read_between(row, far) is some(skipped) { return skipped }
-  reader.read_between(row, near)
-}
-
-// Whether a notice in the row is matched, with only a small edit between it and the story on one
-// side.
-fn follows_on(notice: Span, row: Row, texts: Texts, links: [Link]) -> Bool {
-  near = row.footholds(margin, texts, links)
-  [near.before, near.after].any(foothold => {
-    foothold is some(place)
-      and 0 < place.store < texts.store.size
-      and are_in_step(place, place_of(notice, links))
-  })
-}
-
-// Returns the `inserted` notices, without any `doubtful` one that would be the store's only copy of
-// the author's words. The rest of those that were `found` are copies already.
-fn without_only_copies(
-  inserted: [Span],
-  doubtful: Set<Span>,
-  found: [Span],
-  links: [Link],
-) -> List<Span> {
-  skipped = Set.of(inserted)
-  others = found.filter(span => not skipped.has(span))
-  var spare = List<Span>()
-  var copied = Set.of(others.filter_map(span => place_of(span, links)?.master))
-  for span in inserted {
-    if doubtful.has(span)
-        and place_of(span, links) is some(place)
-        and not copied.has(place.master) {
-      copied.add(place.master)
-    } else {
-      spare.push(span)
-    }
-  }
-
-  spare
-}
-
-// Returns the notices that the store inserted. The author may have written some or all of the same
-// words, and taking those out would make them look lost.
-pub fn Notices.inserted(self, texts: Texts, master_breaks: [Break]) -> List<Span> {
-  longest = @find(texts.store)
-  if longest.is_empty() { return longest }
-  with_notices = align.align(texts, master_breaks, asides: longest)
-  found =
-    longest.map(span => notice_digits.trim(span, self, texts.store, with_notices, master_breaks))
-  var inserted = List<Span>(), doubtful = Set<Span>()
-  reader = Reader { known: self, texts, breaks: master_breaks }
-  var followed = reader.follow(Place { store: 0, master: 0 })
-  for row in rows_of(found, texts.store.size) {
-    if followed.skipped_in(row) is none
-        and row.footholds(margin, texts, with_notices).before is some(place) {
-      followed = reader.follow(place)
-    }
-
-    if (followed.skipped_in(row) else settle(row, reader, texts, with_notices)) is some(skipped) {
-      inserted.extend(skipped)
-      continue
-    }
-
-    // Beside text that was lost, moved or added, a notice is judged by one side alone.
-    for notice in row.notices.filter(span => not is_story(span, with_notices)) {
-      inserted.push(notice)
-      if follows_on(notice, row, texts, with_notices) { doubtful.add(notice) }
-    }
-  }
-
-  without_only_copies(inserted, doubtful, found, with_notices)
 }
