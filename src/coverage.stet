@@ -1,4 +1,5 @@
 // Counts how many times each master character has been matched.
+import ./ends { End }
 import ./runs { Run }
 import ./span { Span }
 import ./stretches
@@ -22,13 +23,13 @@ pub fn Coverage.doubled_in(self, span: Span) -> Size {
   @copies[span.start..span.end].count(count => count > 1)
 }
 
-// Counts just those in a row at its start.
-pub fn Coverage.doubled_at_start(self, span: Span) -> Size {
-  @copies[span.start..span.end].find_where(count => count < 2) else span.size()
-}
-
-pub fn Coverage.doubled_at_end(self, span: Span) -> Size {
-  span.size() - 1 - (@copies[span.start..span.end].find_last_where(count => count < 2) else -1)
+// Counts just those in a row at one end of it.
+pub fn Coverage.doubled_at(self, end: End, span: Span) -> Size {
+  copies = @copies[span.start..span.end]
+  match end {
+    :front => copies.find_where(count => count < 2) else copies.size
+    :back => copies.size - 1 - (copies.find_last_where(count => count < 2) else -1)
+  }
 }
 
 // Returns the stretches whose characters' counts all pass a test.
@@ -51,17 +52,25 @@ pub fn Coverage.move(edit self, from: Size, to: Size) {
 }
 
 // Returns the unmatched text that starts at `start`, or none if there's more than `limit` of it.
-pub fn Coverage.hole_after(self, start: Size, limit: Size) -> Span? {
+fn Coverage.hole_after(self, start: Size, limit: Size) -> Span? {
   near = @copies[start..].first_items(limit + 1)
   size = near.find_where(count => count > 0) else near.size
   if size > limit { none } else { Span(start, start + size) }
 }
 
 // Returns the unmatched text that ends at `end`, or none if there's more than `limit` of it.
-pub fn Coverage.hole_before(self, end: Size, limit: Size) -> Span? {
+fn Coverage.hole_before(self, end: Size, limit: Size) -> Span? {
   near = @copies[..end].last_items(limit + 1)
   size = near.size - 1 - (near.find_last_where(count => count > 0) else -1)
   if size > limit { none } else { Span(end - size, end) }
+}
+
+// Returns the unmatched text beside one end of a run, or none if there's more than `limit` of it.
+pub fn Coverage.hole_beside(self, run: Run, end: End, limit: Size) -> Span? {
+  match end {
+    :front => @hole_before(run.master, limit)
+    :back => @hole_after(run.master_end(), limit)
+  }
 }
 
 test "a hole ends at a match or at the end of the book" {

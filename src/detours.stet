@@ -6,6 +6,7 @@ import ./anchors
 import ./book { Break }
 import ./coverage { Coverage }
 import ./edges { Room }
+import ./ends { End }
 import ./runs { Run, Texts, master_of, min_match, min_unchanged, store_of }
 import ./seeds { seed_size }
 import ./span { Span }
@@ -16,15 +17,15 @@ fn shared_size(earlier: Run, later: Run, texts: Texts) -> Size {
   texts.agreement_before(later, later.store - earlier.store)
 }
 
-// Returns the runs that a `neighbor` can grow by, past small edits, to take a group's store text.
-// They include any that the two share where they meet.
-fn grow_over(group: [Run], neighbor: Run, is_forward: Bool, texts: Texts) -> List<Run> {
+// Returns the runs that one end of a `neighbor` can grow by, past small edits, to take a group's
+// store text. They include any that the two share where they meet.
+fn grow_over(group: [Run], neighbor: Run, growing: End, texts: Texts) -> List<Run> {
   (own, max_skip) = (store_of(group), min_match - 1)
-  if is_forward {
+  if growing == :back {
     size = min(shared_size(neighbor, group[0], texts), neighbor.size)
     master = Span(neighbor.master_end(), texts.master.size)
-    room = Room { master, store: Span(neighbor.store_end(), own.end), is_forward, max_skip }
-    return [neighbor.move_start(neighbor.size - size)] + edges.grow(texts, room)
+    room = Room { master, store: Span(neighbor.store_end(), own.end), growing, max_skip }
+    return [neighbor.part_at(:back, size)] + edges.grow(texts, room)
   }
 
   size = shared_size(group[0], neighbor, texts)
@@ -32,7 +33,7 @@ fn grow_over(group: [Run], neighbor: Run, is_forward: Bool, texts: Texts) -> Lis
   room = Room {
     master: Span(0, shared.master),
     store: Span(own.start, shared.store),
-    is_forward,
+    growing,
     max_skip,
   }
 
@@ -63,27 +64,23 @@ type Detour { at: Size, place: Span, neighbor: Span }
 
 // Whether the store has the text in this place more often than the text beside it. Then it has that
 // passage itself somewhere else, and the group is one too many to be a version of it.
-fn Detour.is_taken(self, is_forward: Bool, matched: Coverage) -> Bool {
-  beside = if is_forward { @place.start - min_match } else { @place.end + min_match }
+fn Detour.is_taken(self, growing: End, matched: Coverage) -> Bool {
+  beside = if growing == :back { @place.start - min_match } else { @place.end + min_match }
   usual = matched.at(beside.clamp(@neighbor.start, @neighbor.end - 1))
   copies = List.filled_by(@place.size(), offset => matched.at(@place.start + offset))
   2 * copies.count(count => count > usual) > copies.size
 }
 
-// Goes through the groups one way, and matches each beside the one before it if it can.
-fn straighten_one_way(
-  matches: [Run],
-  is_forward: Bool,
-  texts: Texts,
-  breaks: [Break],
-) -> List<Run> {
-  (groups, step) = (runs.groups(matches), if is_forward { 1 } else { -1 })
+// Goes through the groups one way, and matches each at the `growing` end of the one before it if it
+// can.
+fn straighten_one_way(matches: [Run], growing: End, texts: Texts, breaks: [Break]) -> List<Run> {
+  groups = runs.groups(matches)
   var straight = groups.map(group => copy group), detours = List<Detour>()
   for count in 1..groups.size {
-    at = if is_forward { count } else { groups.size - 1 - count }
+    at = growing.opposite().index(count, groups.size)
     group = groups[at]
-    beside = straight[at - step]
-    neighbor = (if is_forward { beside.last() } else { beside.first() }) else continue
+    beside = straight[at - growing.step]
+    neighbor = beside.get(growing.index(0, beside.size)) else continue
     var own = store_of(group)
     if own.size() < min_match { continue }
 
@@ -92,7 +89,7 @@ fn straighten_one_way(
       own.end = min(own.end, next.store - shared_size(group[0], next, texts))
     }
 
-    grown = grow_over(group, neighbor, is_forward, texts)
+    grown = grow_over(group, neighbor, growing, texts)
     if not is_version(group, own, grown, breaks) { continue }
 
     // Shorter runs are left to be found as they are beside any other match.
@@ -107,7 +104,7 @@ fn straighten_one_way(
   var undone: Size? = none
   for detour in detours {
     // A group can't stay beside a neighbor that has gone back.
-    if detour.is_taken(is_forward, matched) or undone == detour.at - step {
+    if detour.is_taken(growing, matched) or undone == detour.at - growing.step {
       straight[detour.at] = groups[detour.at]
       undone = detour.at
     }
@@ -118,5 +115,6 @@ fn straighten_one_way(
 
 // Returns the matches in the store's order.
 pub fn straighten(matches: [Run], texts: Texts, breaks: [Break]) -> List<Run> {
-  straighten_one_way(straighten_one_way(matches, true, texts, breaks), false, texts, breaks)
+  forward = straighten_one_way(matches, :back, texts, breaks)
+  straighten_one_way(forward, :front, texts, breaks)
 }

@@ -2,6 +2,7 @@
 import ./align
 import ./book { Access, Book }
 import ./coverage { Coverage }
+import ./ends { End }
 import ./equivalents { Equivalents }
 import ./findings { Finding, Kind }
 import ./gaps
@@ -143,15 +144,17 @@ fn Edition.has_in_order(self, span: Span) -> Bool {
   }
 
   next = @settled.partition_point(run => run.store < span.start)
-  for step in [-1, 1] {
-    var at = if step < 0 { next - 1 } else { next }, seen = 0
+  for end in End.all {
+    var at = end.outside(next), seen = 0
     while seen < order_reach and @settled.get(at) is some(run) {
-      if (step < 0 and run.master_end() > place.start) or (step > 0 and run.master < place.end) {
-        return false
+      is_in_order = match end {
+        :front => run.master_end() <= place.start
+        :back => place.end <= run.master
       }
 
+      if not is_in_order { return false }
       seen += run.size
-      at += step
+      at += end.step
     }
   }
 

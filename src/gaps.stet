@@ -76,11 +76,11 @@ fn counterparts(matched: Coverage, before: Run?, after: Run?) -> List<Span> {
   }
 
   var holes = List<Span>()
-  if before is some(left) and matched.hole_after(left.master_end(), max_rewording) is some(hole) {
+  if before is some(left) and matched.hole_beside(left, :back, max_rewording) is some(hole) {
     holes.push(hole)
   }
 
-  if after is some(right) and matched.hole_before(right.master, max_rewording) is some(hole) {
+  if after is some(right) and matched.hole_beside(right, :front, max_rewording) is some(hole) {
     holes.push_unique(hole)
   }
 

@@ -1,4 +1,5 @@
 // Groups the notices that were found into rows, and finds the story on each side of a row.
+import ./ends { End }
 import ./links { Link }
 import ./places { Place, link_for, place_of }
 import ./runs { Texts, max_edit }
@@ -29,11 +30,11 @@ pub fn rows_of(found: [Span], store_size: Size) -> List<Row> {
   rows
 }
 
-// Returns the first matched place in a row's room, going by `step` past at most a small edit. The
-// ends of the store are taken to be those of the master.
-fn Row.foothold(self, from: Int, step: Int, texts: Texts, links: [Link]) -> Place? {
+// Returns the first matched place in a row's room, going out from one end past at most a small
+// edit. The ends of the store are taken to be those of the master.
+fn Row.foothold(self, from: Int, end: End, texts: Texts, links: [Link]) -> Place? {
   for distance in 0..=max_edit + 1 {
-    at = from + step * distance
+    at = from + end.step * distance
     if at <= 0 and @room.start == 0 { return Place { store: 0, master: 0 } }
     if at >= @room.end and @room.end == texts.store.size {
       return Place { store: @room.end, master: texts.master.size }
@@ -51,7 +52,7 @@ pub data Footholds { before: Place?, after: Place? }
 
 pub fn Row.footholds(self, distance: Size, texts: Texts, links: [Link]) -> Footholds {
   Footholds {
-    before: @foothold(@notices[0].start - distance, -1, texts, links),
-    after: @foothold(@notices[@notices.size - 1].end + distance, 1, texts, links),
+    before: @foothold(@notices[0].start - distance, :front, texts, links),
+    after: @foothold(@notices[@notices.size - 1].end + distance, :back, texts, links),
   }
 }

@@ -4,16 +4,10 @@
 // chapter. The match would run on into that chapter, and those words would look like a leak.
 import ./book { Break }
 import ./coverage { Coverage }
+import ./ends { End }
 import ./runs { Run, Texts, min_match }
 import ./seeds { seed_size }
 import ./span { Span }
-
-// Which end of a match: the step that leads out of it, and the offset of the character just
-// outside.
-table End | step: Int | outside: Int {
-  front   | -1        | -1
-  back    | 1         | 0
-}
 
 // Returns how many characters to take off one end of a match, which is at `edge` in the master.
 fn overhang(edge: Size, end: End, breaks: [Break], matched: Coverage) -> Size {
@@ -22,10 +16,10 @@ fn overhang(edge: Size, end: End, breaks: [Break], matched: Coverage) -> Size {
   if size == 0 or size == min_match { return 0 }
 
   // If the store has these characters elsewhere, nothing is lost by letting them go.
-  if matched.at(edge + end.outside - end.step) > 1 { return size }
+  if matched.at(end.inside(edge)) > 1 { return size }
 
   var at = edge
-  while breaks[at] != :chapter and matched.at(at + end.outside) == 0 { at += end.step }
+  while breaks[at] != :chapter and matched.at(end.outside(at)) == 0 { at += end.step }
   is_rest_of_chapter_missing = breaks[at] == :chapter
   could_be_chance = at != edge and size < seed_size
   if is_rest_of_chapter_missing or could_be_chance { size } else { 0 }

@@ -6,6 +6,7 @@
 import ./anchors { min_recurring_match }
 import ./book { Break }
 import ./coverage { Coverage }
+import ./ends { End }
 import ./runs { Run, Texts, min_match, min_unchanged }
 import ./seeds { Index, seed_size }
 import ./span { Span }
@@ -14,22 +15,15 @@ import ./span { Span }
 // only keeps a hostile store from taking quadratic time.
 const max_rounds = 8
 
-type End = front | back
-
-fn end_of(run: Run, end: End, size: Size) -> Run {
-  if end == :front { Run { ..run, size } } else { run.move_start(run.size - size) }
-}
-
 // Returns the part at one end of a run that another match has too. In a real repeat, that runs on
 // across the other copy's small edits.
 fn doubled_part(run: Run, end: End, matched: Coverage) -> Run {
-  whole = run.master_span()
-  size = if end == :front { matched.doubled_at_start(whole) } else { matched.doubled_at_end(whole) }
-  near = end_of(run, end, min(run.size, 2 * min_match))
+  size = matched.doubled_at(end, run.master_span())
+  near = run.part_at(end, min(run.size, 2 * min_match))
   if size < near.size and matched.doubled_in(near.master_span()) > min_match {
     near
   } else {
-    end_of(run, end, size)
+    run.part_at(end, size)
   }
 }
 
@@ -65,7 +59,7 @@ fn Join.is_typo(self, breaks: [Break]) -> Bool {
 fn phrase_count(group: [Run], end: End, index: Index, breaks: [Break], matched: Coverage) -> Size {
   var last: Run? = none, size = 0
   for count in 0..group.size {
-    run = group[if end == :front { count } else { group.size - 1 - count }]
+    run = group[end.index(count, group.size)]
     part = doubled_part(run, end, matched)
     if last is some(outer) {
       join = Join { outer, inner: part, end }
@@ -106,9 +100,10 @@ fn is_copied(
 
   start = run.master - texts.agreement_before(run, min_recurring_match)
   is_line = book.has_line(breaks, Span(start, run.master_end()))
-  beside = matched.doubled_at_end(Span(max(run.master - min_match, 0), run.master))
-    + matched.doubled_at_start(
-      Span(run.master_end(), min(run.master_end() + min_match, texts.master.size))
+  beside = matched.doubled_at(:back, Span(max(run.master - min_match, 0), run.master))
+    + matched.doubled_at(
+      :front,
+      Span(run.master_end(), min(run.master_end() + min_match, texts.master.size)),
     )
   (end == :front and (is_line or run.size >= min_match))
     or beside >= max(seed_size, min_match - run.size)

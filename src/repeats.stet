@@ -5,6 +5,7 @@
 // deleted.
 import ./book { Break }
 import ./coverage { Coverage }
+import ./ends { End }
 import ./runs { Run, Texts, min_match }
 import ./seeds { seed_size }
 import ./span { Span }
@@ -17,10 +18,9 @@ fn run_through(master: Size, store: Size, texts: Texts) -> Run {
 }
 
 // Whether another match has the text at one end of a run too.
-fn is_repeat(run: Run, is_forward: Bool, matched: Coverage) -> Bool {
-  size = min(run.size, min_match)
-  start = if is_forward { run.master_end() - size } else { run.master }
-  matched.doubled_in(Span(start, start + size)) >= min(size, seed_size)
+fn is_repeat(run: Run, end: End, matched: Coverage) -> Bool {
+  part = run.part_at(end, min(run.size, min_match))
+  matched.doubled_in(part.master_span()) >= min(part.size, seed_size)
 }
 
 // Returns a run in the store's unmatched `room` that's part of a whole line of the master, if
@@ -28,19 +28,15 @@ fn is_repeat(run: Run, is_forward: Bool, matched: Coverage) -> Bool {
 fn line_beyond(
   edge: Run,
   room: Span,
-  is_forward: Bool,
+  end: End,
   texts: Texts,
   breaks: [Break],
   matched: Coverage,
 ) -> Run? {
-  if room.is_empty() or not is_repeat(edge, is_forward, matched) { return none }
+  if room.is_empty() or not is_repeat(edge, end, matched) { return none }
+  store = if end == :front { room.end } else { room.start }
   for dropped in 1..min_match {
-    (master, store) = if is_forward {
-      (edge.master_end() + dropped, room.start)
-    } else {
-      (edge.master - dropped, room.end)
-    }
-
+    master = edge.master_edge(end) + end.step * dropped
     if not 0 <= master <= texts.master.size { break }
     run = run_through(master, store, texts)
     size = run.store_span().overlap(room)
@@ -60,12 +56,14 @@ pub fn complete(matches: [Run], texts: Texts, breaks: [Break]) -> List<Run> {
     (first, last) = (group[0], group[group.size - 1])
     behind = Span(completed.last()?.store_end() else 0, first.store)
     ahead = Span(last.store_end(), groups.get(at + 1)?.first()?.store else texts.store.size)
-    if line_beyond(first, behind, false, texts, breaks, matched) is some(line) {
+    if line_beyond(first, behind, :front, texts, breaks, matched) is some(line) {
       completed.push(line)
     }
 
     completed.extend(group)
-    if line_beyond(last, ahead, true, texts, breaks, matched) is some(line) { completed.push(line) }
+    if line_beyond(last, ahead, :back, texts, breaks, matched) is some(line) {
+      completed.push(line)
+    }
   }
 
   completed

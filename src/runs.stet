@@ -1,4 +1,5 @@
 // Finds runs: text that's the same, character for character, in the master and the store.
+import ./ends { End }
 import ./seeds { Index, seed_at, seed_size }
 import ./span { Span }
 import ./stretches
@@ -34,6 +35,20 @@ pub fn Run.store_span(self) -> Span { Span(@store, @store_end()) }
 // Returns the run with its start moved forward, or back if `by` is negative.
 pub fn Run.move_start(self, by: Int) -> Run {
   Run { master: @master + by, store: @store + by, size: @size - by }
+}
+
+pub fn Run.master_edge(self, end: End) -> Size {
+  if end == :front { @master } else { @master_end() }
+}
+
+// Returns the `size` characters at one end of the run.
+pub fn Run.part_at(self, end: End, size: Size) -> Run {
+  if end == :front { Run { ..self, size } } else { @move_start(@size - size) }
+}
+
+// Returns the run with more characters at one end, or fewer if `by` is negative.
+pub fn Run.grown(self, end: End, by: Int) -> Run {
+  if end == :front { @move_start(-by) } else { Run { ..self, size: @size + by } }
 }
 
 fn are_close(run: Run, next: Run) -> Bool {

@@ -4,13 +4,18 @@
 // either chapter. The wrong choice would put them on the wrong side of the paywall.
 import ./book { Break }
 import ./coverage { Coverage }
+import ./ends { End }
 import ./runs { Run, Texts, min_match }
 import ./span { Span }
 
-// Two anchors that are next to each other in the store.
+// Two anchors that are next to each other in the store. A move is named by the end that grows: the
+// seam moves earlier if that's the right one's front, and later if it's the left one's back.
 type Seam { left: Run, right: Run }
 
-type Direction = earlier | later
+// Returns the anchor that has this end at the seam.
+fn Seam.anchor(self, end: End) -> Run {
+  if end == :front { @right } else { @left }
+}
 
 // A seam is known by the index of its right anchor.
 fn seam_at(anchors: [Run], at: Size) -> Seam { Seam { left: anchors[at - 1], right: anchors[at] } }
@@ -22,27 +27,25 @@ fn set_seam(edit anchors: [Run], at: Size, seam: Seam) {
 
 // Returns the seam moved by one character, if its anchors touch in one of the texts, and the one
 // that grows still matches.
-fn Seam.moved(self, direction: Direction, texts: Texts) -> Seam? {
+fn Seam.moved(self, growing: End, texts: Texts) -> Seam? {
   if @left.store_end() != @right.store and @left.master_end() != @right.master { return none }
-  can_move = match direction {
-    :earlier => @left.size > 1 and texts.agreement_before(@right, 1) == 1
-    :later =>
+  can_move = match growing {
+    :front => @left.size > 1 and texts.agreement_before(@right, 1) == 1
+    :back =>
       @right.size > 1 and texts.master.get(@left.master_end()) == texts.store[@left.store_end()]
   }
 
   if not can_move { return none }
-  step = if direction == :earlier { -1 } else { 1 }
-  Seam { left: Run { ..@left, size: @left.size + step }, right: @right.move_start(step) }
+  Seam { left: @left.grown(:back, growing.step), right: @right.grown(:front, -growing.step) }
 }
 
 // The master character that a move would match.
-fn Seam.gains(self, direction: Direction) -> Int {
-  if direction == :earlier { @right.master - 1 } else { @left.master_end() }
-}
+fn Seam.gains(self, growing: End) -> Int { growing.outside(@anchor(growing).master_edge(growing)) }
 
 // The master character that a move would let go of.
-fn Seam.releases(self, direction: Direction) -> Int {
-  if direction == :earlier { @left.master_end() - 1 } else { @right.master }
+fn Seam.releases(self, growing: End) -> Int {
+  shrinking = growing.opposite()
+  shrinking.inside(@anchor(shrinking).master_edge(shrinking))
 }
 
 fn Seam.strength(self, breaks: [Break]) -> Int {
@@ -52,9 +55,9 @@ fn Seam.strength(self, breaks: [Break]) -> Int {
 // Stores cut at the ends of chapters, paragraphs and sentences.
 fn Seam.at_strongest_break(self, texts: Texts, breaks: [Break]) -> Seam {
   var seam = self
-  while seam.moved(:later, texts) is some(later) { seam = later }
+  while seam.moved(:back, texts) is some(later) { seam = later }
   var best = seam
-  while seam.moved(:earlier, texts) is some(earlier) {
+  while seam.moved(:front, texts) is some(earlier) {
     seam = earlier
     if seam.strength(breaks) > best.strength(breaks) { best = seam }
   }
@@ -64,30 +67,28 @@ fn Seam.at_strongest_break(self, texts: Texts, breaks: [Break]) -> Seam {
 
 // A large hole is a lost passage, which gets no words back from a repeat that took its place. Nor
 // does one that the store simply dropped here, as moving the seam would only drop other text.
-fn Seam.small_hole(self, direction: Direction, matched: Coverage) -> Span? {
-  hole = try match direction {
-    :earlier => matched.hole_before(@right.master, min_match)
-    :later => matched.hole_after(@left.master_end(), min_match)
-  }
-
+fn Seam.small_hole(self, growing: End, matched: Coverage) -> Span? {
+  hole = try matched.hole_beside(@anchor(growing), growing, min_match)
   is_dropped = hole.start == @left.master_end() and hole.end == @right.master
   if hole.is_empty() or is_dropped { none } else { hole }
 }
 
 // Whether the store has all of a hole's text just across this seam.
-fn Seam.could_fill(self, hole: Span, direction: Direction, texts: Texts) -> Bool {
-  match direction {
-    :earlier => texts.store[..@right.store].ends_with(texts.master_part(hole))
-    :later => texts.store[@left.store_end()..].starts_with(texts.master_part(hole))
+fn Seam.could_fill(self, hole: Span, growing: End, texts: Texts) -> Bool {
+  match growing {
+    :front => texts.store[..@right.store].ends_with(texts.master_part(hole))
+    :back => texts.store[@left.store_end()..].starts_with(texts.master_part(hole))
   }
 }
 
 // Whether the character that a move would let go of is only matched as often as most of the text
 // beside it. Its other copy is then part of a real repeat.
-fn Seam.releases_repeat(self, direction: Direction, matched: Coverage) -> Bool {
-  (run, step) = if direction == :earlier { (@left, -1) } else { (@right, 1) }
-  at = @releases(direction)
-  near = List.filled_by(min(run.size, 2 * min_match), distance => matched.at(at + step * distance))
+fn Seam.releases_repeat(self, growing: End, matched: Coverage) -> Bool {
+  (run, at) = (@anchor(growing.opposite()), @releases(growing))
+  near = List.filled_by(
+    min(run.size, 2 * min_match),
+    distance => matched.at(at + growing.step * distance),
+  )
   2 * near.count(copies => copies >= near[0]) > near.size
 }
 
@@ -99,7 +100,7 @@ fn Seam.releases_repeat(self, direction: Direction, matched: Coverage) -> Bool {
 fn repair_from(
   first: Size,
   hole: Span,
-  direction: Direction,
+  growing: End,
   anchors: [Run],
   texts: Texts,
   matched: Coverage,
@@ -108,42 +109,35 @@ fn repair_from(
   var series = Set<Size>(), at = first
   while not series.has(at) {
     seam = seam_at(anchors, at)
-    _ = try seam.moved(direction, texts)
+    _ = try seam.moved(growing, texts)
     series.add(at)
-    if matched.at(seam.releases(direction)) > 1 {
-      is_spare = not seam.releases_repeat(direction, matched)
-        or seam_at(anchors, first).could_fill(hole, direction, texts)
+    if matched.at(seam.releases(growing)) > 1 {
+      is_spare = not seam.releases_repeat(growing, matched)
+        or seam_at(anchors, first).could_fill(hole, growing, texts)
       return if is_spare { series } else { none }
     }
 
-    at = try by_gain.get(seam.releases(direction))
+    at = try by_gain.get(seam.releases(growing))
   }
 
   none
 }
 
 // Returns whether it made any repair.
-fn close_holes(
-  edit anchors: [Run],
-  direction: Direction,
-  texts: Texts,
-  edit matched: Coverage,
-) -> Bool {
+fn close_holes(edit anchors: [Run], growing: End, texts: Texts, edit matched: Coverage) -> Bool {
   var by_gain = Map<Int, Size>(), has_repaired = false
-  for at in 1..anchors.size { by_gain[seam_at(anchors, at).gains(direction)] = at }
+  for at in 1..anchors.size { by_gain[seam_at(anchors, at).gains(growing)] = at }
   for first in 1..anchors.size {
-    while seam_at(anchors, first).small_hole(direction, matched) is some(hole) {
-      series = repair_from(first, hole, direction, anchors, texts, matched, by_gain) else break
-      for at in series {
-        _ = by_gain.swap_remove(seam_at(anchors, at).gains(direction))
-      }
+    while seam_at(anchors, first).small_hole(growing, matched) is some(hole) {
+      series = repair_from(first, hole, growing, anchors, texts, matched, by_gain) else break
+      for at in series { _ = by_gain.swap_remove(seam_at(anchors, at).gains(growing)) }
 
       for at in series {
         seam = seam_at(anchors, at)
-        moved = seam.moved(direction, texts) else panic("each seam of a repair can move")
-        matched.move(seam.releases(direction), seam.gains(direction))
+        moved = seam.moved(growing, texts) else panic("each seam of a repair can move")
+        matched.move(seam.releases(growing), seam.gains(growing))
         set_seam(edit anchors, at, moved)
-        by_gain[moved.gains(direction)] = at
+        by_gain[moved.gains(growing)] = at
       }
 
       has_repaired = true
@@ -163,8 +157,8 @@ pub fn move_to_breaks(edit anchors: [Run], texts: Texts, breaks: [Break]) {
 // Closes the small holes in what's `matched`. One repair can make another possible. Each leaves one
 // character fewer unmatched, so this ends.
 pub fn repair(edit anchors: [Run], texts: Texts, take matched: Coverage) {
-  while close_holes(edit anchors, :earlier, texts, edit matched)
-    or close_holes(edit anchors, :later, texts, edit matched) {}
+  while close_holes(edit anchors, :front, texts, edit matched)
+    or close_holes(edit anchors, :back, texts, edit matched) {}
 }
 
 pub fn settle(edit anchors: [Run], texts: Texts, breaks: [Break]) {

@@ -5,6 +5,7 @@
 import ./anchors { min_recurring_match }
 import ./book { Break }
 import ./coverage { Coverage }
+import ./ends { End }
 import ./runs { Run, Texts, min_match }
 import ./seeds { Index, seed_size }
 import ./span { Span }
@@ -68,8 +69,6 @@ table Round | needs_loose_end: Bool | stops_at_cut: Bool {
   last      | false                 | false
 }
 
-type End = front | back
-
 fn Round.frees(self, overlap: Overlap, at: Size, end: End, is_loose: Bool) -> Bool {
   is_past_cut = if end == :front { at < overlap.cut } else { at >= overlap.cut }
   (is_loose or (overlap.is_also_lost and not @needs_loose_end))
@@ -86,12 +85,12 @@ fn shorten(
   edit matched: Coverage,
 ) {
   while run.size > 0 {
-    at = if end == :front { run.master } else { run.master_end() - 1 }
+    at = end.inside(run.master_edge(end))
     if matched.at(at) == 1 { return }
     overlap = overlaps.get(overlaps.partition_point(next => next.span.end <= at)) else return
     if not overlap.span.has(at) or not round.frees(overlap, at, end, is_loose) { return }
     matched.remove(Span(at, at + 1))
-    if end == :front { run = run.move_start(1) } else { run.size -= 1 }
+    run = run.grown(end, -1)
   }
 }
 

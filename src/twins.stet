@@ -146,12 +146,12 @@ fn take_back_words(edit matches: [Run], texts: Texts) {
   var matched = Coverage(texts.master.size, matches)
   for at, run in matches {
     if (matches.get(at - 1)?.store_end() else 0) < run.store
-        and matched.hole_before(run.master, min_match) is some(hole) {
+        and matched.hole_beside(run, :front, min_match) is some(hole) {
       matched.add(hole)
     }
 
     if run.store_end() < (matches.get(at + 1)?.store else texts.store.size)
-        and matched.hole_after(run.master_end(), min_match) is some(hole) {
+        and matched.hole_beside(run, :back, min_match) is some(hole) {
       matched.add(hole)
     }
   }
