@@ -71,8 +71,7 @@ fn room_between(texts: Texts, before: Run?, after: Run?, growing: End) -> Room {
     Span(0, end)
   }
 
-  store = Span(before?.store_end() else 0, after?.store else texts.store.size)
-  Room { master, store, growing }
+  Room { master, store: texts.gap_between(before, after), growing }
 }
 
 // Returns the anchors with the runs that they grew by, in the store's order.

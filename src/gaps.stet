@@ -92,7 +92,7 @@ pub fn fill(texts: Texts, anchors: [Run]) -> List<Link> {
   var found = List<Link>(), matched = Coverage(texts.master.size, anchors)
   for at in 0..=anchors.size {
     (before, after) = (anchors.get(at - 1), anchors.get(at))
-    gap = Span(before?.store_end() else 0, after?.store else texts.store.size)
+    gap = texts.gap_between(before, after)
     for counterpart in counterparts(matched, before, after) {
       reworded = link_rewording(texts, counterpart, gap)
       for link in reworded { matched.add(link.master) }

@@ -25,13 +25,19 @@ fn overhang(edge: Size, end: End, breaks: [Break], matched: Coverage) -> Size {
   if is_rest_of_chapter_missing or could_be_chance { size } else { 0 }
 }
 
-// Trims a group of close anchors at each end that has unmatched text beside it in the store. `room`
-// is the part of the store between the neighboring groups.
-fn trim_group(group: [Run], room: Span, breaks: [Break], edit matched: Coverage) -> List<Run> {
+// Trims a group of close anchors at each end that has unmatched text beside it in the store. Those
+// gaps are `behind` and `ahead`.
+fn trim_group(
+  group: [Run],
+  behind: Span,
+  ahead: Span,
+  breaks: [Break],
+  edit matched: Coverage,
+) -> List<Run> {
   (first, last) = (group[0], group[group.size - 1])
   var start = first.master, end = last.master_end()
-  if room.start < first.store { start += overhang(start, :front, breaks, matched) }
-  if last.store_end() < room.end { end -= overhang(end, :back, breaks, matched) }
+  if not behind.is_empty() { start += overhang(start, :front, breaks, matched) }
+  if not ahead.is_empty() { end -= overhang(end, :back, breaks, matched) }
   if start == first.master and end == last.master_end() { return group }
 
   // A short match across two chapters needs both of its halves.
@@ -46,11 +52,9 @@ pub fn trim(anchors: [Run], texts: Texts, breaks: [Break]) -> List<Run> {
   var kept = List<Run>(), matched = Coverage(texts.master.size, anchors)
   groups = runs.groups(anchors)
   for at, group in groups {
-    room = Span(
-      groups.get(at - 1)?.last()?.store_end() else 0,
-      groups.get(at + 1)?.first()?.store else texts.store.size,
-    )
-    kept.append(trim_group(group, room, breaks, edit matched))
+    behind = texts.gap_between(groups.get(at - 1)?.last(), group.first())
+    ahead = texts.gap_between(group.last(), groups.get(at + 1)?.first())
+    kept.append(trim_group(group, behind, ahead, breaks, edit matched))
   }
 
   kept

@@ -93,11 +93,11 @@ fn is_copied(
   breaks: [Break],
   matched: Coverage,
 ) -> Bool {
-  run = all[at]
-  if all.get(at - 1)?.store_end() != run.store or all.get(at + 1)?.store != run.store_end() {
-    return false
-  }
+  is_between_matches =
+    0 < at < all.size - 1 and End.all.all(side => texts.gap_beside(all, at, side).is_empty())
+  if not is_between_matches { return false }
 
+  run = all[at]
   start = run.master - texts.agreement_before(run, min_recurring_match)
   is_line = book.has_line(breaks, Span(start, run.master_end()))
   beside = matched.doubled_at(:back, Span(max(run.master - min_match, 0), run.master))
@@ -112,7 +112,7 @@ fn is_copied(
 fn without_phrases(found: [Run], texts: Texts, index: Index, breaks: [Break]) -> List<Run> {
   // A run may have started late, because a phrase from elsewhere took its first characters.
   all = List.filled_by(found.size, at => {
-    room = found[at].store - (found.get(at - 1)?.store_end() else 0)
+    room = texts.gap_beside(found, at, :front).size()
     found[at].move_start(-texts.agreement_before(found[at], min(room, min_recurring_match)))
   })
 

@@ -54,8 +54,8 @@ pub fn complete(matches: [Run], texts: Texts, breaks: [Break]) -> List<Run> {
   (groups, matched) = (runs.groups(matches), Coverage(texts.master.size, matches))
   for at, group in groups {
     (first, last) = (group[0], group[group.size - 1])
-    behind = Span(completed.last()?.store_end() else 0, first.store)
-    ahead = Span(last.store_end(), groups.get(at + 1)?.first()?.store else texts.store.size)
+    behind = texts.gap_between(completed.last(), first)
+    ahead = texts.gap_between(last, groups.get(at + 1)?.first())
     if line_beyond(first, behind, :front, texts, breaks, matched) is some(line) {
       completed.push(line)
     }

@@ -91,6 +91,19 @@ pub fn without(all: [Run], is_marked: [Bool]) -> List<Run> {
   })
 }
 
+// Returns the store's text between two matches. Where either is none, that goes to the store's end.
+pub fn Texts.gap_between(self, before: Run?, after: Run?) -> Span {
+  Span(before?.store_end() else 0, after?.store else @store.size)
+}
+
+// Returns the store's unmatched text at one end of a match, given them all in the store's order.
+pub fn Texts.gap_beside(self, matches: [Run], at: Size, end: End) -> Span {
+  match end {
+    :front => @gap_between(matches.get(at - 1), matches[at])
+    :back => @gap_between(matches[at], matches.get(at + 1))
+  }
+}
+
 // Returns how many of the characters before a run also agree, counting at most `limit`.
 pub fn Texts.agreement_before(self, run: Run, limit: Size) -> Size {
   @store[..run.store].last_items(limit).common_suffix(@master[..run.master]).size

@@ -29,3 +29,11 @@ test "an exact copy is one run, however repetitive" (bits: [Bool; 40]) {
   text = bits.map(bit => if bit { "哈" } else { "啊" }).join("")
   expect runs_of(text, text) == [(0, 0, 40)]
 }
+
+test "the gap beside a match ends at the next match, or at the end of the store" {
+  store = story(0, 20).char_list()
+  texts = Texts { master: store, store }
+  matches = [Run { master: 9, store: 2, size: 5 }, Run { master: 0, store: 10, size: 4 }]
+  expect End.all.map(end => texts.gap_beside(matches, 0, end)) == [Span(0, 2), Span(7, 10)]
+  expect End.all.map(end => texts.gap_beside(matches, 1, end)) == [Span(7, 10), Span(14, 20)]
+}

@@ -103,11 +103,10 @@ pub fn release(take matches: List<Run>, texts: Texts, index: Index, breaks: [Bre
   overlaps = overlaps_of(stock, matched, texts, breaks)
   for round in Round.all {
     for at in 0..matches.size {
-      start = matches.get(at - 1)?.store_end() else 0
-      end = matches.get(at + 1)?.store else texts.store.size
-      edit run = matches[at]
-      shorten(edit run, :front, start < run.store, round, overlaps, edit matched)
-      shorten(edit run, :back, run.store_end() < end, round, overlaps, edit matched)
+      for end in End.all {
+        is_loose = not texts.gap_beside(matches, at, end).is_empty()
+        shorten(edit matches[at], end, is_loose, round, overlaps, edit matched)
+      }
     }
 
     matches.retain(run => run.size > 0)

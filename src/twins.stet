@@ -6,6 +6,7 @@
 import ./anchors { min_recurring_match }
 import ./book { Break }
 import ./coverage { Coverage }
+import ./ends { End }
 import ./runs { Run, Texts, master_of, min_match, store_of }
 import ./seams
 import ./seeds { Index, seed_size }
@@ -145,14 +146,11 @@ fn move_spares(
 fn take_back_words(edit matches: [Run], texts: Texts) {
   var matched = Coverage(texts.master.size, matches)
   for at, run in matches {
-    if (matches.get(at - 1)?.store_end() else 0) < run.store
-        and matched.hole_beside(run, :front, min_match) is some(hole) {
-      matched.add(hole)
-    }
-
-    if run.store_end() < (matches.get(at + 1)?.store else texts.store.size)
-        and matched.hole_beside(run, :back, min_match) is some(hole) {
-      matched.add(hole)
+    for end in End.all {
+      if not texts.gap_beside(matches, at, end).is_empty()
+          and matched.hole_beside(run, end, min_match) is some(hole) {
+        matched.add(hole)
+      }
     }
   }
 
