@@ -906,6 +906,23 @@ test "a short chapter isn't lost to a phrase that the store has just before it" 
   ).brief() == ["added - 32..80"]
 }
 
+test "a repeated chapter doesn't take in a phrase from the chapter before it" {
+  (first, second) = (paid(story(0, 100) + stock_phrase + story(100, 125)), paid(story(125, 200)))
+  announcement = free(foreign(5) + stock_phrase + "注")
+  expect audit_of(first + second, first + second + announcement + second).brief()
+    == ["repeated 133..208 222..297", "added - 208..222"]
+}
+
+test "a recurring header is only added, if the store also has it just before its chapter" {
+  (first, second) = (free(schedule + snow), paid(question + schedule + ferry))
+  expect audit_of(first + second, first + free(schedule) + second).brief() == ["added - 65..98"]
+}
+
+test "a chapter's second line is only added, if the store also has it just before the chapter" {
+  (first, second) = (free(snow + ferry), paid(question + stock_line + face + dawn))
+  expect audit_of(first + second, first + free(stock_line) + second).brief() == ["added - 68..82"]
+}
+
 test "a typo in a chapter's last words doesn't hand them to a short recap" {
   (ending, rest) = (story(80, 90) + "改" + story(91, 100), story(100, 200))
   expect audit_of(

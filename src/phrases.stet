@@ -55,36 +55,74 @@ fn Join.is_typo(self, breaks: [Break]) -> Bool {
     and (@strongest_break(breaks) is :unbroken | :sentence or breaks[far..far + half].has(:chapter))
 }
 
-// Counts the runs at one end of a group that another match has too, unless they're a real repeat.
+// Whether `size` doubled characters are a phrase from one chapter, and the inner run is a repeat of
+// the next or last one. That repeat doesn't vouch for the phrase, as an announcement often comes
+// between two chapters.
+fn Join.is_phrase_beside_repeat(self, size: Size, breaks: [Break]) -> Bool {
+  size < min_match and @inner.size >= min_match and @strongest_break(breaks) == :chapter
+}
+
+// Whether the outer run is recurring wording from one chapter, such as a header, and the inner run
+// is the only copy of another chapter. Such wording can be as long as a match without being one.
+fn Join.is_stock_beside_story(self, index: Index, breaks: [Break]) -> Bool {
+  @inner.size < seed_size
+    and @strongest_break(breaks) == :chapter
+    and not anchors.is_enough(@outer, index)
+}
+
+// Counts the runs at one end of a group that are a phrase in the store's own text.
+//
+// It goes inward, over the runs that another match has too, until it meets the story. Those runs
+// are a phrase unless the doubled text comes to a match's length, which makes it a real repeat.
+// What lies between two of the runs can settle the question first.
 fn phrase_count(group: [Run], end: End, index: Index, breaks: [Break], matched: Coverage) -> Size {
-  var last: Run? = none, size = 0
+  var last: Run? = none, doubled_size = 0
   for count in 0..group.size {
     run = group[end.index(count, group.size)]
     part = doubled_part(run, end, matched)
+    is_story = part != run
     if last is some(outer) {
       join = Join { outer, inner: part, end }
-      if part != run and join.is_typo(breaks) { return 0 }
-      if join.strongest_break(breaks) == :chapter {
-        // Between two chapters, a repeat of one doesn't vouch for a phrase from the other.
-        if size < min_match and part.size >= min_match { return count }
-        if count == 1 and part.size < seed_size and not anchors.is_enough(outer, index) { return 1 }
-      }
+      if is_story and join.is_typo(breaks) { return 0 }
+      if join.is_phrase_beside_repeat(doubled_size, breaks) { return count }
+      if count == 1 and join.is_stock_beside_story(index, breaks) { return 1 }
     }
 
-    if size >= min_match { return 0 }
-    size += part.size
-    if part != run {
-      return if size < min_match { count } else { 0 }
+    // This waits until the next join has been judged, since that may show long wording to be stock.
+    if doubled_size >= min_match { return 0 }
+    doubled_size += part.size
+    if is_story {
+      return if doubled_size < min_match { count } else { 0 }
     }
 
     last = run
   }
 
-  if size < min_match { group.size } else { 0 }
+  if doubled_size < min_match { group.size } else { 0 }
 }
 
-// Whether the store has none of its own text beside a run, which is a line that it has again, or is
-// inside a longer repeat.
+// Whether a run has other matches right up against it, and so none of the store's own text.
+fn is_between_matches(all: [Run], at: Size, texts: Texts) -> Bool {
+  0 < at < all.size - 1 and End.all.all(end => texts.gap_beside(all, at, end).is_empty())
+}
+
+// Whether a run is more than some words from a line. The match before it may have taken its first
+// characters, so those count too.
+fn is_line_or_longer(run: Run, texts: Texts, breaks: [Break]) -> Bool {
+  start = run.master - texts.agreement_before(run, min_recurring_match)
+  run.size >= min_match or book.has_line(breaks, Span(start, run.master_end()))
+}
+
+// Whether the master's text beside a run is doubled too, for at least a seed, and for a match's
+// length along with the run. Short lines that were swapped inside a repeat look like this.
+fn is_inside_repeat(run: Run, master_size: Size, matched: Coverage) -> Bool {
+  before = Span(max(run.master - min_match, 0), run.master)
+  after = Span(run.master_end(), min(run.master_end() + min_match, master_size))
+  beside = matched.doubled_at(:back, before) + matched.doubled_at(:front, after)
+  beside >= seed_size and run.size + beside >= min_match
+}
+
+// Whether a lone run that looks like a phrase is the story posted again, so that it stays matched.
 fn is_copied(
   all: [Run],
   at: Size,
@@ -93,20 +131,12 @@ fn is_copied(
   breaks: [Break],
   matched: Coverage,
 ) -> Bool {
-  is_between_matches =
-    0 < at < all.size - 1 and End.all.all(side => texts.gap_beside(all, at, side).is_empty())
-  if not is_between_matches { return false }
+  if not is_between_matches(all, at, texts) { return false }
 
-  run = all[at]
-  start = run.master - texts.agreement_before(run, min_recurring_match)
-  is_line = book.has_line(breaks, Span(start, run.master_end()))
-  beside = matched.doubled_at(:back, Span(max(run.master - min_match, 0), run.master))
-    + matched.doubled_at(
-      :front,
-      Span(run.master_end(), min(run.master_end() + min_match, texts.master.size)),
-    )
-  (end == :front and (is_line or run.size >= min_match))
-    or beside >= max(seed_size, min_match - run.size)
+  // A line at the front goes back over text that the store has just had. One at the back jumps
+  // ahead of the story, and keeping it would cut the story's own copy short.
+  (end == :front and is_line_or_longer(all[at], texts, breaks))
+    or is_inside_repeat(all[at], texts.master.size, matched)
 }
 
 fn without_phrases(found: [Run], texts: Texts, index: Index, breaks: [Break]) -> List<Run> {
