@@ -94,9 +94,9 @@ fn Seam.releases_repeat(self, growing: End, matched: Coverage) -> Bool {
 
 // Passages that were moved from mid-sentence can leave one character unmatched, and another matched
 // twice. Each seam that moves to take up the first releases a character for the next seam to take,
-// until one releases a spare. Returns those seams, or none if there's no such series. A real repeat
-// has none to spare for part of a `hole`, or a dropped line would take its neighbor's quotation
-// mark.
+// until one releases the doubled character. Returns those seams, or none if there's no such series.
+// A real repeat gives up nothing for just part of a `hole`, or a dropped line would take its
+// neighbor's quotation mark.
 fn repair_from(
   first: Size,
   hole: Span,
@@ -112,9 +112,9 @@ fn repair_from(
     _ = try seam.moved(growing, texts)
     series.add(at)
     if matched.at(seam.releases(growing)) > 1 {
-      is_spare = not seam.releases_repeat(growing, matched)
+      can_release = not seam.releases_repeat(growing, matched)
         or seam_at(anchors, first).could_fill(hole, growing, texts)
-      return if is_spare { series } else { none }
+      return if can_release { series } else { none }
     }
 
     at = try by_gain.get(seam.releases(growing))

@@ -23,7 +23,8 @@ table Keeper | sign: Int {
   shorter    | 1
 }
 
-// Store text whose master text another match keeps. `whole` is the match that it's part of.
+// A spare copy is store text whose master text another match keeps. `whole` is the match that it's
+// part of.
 type Spare { store: Span, whole: Span }
 
 // Whether the master has a match's length of this wording only once, so that it has no twin.

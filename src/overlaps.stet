@@ -94,7 +94,7 @@ fn shorten(
   }
 }
 
-// Returns the matches without their spare characters, in the store's order.
+// Returns the matches without the characters that they share by chance, in the store's order.
 pub fn release(take matches: List<Run>, texts: Texts, index: Index, breaks: [Break]) -> List<Run> {
   var matched = Coverage(texts.master.size, matches)
   stock = stock_spans(matched, index, breaks)

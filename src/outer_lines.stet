@@ -2,7 +2,7 @@
 //
 // That line is too short to be matched alone, and the other copy has filled its place. So it would
 // be taken for an altered version of the dropped line, and be left behind when the repeat is
-// deleted.
+// deleted. This only completes the match, and order.stet decides which copy is the repeat.
 import ./book { Break }
 import ./coverage { Coverage }
 import ./ends { End }
@@ -18,7 +18,7 @@ fn run_through(master: Size, store: Size, texts: Texts) -> Run {
 }
 
 // Whether another match has the text at one end of a run too.
-fn is_repeat(run: Run, end: End, matched: Coverage) -> Bool {
+fn is_doubled(run: Run, end: End, matched: Coverage) -> Bool {
   part = run.part_at(end, min(run.size, min_match))
   matched.doubled_in(part.master_span()) >= min(part.size, seed_size)
 }
@@ -33,7 +33,7 @@ fn line_beyond(
   breaks: [Break],
   matched: Coverage,
 ) -> Run? {
-  if room.is_empty() or not is_repeat(edge, end, matched) { return none }
+  if room.is_empty() or not is_doubled(edge, end, matched) { return none }
   store = if end == :front { room.end } else { room.start }
   for dropped in 1..min_match {
     master = edge.master_edge(end) + end.step * dropped
@@ -49,22 +49,20 @@ fn line_beyond(
 }
 
 // Returns the matches with any such lines, in the store's order.
-pub fn complete(matches: [Run], texts: Texts, breaks: [Break]) -> List<Run> {
-  var completed = List<Run>()
+pub fn attach(matches: [Run], texts: Texts, breaks: [Break]) -> List<Run> {
+  var attached = List<Run>()
   (groups, matched) = (runs.groups(matches), Coverage(texts.master.size, matches))
   for at, group in groups {
     (first, last) = (group[0], group[group.size - 1])
-    behind = texts.gap_between(completed.last(), first)
+    behind = texts.gap_between(attached.last(), first)
     ahead = texts.gap_between(last, groups.get(at + 1)?.first())
     if line_beyond(first, behind, :front, texts, breaks, matched) is some(line) {
-      completed.push(line)
+      attached.push(line)
     }
 
-    completed.extend(group)
-    if line_beyond(last, ahead, :back, texts, breaks, matched) is some(line) {
-      completed.push(line)
-    }
+    attached.extend(group)
+    if line_beyond(last, ahead, :back, texts, breaks, matched) is some(line) { attached.push(line) }
   }
 
-  completed
+  attached
 }
