@@ -1,6 +1,7 @@
 // Decides which runs are real matches, and not stock phrases that two texts share by chance.
+import ./distinctive
 import ./runs { Run, Texts, min_match }
-import ./seeds { Index, seed_size }
+import ./seeds { Index }
 import ./span { Span }
 
 // Wording that recurs in the master is what a stock phrase looks like, so it takes this much of it
@@ -10,13 +11,11 @@ pub const min_recurring_match = 4 * min_match
 // Asides can hold any number of phrases, so this limit keeps a long row from taking quadratic time.
 const max_phrases = 32
 
-// Runs that follow each other closely in both texts, as they do around small edits. `distinctive`
-// counts those of its `matched` characters whose wording is only in one place in the master.
-type Chain { runs: List<Run>, matched: Size, distinctive: Size }
+// Runs that follow each other closely in both texts, as they do around small edits. `unique`
+// counts those of its `matched` characters that are distinctive, until it's established.
+type Chain { runs: List<Run>, matched: Size, unique: Size }
 
-fn Chain.is_established(self) -> Bool {
-  @distinctive >= min_match or @matched >= min_recurring_match
-}
+fn Chain.is_established(self) -> Bool { @unique >= min_match or @matched >= min_recurring_match }
 
 fn Chain.last(self) -> Run { @runs[@runs.size - 1] }
 
@@ -24,11 +23,11 @@ fn Chain.last(self) -> Run { @runs[@runs.size - 1] }
 fn Chain.add(edit self, run: Run, fresh: Run, index: Index) {
   @runs.push(run)
   @matched += fresh.size
-  if not @is_established() { @distinctive += distinctive_size(fresh, index) }
+  if not @is_established() { @unique += distinctive.size_in(fresh.master_span(), index) }
 }
 
 fn Chain.new(run: Run, index: Index) -> Chain {
-  var chain = Chain { runs: [], matched: 0, distinctive: 0 }
+  var chain = Chain { runs: [], matched: 0, unique: 0 }
   chain.add(run, run, index)
   chain
 }
@@ -36,19 +35,6 @@ fn Chain.new(run: Run, index: Index) -> Chain {
 // Whether a run is enough to establish a match alone. Otherwise it may be a stock phrase.
 pub fn is_enough(run: Run, index: Index) -> Bool {
   run.size >= min_match and Chain(run, index).is_established()
-}
-
-// Counts the run's characters that are part of some unique seed.
-fn distinctive_size(run: Run, index: Index) -> Size {
-  var count = 0, counted_to = 0
-  for at in run.master..=run.master_end() - seed_size {
-    if index.is_unique(at) {
-      count += at + seed_size - max(at, counted_to)
-      counted_to = at + seed_size
-    }
-  }
-
-  count
 }
 
 // Whether `next` goes on from about where `run` stops in the master.

@@ -5,9 +5,10 @@
 import ./anchors { min_recurring_match }
 import ./book { Break }
 import ./coverage { Coverage }
+import ./distinctive
 import ./ends { End }
 import ./runs { Run, Texts, min_match }
-import ./seeds { Index, seed_size }
+import ./seeds { Index }
 import ./span { Span }
 
 // Master text that's matched more than once, perhaps by chance. One match should stop at `cut`, and
@@ -20,18 +21,6 @@ fn strongest_break(span: Span, breaks: [Break]) -> Size {
   span.start + (offset else panic("even an empty span has a break"))
 }
 
-// Whether the master has some of this wording only once. It doesn't count if that's only so across
-// one break, as any stock ending can meet any stock opening there.
-fn is_distinctive(span: Span, index: Index, breaks: [Break]) -> Bool {
-  var unique = List<Size>()
-  for at in span.start..=span.end - seed_size {
-    if index.is_unique(at) { unique.push(at) }
-  }
-
-  first = unique.first() else return false
-  every at in unique[unique.size - 1] + 1..first + seed_size { breaks[at] == :unbroken }
-}
-
 // Returns the text that's matched more than once, but is only stock phrases. Pieces that are close
 // are judged together, since edits break up a real repeat.
 fn stock_spans(matched: Coverage, index: Index, breaks: [Break]) -> List<Span> {
@@ -41,7 +30,7 @@ fn stock_spans(matched: Coverage, index: Index, breaks: [Break]) -> List<Span> {
     if end < doubled.size and doubled[end].start - doubled[end - 1].end < min_match { continue }
     group = doubled[start..end]
     if group.sum(span => span.size()) < min_recurring_match
-        and not group.any(span => is_distinctive(span, index, breaks)) {
+        and not group.any(span => distinctive.rules_out_chance(span, index, breaks)) {
       stock.extend(group)
     }
 

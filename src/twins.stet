@@ -6,10 +6,11 @@
 import ./anchors { min_recurring_match }
 import ./book { Break }
 import ./coverage { Coverage }
+import ./distinctive
 import ./ends { End }
 import ./runs { Run, Texts, master_of, min_match, store_of }
 import ./seams
-import ./seeds { Index, seed_size }
+import ./seeds { Index }
 import ./span { Span }
 import ./stretches
 
@@ -27,23 +28,6 @@ table Keeper | sign: Int {
 // part of.
 type Spare { store: Span, whole: Span }
 
-// Whether the master has a match's length of this wording only once, so that it has no twin.
-// Wording across a break doesn't count, as any ending can meet any opening there.
-fn is_distinctive(spare: [Run], index: Index, breaks: [Break]) -> Bool {
-  var count = 0, counted_to = 0
-  for run in spare {
-    for at in run.master..=run.master_end() - seed_size {
-      if breaks[at + 1..at + seed_size].all(kind => kind == :unbroken) and index.is_unique(at) {
-        count += at + seed_size - max(at, counted_to)
-        counted_to = at + seed_size
-        if count >= min_match { return true }
-      }
-    }
-  }
-
-  false
-}
-
 // Returns the spare copies that could have a twin, in the store's order.
 fn spares_of(
   matches: [Run],
@@ -59,7 +43,7 @@ fn spares_of(
       if not stretch.value or stretch.span.size() < min_match { continue }
       taken = stretch.span.shift(whole.start)
       spare = runs.clip(group, taken.start, taken.end)
-      if not is_distinctive(spare, index, breaks) {
+      if not distinctive.rules_out_twin(spare, index, breaks) {
         spares.push(Spare { store: store_of(spare), whole: store_of(group) })
       }
     }
