@@ -1,6 +1,6 @@
 // Decides which runs are real matches, and not stock phrases that two texts share by chance.
 import ./distinctive
-import ./runs { Run, Texts, min_match }
+import ./runs { Run, Texts, max_edit, min_match }
 import ./seeds { Index }
 import ./span { Span }
 
@@ -39,7 +39,7 @@ pub fn is_enough(run: Run, index: Index) -> Bool {
 
 // Whether `next` goes on from about where `run` stops in the master.
 fn continues(run: Run, next: Run) -> Bool {
-  (next.master - run.master_end()).abs() < min_match and next.master_end() > run.master_end()
+  (next.master - run.master_end()).abs() <= max_edit and next.master_end() > run.master_end()
 }
 
 // Returns `next` with its start as early as it can be, without taking characters that `run` has.
@@ -73,7 +73,7 @@ fn Asides.text_before(self, at: Size) -> Int {
 fn chain_for(chains: [Chain], run: Run, asides: Asides) -> Size? {
   for at in reverse max(chains.size - max_phrases, 0)..chains.size {
     chain = chains[at]
-    if asides.text_before(run.store) - asides.text_before(chain.last().store_end()) >= min_match {
+    if asides.text_before(run.store) - asides.text_before(chain.last().store_end()) > max_edit {
       break
     }
 

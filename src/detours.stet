@@ -7,7 +7,7 @@ import ./book { Break }
 import ./coverage { Coverage }
 import ./edges { Room }
 import ./ends { End }
-import ./runs { Run, Texts, master_of, min_match, min_unchanged, store_of }
+import ./runs { Run, Texts, master_of, max_edit, min_match, min_unchanged, store_of }
 import ./seeds { seed_size }
 import ./span { Span }
 
@@ -20,7 +20,7 @@ fn shared_size(earlier: Run, later: Run, texts: Texts) -> Size {
 // Returns the runs that one end of a `neighbor` can grow by, past small edits, to take a group's
 // store text. They include any that the two share where they meet.
 fn grow_over(group: [Run], neighbor: Run, growing: End, texts: Texts) -> List<Run> {
-  (own, max_skip) = (store_of(group), min_match - 1)
+  (own, max_skip) = (store_of(group), max_edit)
   if growing == :back {
     size = min(shared_size(neighbor, group[0], texts), neighbor.size)
     master = Span(neighbor.master_end(), texts.master.size)
@@ -46,7 +46,7 @@ fn is_version(group: [Run], own: Span, grown: [Run], breaks: [Break]) -> Bool {
   (place, store, was) = (master_of(grown), store_of(grown), master_of(group))
   (before, after) = (max(store.start - own.start, 0), max(own.end - store.end, 0))
   longer = max(place.size(), store.size()) + before + after
-  if before + after >= min_match or 3 * grown.sum(run => run.size) < 2 * longer { return false }
+  if before + after > max_edit or 3 * grown.sum(run => run.size) < 2 * longer { return false }
 
   // A group that has that place already is just lines that were moved.
   if place.overlap(was) >= seed_size { return false }

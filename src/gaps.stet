@@ -2,17 +2,17 @@
 import diff
 import ./coverage { Coverage }
 import ./links { Link }
-import ./runs { Run, Texts, min_match, min_unchanged }
+import ./runs { Run, Texts, max_edit, min_match, min_unchanged }
 import ./span { Span }
 
 // A longer gap has no match in it at all, so it's a different text. Comparing one is quadratic.
 const max_rewording = 500
 
 // Whether two texts in the same place are versions of each other, if they share `shared`
-// characters. A phrase can be swapped for any other, but longer text has to keep a third of itself.
+// characters. A small edit can swap any words, but longer text has to keep a third of itself.
 fn is_rewording(master: Span, store: Span, shared: Size) -> Bool {
   longer = max(master.size(), store.size())
-  not master.is_empty() and not store.is_empty() and (longer < min_match or 3 * shared >= longer)
+  not master.is_empty() and not store.is_empty() and (longer <= max_edit or 3 * shared >= longer)
 }
 
 fn could_be_rewording(master: Span, store: Span) -> Bool {

@@ -6,7 +6,7 @@
 import ./book { Break }
 import ./coverage { Coverage }
 import ./ends { End }
-import ./runs { Run, Texts, min_match }
+import ./runs { Run, Texts, max_edit, min_match }
 import ./seeds { seed_size }
 import ./span { Span }
 
@@ -35,7 +35,7 @@ fn line_beyond(
 ) -> Run? {
   if room.is_empty() or not is_doubled(edge, end, matched) { return none }
   store = if end == :front { room.end } else { room.start }
-  for dropped in 1..min_match {
+  for dropped in 1..=max_edit {
     master = edge.master_edge(end) + end.step * dropped
     if not 0 <= master <= texts.master.size { break }
     run = run_through(master, store, texts)

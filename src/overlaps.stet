@@ -7,7 +7,7 @@ import ./book { Break }
 import ./coverage { Coverage }
 import ./distinctive
 import ./ends { End }
-import ./runs { Run, Texts, min_match }
+import ./runs { Run, Texts, max_edit }
 import ./seeds { Index }
 import ./span { Span }
 
@@ -27,7 +27,7 @@ fn stock_spans(matched: Coverage, index: Index, breaks: [Break]) -> List<Span> {
   doubled = matched.spans_where(count => count > 1)
   var stock = List<Span>(), start = 0
   for end in 1..=doubled.size {
-    if end < doubled.size and doubled[end].start - doubled[end - 1].end < min_match { continue }
+    if end < doubled.size and doubled[end].start - doubled[end - 1].end <= max_edit { continue }
     group = doubled[start..end]
     if group.sum(span => span.size()) < min_recurring_match
         and not group.any(span => distinctive.rules_out_chance(span, index, breaks)) {

@@ -1,6 +1,6 @@
 // A passage is a part of the master that the store has in one piece, apart from edits.
 import ./links { Link, are_in_store_order, use_master_once }
-import ./runs { min_match }
+import ./runs { max_edit }
 import ./span { Span }
 
 // `reach` is the part of the master that it would have if short lines that were moved didn't cut it
@@ -48,7 +48,7 @@ spec fn Passage.skips_nothing(self, links: [Link]) -> Bool {
 }
 
 fn continues(link: Link, next: Link) -> Bool {
-  0 <= next.master.start - link.master.end < min_match
+  0 <= next.master.start - link.master.end <= max_edit
 }
 
 // Returns the passages as they'd be if no short line had been moved.

@@ -2,7 +2,7 @@
 import ./book { Access }
 import ./findings { Finding, Kind }
 import ./links { Link }
-import ./runs { min_match }
+import ./runs { max_edit }
 import ./span { Span }
 import ./stretches
 
@@ -104,8 +104,8 @@ fn crossed_parts(link: Link, master: [Access], store: [Access]) -> List<Crossing
 // Whether only a small edit lies between two crossings, and that has changed sides too.
 fn Crossing.runs_on_to(self, next: Crossing, master: [Access], store: [Access]) -> Bool {
   @intended == next.intended
-    and 0 <= next.master.start - @master.end < min_match
-    and 0 <= next.store.start - @store.end < min_match
+    and 0 <= next.master.start - @master.end <= max_edit
+    and 0 <= next.store.start - @store.end <= max_edit
     and not master[@master.end..next.master.start].any(access => access != next.intended)
     and not store[@store.end..next.store.start].has(next.intended)
 }

@@ -52,10 +52,11 @@ pub fn Run.grown(self, end: End, by: Int) -> Run {
 }
 
 fn are_close(run: Run, next: Run) -> Bool {
-  0 <= next.master - run.master_end() < min_match and next.store - run.store_end() < min_match
+  0 <= next.master - run.master_end() <= max_edit and next.store - run.store_end() <= max_edit
 }
 
-// Cuts the runs into groups whose members are close together, and in order in both texts.
+// Cuts the runs into groups whose members are at most a small edit apart, and in order in both
+// texts.
 pub fn groups(all: [Run]) -> List<[Run]> {
   var found = List<[Run]>(), start = 0
   for end in 1..=all.size {

@@ -8,6 +8,9 @@ import ./ends { End }
 import ./runs { Run, Texts, min_match }
 import ./span { Span }
 
+// The most unmatched text that moving a seam may take up. More than that is a lost passage.
+pub const max_hole = min_match
+
 // Two anchors that are next to each other in the store. A move is named by the end that grows: the
 // seam moves earlier if that's the right one's front, and later if it's the left one's back.
 type Seam { left: Run, right: Run }
@@ -68,7 +71,7 @@ fn Seam.at_strongest_break(self, texts: Texts, breaks: [Break]) -> Seam {
 // A large hole is a lost passage, which gets no words back from a repeat that took its place. Nor
 // does one that the store simply dropped here, as moving the seam would only drop other text.
 fn Seam.small_hole(self, growing: End, matched: Coverage) -> Span? {
-  hole = try matched.hole_beside(@anchor(growing), growing, min_match)
+  hole = try matched.hole_beside(@anchor(growing), growing, max_hole)
   is_dropped = hole.start == @left.master_end() and hole.end == @right.master
   if hole.is_empty() or is_dropped { none } else { hole }
 }

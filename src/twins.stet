@@ -133,7 +133,7 @@ fn take_back_words(edit matches: [Run], texts: Texts) {
   for at, run in matches {
     for end in End.all {
       if not texts.gap_beside(matches, at, end).is_empty()
-          and matched.hole_beside(run, end, min_match) is some(hole) {
+          and matched.hole_beside(run, end, seams.max_hole) is some(hole) {
         matched.add(hole)
       }
     }
