@@ -11,7 +11,9 @@ import ./ledger { Status, Totals }
 import ./links { Link, are_sound }
 import ./notice_owners
 import ./notices { Notices }
+import ./old_leaks
 import ./order
+import ./outdated
 import ./passages
 import ./rules
 import ./runs { Texts }
@@ -80,21 +82,32 @@ fn Inputs.skip_notices(edit self, master_keys: [Char]) -> Size {
   inserted.size
 }
 
-// Marks the findings that an earlier edition explains, adds any leaks of its text, and sorts them.
-fn Inputs.finish(self, texts: Texts, pairs: [Link], found: [Finding]) -> List<Finding> {
+// Does both of the jobs that earlier editions are for. It returns the findings with the outdated
+// ones marked, and then any leaks of old text.
+fn Inputs.mark_outdated_and_add_old_leaks(
+  self,
+  texts: Texts,
+  pairs: [Link],
+  found: [Finding],
+) -> List<Finding> {
   claim every finding in found { result.any(kept => kept.is_like(finding)) }
   claim every kept in result {
     kept.is_old_leak() or found.any(finding => kept.is_like(finding))
   }
 
-  earlier = @earlier.map(edition => Edition(edition, texts.store, @equivalents, found))
-  marked = found.map(finding => {
-    Finding { ..finding, is_outdated: earlier.any(edition => edition.explains(finding, texts)) }
-  })
+  // Each edition is matched once for both jobs, and isn't kept.
+  var marked = copy found, once_paid = List<Span>()
+  store_access = @store.access()
+  for earlier in @earlier {
+    invariant marked.size == found.size
+      and every at, finding in found { marked[at].is_like(finding) }
 
-  all = marked
-    + editions.exposed_revisions(earlier, @master.access(), @store.access(), pairs, found)
-  all.sorted_by(finding => (Int(finding.kind), finding.store.start))
+    edition = Edition(earlier, texts.store, @equivalents)
+    marked = outdated.mark(marked, edition, texts)
+    once_paid.append(old_leaks.paid_in(edition, store_access))
+  }
+
+  marked + old_leaks.find(once_paid, @master.access(), store_access, pairs, found)
 }
 
 pub fn run(take inputs: Inputs) -> Audit {
@@ -164,7 +177,8 @@ pub fn run(take inputs: Inputs) -> Audit {
   found.append(findings.altered(links))
   found.append(findings.added(store_keys.size, links))
   found.extend(disorder)
-  reported = inputs.finish(texts, pairs, found)
+  reported = inputs.mark_outdated_and_add_old_leaks(texts, pairs, found)
+    .sorted_by(finding => (Int(finding.kind), finding.store.start))
 
   prove every at, status in statuses {
     (status == :missing) == reported.any(finding => finding.is_missing(at))
