@@ -55,9 +55,16 @@ fn Search.add(edit self, to: Place, take reading: Reading) {
   _ = offer(edit @ahead.get_or_insert(to.store, Map()), to.master, reading)
 }
 
-fn Search.remove_at(edit self, at: Size) -> Rivals { @ahead.swap_remove(at) else Map() }
+// Returns the first place in the store that any reading has got to.
+fn Search.nearest(self) -> Size? {
+  var nearest: Size? = none
+  for at, _ in @ahead { nearest = min(at, nearest else at) }
+  nearest
+}
 
-fn Search.is_over(self) -> Bool { @ahead.is_empty() }
+fn Search.remove_at(edit self, at: Size) -> Rivals {
+  @ahead.swap_remove(at) else panic("a reading has got to this place")
+}
 
 // Takes a reading one step on from a place. It can skip a notice of any of these `sizes`, or match
 // the master's next character.
@@ -109,13 +116,13 @@ pub type Followed { skipped: List<Span>, end: Size }
 
 // Follows the store from a place, for as long as it's exactly the master with notices put in.
 pub fn Reader.follow(self, from: Place) -> Followed {
-  var search = Search(from), at = from.store, reached = from.master
+  var search = Search(from), reached = from.master
   var skipped = List<Span>(), passed = List<Place>()
-  while not search.is_over() {
-    var readings = search.remove_at(at)
+  while search.nearest() is some(nearest) {
+    var at = nearest, readings = search.remove_at(nearest)
 
     // An only reading is right so far, and has nothing to choose until a notice could start.
-    if search.is_over() and readings.entry_list() is [only] {
+    if search.ahead.is_empty() and readings.entry_list() is [only] {
       place = Place { store: at, master: only.key }
       skipped.extend(only.value.skipped)
       passed.push(place)
@@ -129,20 +136,10 @@ pub fn Reader.follow(self, from: Place) -> Followed {
       return Followed { skipped: skipped + last.skipped, end: at }
     }
 
-    if not readings.is_empty() {
-      sizes = @sizes_to_try(at, readings) else break
-      for master_at, reading in readings {
-        search.skip_or_match(
-          Place { store: at, master: master_at },
-          reading,
-          sizes,
-          @texts,
-          @breaks,
-        )
-      }
+    sizes = @sizes_to_try(at, readings) else break
+    for master_at, reading in readings {
+      search.skip_or_match(Place { store: at, master: master_at }, reading, sizes, @texts, @breaks)
     }
-
-    at += 1
   }
 
   // The last few characters may have agreed by chance.
@@ -194,11 +191,8 @@ fn Reader.can_skip_part(self, notice: Span, from: Place, size: Size) -> Bool {
 fn Reader.best_reading(self, row: Row, start: Place, end: Place, limit: Size) -> Reading? {
   up_to_end = Texts { master: @texts.master[..end.master], store: @texts.store[..end.store] }
   var search = Search(start)
-  for at in start.store..=end.store {
-    if search.is_over() { break }
+  while search.nearest() is some(at) {
     var readings = search.remove_at(at)
-    if readings.is_empty() { continue }
-
     notice = row.notices.first_where(span => span.has(at))
     if notice is none or notice?.start == at { offer_drops(edit readings, end.master, limit) }
     if at == end.store { return readings.swap_remove(end.master) }
