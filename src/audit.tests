@@ -1,46 +1,19 @@
+import ./checking { audit_of, brief, compare }
 import ./samples {
-  answer, coins, dawn, face, ferry, foreign, free, letter, monk, paid, panel, question, schedule,
-  shadows, snow, stock_line, story, the_end, torches, tower, word_count,
+  answer, coins, dawn, face, ferry, foreign, free, letter, monk, paid, panel, question, reworded,
+  schedule, shadows, snow, stock_line, story, the_end, torches, tower, word_count,
 }
-
-fn audit_of(
-  master: Str,
-  store: Str,
-  equivalent: Str = "",
-  known: Str = "",
-  earlier: [Text] = [],
-) -> Audit {
-  same = equivalents.parse(equivalent)
-  run(Inputs {
-    master: book.parse(master),
-    store: book.parse(store),
-    earlier: earlier.map(edition => book.parse(edition)),
-    equivalents: same,
-    notices: notices.parse(known, same),
-  })
-}
-
-// Returns each finding as its kind, its range in the master and its range in the store.
-fn Audit.brief(self) -> List<Text> {
-  @findings.map(finding => {
-    master = if finding.master is some(span) { "{span.start}..{span.end}" } else { "-" }
-    outdated = if finding.is_outdated { " outdated" } else { "" }
-    "{finding.kind.name} {master} {finding.store.start}..{finding.store.end}{outdated}"
-  })
-}
-
-fn compare(master: Str, store: Str) -> List<Text> { audit_of(free(master), free(store)).brief() }
 
 test "new chapters, indents and line breaks aren't differences" {
   master = paid(story(0, 50)) + paid(story(50, 100))
   store = paid(story(0, 3)) + paid("") + paid("\u{3000}{story(3, 60)}\n\n{story(60, 100)}")
-  expect audit_of(master, store).brief() == []
+  expect brief(audit_of(master, store)) == []
 }
 
 test "equivalent characters aren't differences" {
   (master, store) = (free("后来{story(0, 50)}发"), free("後來{story(0, 50)}發"))
-  expect audit_of(master, store, "后 後\n来 來\n发 發").brief() == []
-  expect audit_of(master, store).brief() != []
+  expect brief(audit_of(master, store, "后 後\n来 來\n发 發")) == []
+  expect brief(audit_of(master, store)) != []
 }
 
 test "lost text is found at the start, in the middle and at the end" {
@@ -58,7 +31,7 @@ test "text that the store added is found" {
 }
 
 test "an empty export has lost everything" {
-  expect audit_of(free(story(0, 100)), "").brief() == ["missing 0..100 0..0"]
+  expect brief(audit_of(free(story(0, 100)), "")) == ["missing 0..100 0..0"]
 }
 
 test "changed wording is found at the start, in the middle and at the end" {
@@ -118,49 +91,49 @@ test "a repeat doesn't make the text before it misplaced" {
 test "altered wording is reported even if another copy is right" {
   store = story(0, 100) + "改" + story(101, 200) + story(60, 140)
   result = audit_of(free(story(0, 200)), free(store))
-  expect result.brief() == ["repeated 60..140 200..280", "altered 100..101 100..101"]
+  expect brief(result) == ["repeated 60..140 200..280", "altered 100..101 100..101"]
   expect result.statuses[100] == :present
 }
 
 test "a paywall in the wrong place is found, to the character" {
   master = free(story(0, 100)) + paid(story(100, 200))
-  expect audit_of(master, free(story(0, 101)) + paid(story(101, 200))).brief()
+  expect brief(audit_of(master, free(story(0, 101)) + paid(story(101, 200))))
     == ["exposed 100..101 100..101"]
-  expect audit_of(master, free(story(0, 70)) + paid(story(70, 200))).brief()
+  expect brief(audit_of(master, free(story(0, 70)) + paid(story(70, 200))))
     == ["locked 70..100 70..100"]
-  expect audit_of(master, free(story(0, 7)) + free(story(7, 100)) + paid(story(100, 200))).brief()
+  expect brief(audit_of(master, free(story(0, 7)) + free(story(7, 100)) + paid(story(100, 200))))
     == []
 }
 
 test "a paid chapter is exposed even if it's edited, or the store also sells it" {
   master = free(story(0, 100)) + paid(story(100, 200))
-  expect audit_of(master, free(story(0, 150) + "改" + story(151, 200))).brief()
+  expect brief(audit_of(master, free(story(0, 150) + "改" + story(151, 200))))
     == ["exposed 100..200 100..200", "altered 150..151 150..151"]
-  expect audit_of(master, free(story(120, 160)) + master).brief()
+  expect brief(audit_of(master, free(story(120, 160)) + master))
     == ["exposed 120..160 0..40", "repeated 120..160 0..40"]
 }
 
 test "edits on both sides of a correct paywall expose nothing" {
   master = free(story(0, 100)) + paid(story(100, 200))
-  expect audit_of(master, free(story(0, 99) + "改改改") + paid("改" + story(101, 200))).brief()
+  expect brief(audit_of(master, free(story(0, 99) + "改改改") + paid("改" + story(101, 200))))
     == ["altered 99..101 99..103"]
 }
 
 test "a phrase from a paid chapter isn't a leak" {
   master = free(story(0, 100)) + paid(story(100, 200))
-  expect audit_of(master, free(story(150, 179)) + master).brief() == ["added - 0..29"]
+  expect brief(audit_of(master, free(story(150, 179)) + master)) == ["added - 0..29"]
 }
 
 test "a lost chapter that opens or closes like its neighbors doesn't cross the paywall" {
   chapters = [0, 50, 100].map(start => "次日，{story(start, start + 46)}。")
   master = free(chapters[0]) + free(chapters[1]) + paid(chapters[2])
-  expect audit_of(master, free(chapters[0]) + paid(chapters[2])).brief()
+  expect brief(audit_of(master, free(chapters[0]) + paid(chapters[2])))
     == ["missing 50..100 50..50"]
 }
 
 test "added text that opens like the next chapter doesn't cross the paywall" {
   (first, second) = (story(0, 50), "“{story(50, 99)}")
-  expect audit_of(free(first) + paid(second), free(first + "“求票”") + paid(second)).brief()
+  expect brief(audit_of(free(first) + paid(second), free(first + "“求票”") + paid(second)))
     == ["added - 50..54"]
 }
 
@@ -174,31 +147,31 @@ test "a passage that's moved from mid-sentence leaves nothing missing or repeate
 
 test "a stock phrase that opens or closes a lost chapter doesn't match it" {
   (first, phrase) = (story(0, 100), "话说天下大势，分久必合，合久必分。")
-  expect audit_of(free(first) + paid(phrase + story(100, 183)), free(first + phrase + foreign(33)))
-      .brief()
-    == ["missing 100..200 100..100", "added - 100..150"]
-  expect audit_of(free(story(100, 183) + phrase) + paid(first), paid(foreign(33) + phrase + first))
-      .brief()
-    == ["missing 0..100 0..0", "added - 0..50"]
+  expect brief(
+    audit_of(free(first) + paid(phrase + story(100, 183)), free(first + phrase + foreign(33)))
+  ) == ["missing 100..200 100..100", "added - 100..150"]
+  expect brief(
+    audit_of(free(story(100, 183) + phrase) + paid(first), paid(foreign(33) + phrase + first))
+  ) == ["missing 0..100 0..0", "added - 0..50"]
 }
 
 test "a repeat that runs on into a paid chapter by chance isn't a leak" {
   master = free(story(0, 100)) + paid("“{story(101, 200)}")
-  expect audit_of(master, master + free(story(0, 100) + "“求票”")).brief()
+  expect brief(audit_of(master, master + free(story(0, 100) + "“求票”")))
     == ["repeated 0..100 200..300", "added - 300..304"]
 }
 
 test "a chapter's first words are kept if the store stops there, or goes on after a note" {
   master = free(story(0, 100)) + paid(story(100, 200))
-  expect audit_of(master, free(story(0, 105))).brief()
+  expect brief(audit_of(master, free(story(0, 105))))
     == ["exposed 100..105 100..105", "missing 105..200 105..105"]
-  expect audit_of(master, free(story(0, 105) + foreign(40)) + paid(story(105, 200))).brief()
+  expect brief(audit_of(master, free(story(0, 105) + foreign(40)) + paid(story(105, 200))))
     == ["exposed 100..105 100..105", "added - 105..145"]
 }
 
 test "a short excerpt from across two chapters is still found" {
   master = free(story(0, 100)) + paid(story(100, 200))
-  expect audit_of(master, free(foreign(5) + story(80, 120) + foreign(5))).brief()[0]
+  expect brief(audit_of(master, free(foreign(5) + story(80, 120) + foreign(5))))[0]
     == "exposed 100..120 25..45"
 }
 
@@ -206,7 +179,7 @@ test "a known notice is skipped, however it's spelled, spaced or split" {
   store = free(story(0, 40) + "求月票！" + story(40, 70) + "請 收")
     + free("藏\n" + story(70, 100) + "求月票")
   result = audit_of(free(story(0, 100)), store, "请 請", known: "求月票\n\n求月票！\n请收藏\n")
-  expect result.brief() == [] and result.notice_count == 3
+  expect brief(result) == [] and result.notice_count == 3
   expect result.store.letters[70]
     == book.Letter { char: result.master.letters[70].char, line: 5, column: 1, chapter: 1 }
 }
@@ -214,12 +187,12 @@ test "a known notice is skipped, however it's spelled, spaced or split" {
 test "the author's own words are kept, even if they're also a notice" {
   master = story(0, 50) + "求月票" + story(50, 100)
   result = audit_of(free(master), free("求月票" + master + "求月票"), known: "求月票")
-  expect result.brief() == [] and result.notice_count == 2
+  expect brief(result) == [] and result.notice_count == 2
 }
 
 test "listing paid text as a notice doesn't hide a leak" {
   master = free(story(0, 100)) + paid(story(100, 200))
-  expect audit_of(master, free(story(0, 200)), known: story(100, 200)).brief()
+  expect brief(audit_of(master, free(story(0, 200)), known: story(100, 200)))
     == ["exposed 100..200 100..200"]
 }
 
@@ -235,7 +208,7 @@ test "each store chapter is mapped to its stretches of the master" {
 test "a difference is outdated only if an earlier edition reads that way" {
   earlier = story(0, 50) + "旧" + story(51, 100) + story(140, 200) + foreign(9) + story(200, 400)
   store = earlier.replace(story(250, 251), "改").replace(story(300, 340), "")
-  expect audit_of(free(story(0, 400)), free(store), earlier: [free(earlier)]).brief() == [
+  expect brief(audit_of(free(story(0, 400)), free(store), earlier: [free(earlier)])) == [
     "missing 100..140 100..100 outdated",
     "missing 300..340 269..269",
     "altered 50..51 50..51 outdated",
@@ -246,9 +219,9 @@ test "a difference is outdated only if an earlier edition reads that way" {
 
 test "a store that stops short is outdated only if an edition stops there too" {
   (master, store) = (free(story(0, 300)), free(story(100, 200)))
-  expect audit_of(master, store, earlier: [free(story(50, 250))]).brief()
+  expect brief(audit_of(master, store, earlier: [free(story(50, 250))]))
     == ["missing 0..100 0..0", "missing 200..300 100..100"]
-  expect audit_of(master, store, earlier: [free(story(0, 200)), free(story(100, 300))]).brief()
+  expect brief(audit_of(master, store, earlier: [free(story(0, 200)), free(story(100, 300))]))
     == ["missing 0..100 0..0 outdated", "missing 200..300 100..100 outdated"]
 }
 
@@ -256,7 +229,7 @@ test "the old text of a rewritten paid chapter is still a leak" {
   (opening, draft) = (free(story(0, 100)), foreign(100))
   store = opening + free(draft.replace(foreign(60), foreign(59) + "改"))
   earlier = opening + paid(draft)
-  expect audit_of(opening + paid(story(100, 200)), store, earlier: [earlier, earlier]).brief() == [
+  expect brief(audit_of(opening + paid(story(100, 200)), store, earlier: [earlier, earlier])) == [
     "exposed - 100..200 outdated",
     "missing 100..200 100..100 outdated",
     "added - 100..200 outdated",
@@ -265,7 +238,7 @@ test "the old text of a rewritten paid chapter is still a leak" {
 
 test "a chapter that's posted again in place of the next doesn't match that one's opening" {
   (first, second) = ("“{story(1, 100)}", "“{story(101, 200)}")
-  expect audit_of(free(first) + paid(second), free(first) + free(first)).brief()
+  expect brief(audit_of(free(first) + paid(second), free(first) + free(first)))
     == ["missing 100..200 100..100", "repeated 0..100 100..200"]
 }
 
@@ -278,35 +251,35 @@ test "an edit near a lost passage doesn't add to the loss" {
 test "an edit near a lost chapter doesn't move the paywall" {
   (first, lost, last) = (story(0, 99) + "。", story(100, 199) + "。", story(200, 300))
   store = free(first.replace(story(94, 95), "改")) + paid(last)
-  expect audit_of(free(first) + free(lost) + paid(last), store).brief()
+  expect brief(audit_of(free(first) + free(lost) + paid(last), store))
     == ["missing 100..200 100..100", "altered 94..95 94..95"]
 }
 
 test "an outdated word is recognized close to a store's own edit" {
   earlier = story(0, 50) + "旧" + story(51, 100)
   store = earlier.replace(story(55, 56), "改")
-  expect audit_of(free(story(0, 100)), free(store), earlier: [free(earlier)]).brief()
+  expect brief(audit_of(free(story(0, 100)), free(store), earlier: [free(earlier)]))
     == ["altered 50..51 50..51 outdated", "altered 55..56 55..56"]
 }
 
 test "the shorter of two swapped short lines is misplaced" {
   (shorter, longer) = ("茶棚早就没有人了。\n", "北风卷着碎雪，一阵阵扑在她脸上！\n")
   result = audit_of(free(snow + shorter + longer + ferry), free(snow + longer + shorter + ferry))
-  expect result.brief() == ["misplaced 32..41 48..57"]
+  expect brief(result) == ["misplaced 32..41 48..57"]
   expect result.sources == [[Span(0, 32), Span(41, 57), Span(32, 41), Span(57, 93)]]
 }
 
 test "short lines are misplaced across a chapter boundary, and across the paywall" {
   divided =
     audit_of(free(snow + question + answer + ferry), free(snow + answer) + free(question + ferry))
-  expect divided.brief() == ["misplaced 47..61 32..46"]
+  expect brief(divided) == ["misplaced 47..61 32..46"]
   expect divided.sources == [[Span(0, 32), Span(47, 61)], [Span(32, 47), Span(61, 97)]]
 
   crossed = audit_of(
     free(snow + question) + paid(answer + ferry),
     free(snow + answer) + paid(question + ferry),
   )
-  expect crossed.brief()
+  expect brief(crossed)
     == ["exposed 47..61 32..46", "locked 32..47 46..61", "misplaced 47..61 32..46"]
   expect crossed.sources == divided.sources
 }
@@ -316,14 +289,14 @@ test "swapped short lines and a real repeat are both found" {
     free(snow + question + answer + ferry + monk),
     free(snow + answer + question + ferry + monk) + free(monk),
   )
-  expect result.brief() == ["misplaced 47..61 32..46", "repeated 97..134 134..171"]
+  expect brief(result) == ["misplaced 47..61 32..46", "repeated 97..134 134..171"]
   expect result.sources
     == [[Span(0, 32), Span(47, 61), Span(32, 47), Span(61, 134)], [Span(97, 134)]]
 }
 
 test "a stretch of the map runs across a short line that was dropped" {
   result = audit_of(free(snow + question + answer + ferry), free(snow + answer + ferry))
-  expect result.brief() == ["missing 32..47 32..32"]
+  expect brief(result) == ["missing 32..47 32..32"]
   expect result.sources == [[Span(0, 97)]]
 }
 
@@ -344,7 +317,7 @@ test "a short line that was moved past two others is misplaced" {
 test "a short line that was moved and isn't matched is missing and added" {
   store = story(0, 50) + story(60, 150) + story(50, 60) + story(150, 200)
   result = audit_of(free(story(0, 200)), free(store))
-  expect result.brief() == ["missing 50..60 50..50", "added - 140..150"]
+  expect brief(result) == ["missing 50..60 50..50", "added - 140..150"]
   expect result.sources == [[Span(0, 200)]]
 }
 
@@ -362,7 +335,7 @@ test "swapped short lines don't change which copy is the repeat" {
 test "a second copy with swapped short lines is counted and mapped once" {
   swapped = story(0, 100) + story(115, 129) + story(100, 115) + story(129, 200)
   result = audit_of(free(story(0, 200)), free(story(0, 200)) + free(swapped))
-  expect result.brief() == [
+  expect brief(result) == [
     "repeated 0..100 200..300",
     "repeated 115..129 300..314",
     "repeated 100..115 314..329",
@@ -409,28 +382,28 @@ test "quotation marks that are matched across a correct paywall aren't a finding
   master = free(snow + question) + paid(answer + ferry)
 
   // The paid line's marks are matched to those of the store's note, and then the free line's are.
-  expect audit_of(master, free(snow + question + "“求票。”") + paid(ferry)).brief()
+  expect brief(audit_of(master, free(snow + question + "“求票。”") + paid(ferry)))
     == ["altered 48..59 48..50"]
-  expect audit_of(master, free(snow) + paid("“求票”" + answer + ferry)).brief()
+  expect brief(audit_of(master, free(snow) + paid("“求票”" + answer + ferry)))
     == ["altered 33..46 33..35"]
 
   // Here the master has no such mark on the free side.
-  expect audit_of(free(snow) + paid(answer + ferry), free(snow + "“求票。”") + paid(ferry)).brief()
+  expect brief(audit_of(free(snow) + paid(answer + ferry), free(snow + "“求票。”") + paid(ferry)))
     == ["altered 33..44 33..35"]
 }
 
 test "a quotation mark is a finding if only the paywall has moved" {
   master = free(snow + question) + paid(answer + ferry)
-  expect audit_of(master, free(snow + question + "“") + paid(answer.trim_prefix("“") + ferry))
-      .brief()
-    == ["exposed 47..48 47..48"]
-  expect audit_of(master, free(snow + question + "“")).brief()
+  expect brief(
+    audit_of(master, free(snow + question + "“") + paid(answer.trim_prefix("“") + ferry))
+  ) == ["exposed 47..48 47..48"]
+  expect brief(audit_of(master, free(snow + question + "“")))
     == ["exposed 47..48 47..48", "missing 48..97 48..48"]
 }
 
 test "an edited short line is a leak if it keeps any wording of its own" {
   master = free(snow + question) + paid(answer + ferry)
-  expect audit_of(master, free(snow + question + "“我求票。”") + paid(ferry)).brief()
+  expect brief(audit_of(master, free(snow + question + "“我求票。”") + paid(ferry)))
     == ["exposed 47..61 47..53", "altered 49..59 49..51"]
 }
 
@@ -442,46 +415,38 @@ test "wording that's on both sides is a leak from 120 characters, wherever it is
   }
 }
 
-// Changes every third character, so that no four in a row are left.
-fn reworded(start: Int, end: Int) -> Text {
-  var text = ""
-  for at in start..end {
-    text.add(if (at - start) % 3 == 0 { "改" } else { story(at, at + 1) })
-  }
-
-  text
-}
-
 test "a paragraph that's reworded throughout is reported on the wrong side of the paywall" {
   (before, edited, after) = (story(0, 100), reworded(100, 161), story(161, 300))
   late = free(story(0, 161)) + paid(after)
   early = free(before) + paid(story(100, 300))
-  expect audit_of(early, free(before + edited) + paid(after)).brief()
+  expect brief(audit_of(early, free(before + edited) + paid(after)))
     == ["exposed 101..160 101..160", "altered 100..161 100..161"]
-  expect audit_of(late, free(before) + paid(edited + after)).brief()
+  expect brief(audit_of(late, free(before) + paid(edited + after)))
     == ["locked 101..160 101..160", "altered 100..161 100..161"]
-  expect audit_of(early, free(before + edited + after)).brief()
+  expect brief(audit_of(early, free(before + edited + after)))
     == ["exposed 101..300 101..300", "altered 100..161 100..161"]
-  expect audit_of(early, free(before) + paid(edited + after)).brief()
+  expect brief(audit_of(early, free(before) + paid(edited + after)))
     == ["altered 100..161 100..161"]
 }
 
 test "it takes 30 shared characters for a rewording to cross the paywall" {
   master = free(story(0, 100)) + paid(story(100, 300))
-  expect audit_of(master, free(story(0, 100) + reworded(100, 146)) + paid(story(146, 300))).brief()
+  expect brief(audit_of(master, free(story(0, 100) + reworded(100, 146)) + paid(story(146, 300))))
     == ["exposed 101..145 101..145", "altered 100..146 100..146"]
-  expect audit_of(master, free(story(0, 100) + reworded(100, 144) + "改") + paid(story(145, 300)))
-      .brief()
-    == ["altered 100..145 100..145"]
+  expect brief(
+    audit_of(master, free(story(0, 100) + reworded(100, 144) + "改") + paid(story(145, 300)))
+  ) == ["altered 100..145 100..145"]
 }
 
 test "a rewording that runs across the paywall is reported only where it has changed sides" {
   master = free(story(0, 100)) + paid(story(100, 300))
-  expect audit_of(
-    master,
-    free(story(0, 70) + reworded(70, 100)) + paid(reworded(100, 131) + story(131, 300)),
-  ).brief() == ["altered 70..131 70..131"]
-  expect audit_of(master, free(story(0, 70) + reworded(70, 131)) + paid(story(131, 300))).brief()
+  expect brief(
+    audit_of(
+      master,
+      free(story(0, 70) + reworded(70, 100)) + paid(reworded(100, 131) + story(131, 300)),
+    )
+  ) == ["altered 70..131 70..131"]
+  expect brief(audit_of(master, free(story(0, 70) + reworded(70, 131)) + paid(story(131, 300))))
     == ["exposed 101..130 101..130", "altered 70..131 70..131"]
 }
 
@@ -527,19 +492,21 @@ test "a passage that's on both sides of the paywall is a leak only if the store 
   (before, poem, after) = (story(0, 100), story(500, 650), story(100, 200))
   master = free(before + poem) + paid(poem + after)
   (start, rest) = (story(0, 50), story(50, 100))
-  expect audit_of(master, free(start + poem + rest) + paid(poem + after)).brief()
+  expect brief(audit_of(master, free(start + poem + rest) + paid(poem + after)))
     == ["misplaced 250..400 50..200"]
-  expect audit_of(master, free(start + poem + rest + poem) + paid(after)).brief()
+  expect brief(audit_of(master, free(start + poem + rest + poem) + paid(after)))
     == ["exposed 250..400 50..200", "misplaced 250..400 50..200"]
 }
 
 test "two paywalls that moved opposite ways are both found, even if the wording is the same" {
   poem = story(500, 650)
   (first, second, third) = (story(0, 100), story(100, 200), story(200, 300))
-  expect audit_of(
-    free(first) + paid(poem + second) + free(poem + third),
-    free(first + poem) + paid(second + poem) + free(third),
-  ).brief() == ["exposed 100..250 100..250", "locked 350..500 350..500"]
+  expect brief(
+    audit_of(
+      free(first) + paid(poem + second) + free(poem + third),
+      free(first + poem) + paid(second + poem) + free(third),
+    )
+  ) == ["exposed 100..250 100..250", "locked 350..500 350..500"]
 }
 
 test "a store that only drops a teaser or a recap has no paywall finding" {
@@ -562,10 +529,12 @@ test "a lost twin excuses only one copy, and never a paywall that has plainly mo
     free(first + twin + "注" + twin) + paid(third),
   )
   expect doubled.findings.count(finding => finding.kind == :exposed) == 1
-  expect audit_of(
-    free(first) + paid(twin + second) + free(twin + third),
-    free(first + twin) + paid(second),
-  ).brief() == ["exposed 100..250 100..250", "missing 350..600 350..350"]
+  expect brief(
+    audit_of(
+      free(first) + paid(twin + second) + free(twin + third),
+      free(first + twin) + paid(second),
+    )
+  ) == ["exposed 100..250 100..250", "missing 350..600 350..350"]
 }
 
 test "a store's notice is skipped even if it's beside the author's own copy" {
@@ -573,7 +542,7 @@ test "a store's notice is skipped even if it's beside the author's own copy" {
   store = free(first + plea) + paid(plea + second)
   for master in [free(first + plea) + paid(second), free(first) + paid(plea + second)] {
     result = audit_of(master, store, known: plea)
-    expect result.brief() == [] and result.notice_count == 1
+    expect brief(result) == [] and result.notice_count == 1
   }
 }
 
@@ -584,7 +553,7 @@ test "a notice doesn't take the story's last words, even if they make a longer n
     free(first + "\n未完待续") + paid(second + "\n未完待续"),
     known: "未完待续\n……未完待续",
   )
-  expect result.brief() == [] and result.notice_count == 2
+  expect brief(result) == [] and result.notice_count == 2
 }
 
 test "the old text of a paid paragraph is a leak even if it's like the new, or is reworded" {
@@ -592,31 +561,33 @@ test "the old text of a paid paragraph is a leak even if it's like the new, or i
   draft = story(100, 170)
   revised = List.filled_by(14, at => foreign(3) + story(103 + 5 * at, 105 + 5 * at)).join("")
   earlier = free(opening) + paid(draft + rest)
-  expect audit_of(
-    free(opening) + paid(revised + rest),
-    free(opening + draft) + paid(rest),
-    earlier: [earlier],
-  ).brief()
+  expect brief(
+    audit_of(free(opening) + paid(revised + rest), free(opening + draft) + paid(rest), earlier: [
+      earlier,
+    ])
+  )
     == [
       "exposed - 100..168 outdated",
       "exposed 168..170 168..170",
       "altered 100..168 100..168 outdated",
     ]
 
-  expect audit_of(
-    free(opening) + paid(rest),
-    free(opening + reworded(100, 170)) + paid(rest),
-    earlier: [earlier],
-  ).brief() == ["exposed - 101..169 outdated", "added - 100..170"]
+  expect brief(
+    audit_of(free(opening) + paid(rest), free(opening + reworded(100, 170)) + paid(rest), earlier: [
+      earlier,
+    ])
+  ) == ["exposed - 101..169 outdated", "added - 100..170"]
 }
 
 test "the old wording of a paragraph that's now free isn't a leak" {
   (opening, rest) = (story(0, 100), story(200, 300))
-  expect audit_of(
-    free(opening + reworded(100, 170)) + paid(rest),
-    free(opening + story(100, 170)) + paid(rest),
-    earlier: [free(opening) + paid(story(100, 170) + rest)],
-  ).brief() == ["altered 100..170 100..170 outdated"]
+  expect brief(
+    audit_of(
+      free(opening + reworded(100, 170)) + paid(rest),
+      free(opening + story(100, 170)) + paid(rest),
+      earlier: [free(opening) + paid(story(100, 170) + rest)],
+    )
+  ) == ["altered 100..170 100..170 outdated"]
 }
 
 test "missing text belongs after the real copy of what comes before it, and not a preview" {
@@ -631,7 +602,7 @@ test "a repeat is split around a line that the kept copy dropped" {
     free(first_chapter),
     free(snow + letter + ferry + monk + coins) + free(letter + question + ferry),
   )
-  expect result.brief()
+  expect brief(result)
     == ["misplaced 73..88 221..236", "repeated 32..73 180..221", "repeated 88..124 236..272"]
   expect result.statuses == List.filled(195, Status.present)
   expect result.sources == [[Span(0, 195)], [Span(32, 124)]]
@@ -642,15 +613,15 @@ test "a recap is split around a line that the chapter before it dropped" {
     free(first_chapter),
     free(snow + letter + ferry) + free(letter + question + ferry + monk + coins),
   )
-  expect result.brief()
+  expect brief(result)
     == ["misplaced 73..88 150..165", "repeated 32..73 109..150", "repeated 88..124 165..201"]
   expect result.sources == [[Span(0, 124)], [Span(32, 195)]]
 }
 
 test "a repeat that has itself dropped a line is one finding, even if no copy has that line" {
   master = free(first_chapter)
-  expect audit_of(master, master + free(letter + ferry)).brief() == ["repeated 32..124 195..272"]
-  expect audit_of(master, master.replace(question, "") + free(letter + ferry)).brief()
+  expect brief(audit_of(master, master + free(letter + ferry))) == ["repeated 32..124 195..272"]
+  expect brief(audit_of(master, master.replace(question, "") + free(letter + ferry)))
     == ["missing 73..88 73..73", "repeated 32..124 180..257"]
 }
 
@@ -714,8 +685,8 @@ const misprint = letter.replace("猜不出", "猜不到")
 test "the author's closing words are kept beside a typo, even if they're also a notice" {
   master = free(snow + letter + the_end)
   result = audit_of(master, free(snow + misprint + the_end), known: the_end)
-  expect result.brief() == ["altered 67..68 67..68"] and result.notice_count == 0
-  expect audit_of(master, master.replace("写的", "写得"), known: the_end).brief()
+  expect brief(result) == ["altered 67..68 67..68"] and result.notice_count == 0
+  expect brief(audit_of(master, master.replace("写的", "写得"), known: the_end))
     == ["altered 71..72 71..72"]
 }
 
@@ -725,21 +696,21 @@ test "just the store's copy of a notice is skipped beside a typo" {
     free(snow + misprint + the_end + the_end) + free(ferry + monk),
     known: the_end,
   )
-  expect result.brief() == ["altered 67..68 67..68"] and result.notice_count == 1
+  expect brief(result) == ["altered 67..68 67..68"] and result.notice_count == 1
 }
 
 test "the author's words are kept beside a typo, whatever the store has on their other side" {
   (master, edited) = (snow + letter + the_end + ferry + monk, snow + misprint + the_end)
-  expect audit_of(free(master), free(edited + foreign(90) + ferry + monk), known: the_end).brief()
+  expect brief(audit_of(free(master), free(edited + foreign(90) + ferry + monk), known: the_end))
     == ["altered 67..68 67..68", "added - 78..168"]
-  expect audit_of(free(master), free(ferry + monk + edited), known: the_end).brief()
+  expect brief(audit_of(free(master), free(ferry + monk + edited), known: the_end))
     == ["misplaced 78..151 0..73", "altered 67..68 140..141"]
 }
 
 test "a notice beside a typo is the store's if the author wrote something else there" {
   result =
     audit_of(free(snow + letter + "（全书完）"), free(snow + misprint + the_end), known: the_end)
-  expect result.brief() == ["missing 73..78 73..73", "altered 67..68 67..68"]
+  expect brief(result) == ["missing 73..78 73..73", "altered 67..68 67..68"]
 }
 
 test "a notice doesn't take the story's last words beside a typo" {
@@ -748,7 +719,7 @@ test "a notice doesn't take the story's last words beside a typo" {
     free(snow + misprint + "……\n未完待续") + paid(ferry + monk),
     known: "未完待续\n……未完待续",
   )
-  expect result.brief() == ["altered 67..68 67..68"]
+  expect brief(result) == ["altered 67..68 67..68"]
 }
 
 test "the author's copy is kept if a short line with a typo is between it and the store's" {
@@ -759,29 +730,30 @@ test "the author's copy is kept if a short line with a typo is between it and th
       + free(story(124, 200)),
     known: plea,
   )
-  expect result.brief() == ["altered 117..118 117..118"]
+  expect brief(result) == ["altered 117..118 117..118"]
 }
 
 test "a typo beside paid text that's listed as a notice doesn't hide a leak" {
   master = free(story(0, 100)) + paid(story(100, 200))
-  expect audit_of(master, free(story(0, 99) + "改" + story(100, 200)), known: story(100, 200))
-      .brief()
-    == ["exposed 100..200 100..200", "altered 99..100 99..100"]
+  expect brief(
+    audit_of(master, free(story(0, 99) + "改" + story(100, 200)), known: story(100, 200))
+  ) == ["exposed 100..200 100..200", "altered 99..100 99..100"]
 }
 
 test "a paid paragraph is exposed even if it follows its own teaser" {
   opening = monk + coins + face
-  expect audit_of(free(opening) + paid(face + tower), free(opening + face) + paid(tower)).brief()
+  expect brief(audit_of(free(opening) + paid(face + tower), free(opening + face) + paid(tower)))
     == ["exposed 103..135 103..135"]
 }
 
 test "every earlier edition is searched for leaks" {
   opening = free(monk + coins)
-  expect audit_of(
-    opening + paid(face),
-    free(torches) + opening + paid(face) + free(shadows),
-    earlier: [opening + paid(torches), opening + paid(shadows)],
-  ).brief()
+  expect brief(
+    audit_of(opening + paid(face), free(torches) + opening + paid(face) + free(shadows), earlier: [
+      opening + paid(torches),
+      opening + paid(shadows),
+    ])
+  )
     == [
       "exposed - 0..33 outdated",
       "exposed - 136..169 outdated",
@@ -791,17 +763,19 @@ test "every earlier edition is searched for leaks" {
 }
 
 test "old text that was free isn't exposed in a paid chapter" {
-  expect audit_of(
-    free(monk + coins) + paid(face),
-    free(monk + coins) + paid(torches + face),
-    earlier: [free(monk + coins + torches) + paid(face)],
-  ).brief() == ["added - 71..104 outdated"]
+  expect brief(
+    audit_of(free(monk + coins) + paid(face), free(monk + coins) + paid(torches + face), earlier: [
+      free(monk + coins + torches) + paid(face),
+    ])
+  ) == ["added - 71..104 outdated"]
 }
 
 test "old paid text is exposed even if its chapter was rewritten and made free" {
-  expect audit_of(free(monk + coins) + free(face), free(monk + coins) + free(torches), earlier: [
-    free(monk + coins) + paid(torches),
-  ]).brief()[0] == "exposed - 71..104 outdated"
+  expect brief(
+    audit_of(free(monk + coins) + free(face), free(monk + coins) + free(torches), earlier: [
+      free(monk + coins) + paid(torches),
+    ])
+  )[0] == "exposed - 71..104 outdated"
 }
 
 const readers = `{n}人正在阅读`
@@ -814,17 +788,18 @@ test "a number leaves the next notice the digits that it starts with" {
   result =
     audit_of(free(snow + story(500, 500 + lost) + ferry), free(snow + row + ferry), known: known)
   expect result.notice_count == 2
-  expect result.brief() == if lost == 0 { [] } else { ["missing 32..82 32..32"] }
+  expect brief(result) == if lost == 0 { [] } else { ["missing 32..82 32..32"] }
 }
 
 test "notices without numbers don't make way for each other, even at a digit" {
   store = free(snow + "第11页完" + ferry)
-  expect audit_of(free(snow + story(500, 550) + ferry), store, known: "第1\n第11\n1页完").brief()
+  expect brief(audit_of(free(snow + story(500, 550) + ferry), store, known: "第1\n第11\n1页完"))
     == ["missing 32..82 32..32", "added - 32..34"]
 }
 
 // These have 43 characters each.
 const days_later = "三十七天后{story(600, 637)}。"
+
 const cut_short = "{story(700, 740)}三千零"
 
 test "a number doesn't take the digits that the story has beside it" {
@@ -832,7 +807,7 @@ test "a number doesn't take the digits that the story has beside it" {
   number = each("7", "三", "三十七", "三千零")
   notice = each("本章字数：{number}", "{number}人正在阅读")
   result = audit_of(free(master), free(cut_short + notice + days_later), known: known)
-  expect result.brief() == [] and result.notice_count == 1
+  expect brief(result) == [] and result.notice_count == 1
 }
 
 test "nor does it where the story on its other side is lost" {
@@ -844,27 +819,27 @@ test "nor does it where the story on its other side is lost" {
     free(cut_short + notice + days_later),
     known: known,
   )
-  expect result.brief() == ["missing 43..93 43..43"] and result.notice_count == 1
+  expect brief(result) == ["missing 43..93 43..43"] and result.notice_count == 1
 }
 
 test "a number isn't a copy of the digits that a lost line starts or ends with" {
   (master, known) =
     (free(snow + days_later + "\n" + cut_short + "\n" + ferry), "{word_count}\n{readers}")
   notice = each("本章字数：一万三千零", "三十七万人正在阅读")
-  expect audit_of(master, free(snow + notice + ferry), known: known).brief()
+  expect brief(audit_of(master, free(snow + notice + ferry), known: known))
     == ["missing 32..118 32..32"]
 }
 
 test "a leak that starts with a digit is found to the character after a number" {
   master = free(snow) + paid(story(500, 550) + "\n" + days_later)
-  expect audit_of(master, free(snow + "本章字数：32\n" + days_later), known: word_count).brief()
+  expect brief(audit_of(master, free(snow + "本章字数：32\n" + days_later), known: word_count))
     == ["exposed 82..125 32..75", "missing 32..82 32..32"]
 }
 
 test "the author's copy of a notice is kept if the store has the same number" {
   master = snow + "本章字数：3021\n" + days_later
   store = snow + "本章字数：3021\n" + each("", "本章字数：3\n", "本章字数：30211\n") + days_later
-  expect audit_of(free(master), free(store), known: word_count).brief() == []
+  expect brief(audit_of(free(master), free(store), known: word_count)) == []
 }
 
 test "a notice with another number than the author's is skipped whole, whatever digits they share" {
@@ -872,20 +847,20 @@ test "a notice with another number than the author's is skipped whole, whatever 
   notice = each(word_count, readers)
   master = snow + notice.replace(`{n}`, "3021") + "\n" + ferry
   result = audit_of(free(master), free(master.replace("3021", number)), known: notice)
-  expect result.brief() == ["missing 32..41 32..32"] and result.notice_count == 1
+  expect brief(result) == ["missing 32..41 32..32"] and result.notice_count == 1
 }
 
 test "a number isn't a copy of a digit inside a dropped line" {
   (master, known) = (free(snow + "她看了一眼。" + ferry), "{word_count}\n{readers}")
   store = free(snow + each("本章字数：三千零一", "一万人正在阅读") + ferry)
-  expect audit_of(master, store, known: known).brief() == ["missing 32..38 32..32"]
+  expect brief(audit_of(master, store, known: known)) == ["missing 32..38 32..32"]
 }
 
 test "a number doesn't take the story's digits beside a typo, even in the middle of a sentence" {
   (master, known) = (cut_short + each("\n", "") + days_later, "{word_count}\n{readers}")
   store = cut_short + each("本章字数：3021", "500人正在阅读") + days_later
   misprinted = store.replace("天", "夭").replace(story(738, 739), "改")
-  expect audit_of(free(master), free(misprinted), known: known).brief()
+  expect brief(audit_of(free(master), free(misprinted), known: known))
     == ["altered 38..39 38..39", "altered 46..47 46..47"]
 }
 
@@ -895,40 +870,38 @@ test "an announcement is only added, though the next chapter has its stock phras
   opening = each("江上起了大雾，", "江上起了大雾，十步之外便看不见人，她刚在船头坐下。")
   (first, second) = (free(snow + ferry), paid(opening + stock_phrase + face))
   announcement = free("{stock_phrase}本书明天就要上架了。")
-  expect audit_of(first + second, first + announcement + second).brief() == ["added - 68..86"]
+  expect brief(audit_of(first + second, first + announcement + second)) == ["added - 68..86"]
 }
 
 test "a short chapter isn't lost to a phrase that the store has just before it" {
   chapter = story(100, 120) + stock_phrase + story(120, 125)
-  expect audit_of(
-    free(snow) + paid(chapter),
-    free(snow + foreign(40) + stock_phrase) + paid(chapter),
-  ).brief() == ["added - 32..80"]
+  expect brief(
+    audit_of(free(snow) + paid(chapter), free(snow + foreign(40) + stock_phrase) + paid(chapter))
+  ) == ["added - 32..80"]
 }
 
 test "a repeated chapter doesn't take in a phrase from the chapter before it" {
   (first, second) = (paid(story(0, 100) + stock_phrase + story(100, 125)), paid(story(125, 200)))
   announcement = free(foreign(5) + stock_phrase + "注")
-  expect audit_of(first + second, first + second + announcement + second).brief()
+  expect brief(audit_of(first + second, first + second + announcement + second))
     == ["repeated 133..208 222..297", "added - 208..222"]
 }
 
 test "a recurring header is only added, if the store also has it just before its chapter" {
   (first, second) = (free(schedule + snow), paid(question + schedule + ferry))
-  expect audit_of(first + second, first + free(schedule) + second).brief() == ["added - 65..98"]
+  expect brief(audit_of(first + second, first + free(schedule) + second)) == ["added - 65..98"]
 }
 
 test "a chapter's second line is only added, if the store also has it just before the chapter" {
   (first, second) = (free(snow + ferry), paid(question + stock_line + face + dawn))
-  expect audit_of(first + second, first + free(stock_line) + second).brief() == ["added - 68..82"]
+  expect brief(audit_of(first + second, first + free(stock_line) + second)) == ["added - 68..82"]
 }
 
 test "a typo in a chapter's last words doesn't hand them to a short recap" {
   (ending, rest) = (story(80, 90) + "改" + story(91, 100), story(100, 200))
-  expect audit_of(
-    free(story(0, 100)) + paid(rest),
-    free(story(0, 80) + ending) + paid(ending + rest),
-  ).brief() == ["altered 90..91 90..91", "added - 100..120"]
+  expect brief(
+    audit_of(free(story(0, 100)) + paid(rest), free(story(0, 80) + ending) + paid(ending + rest))
+  ) == ["altered 90..91 90..91", "added - 100..120"]
 }
 
 const first_published = "本书由青石小说网首发，未经授权请勿转载，违者必究。读者编号："
@@ -941,21 +914,23 @@ test "a short line between two notices keeps its first digit, and the author's o
   notice = "{first_published}3021\n"
   store = free(snow + notice + "{line}\n" + notice + ferry)
   result = audit_of(free(snow + "{line}\n" + ferry), store, known: known)
-  expect result.brief() == [] and result.notice_count == 2
+  expect brief(result) == [] and result.notice_count == 2
 }
 
 test "a short line between two notices keeps its first digit, though the next lines are lost" {
   (line, notice) = ("三天后，她终于赶到了江边的那个渡口。\n", "{first_published}3021\n")
-  expect audit_of(
-    free(snow + line + ferry + monk),
-    free(snow + notice + line + notice + monk),
-    known: "{first_published}\{n}",
-  ).brief() == ["missing 50..86 50..50"]
+  expect brief(
+    audit_of(
+      free(snow + line + ferry + monk),
+      free(snow + notice + line + notice + monk),
+      known: "{first_published}\{n}",
+    )
+  ) == ["missing 50..86 50..50"]
 }
 
 test "a panel in its place is altered, though a paid chapter has the store's wording" {
   master = free(snow + panel("三") + ferry) + paid(face + panel("四") + dawn)
-  expect audit_of(master, free(snow + panel("四") + ferry)).brief()
+  expect brief(audit_of(master, free(snow + panel("四") + ferry)))
     == ["missing 196..387 196..196", "altered 38..39 38..39"]
 }
 
@@ -972,26 +947,28 @@ test "a paid panel is exposed if it's anywhere else, or the free one is there to
 }
 
 test "two panels that have changed places are both altered" {
-  expect audit_of(
-    free(snow + panel("三") + ferry) + paid(face + panel("四") + dawn),
-    free(snow + panel("四") + ferry) + paid(face + panel("三") + dawn),
-  ).brief() == ["altered 38..39 38..39", "altered 234..235 234..235"]
+  expect brief(
+    audit_of(
+      free(snow + panel("三") + ferry) + paid(face + panel("四") + dawn),
+      free(snow + panel("四") + ferry) + paid(face + panel("三") + dawn),
+    )
+  ) == ["altered 38..39 38..39", "altered 234..235 234..235"]
 }
 
 test "a paid paragraph in a free one's place is exposed, if they only share stock phrases" {
   (own, given) =
     (story(0, 25) + stock_line + story(25, 50), story(100, 125) + stock_line + story(125, 150))
   master = free(snow + own + ferry) + paid(face + given + dawn)
-  expect audit_of(master, free(snow + given + ferry)).brief()[0] == "exposed 164..228 32..96"
+  expect brief(audit_of(master, free(snow + given + ferry)))[0] == "exposed 164..228 32..96"
 }
 
 test "a lost chapter isn't outdated if the edition has it, though they all end alike" {
   (first, lost, last) =
     (free(snow + ferry + schedule), free(face + schedule), free(dawn + schedule))
   (master, store, draft) = (first + lost + last, first + last, free(snow + schedule))
-  expect audit_of(master, store, earlier: [draft + lost + last]).brief()
+  expect brief(audit_of(master, store, earlier: [draft + lost + last]))
     == ["missing 101..166 101..101"]
-  expect audit_of(master, store, earlier: [draft + last]).brief()
+  expect brief(audit_of(master, store, earlier: [draft + last]))
     == ["missing 101..166 101..101 outdated"]
 }
 
@@ -1003,16 +980,16 @@ test "a chapter that's posted again is outdated only if the edition has it twice
     "repeated 0..20 129..149",
     "repeated 22..68 151..197",
   ]
-  expect audit_of(master, store, earlier: [master]).brief() == found
-  expect audit_of(master, store, earlier: [store]).brief() == found.map(line => "{line} outdated")
+  expect brief(audit_of(master, store, earlier: [master])) == found
+  expect brief(audit_of(master, store, earlier: [store])) == found.map(line => "{line} outdated")
 }
 
 test "a dropped line of speech is missing whole, though its chapter is posted twice" {
   reply = "“要过。我等的人就在南岸，再迟一天，只怕就见不着了。”\n"
   (master, posted) = (free(ferry + question + reply + face), free(ferry + reply + face))
-  expect audit_of(free(snow) + master + free(dawn), free(snow) + posted + posted + free(dawn))
-      .brief()
-    == ["missing 68..83 68..68", "repeated 32..142 127..222"]
+  expect brief(
+    audit_of(free(snow) + master + free(dawn), free(snow) + posted + posted + free(dawn))
+  ) == ["missing 68..83 68..68", "repeated 32..142 127..222"]
 }
 
 test "a repeat keeps a very short first or last line, beyond one that it dropped" {

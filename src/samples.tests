@@ -16,6 +16,16 @@ pub fn story(start: Int, end: Int) -> Text { characters(0x4e00, start, end) }
 // Text that isn't in the story.
 pub fn foreign(size: Int) -> Text { characters(0x8000, 0, size) }
 
+// A part of the story with every third character changed, so that no four in a row are left.
+pub fn reworded(start: Int, end: Int) -> Text {
+  var text = ""
+  for at in start..end {
+    text.add(if (at - start) % 3 == 0 { "改" } else { story(at, at + 1) })
+  }
+
+  text
+}
+
 pub fn free(text: Str) -> Text { "@chapter free\n{text}\n" }
 
 pub fn paid(text: Str) -> Text { "@chapter paid\n{text}\n" }

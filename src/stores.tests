@@ -1,86 +1,21 @@
 // Checks whole generated stores, whose text has the coincidences that real prose does.
 import random { Rng }
-import ./audit { Audit, Inputs }
 import ./book { Access }
+import ./checking { audit_of, expect_nothing_twice, paywall_findings, reported_size, store_without }
+import ./drawing {
+  Damage, Line, chapters_with_footers, cut, damage, digits, disorder, endings, file_of,
+  file_of_chapters, numbered, numbered_row, openings, paragraph, prose, repetitive,
+  shuffled_on_each_side, size_of, spliced, with_stock_ends,
+}
 import ./entries
 import ./equivalents { Equivalents }
 import ./findings { Finding, Kind }
 import ./json_report
 import ./ledger { Status }
-import ./notices
 import ./review
 import ./samples { foreign, free, paid, story }
 import ./span { Span }
 import ./text_report
-
-fn audit_of(master: Str, store: Str, earlier: [Text] = [], known: Str = "") -> Audit {
-  audit.run(Inputs {
-    master: book.parse(master),
-    store: book.parse(store),
-    earlier: earlier.map(edition => book.parse(edition)),
-    equivalents: Equivalents(),
-    notices: notices.parse(known, Equivalents()),
-  })
-}
-
-const openings: List<Text> = ["“", "他", "他不由得倒吸了一口凉气，", "说时迟，那时快，"]
-const endings: List<Text> = ["。", "。”", "，众人面面相觑，谁也没有说话。"]
-
-// Paragraphs share their openings and endings, so the seams between them are often ambiguous.
-fn paragraph(edit rng: Rng) -> Text { prose(rng.between(60, 80), edit rng) }
-
-fn prose(body_size: Int, edit rng: Rng) -> Text {
-  body = List.filled_by(body_size, _ => {
-    at = rng.below(1 + rng.below(200))
-    story(at, at + 1)
-  })
-
-  with_stock_ends(body.join(""), edit rng)
-}
-
-fn with_stock_ends(body: Str, edit rng: Rng) -> Text {
-  openings[rng.below(openings.size)] + body + endings[rng.below(endings.size)]
-}
-
-// A line of the store, and which of the master's paragraphs it came from.
-data Line { text: Text, source: Size?, access: Access }
-
-fn file_of(lines: [Line], per_chapter: Int) -> Text {
-  var text = ""
-  for at, line in lines {
-    if at % per_chapter == 0 or lines[at - 1].access != line.access {
-      text.add("@chapter {line.access.name}\n")
-    }
-
-    text.add("{line.text}\n")
-  }
-
-  text
-}
-
-type Damage = lose | repeat | move | advertise | change_access
-
-fn damage(edit lines: List<Line>, kind: Damage, edit rng: Rng) {
-  if lines.is_empty() { return }
-  (at, to) = (rng.below(lines.size), rng.below(lines.size))
-  line = lines[at]
-  match kind {
-    :lose => _ = lines.remove(at)
-    :repeat => lines.insert(to, line)
-    :move => {
-      _ = lines.remove(at)
-      lines.insert(to, line)
-    }
-    :advertise => lines.insert(to, Line { text: foreign(40), source: none, access: line.access })
-    :change_access => lines[at].access = if line.access == :free { :paid } else { :free }
-  }
-}
-
-fn Audit.size_of(self, kind: Kind) -> Int {
-  @findings.filter(finding => finding.kind == kind).sum(finding => finding.size())
-}
-
-fn size_of(lines: [Line]) -> Int { lines.sum(line => line.text.char_count()) }
 
 test "the report agrees with what was done to the store" (seed: u32, steps: [Damage?; 6]) {
   var rng = random.new(seed)
@@ -103,13 +38,15 @@ test "the report agrees with what was done to the store" (seed: u32, steps: [Dam
 
   copied = store.filter(line => line.source is not none)
   crossed = copied.filter(line => line.access != master[line.source else 0].access)
-  expect result.size_of(:exposed) == size_of(crossed.filter(line => line.access == :free))
-  expect result.size_of(:locked) == size_of(crossed.filter(line => line.access == :paid))
-  expect result.size_of(:added) == size_of(store) - size_of(copied)
-  expect result.size_of(:repeated)
+  expect reported_size(result, :exposed) == size_of(crossed.filter(line => line.access == :free))
+  expect reported_size(result, :locked) == size_of(crossed.filter(line => line.access == :paid))
+  expect reported_size(result, :added) == size_of(store) - size_of(copied)
+  expect reported_size(result, :repeated)
     == size_of(copied) - size_of(master.filter(line => is_kept[line.source else 0]))
-  expect result.size_of(:altered) == 0
-  if copied.is_sorted_by(line => line.source else 0) { expect result.size_of(:misplaced) == 0 }
+  expect reported_size(result, :altered) == 0
+  if copied.is_sorted_by(line => line.source else 0) {
+    expect reported_size(result, :misplaced) == 0
+  }
 }
 
 test "shuffling pieces that were cut anywhere loses and repeats nothing" (seed: u32) {
@@ -128,37 +65,6 @@ test "shuffling pieces that were cut anywhere loses and repeats nothing" (seed: 
   rng.shuffle(edit pieces)
   result = audit_of(free(text.join("")), free(pieces.join("")))
   expect result.findings.filter(finding => finding.kind != :misplaced) == []
-}
-
-// Returns a store that's spliced from random parts of the master, and a little noise.
-fn spliced(master: [Char], edit rng: Rng) -> List<Char> {
-  var store = List<Char>(), at = 0
-  for _ in 0..rng.below(12) {
-    at = if rng.chance(0.5) { rng.below(master.size) } else { min(at + rng.below(4), master.size) }
-    piece = master[at..].first_items(rng.below(150))
-    store.extend(piece)
-    at += piece.size
-    if rng.chance(0.5) { store.extend(repetitive(rng.below(40), edit rng)) }
-  }
-
-  store
-}
-
-fn repetitive(size: Int, edit rng: Rng) -> List<Char> {
-  alphabet = "哈啊。他".char_list()[..rng.between(1, 4)]
-  List.filled_by(size, _ => alphabet[rng.below(alphabet.size)])
-}
-
-// Returns a book with new lines, chapters and paywalls at random.
-fn cut(text: [Char], edit rng: Rng) -> Text {
-  var file = "@chapter free\n"
-  for char in text {
-    if rng.chance(0.02) { file.add("\n@chapter {Access.all[rng.below(2)].name}\n") }
-    if rng.chance(0.02) { file.add("\n\u{3000}") }
-    file.push_char(char)
-  }
-
-  file
 }
 
 test "moving chapter boundaries changes nothing but the paywall, even in a mangled store" (
@@ -186,8 +92,8 @@ test "any mangled store can be reported" (seed: u32) {
   var rng = random.new(seed)
   text = repetitive(rng.between(1, 400), edit rng)
   (store, earlier) = (spliced(text, edit rng), spliced(text, edit rng))
-  result = audit_of(cut(text, edit rng), cut(store, edit rng), [cut(earlier, edit rng)])
-  expect result.size_of(:missing) == result.statuses.count(status => status == :missing)
+  result = audit_of(cut(text, edit rng), cut(store, edit rng), earlier: [cut(earlier, edit rng)])
+  expect reported_size(result, :missing) == result.statuses.count(status => status == :missing)
   expect text_report.render(result).starts_with("Master: ")
   expect json_report.render(result).starts_with(`{"totals":`)
 }
@@ -221,8 +127,8 @@ test "the printed entries leave only paywall findings, however the store is divi
   )
   store = with_awkward_wording(spliced(text, edit rng), edit rng)
   (master, earlier) = (cut(text, edit rng), cut(spliced(store + text, edit rng), edit rng))
-  first = audit_of(master, cut(store, edit rng), [earlier], known: "哈。啊他")
-  second = audit_of(master, cut(store, edit rng), [earlier], known: "哈。啊他")
+  first = audit_of(master, cut(store, edit rng), known: "哈。啊他", earlier: [earlier])
+  second = audit_of(master, cut(store, edit rng), known: "哈。啊他", earlier: [earlier])
 
   // Some entries were accepted last week, and the rest are appended now.
   same = Equivalents()
@@ -241,27 +147,6 @@ fn distinct_lines(count: Int, edit rng: Rng) -> List<Line> {
     size = if is_long { rng.between(45, 70) } else { rng.between(4, 29) }
     Line { text: story(100 * at, 100 * at + size), source: at, access: :free }
   })
-}
-
-// Moves a few lines, mostly not far.
-fn disorder(edit lines: List<Line>, edit rng: Rng) {
-  for _ in 0..rng.between(1, 4) {
-    from = rng.below(lines.size)
-    line = lines.remove(from)
-    near = rng.between(max(from - 3, 0), min(from + 3, lines.size))
-    lines.insert(if rng.chance(0.8) { near } else { rng.between(0, lines.size) }, line)
-  }
-}
-
-// What has to hold of any store that has no part of the master twice.
-fn expect_nothing_twice(result: Audit) {
-  expect result.findings.filter(finding => finding.kind == :repeated) == []
-
-  mapped = result.sources.flat_map(spans => spans)
-  for at, status in result.statuses {
-    count = mapped.count(span => span.has(at))
-    expect count == 1 or (count == 0 and status == :missing)
-  }
 }
 
 // Tries every way to keep or drop each line, and returns the most text that can stay where it is.
@@ -283,7 +168,7 @@ test "short lines that were moved or lost are never repeats, and are mapped once
   result = audit_of(file_of(master, 3), file_of(store, rng.between(1, 10)))
   expect_nothing_twice(result)
   if result.statuses.all(status => status == :present) {
-    expect result.size_of(:misplaced) == size_of(store) - most_in_place(store, 0)
+    expect reported_size(result, :misplaced) == size_of(store) - most_in_place(store, 0)
   }
 }
 
@@ -336,17 +221,6 @@ fn around_paywall(per_side: Int, edit rng: Rng) -> List<Line> {
   })
 }
 
-fn shuffled_on_each_side(master: [Line], edit rng: Rng) -> List<Line> {
-  var store = copy master
-  rng.shuffle(edit store[1..master.size / 2])
-  rng.shuffle(edit store[master.size / 2..master.size - 1])
-  store
-}
-
-fn Audit.paywall_findings(self) -> List<Finding> {
-  @findings.filter(finding => finding.kind is :exposed | :locked)
-}
-
 test "short lines that stay on their own side of the paywall are never reported" (seed: u32) {
   var rng = random.new(seed)
   master = around_paywall(rng.between(2, 6), edit rng)
@@ -357,7 +231,7 @@ test "short lines that stay on their own side of the paywall are never reported"
     store.insert(at, Line { text: "“求票。”", source: none, access: store[at].access })
   }
 
-  expect audit_of(file_of(master, 99), file_of(store, rng.between(1, 9))).paywall_findings() == []
+  expect paywall_findings(audit_of(file_of(master, 99), file_of(store, rng.between(1, 9)))) == []
 }
 
 test "among shuffled lines, the one that crossed the paywall is reported if it's matched" (
@@ -457,7 +331,7 @@ fn expect_extra_twin_to_be_repeated(seed: u32) {
   disorder(edit store, edit rng)
 
   result = audit_of(file_of(master, 3), file_of(store, 4))
-  expect result.size_of(:repeated) == extra.text.char_count()
+  expect reported_size(result, :repeated) == extra.text.char_count()
   expect result.statuses.all(status => status == :present)
 }
 
@@ -480,9 +354,9 @@ test "twins that stay on their own sides of the paywall are never reported" (see
 
   rng.shuffle(edit master[..5])
   rng.shuffle(edit master[5..])
-  expect audit_of(file_of(master, 3), file_of(shuffled_on_each_side(master, edit rng), 4))
-      .paywall_findings()
-    == []
+  expect paywall_findings(
+    audit_of(file_of(master, 3), file_of(shuffled_on_each_side(master, edit rng), 4))
+  ) == []
 }
 
 // Returns a master of five free and five paid paragraphs, with `twin` once on each side. The twins
@@ -519,7 +393,7 @@ fn expect_findings_for_extra_twins(seed: u32) {
     and store.map(line => line.text) == (master[..own] + master[own + 1..]).map(line => line.text)
   extra = if has_moved_paywall { 1 } else { copies - 1 }
 
-  found = audit_of(file_of(master, 5), file_of(store, 4)).paywall_findings()
+  found = paywall_findings(audit_of(file_of(master, 5), file_of(store, 4)))
   kind: Kind = if side == :free { :exposed } else { :locked }
   expect found.all(finding => finding.kind == kind)
   expect found.sum(finding => finding.size()) == extra * twin.char_count()
@@ -664,30 +538,6 @@ test "typos don't cost the author a notice, even among moved chapters and ads" (
     == audit_of(file_of(master, 2), store).findings
 }
 
-const numbered: List<Text> = [
-  `本章字数：{n}`,
-  `{n}人正在阅读`,
-  `第{n}页/共{n}页`,
-  `{n}万{n}字/{n}`,
-  "一秒记住本站",
-]
-
-// There are few digits to choose from, so that a number often looks like the story beside it.
-fn digits(size: Int, edit rng: Rng) -> Text {
-  List.filled_by(size, _ => ["一", "万", "0", "７"][rng.below(4)]).join("")
-}
-
-// Returns from one to three notices in a row, and how many there are.
-fn numbered_row(max_digits: Int, edit rng: Rng) -> (Text, Int) {
-  row = List.filled_by(rng.between(1, 3), _ => {
-    parts = numbered[rng.below(numbered.size)].split_text(`{n}`)
-    longest = if rng.chance(0.1) { max_digits } else { 4 }
-    parts[0] + parts[1..].map(part => digits(rng.between(1, longest), edit rng) + part).join("")
-  })
-
-  (row.join(""), row.size)
-}
-
 // Returns paragraphs that often start or end with digits.
 fn among_digits(edit rng: Rng) -> List<Line> {
   List.filled_by(8, at => {
@@ -739,12 +589,12 @@ test "an earlier edition's paid paragraph is exposed, however much of it was rev
   result = audit_of(
     free(opening) + paid(revised + rest),
     free(opening + copied[..wall].join("")) + paid(copied[wall..].join("") + rest),
-    [free(opening) + paid(draft.join("") + rest)],
+    earlier: [free(opening) + paid(draft.join("") + rest)],
   )
 
   // Each finding is part of what was given away, which has no match's length outside them all.
   leak = Span(100, 100 + wall)
-  found = result.paywall_findings()
+  found = paywall_findings(result)
   for finding in found {
     expect finding.kind == :exposed and leak.contains(finding.store)
     expect found.count(other => not other.store.is_apart(finding.store)) == 1
@@ -789,16 +639,19 @@ test "old text is exposed just if some edition had it paid and the store has it 
     }
   }
 
-  result =
-    audit_of(file_of(master, 3), file_of(store, 4), earlier.map(edition => file_of(edition, 3)))
-  expect result.paywall_findings() == expected
+  result = audit_of(
+    file_of(master, 3),
+    file_of(store, 4),
+    earlier: earlier.map(edition => file_of(edition, 3)),
+  )
+  expect paywall_findings(result) == expected
 }
 
 test "putting back what's missing and taking out the repeats gives the master" (seed: u32) {
   var rng = random.new(seed)
 
   // A quotation leaves out at least 30 characters of its paragraph. With fewer, those could be
-  // misplaced, as lines are in the next test.
+  // misplaced, as a short dropped line is.
   master = List.filled_by(12, at => {
     Line { text: story(100 * at, 100 * at + rng.between(65, 99)), source: at, access: :free }
   })
@@ -828,15 +681,6 @@ test "putting back what's missing and taking out the repeats gives the master" (
   expect mended.map(letter => "{letter.char}").join("") == master.map(line => line.text).join("")
 }
 
-// Returns the store's text, without any that's in findings of these kinds.
-fn Audit.store_without(self, kinds: [Kind]) -> List<Char> {
-  cuts = @findings.filter(finding => kinds.has(finding.kind))
-  List
-    .filled_by(@store.letters.size, at => at)
-    .filter(at => not cuts.any(cut => cut.store.has(at)))
-    .map(at => @store.letters[at].char)
-}
-
 test "deleting the repeats leaves one copy of each line, whichever copies dropped it" (seed: u32) {
   var rng = random.new(seed)
 
@@ -860,8 +704,8 @@ test "deleting the repeats leaves one copy of each line, whichever copies droppe
 
   result = audit_of(file_of(master, 3), file_of(store, 4))
   had = master.filter(line => store.has(line)).flat_map(line => line.text.char_list())
-  expect result.store_without([:repeated]).sorted() == had
-  expect result.store_without([:repeated, :misplaced]).is_sorted()
+  expect store_without(result, [:repeated]).sorted() == had
+  expect store_without(result, [:repeated, :misplaced]).is_sorted()
 }
 
 // Returns the text with a phrase put in, at its start or not far after it.
@@ -1033,24 +877,6 @@ test "an edited passage in its place is altered, even if the master has that wor
   expect_twin_in_place_to_be_altered(seed)
 }
 
-// Returns the lines of some chapters, which may all open and close alike.
-fn chapters_with_footers(edit rng: Rng) -> List<List<Text>> {
-  header = story(500, 500 + [0, 0, 6, 35][rng.below(4)])
-  footer = story(600, 600 + [0, 5, 33, 130][rng.below(4)])
-  List.filled_by(rng.between(3, 6), at => {
-    body = List.filled_by(rng.between(1, 3), line => {
-      start = 1000 + 300 * at + 100 * line
-      story(start, start + rng.between(35, 60))
-    })
-
-    [header] + body + [footer]
-  })
-}
-
-fn file_of_chapters(chapters: [List<Text>]) -> Text {
-  chapters.map(lines => free(lines.join("\n"))).join("")
-}
-
 // Returns the chapters with one lost, moved or posted again, or with an announcement among them.
 fn with_fault(chapters: [List<Text>], edit rng: Rng) -> List<List<Text>> {
   var faulty = copy chapters
@@ -1090,8 +916,10 @@ fn expect_outdated_just_if_the_edition_has_the_fault(seed: u32) {
   chapters = chapters_with_footers(edit rng)
   (master, store) = (file_of_chapters(chapters), file_of_chapters(with_fault(chapters, edit rng)))
   edition = file_of_chapters(revised(chapters, edit rng))
-  expect audit_of(master, store, [edition]).findings.filter(finding => finding.is_outdated) == []
-  expect audit_of(master, store, [edition, store]).findings.all(finding => finding.is_outdated)
+  expect audit_of(master, store, earlier: [edition]).findings.filter(finding => finding.is_outdated)
+    == []
+  expect audit_of(master, store, earlier: [edition, store]).findings
+    .all(finding => finding.is_outdated)
 }
 
 test "a store's fault is outdated if an edition has it, and not for other revisions" (seed: u32) {
@@ -1107,7 +935,7 @@ fn expect_the_master_to_explain_nothing(seed: u32) {
   prose_text = List.filled_by(5, _ => paragraph(edit rng)).join("").char_list()
   text = if rng.chance(0.5) { prose_text } else { repetitive(300, edit rng) }
   (master, store) = (cut(text, edit rng), cut(spliced(text, edit rng), edit rng))
-  expect audit_of(master, store, [master]).findings == audit_of(master, store).findings
+  expect audit_of(master, store, earlier: [master]).findings == audit_of(master, store).findings
 }
 
 test "the master itself explains nothing, however the store is mangled" (seed: u32) {
@@ -1149,7 +977,7 @@ fn expect_second_posting_to_be_one_repeat(seed: u32) {
   start = chapters.flat_map(lines => lines).join("").cut_text(dropped).0.char_count()
   expect result.findings.map(finding => finding.kind) == [:missing, :repeated]
   expect result.findings[0].master == Span(start, start + dropped.char_count())
-  expect result.store_without([:repeated]) == once.flat_map(lines => lines).join("").char_list()
+  expect store_without(result, [:repeated]) == once.flat_map(lines => lines).join("").char_list()
 }
 
 test "a chapter that drops a line of speech and is posted again is one repeat" (seed: u32) {
