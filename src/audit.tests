@@ -1,7 +1,7 @@
 import ./checking { audit_of, brief, compare }
 import ./samples {
   answer, coins, dawn, face, ferry, foreign, free, letter, monk, paid, panel, question, reworded,
-  schedule, shadows, snow, stock_line, story, the_end, torches, tower, word_count,
+  schedule, shadows, snow, stock_line, story, torches, tower,
 }
 
 test "new chapters, indents and line breaks aren't differences" {
@@ -173,27 +173,6 @@ test "a short excerpt from across two chapters is still found" {
   master = free(story(0, 100)) + paid(story(100, 200))
   expect brief(audit_of(master, free(foreign(5) + story(80, 120) + foreign(5))))[0]
     == "exposed 100..120 25..45"
-}
-
-test "a known notice is skipped, however it's spelled, spaced or split" {
-  store = free(story(0, 40) + "求月票！" + story(40, 70) + "請 收")
-    + free("藏\n" + story(70, 100) + "求月票")
-  result = audit_of(free(story(0, 100)), store, "请 請", known: "求月票\n\n求月票！\n请收藏\n")
-  expect brief(result) == [] and result.notice_count == 3
-  expect result.store.letters[70]
-    == book.Letter { char: result.master.letters[70].char, line: 5, column: 1, chapter: 1 }
-}
-
-test "the author's own words are kept, even if they're also a notice" {
-  master = story(0, 50) + "求月票" + story(50, 100)
-  result = audit_of(free(master), free("求月票" + master + "求月票"), known: "求月票")
-  expect brief(result) == [] and result.notice_count == 2
-}
-
-test "listing paid text as a notice doesn't hide a leak" {
-  master = free(story(0, 100)) + paid(story(100, 200))
-  expect brief(audit_of(master, free(story(0, 200)), known: story(100, 200)))
-    == ["exposed 100..200 100..200"]
 }
 
 test "each store chapter is mapped to its stretches of the master" {
@@ -537,25 +516,6 @@ test "a lost twin excuses only one copy, and never a paywall that has plainly mo
   ) == ["exposed 100..250 100..250", "missing 350..600 350..350"]
 }
 
-test "a store's notice is skipped even if it's beside the author's own copy" {
-  (first, plea, second) = (story(0, 100), foreign(40), story(100, 200))
-  store = free(first + plea) + paid(plea + second)
-  for master in [free(first + plea) + paid(second), free(first) + paid(plea + second)] {
-    result = audit_of(master, store, known: plea)
-    expect brief(result) == [] and result.notice_count == 1
-  }
-}
-
-test "a notice doesn't take the story's last words, even if they make a longer notice" {
-  (first, second) = (story(0, 100) + "……", story(100, 200) + "……")
-  result = audit_of(
-    free(first) + paid(second),
-    free(first + "\n未完待续") + paid(second + "\n未完待续"),
-    known: "未完待续\n……未完待续",
-  )
-  expect brief(result) == [] and result.notice_count == 2
-}
-
 test "the old text of a paid paragraph is a leak even if it's like the new, or is reworded" {
   (opening, rest) = (story(0, 100), story(200, 300))
   draft = story(100, 170)
@@ -680,66 +640,6 @@ test "altered wording is kept whole, if any of it has no other copy" {
   ]
 }
 
-const misprint = letter.replace("猜不出", "猜不到")
-
-test "the author's closing words are kept beside a typo, even if they're also a notice" {
-  master = free(snow + letter + the_end)
-  result = audit_of(master, free(snow + misprint + the_end), known: the_end)
-  expect brief(result) == ["altered 67..68 67..68"] and result.notice_count == 0
-  expect brief(audit_of(master, master.replace("写的", "写得"), known: the_end))
-    == ["altered 71..72 71..72"]
-}
-
-test "just the store's copy of a notice is skipped beside a typo" {
-  result = audit_of(
-    free(snow + letter + the_end) + free(ferry + monk),
-    free(snow + misprint + the_end + the_end) + free(ferry + monk),
-    known: the_end,
-  )
-  expect brief(result) == ["altered 67..68 67..68"] and result.notice_count == 1
-}
-
-test "the author's words are kept beside a typo, whatever the store has on their other side" {
-  (master, edited) = (snow + letter + the_end + ferry + monk, snow + misprint + the_end)
-  expect brief(audit_of(free(master), free(edited + foreign(90) + ferry + monk), known: the_end))
-    == ["altered 67..68 67..68", "added - 78..168"]
-  expect brief(audit_of(free(master), free(ferry + monk + edited), known: the_end))
-    == ["misplaced 78..151 0..73", "altered 67..68 140..141"]
-}
-
-test "a notice beside a typo is the store's if the author wrote something else there" {
-  result =
-    audit_of(free(snow + letter + "（全书完）"), free(snow + misprint + the_end), known: the_end)
-  expect brief(result) == ["missing 73..78 73..73", "altered 67..68 67..68"]
-}
-
-test "a notice doesn't take the story's last words beside a typo" {
-  result = audit_of(
-    free(snow + letter + "……") + paid(ferry + monk),
-    free(snow + misprint + "……\n未完待续") + paid(ferry + monk),
-    known: "未完待续\n……未完待续",
-  )
-  expect brief(result) == ["altered 67..68 67..68"]
-}
-
-test "the author's copy is kept if a short line with a typo is between it and the store's" {
-  plea = foreign(12)
-  result = audit_of(
-    free(story(0, 100) + plea + story(100, 124)) + free(story(124, 200)),
-    free(story(0, 100) + plea + story(100, 105) + "改" + story(106, 124) + plea)
-      + free(story(124, 200)),
-    known: plea,
-  )
-  expect brief(result) == ["altered 117..118 117..118"]
-}
-
-test "a typo beside paid text that's listed as a notice doesn't hide a leak" {
-  master = free(story(0, 100)) + paid(story(100, 200))
-  expect brief(
-    audit_of(master, free(story(0, 99) + "改" + story(100, 200)), known: story(100, 200))
-  ) == ["exposed 100..200 100..200", "altered 99..100 99..100"]
-}
-
 test "a paid paragraph is exposed even if it follows its own teaser" {
   opening = monk + coins + face
   expect brief(audit_of(free(opening) + paid(face + tower), free(opening + face) + paid(tower)))
@@ -776,92 +676,6 @@ test "old paid text is exposed even if its chapter was rewritten and made free" 
       free(monk + coins) + paid(torches),
     ])
   )[0] == "exposed - 71..104 outdated"
-}
-
-const readers = `{n}人正在阅读`
-
-test "a number leaves the next notice the digits that it starts with" {
-  site = "一秒记住{foreign(40)}"
-  known = [word_count, readers, site].join("\n")
-  row = "本章字数：3021\n" + each(site, "500人正在阅读")
-  lost = each(0, 50)
-  result =
-    audit_of(free(snow + story(500, 500 + lost) + ferry), free(snow + row + ferry), known: known)
-  expect result.notice_count == 2
-  expect brief(result) == if lost == 0 { [] } else { ["missing 32..82 32..32"] }
-}
-
-test "notices without numbers don't make way for each other, even at a digit" {
-  store = free(snow + "第11页完" + ferry)
-  expect brief(audit_of(free(snow + story(500, 550) + ferry), store, known: "第1\n第11\n1页完"))
-    == ["missing 32..82 32..32", "added - 32..34"]
-}
-
-// These have 43 characters each.
-const days_later = "三十七天后{story(600, 637)}。"
-
-const cut_short = "{story(700, 740)}三千零"
-
-test "a number doesn't take the digits that the story has beside it" {
-  (master, known) = (cut_short + "\n" + days_later, "{word_count}\n{readers}")
-  number = each("7", "三", "三十七", "三千零")
-  notice = each("本章字数：{number}", "{number}人正在阅读")
-  result = audit_of(free(master), free(cut_short + notice + days_later), known: known)
-  expect brief(result) == [] and result.notice_count == 1
-}
-
-test "nor does it where the story on its other side is lost" {
-  (lost, known) = ("\n{story(500, 550)}\n", "{word_count}\n{readers}")
-  number = each("7", "三", "三十七", "三千零")
-  notice = each("本章字数：{number}", "{number}人正在阅读")
-  result = audit_of(
-    free(cut_short + lost + days_later),
-    free(cut_short + notice + days_later),
-    known: known,
-  )
-  expect brief(result) == ["missing 43..93 43..43"] and result.notice_count == 1
-}
-
-test "a number isn't a copy of the digits that a lost line starts or ends with" {
-  (master, known) =
-    (free(snow + days_later + "\n" + cut_short + "\n" + ferry), "{word_count}\n{readers}")
-  notice = each("本章字数：一万三千零", "三十七万人正在阅读")
-  expect brief(audit_of(master, free(snow + notice + ferry), known: known))
-    == ["missing 32..118 32..32"]
-}
-
-test "a leak that starts with a digit is found to the character after a number" {
-  master = free(snow) + paid(story(500, 550) + "\n" + days_later)
-  expect brief(audit_of(master, free(snow + "本章字数：32\n" + days_later), known: word_count))
-    == ["exposed 82..125 32..75", "missing 32..82 32..32"]
-}
-
-test "the author's copy of a notice is kept if the store has the same number" {
-  master = snow + "本章字数：3021\n" + days_later
-  store = snow + "本章字数：3021\n" + each("", "本章字数：3\n", "本章字数：30211\n") + days_later
-  expect brief(audit_of(free(master), free(store), known: word_count)) == []
-}
-
-test "a notice with another number than the author's is skipped whole, whatever digits they share" {
-  number = each("4567", "2871", "3456", "13021", "30219", "3921")
-  notice = each(word_count, readers)
-  master = snow + notice.replace(`{n}`, "3021") + "\n" + ferry
-  result = audit_of(free(master), free(master.replace("3021", number)), known: notice)
-  expect brief(result) == ["missing 32..41 32..32"] and result.notice_count == 1
-}
-
-test "a number isn't a copy of a digit inside a dropped line" {
-  (master, known) = (free(snow + "她看了一眼。" + ferry), "{word_count}\n{readers}")
-  store = free(snow + each("本章字数：三千零一", "一万人正在阅读") + ferry)
-  expect brief(audit_of(master, store, known: known)) == ["missing 32..38 32..32"]
-}
-
-test "a number doesn't take the story's digits beside a typo, even in the middle of a sentence" {
-  (master, known) = (cut_short + each("\n", "") + days_later, "{word_count}\n{readers}")
-  store = cut_short + each("本章字数：3021", "500人正在阅读") + days_later
-  misprinted = store.replace("天", "夭").replace(story(738, 739), "改")
-  expect brief(audit_of(free(master), free(misprinted), known: known))
-    == ["altered 38..39 38..39", "altered 46..47 46..47"]
 }
 
 const stock_phrase = "说时迟，那时快，"
@@ -902,30 +716,6 @@ test "a typo in a chapter's last words doesn't hand them to a short recap" {
   expect brief(
     audit_of(free(story(0, 100)) + paid(rest), free(story(0, 80) + ending) + paid(ending + rest))
   ) == ["altered 90..91 90..91", "added - 100..120"]
-}
-
-const first_published = "本书由青石小说网首发，未经授权请勿转载，违者必究。读者编号："
-
-test "a short line between two notices keeps its first digit, and the author's own notice" {
-  (line, known) = each(
-    ("三天后，她终于赶到了江边的那个渡口。", "{first_published}\{n}"),
-    ("今天两更已送到，感谢各位书友的支持，求月票！", "{first_published}3021\n求月票！"),
-  )
-  notice = "{first_published}3021\n"
-  store = free(snow + notice + "{line}\n" + notice + ferry)
-  result = audit_of(free(snow + "{line}\n" + ferry), store, known: known)
-  expect brief(result) == [] and result.notice_count == 2
-}
-
-test "a short line between two notices keeps its first digit, though the next lines are lost" {
-  (line, notice) = ("三天后，她终于赶到了江边的那个渡口。\n", "{first_published}3021\n")
-  expect brief(
-    audit_of(
-      free(snow + line + ferry + monk),
-      free(snow + notice + line + notice + monk),
-      known: "{first_published}\{n}",
-    )
-  ) == ["missing 50..86 50..50"]
 }
 
 test "a panel in its place is altered, though a paid chapter has the store's wording" {

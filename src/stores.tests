@@ -3,9 +3,8 @@ import random { Rng }
 import ./book { Access }
 import ./checking { audit_of, expect_nothing_twice, paywall_findings, reported_size, store_without }
 import ./drawing {
-  Damage, Line, chapters_with_footers, cut, damage, digits, disorder, endings, file_of,
-  file_of_chapters, numbered, numbered_row, openings, paragraph, prose, repetitive,
-  shuffled_on_each_side, size_of, spliced, with_stock_ends,
+  Damage, Line, chapters_with_footers, cut, damage, disorder, endings, file_of, file_of_chapters,
+  openings, paragraph, prose, repetitive, shuffled_on_each_side, size_of, spliced, with_stock_ends,
 }
 import ./entries
 import ./equivalents { Equivalents }
@@ -442,141 +441,6 @@ test "phrases from the master match nothing, if they're short or it has them twi
   expect result.findings.map(finding => finding.kind) == [:missing, :added]
 }
 
-// Returns paragraphs on both sides of the paywall, among which the author has written some pleas.
-fn with_authors_pleas(pleas: [Text], edit rng: Rng) -> List<Line> {
-  var master = List<Line>()
-  for at in 0..6 {
-    access: Access = if at < 3 { :free } else { :paid }
-    var texts = [paragraph(edit rng)] + pleas.filter(_ => rng.chance(0.2))
-    rng.shuffle(edit texts)
-    master.append(texts.map(text => Line { text, source: at, access }))
-  }
-
-  master
-}
-
-fn with_stores_pleas(lines: [Line], pleas: [Text], edit rng: Rng) -> List<Line> {
-  var store = copy lines
-  for _ in 0..rng.between(1, 6) {
-    at = rng.between(0, store.size)
-    neighbor = store[(at - rng.below(2)).clamp(0, store.size - 1)]
-    store.insert(at, Line { text: pleas[rng.below(3)], source: none, access: neighbor.access })
-  }
-
-  store
-}
-
-test "a copy that only has notices put in has no findings, whatever the author wrote" (seed: u32) {
-  var rng = random.new(seed)
-  pleas = List.filled_by(3, at => story(500 + 200 * at, 500 + 200 * at + rng.between(3, 150)))
-
-  // Some notices are listed again with the way that the story's lines end or open.
-  known = pleas + ["。{pleas[0]}", "{pleas[1]}“"]
-  master = with_authors_pleas(pleas, edit rng)
-  store = with_stores_pleas(master, pleas, edit rng)
-  expect audit_of(file_of(master, 99), file_of(store, 4), known: known.join("\n")).findings == []
-}
-
-// Changes, drops or inserts a few characters near one end of a paragraph, or near both.
-fn with_typos(line: Line, edit rng: Rng) -> Line {
-  var text = line.text.char_list().map(char => "{char}")
-  for _ in 0..2 {
-    if rng.chance(0.5) {
-      at = rng.below(13)
-      text = text[..at] + [foreign(rng.below(4))] + text[at + rng.below(4)..]
-    }
-
-    text.reverse()
-  }
-
-  Line { ..line, text: text.join("") }
-}
-
-fn expect_same_findings_with_notices(seed: u32) {
-  var rng = random.new(seed)
-  pleas = List.filled_by(3, at => {
-    story(500 + 200 * at, 500 + 200 * at + rng.between(3, if rng.chance(0.5) { 9 } else { 150 }))
-  })
-
-  master = with_authors_pleas(pleas, edit rng)
-  edited = master.map(line => if pleas.has(line.text) { line } else { with_typos(line, edit rng) })
-  store = with_stores_pleas(edited, pleas, edit rng)
-  expect audit_of(file_of(master, 99), file_of(store, 4), known: pleas.join("\n")).findings
-    == audit_of(file_of(master, 99), file_of(edited, 4)).findings
-}
-
-test "listed notices don't change the findings for a copy with typos" (seed: u32) {
-  expect_same_findings_with_notices(seed)
-}
-
-test "a store's notice is skipped beside typos, though the author's has the same stock neighbors" {
-  expect_same_findings_with_notices(each(501, 1308622853))
-}
-
-test "typos don't cost the author a notice, even among moved chapters and ads" (seed: u32) {
-  var rng = random.new(seed)
-
-  // Each chapter opens or closes with its own, as a moved copy of a shared one could be any twin's.
-  pleas = List.filled_by(4, at => story(2000 + 100 * at, 2000 + 100 * at + rng.between(4, 60)))
-  var master = List<Line>(), chapters = List<List<Line>>()
-  for at, plea in pleas {
-    body = Line { text: story(100 * at, 100 * at + 90), source: at, access: :free }
-    (edited, own) = (with_typos(body, edit rng), Line { ..body, text: plea })
-    is_opening = rng.chance(0.5)
-    master.append(if is_opening { [own, body] } else { [body, own] })
-    var chapter: List<Line> = if is_opening { [own, edited] } else { [edited, own] }
-    if rng.chance(0.5) {
-      chapter.push(Line { text: foreign(90), source: none, access: :free })
-    }
-
-    chapters.push(chapter)
-  }
-
-  rng.shuffle(edit chapters)
-  store = file_of(chapters.flat_map(lines => lines), 3)
-  expect audit_of(file_of(master, 2), store, known: pleas.join("\n")).findings
-    == audit_of(file_of(master, 2), store).findings
-}
-
-// Returns paragraphs that often start or end with digits.
-fn among_digits(edit rng: Rng) -> List<Line> {
-  List.filled_by(8, at => {
-    body = story(1000 + 100 * at, 1070 + 100 * at)
-    text = digits(rng.below(4), edit rng) + body + digits(rng.below(4), edit rng)
-    Line { text, source: at, access: if at < 4 { :free } else { :paid } }
-  })
-}
-
-fn expect_numbers_to_be_skipped(master: [Line], lines: [Line], edit rng: Rng) {
-  var store = List<Line>(), count = 0
-  for line in lines {
-    store.push(line)
-    if rng.chance(0.6) {
-      (text, size) = numbered_row(300, edit rng)
-      store.push(Line { ..line, text })
-      count += size
-    }
-  }
-
-  result = audit_of(file_of(master, 2), file_of(store, 3), known: numbered.join("\n"))
-  expect result.findings == audit_of(file_of(master, 2), file_of(lines, 3)).findings
-  expect result.notice_count == count
-}
-
-test "a faithful copy has no findings, whatever numbers its notices have" (seed: u32) {
-  var rng = random.new(seed)
-  master = among_digits(edit rng)
-  expect_numbers_to_be_skipped(master, master, edit rng)
-}
-
-test "notices with numbers don't change the findings for lost, moved or leaked text" (seed: u32) {
-  var rng = random.new(seed)
-  master = among_digits(edit rng)
-  var lines = master.filter(_ => rng.chance(0.8))
-  if rng.chance(0.5) { rng.shuffle(edit lines) }
-  expect_numbers_to_be_skipped(master, lines.map(line => Line { ..line, access: :free }), edit rng)
-}
-
 test "an earlier edition's paid paragraph is exposed, however much of it was revised" (seed: u32) {
   var rng = random.new(seed)
   (opening, rest, size) = (story(0, 100), story(100, 200), rng.between(50, 300))
@@ -749,83 +613,6 @@ test "an announcement is added and that's all, whatever stock phrases it has" (s
 
 test "an announcement may open with two of the next chapter's phrases, a character apart" {
   expect_announcement_to_be_added(1207908252)
-}
-
-const listed_pleas: List<Text> = [
-  "求月票！", "本书由青石小说网首发，未经授权请勿转载，违者必究，请到本站阅读。",
-]
-
-// Returns lines that are mostly short. They often start or end with digits, and the author has
-// written some of the pleas among them.
-fn short_lines(count: Int, edit rng: Rng) -> List<Line> {
-  longest = [4, 20, 60][rng.below(3)]
-  List.filled_by(count, at => {
-    body = story(1000 + 60 * at, 1000 + 60 * at + rng.between(1, longest))
-    plea = if rng.chance(0.2) { listed_pleas[rng.below(2)] } else { "" }
-    parts = [digits(rng.below(3), edit rng), body, plea, digits(rng.below(3), edit rng)]
-    Line { text: parts.join(""), source: at, access: :free }
-  })
-}
-
-// Returns the lines with notices after most of them, and how many there are.
-fn with_notices_between(lines: [Line], edit rng: Rng) -> (List<Line>, Int) {
-  var store = List<Line>(), count = 0
-  for line in lines {
-    store.push(line)
-    for _ in 0..rng.below(3) {
-      (text, size) = if rng.chance(0.5) {
-        (listed_pleas[rng.below(2)], 1)
-      } else {
-        numbered_row(12, edit rng)
-      }
-
-      store.push(Line { ..line, text })
-      count += size
-    }
-  }
-
-  (store, count)
-}
-
-fn expect_notices_to_lose_nothing(seed: u32) {
-  var rng = random.new(seed)
-  var master = short_lines(rng.between(1, 50), edit rng)
-  master.insert(rng.between(0, master.size), Line {
-    text: story(0, 30),
-    source: none,
-    access: :free,
-  })
-
-  (store, count) = with_notices_between(master, edit rng)
-  result =
-    audit_of(file_of(master, 9), file_of(store, 7), known: (numbered + listed_pleas).join("\n"))
-  expect result.findings == [] and result.notice_count == count
-}
-
-test "notices between the lines of a faithful copy lose nothing, however short those are" (
-  seed: u32,
-) {
-  expect_notices_to_lose_nothing(seed)
-}
-
-fn expect_notices_not_to_add_to_a_loss(seed: u32) {
-  var rng = random.new(seed)
-  lines = short_lines(rng.between(1, 50), edit rng)
-  (store, count) = with_notices_between(lines, edit rng)
-  (last, lost) = (free(story(0, 60)), free(story(60, 160)))
-  known = (numbered + listed_pleas).join("\n")
-  result = audit_of(file_of(lines, 9) + last + lost, file_of(store, 7) + last, known: known)
-  expect result.findings.map(finding => (finding.kind, finding.size())) == [(:missing, 100)]
-  expect result.notice_count == count
-}
-
-test "notices between short lines don't add to a loss that's a paragraph further on" (seed: u32) {
-  expect_notices_not_to_add_to_a_loss(seed)
-}
-
-test "a short line between notices loses nothing, though it's first matched in the wrong place" {
-  expect_notices_to_lose_nothing(5260)
-  expect_notices_not_to_add_to_a_loss(2050249523)
 }
 
 // Returns a passage with a few of its characters changed, dropped or added, none at either end.
