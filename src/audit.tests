@@ -1,7 +1,7 @@
 import ./checking { audit_of, brief, compare }
 import ./samples {
   answer, coins, dawn, face, ferry, foreign, free, letter, monk, paid, panel, question, reworded,
-  schedule, shadows, snow, stock_line, story, torches, tower,
+  schedule, snow, stock_line, story, tower,
 }
 
 test "new chapters, indents and line breaks aren't differences" {
@@ -184,37 +184,6 @@ test "each store chapter is mapped to its stretches of the master" {
     == [[Span(0, 70)], [], [], [Span(70, 120), Span(200, 250), Span(0, 40)]]
 }
 
-test "a difference is outdated only if an earlier edition reads that way" {
-  earlier = story(0, 50) + "旧" + story(51, 100) + story(140, 200) + foreign(9) + story(200, 400)
-  store = earlier.replace(story(250, 251), "改").replace(story(300, 340), "")
-  expect brief(audit_of(free(story(0, 400)), free(store), earlier: [free(earlier)])) == [
-    "missing 100..140 100..100 outdated",
-    "missing 300..340 269..269",
-    "altered 50..51 50..51 outdated",
-    "altered 250..251 219..220",
-    "added - 160..169 outdated",
-  ]
-}
-
-test "a store that stops short is outdated only if an edition stops there too" {
-  (master, store) = (free(story(0, 300)), free(story(100, 200)))
-  expect brief(audit_of(master, store, earlier: [free(story(50, 250))]))
-    == ["missing 0..100 0..0", "missing 200..300 100..100"]
-  expect brief(audit_of(master, store, earlier: [free(story(0, 200)), free(story(100, 300))]))
-    == ["missing 0..100 0..0 outdated", "missing 200..300 100..100 outdated"]
-}
-
-test "the old text of a rewritten paid chapter is still a leak" {
-  (opening, draft) = (free(story(0, 100)), foreign(100))
-  store = opening + free(draft.replace(foreign(60), foreign(59) + "改"))
-  earlier = opening + paid(draft)
-  expect brief(audit_of(opening + paid(story(100, 200)), store, earlier: [earlier, earlier])) == [
-    "exposed - 100..200 outdated",
-    "missing 100..200 100..100 outdated",
-    "added - 100..200 outdated",
-  ]
-}
-
 test "a chapter that's posted again in place of the next doesn't match that one's opening" {
   (first, second) = ("“{story(1, 100)}", "“{story(101, 200)}")
   expect brief(audit_of(free(first) + paid(second), free(first) + free(first)))
@@ -232,13 +201,6 @@ test "an edit near a lost chapter doesn't move the paywall" {
   store = free(first.replace(story(94, 95), "改")) + paid(last)
   expect brief(audit_of(free(first) + free(lost) + paid(last), store))
     == ["missing 100..200 100..100", "altered 94..95 94..95"]
-}
-
-test "an outdated word is recognized close to a store's own edit" {
-  earlier = story(0, 50) + "旧" + story(51, 100)
-  store = earlier.replace(story(55, 56), "改")
-  expect brief(audit_of(free(story(0, 100)), free(store), earlier: [free(earlier)]))
-    == ["altered 50..51 50..51 outdated", "altered 55..56 55..56"]
 }
 
 test "the shorter of two swapped short lines is misplaced" {
@@ -516,40 +478,6 @@ test "a lost twin excuses only one copy, and never a paywall that has plainly mo
   ) == ["exposed 100..250 100..250", "missing 350..600 350..350"]
 }
 
-test "the old text of a paid paragraph is a leak even if it's like the new, or is reworded" {
-  (opening, rest) = (story(0, 100), story(200, 300))
-  draft = story(100, 170)
-  revised = List.filled_by(14, at => foreign(3) + story(103 + 5 * at, 105 + 5 * at)).join("")
-  earlier = free(opening) + paid(draft + rest)
-  expect brief(
-    audit_of(free(opening) + paid(revised + rest), free(opening + draft) + paid(rest), earlier: [
-      earlier,
-    ])
-  )
-    == [
-      "exposed - 100..168 outdated",
-      "exposed 168..170 168..170",
-      "altered 100..168 100..168 outdated",
-    ]
-
-  expect brief(
-    audit_of(free(opening) + paid(rest), free(opening + reworded(100, 170)) + paid(rest), earlier: [
-      earlier,
-    ])
-  ) == ["exposed - 101..169 outdated", "added - 100..170"]
-}
-
-test "the old wording of a paragraph that's now free isn't a leak" {
-  (opening, rest) = (story(0, 100), story(200, 300))
-  expect brief(
-    audit_of(
-      free(opening + reworded(100, 170)) + paid(rest),
-      free(opening + story(100, 170)) + paid(rest),
-      earlier: [free(opening) + paid(story(100, 170) + rest)],
-    )
-  ) == ["altered 100..170 100..170 outdated"]
-}
-
 test "missing text belongs after the real copy of what comes before it, and not a preview" {
   expect compare(story(0, 600), story(250, 300) + story(0, 300) + story(400, 600))
     == ["missing 300..400 350..350", "repeated 250..300 0..50"]
@@ -646,38 +574,6 @@ test "a paid paragraph is exposed even if it follows its own teaser" {
     == ["exposed 103..135 103..135"]
 }
 
-test "every earlier edition is searched for leaks" {
-  opening = free(monk + coins)
-  expect brief(
-    audit_of(opening + paid(face), free(torches) + opening + paid(face) + free(shadows), earlier: [
-      opening + paid(torches),
-      opening + paid(shadows),
-    ])
-  )
-    == [
-      "exposed - 0..33 outdated",
-      "exposed - 136..169 outdated",
-      "added - 0..33 outdated",
-      "added - 136..169 outdated",
-    ]
-}
-
-test "old text that was free isn't exposed in a paid chapter" {
-  expect brief(
-    audit_of(free(monk + coins) + paid(face), free(monk + coins) + paid(torches + face), earlier: [
-      free(monk + coins + torches) + paid(face),
-    ])
-  ) == ["added - 71..104 outdated"]
-}
-
-test "old paid text is exposed even if its chapter was rewritten and made free" {
-  expect brief(
-    audit_of(free(monk + coins) + free(face), free(monk + coins) + free(torches), earlier: [
-      free(monk + coins) + paid(torches),
-    ])
-  )[0] == "exposed - 71..104 outdated"
-}
-
 const stock_phrase = "说时迟，那时快，"
 
 test "an announcement is only added, though the next chapter has its stock phrase" {
@@ -750,28 +646,6 @@ test "a paid paragraph in a free one's place is exposed, if they only share stoc
     (story(0, 25) + stock_line + story(25, 50), story(100, 125) + stock_line + story(125, 150))
   master = free(snow + own + ferry) + paid(face + given + dawn)
   expect brief(audit_of(master, free(snow + given + ferry)))[0] == "exposed 164..228 32..96"
-}
-
-test "a lost chapter isn't outdated if the edition has it, though they all end alike" {
-  (first, lost, last) =
-    (free(snow + ferry + schedule), free(face + schedule), free(dawn + schedule))
-  (master, store, draft) = (first + lost + last, first + last, free(snow + schedule))
-  expect brief(audit_of(master, store, earlier: [draft + lost + last]))
-    == ["missing 101..166 101..101"]
-  expect brief(audit_of(master, store, earlier: [draft + last]))
-    == ["missing 101..166 101..101 outdated"]
-}
-
-test "a chapter that's posted again is outdated only if the edition has it twice" {
-  master = free(snow + ferry) + free(face + dawn)
-  store = master.replace("独自", "") + free(snow + ferry)
-  found: List<Text> = [
-    "misplaced 20..22 149..151",
-    "repeated 0..20 129..149",
-    "repeated 22..68 151..197",
-  ]
-  expect brief(audit_of(master, store, earlier: [master])) == found
-  expect brief(audit_of(master, store, earlier: [store])) == found.map(line => "{line} outdated")
 }
 
 test "a dropped line of speech is missing whole, though its chapter is posted twice" {

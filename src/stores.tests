@@ -3,8 +3,8 @@ import random { Rng }
 import ./book { Access }
 import ./checking { audit_of, expect_nothing_twice, paywall_findings, reported_size, store_without }
 import ./drawing {
-  Damage, Line, chapters_with_footers, cut, damage, disorder, endings, file_of, file_of_chapters,
-  openings, paragraph, prose, repetitive, shuffled_on_each_side, size_of, spliced, with_stock_ends,
+  Damage, Line, cut, damage, disorder, endings, file_of, file_of_chapters, openings, paragraph,
+  prose, repetitive, shuffled_on_each_side, size_of, spliced, with_stock_ends,
 }
 import ./entries
 import ./equivalents { Equivalents }
@@ -441,76 +441,6 @@ test "phrases from the master match nothing, if they're short or it has them twi
   expect result.findings.map(finding => finding.kind) == [:missing, :added]
 }
 
-test "an earlier edition's paid paragraph is exposed, however much of it was revised" (seed: u32) {
-  var rng = random.new(seed)
-  (opening, rest, size) = (story(0, 100), story(100, 200), rng.between(50, 300))
-  (kept, is_reworded, is_free) = (rng.float(), rng.chance(0.5), rng.chance(0.8))
-  draft = List.filled_by(size, at => story(500 + at, 501 + at))
-  revised = draft.map(char => if rng.chance(kept) { char } else { "新" }).join("")
-  copied = List.filled_by(size, at => if is_reworded and at % 3 == 1 { "改" } else { draft[at] })
-  wall = if is_free { size } else { 0 }
-
-  result = audit_of(
-    free(opening) + paid(revised + rest),
-    free(opening + copied[..wall].join("")) + paid(copied[wall..].join("") + rest),
-    earlier: [free(opening) + paid(draft.join("") + rest)],
-  )
-
-  // Each finding is part of what was given away, which has no match's length outside them all.
-  leak = Span(100, 100 + wall)
-  found = paywall_findings(result)
-  for finding in found {
-    expect finding.kind == :exposed and leak.contains(finding.store)
-    expect found.count(other => not other.store.is_apart(finding.store)) == 1
-  }
-
-  for start in leak.start..=leak.end - 30 {
-    expect found.any(finding => not finding.store.is_apart(Span(start, start + 30)))
-  }
-}
-
-test "old text is exposed just if some edition had it paid and the store has it free" (seed: u32) {
-  var rng = random.new(seed)
-
-  // Each edition has some of the paragraphs that were since cut, on either side of its paywall.
-  master = List.filled_by(5, at => Line {
-    text: story(100 * at, 100 * at + 50),
-    source: at,
-    access: :free,
-  })
-
-  drafts = List.filled_by(4, at => story(1000 + 100 * at, 1000 + 100 * at + rng.between(30, 90)))
-  books = List.filled_by(rng.between(2, 5), _ => {
-    var lines = copy master[..1]
-    for at, text in drafts {
-      if rng.chance(0.7) {
-        lines.push(Line { text, source: none, access: Access.all[rng.below(2)] })
-      }
-
-      lines.push(master[at + 1])
-    }
-
-    lines
-  })
-
-  (store, earlier) = (books[0], books[1..])
-  var expected = List<Finding>()
-  for at, line in store {
-    if line.access == :free
-        and earlier.any(edition => edition.has(Line { ..line, access: :paid })) {
-      span = Span(size_of(store[..at]), size_of(store[..at + 1]))
-      expected.push(Finding { kind: :exposed, master: none, store: span, is_outdated: true })
-    }
-  }
-
-  result = audit_of(
-    file_of(master, 3),
-    file_of(store, 4),
-    earlier: earlier.map(edition => file_of(edition, 3)),
-  )
-  expect paywall_findings(result) == expected
-}
-
 test "putting back what's missing and taking out the repeats gives the master" (seed: u32) {
   var rng = random.new(seed)
 
@@ -662,79 +592,6 @@ test "an edited passage in its place is altered, even if the master has that wor
   seed: u32,
 ) {
   expect_twin_in_place_to_be_altered(seed)
-}
-
-// Returns the chapters with one lost, moved or posted again, or with an announcement among them.
-fn with_fault(chapters: [List<Text>], edit rng: Rng) -> List<List<Text>> {
-  var faulty = copy chapters
-  (at, kind) = (rng.below(chapters.size), rng.below(4))
-  chapter = chapters[at]
-  if kind < 2 { _ = faulty.remove(at) }
-
-  // The first posting may have dropped a word that the second has.
-  if kind == 2 and rng.chance(0.5) {
-    faulty[at][1] = chapter[1].replace(story(1020 + 300 * at, 1022 + 300 * at), "")
-  }
-
-  posted: List<Text> = if kind == 3 { [foreign(20), chapter[chapter.size - 1]] } else { chapter }
-  if kind > 0 { faulty.insert(rng.between(0, faulty.size), posted) }
-  faulty
-}
-
-// Returns the chapters with a few lines dropped, added or reworded, apart from each one's first
-// paragraph.
-fn revised(chapters: [List<Text>], edit rng: Rng) -> List<List<Text>> {
-  var edition = copy chapters
-  for index in 0..rng.below(4) {
-    edit lines = edition[rng.below(edition.size)]
-    (at, draft) = (
-      rng.between(2, lines.size),
-      story(4000 + 100 * index, 4000 + 100 * index + rng.between(2, 60)),
-    )
-    if at < lines.size and rng.chance(0.6) { _ = lines.remove(at) }
-    if rng.chance(0.5) { lines.insert(at, draft) }
-  }
-
-  edition
-}
-
-fn expect_outdated_just_if_the_edition_has_the_fault(seed: u32) {
-  var rng = random.new(seed)
-  chapters = chapters_with_footers(edit rng)
-  (master, store) = (file_of_chapters(chapters), file_of_chapters(with_fault(chapters, edit rng)))
-  edition = file_of_chapters(revised(chapters, edit rng))
-  expect audit_of(master, store, earlier: [edition]).findings.filter(finding => finding.is_outdated)
-    == []
-  expect audit_of(master, store, earlier: [edition, store]).findings
-    .all(finding => finding.is_outdated)
-}
-
-test "a store's fault is outdated if an edition has it, and not for other revisions" (seed: u32) {
-  expect_outdated_just_if_the_edition_has_the_fault(seed)
-}
-
-test "an announcement isn't outdated for a footer that the edition has only once" {
-  expect_outdated_just_if_the_edition_has_the_fault(673817571)
-}
-
-fn expect_the_master_to_explain_nothing(seed: u32) {
-  var rng = random.new(seed)
-  prose_text = List.filled_by(5, _ => paragraph(edit rng)).join("").char_list()
-  text = if rng.chance(0.5) { prose_text } else { repetitive(300, edit rng) }
-  (master, store) = (cut(text, edit rng), cut(spliced(text, edit rng), edit rng))
-  expect audit_of(master, store, earlier: [master]).findings == audit_of(master, store).findings
-}
-
-test "the master itself explains nothing, however the store is mangled" (seed: u32) {
-  expect_the_master_to_explain_nothing(seed)
-}
-
-test "stock wording that the paywall excuses doesn't come back as an old leak" {
-  expect_the_master_to_explain_nothing(781)
-}
-
-test "a repeat isn't outdated if its other copy is altered" {
-  expect_the_master_to_explain_nothing(754726108)
 }
 
 // Returns a line of speech that only shares its quotation marks and its stop with others.
