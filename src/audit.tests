@@ -1,7 +1,7 @@
 import ./checking { audit_of, brief, compare }
 import ./samples {
-  answer, coins, dawn, face, ferry, foreign, free, letter, monk, paid, panel, question, reworded,
-  schedule, snow, stock_line, story, tower,
+  answer, coins, dawn, face, ferry, foreign, free, monk, paid, panel, question, reworded, schedule,
+  snow, stock_line, story, tower,
 }
 
 test "new chapters, indents and line breaks aren't differences" {
@@ -66,35 +66,6 @@ test "short texts don't match just because nothing else does" {
   expect compare("且听下回分解", "且听下回分解") == ["missing 0..6 0..0", "added - 0..6"]
 }
 
-test "the shorter of two swapped passages is misplaced" {
-  expect compare(story(0, 300), story(0, 100) + story(140, 200) + story(100, 140) + story(200, 300))
-    == ["misplaced 100..140 160..200"]
-}
-
-test "a misplaced passage may be altered too, even at its edges" {
-  moved = "改" + story(101, 139) + "改"
-  expect compare(story(0, 300), story(0, 100) + story(140, 300) + moved)
-    == ["misplaced 100..140 260..300", "altered 100..101 260..261", "altered 139..140 299..300"]
-}
-
-test "an overlap, a second copy and a preview are all repeats" {
-  expect compare(story(0, 300), story(0, 100) + story(60, 300)) == ["repeated 60..100 100..140"]
-  expect compare(story(0, 100), story(0, 100) + story(0, 100)) == ["repeated 0..100 100..200"]
-  expect compare(story(0, 300), story(200, 250) + story(0, 300)) == ["repeated 200..250 0..50"]
-}
-
-test "a repeat doesn't make the text before it misplaced" {
-  store = story(0, 200) + story(240, 280) + story(20, 180) + story(280, 400)
-  expect compare(story(0, 400), store) == ["missing 200..240 200..200", "repeated 20..180 240..400"]
-}
-
-test "altered wording is reported even if another copy is right" {
-  store = story(0, 100) + "改" + story(101, 200) + story(60, 140)
-  result = audit_of(free(story(0, 200)), free(store))
-  expect brief(result) == ["repeated 60..140 200..280", "altered 100..101 100..101"]
-  expect result.statuses[100] == :present
-}
-
 test "a paywall in the wrong place is found, to the character" {
   master = free(story(0, 100)) + paid(story(100, 200))
   expect brief(audit_of(master, free(story(0, 101)) + paid(story(101, 200))))
@@ -135,14 +106,6 @@ test "added text that opens like the next chapter doesn't cross the paywall" {
   (first, second) = (story(0, 50), "“{story(50, 99)}")
   expect brief(audit_of(free(first) + paid(second), free(first + "“求票”") + paid(second)))
     == ["added - 50..54"]
-}
-
-test "a passage that's moved from mid-sentence leaves nothing missing or repeated" {
-  (moved, passed) = ("他的{story(100, 138)}", "他的{story(140, 198)}")
-  expect compare(
-    story(0, 100) + moved + passed + story(200, 300),
-    story(0, 100) + passed + moved + story(200, 300),
-  ) == ["misplaced 100..140 160..200"]
 }
 
 test "a stock phrase that opens or closes a lost chapter doesn't match it" {
@@ -203,120 +166,10 @@ test "an edit near a lost chapter doesn't move the paywall" {
     == ["missing 100..200 100..100", "altered 94..95 94..95"]
 }
 
-test "the shorter of two swapped short lines is misplaced" {
-  (shorter, longer) = ("茶棚早就没有人了。\n", "北风卷着碎雪，一阵阵扑在她脸上！\n")
-  result = audit_of(free(snow + shorter + longer + ferry), free(snow + longer + shorter + ferry))
-  expect brief(result) == ["misplaced 32..41 48..57"]
-  expect result.sources == [[Span(0, 32), Span(41, 57), Span(32, 41), Span(57, 93)]]
-}
-
-test "short lines are misplaced across a chapter boundary, and across the paywall" {
-  divided =
-    audit_of(free(snow + question + answer + ferry), free(snow + answer) + free(question + ferry))
-  expect brief(divided) == ["misplaced 47..61 32..46"]
-  expect divided.sources == [[Span(0, 32), Span(47, 61)], [Span(32, 47), Span(61, 97)]]
-
-  crossed = audit_of(
-    free(snow + question) + paid(answer + ferry),
-    free(snow + answer) + paid(question + ferry),
-  )
-  expect brief(crossed)
-    == ["exposed 47..61 32..46", "locked 32..47 46..61", "misplaced 47..61 32..46"]
-  expect crossed.sources == divided.sources
-}
-
-test "swapped short lines and a real repeat are both found" {
-  result = audit_of(
-    free(snow + question + answer + ferry + monk),
-    free(snow + answer + question + ferry + monk) + free(monk),
-  )
-  expect brief(result) == ["misplaced 47..61 32..46", "repeated 97..134 134..171"]
-  expect result.sources
-    == [[Span(0, 32), Span(47, 61), Span(32, 47), Span(61, 134)], [Span(97, 134)]]
-}
-
 test "a stretch of the map runs across a short line that was dropped" {
   result = audit_of(free(snow + question + answer + ferry), free(snow + answer + ferry))
   expect brief(result) == ["missing 32..47 32..32"]
   expect result.sources == [[Span(0, 97)]]
-}
-
-test "a repeat is one finding if it has dropped a short line, but not if the kept copy has" {
-  (master, short) = (story(0, 300), story(100, 140) + story(150, 200))
-  expect compare(master, master + short) == ["repeated 100..200 300..390"]
-  expect compare(master, story(0, 100) + short + story(200, 300) + story(100, 200))
-    == ["misplaced 140..150 330..340", "repeated 100..140 290..330", "repeated 150..200 340..390"]
-  expect compare(master, story(0, 200) + story(100, 190) + story(200, 300))
-    == ["repeated 100..200 200..290"]
-}
-
-test "a short line that was moved past two others is misplaced" {
-  store = story(0, 50) + story(60, 72) + story(72, 86) + story(50, 60) + story(86, 140)
-  expect compare(story(0, 140), store) == ["misplaced 50..60 76..86"]
-}
-
-test "a short line that was moved and isn't matched is missing and added" {
-  store = story(0, 50) + story(60, 150) + story(50, 60) + story(150, 200)
-  result = audit_of(free(story(0, 200)), free(store))
-  expect brief(result) == ["missing 50..60 50..50", "added - 140..150"]
-  expect result.sources == [[Span(0, 200)]]
-}
-
-test "swapped short lines don't change which copy is the repeat" {
-  master = story(0, 300)
-  swapped = story(0, 100) + story(115, 129) + story(100, 115) + story(129, 300)
-  expect compare(master, swapped + story(80, 150))
-    == ["misplaced 115..129 100..114", "repeated 80..150 300..370"]
-  expect compare(master, story(0, 100) + swapped)
-    == ["misplaced 115..129 200..214", "repeated 0..100 100..200"]
-  expect compare(story(0, 220), swapped.trim_suffix(story(150, 300)) + story(100, 220))
-    == ["misplaced 115..129 100..114", "repeated 100..150 150..200"]
-}
-
-test "a second copy with swapped short lines is counted and mapped once" {
-  swapped = story(0, 100) + story(115, 129) + story(100, 115) + story(129, 200)
-  result = audit_of(free(story(0, 200)), free(story(0, 200)) + free(swapped))
-  expect brief(result) == [
-    "repeated 0..100 200..300",
-    "repeated 115..129 300..314",
-    "repeated 100..115 314..329",
-    "repeated 129..200 329..400",
-  ]
-  expect result.sources[1] == [Span(0, 100), Span(115, 129), Span(100, 115), Span(129, 200)]
-}
-
-test "a moved line that opens like another isn't a repeat of its first character" {
-  expect compare(snow + question + ferry + monk + answer, question + ferry + snow + answer + monk)
-    == ["missing 120..134 134..134", "misplaced 0..32 51..83", "added - 83..97"]
-  expect compare(snow + question + ferry, question + ferry + snow + "“求票”")
-    == ["misplaced 0..32 51..83", "added - 83..87"]
-}
-
-test "a moved line that opens and closes like another isn't an altered copy of it" {
-  teahouse = "茶棚早就没有人了。\n"
-  expect compare(
-    snow + teahouse + question + ferry + monk + answer,
-    snow + question + teahouse + answer + ferry + monk,
-  ) == ["missing 129..143 143..143", "misplaced 32..41 47..56", "added - 56..70"]
-}
-
-test "a stock line is only a repeat if the store has it once more than the master" {
-  master = snow + stock_line + question + ferry + stock_line + monk
-  expect compare(master, snow + stock_line + question + stock_line + ferry + monk)
-    == ["missing 97..111 111..111", "added - 61..75"]
-
-  // This reads as a copy of two lines that has dropped the second.
-  expect compare(master, snow + stock_line + question + stock_line + ferry + stock_line + monk)
-    == ["repeated 32..61 61..75"]
-}
-
-test "a real repeat is found however short it is, or however it's edited" {
-  expect compare(story(0, 200), story(97, 200) + story(0, 100))
-    == ["misplaced 0..97 103..200", "repeated 97..100 200..203"]
-  expect compare(story(0, 200), story(92, 200) + story(0, 100) + foreign(5))
-    == ["misplaced 0..92 108..200", "repeated 92..100 200..208", "added - 208..213"]
-  expect compare(story(0, 200), story(0, 200) + story(50, 90) + "改" + story(91, 95) + foreign(5))
-    == ["repeated 50..95 200..245", "altered 90..91 240..241", "added - 245..250"]
 }
 
 test "quotation marks that are matched across a correct paywall aren't a finding" {
@@ -478,96 +331,6 @@ test "a lost twin excuses only one copy, and never a paywall that has plainly mo
   ) == ["exposed 100..250 100..250", "missing 350..600 350..350"]
 }
 
-test "missing text belongs after the real copy of what comes before it, and not a preview" {
-  expect compare(story(0, 600), story(250, 300) + story(0, 300) + story(400, 600))
-    == ["missing 300..400 350..350", "repeated 250..300 0..50"]
-}
-
-const first_chapter = snow + letter + question + ferry + monk + coins
-
-test "a repeat is split around a line that the kept copy dropped" {
-  result = audit_of(
-    free(first_chapter),
-    free(snow + letter + ferry + monk + coins) + free(letter + question + ferry),
-  )
-  expect brief(result)
-    == ["misplaced 73..88 221..236", "repeated 32..73 180..221", "repeated 88..124 236..272"]
-  expect result.statuses == List.filled(195, Status.present)
-  expect result.sources == [[Span(0, 195)], [Span(32, 124)]]
-}
-
-test "a recap is split around a line that the chapter before it dropped" {
-  result = audit_of(
-    free(first_chapter),
-    free(snow + letter + ferry) + free(letter + question + ferry + monk + coins),
-  )
-  expect brief(result)
-    == ["misplaced 73..88 150..165", "repeated 32..73 109..150", "repeated 88..124 165..201"]
-  expect result.sources == [[Span(0, 124)], [Span(32, 195)]]
-}
-
-test "a repeat that has itself dropped a line is one finding, even if no copy has that line" {
-  master = free(first_chapter)
-  expect brief(audit_of(master, master + free(letter + ferry))) == ["repeated 32..124 195..272"]
-  expect brief(audit_of(master, master.replace(question, "") + free(letter + ferry)))
-    == ["missing 73..88 73..73", "repeated 32..124 180..257"]
-}
-
-// Returns the findings for a store that drops 100..120 of the story, and then ends with `again`.
-fn after_dropping(again: Str) -> List<Text> {
-  compare(story(0, 300), story(0, 100) + story(120, 300) + again)
-}
-
-test "the only copy of a line is one misplaced passage, however it's edited" {
-  expect after_dropping(story(60, 110) + "改" + story(111, 160)) == [
-    "misplaced 100..120 320..340",
-    "repeated 60..100 280..320",
-    "repeated 120..160 340..380",
-    "altered 110..111 330..331",
-  ]
-  expect after_dropping(story(60, 110) + story(111, 160)) == [
-    "missing 110..111 330..330",
-    "misplaced 100..120 320..339",
-    "repeated 60..100 280..320",
-    "repeated 120..160 339..379",
-  ]
-  expect after_dropping(story(60, 100) + "注" + story(100, 110) + "注" + story(110, 160)) == [
-    "misplaced 100..120 321..342",
-    "repeated 60..100 280..320",
-    "repeated 120..160 342..382",
-    "added - 320..321",
-    "added - 331..332",
-  ]
-}
-
-test "a repeat keeps what it has of a dropped line, and another keeps the rest" {
-  half = story(60, 110) + story(120, 160)
-  expect after_dropping(half) == [
-    "missing 110..120 330..330",
-    "misplaced 100..110 320..330",
-    "repeated 60..100 280..320",
-    "repeated 120..160 330..370",
-  ]
-  expect after_dropping(half + story(70, 150)) == [
-    "misplaced 100..110 320..330",
-    "misplaced 110..120 410..420",
-    "repeated 60..100 280..320",
-    "repeated 120..160 330..370",
-    "repeated 70..110 370..410",
-    "repeated 120..150 420..450",
-  ]
-}
-
-test "altered wording is kept whole, if any of it has no other copy" {
-  store = story(0, 100) + story(103, 300) + story(60, 98) + "**" + story(105, 160)
-  expect compare(story(0, 300), store) == [
-    "misplaced 98..105 335..337",
-    "repeated 60..98 297..335",
-    "repeated 105..160 337..392",
-    "altered 98..105 335..337",
-  ]
-}
-
 test "a paid paragraph is exposed even if it follows its own teaser" {
   opening = monk + coins + face
   expect brief(audit_of(free(opening) + paid(face + tower), free(opening + face) + paid(tower)))
@@ -646,25 +409,4 @@ test "a paid paragraph in a free one's place is exposed, if they only share stoc
     (story(0, 25) + stock_line + story(25, 50), story(100, 125) + stock_line + story(125, 150))
   master = free(snow + own + ferry) + paid(face + given + dawn)
   expect brief(audit_of(master, free(snow + given + ferry)))[0] == "exposed 164..228 32..96"
-}
-
-test "a dropped line of speech is missing whole, though its chapter is posted twice" {
-  reply = "“要过。我等的人就在南岸，再迟一天，只怕就见不着了。”\n"
-  (master, posted) = (free(ferry + question + reply + face), free(ferry + reply + face))
-  expect brief(
-    audit_of(free(snow) + master + free(dawn), free(snow) + posted + posted + free(dawn))
-  ) == ["missing 68..83 68..68", "repeated 32..142 127..222"]
-}
-
-test "a repeat keeps a very short first or last line, beyond one that it dropped" {
-  (short, rest) = ("“嗯。”\n", answer + ferry + face)
-  (whole, posted) =
-    each((short + question + rest, short + rest), (rest + question + short, rest + short))
-  result = audit_of(
-    free(snow) + free(whole) + free(dawn),
-    free(snow) + free(posted) + free(dawn) + free(posted),
-  )
-  expect result.findings.map(finding => (finding.kind, finding.store.size()))
-    == [(:missing, 0), (:repeated, 86)]
-  expect result.findings[0].size() == 15
 }

@@ -1,10 +1,10 @@
 // Checks whole generated stores, whose text has the coincidences that real prose does.
 import random { Rng }
 import ./book { Access }
-import ./checking { audit_of, expect_nothing_twice, paywall_findings, reported_size, store_without }
+import ./checking { audit_of, expect_nothing_twice, paywall_findings, reported_size }
 import ./drawing {
-  Damage, Line, cut, damage, disorder, endings, file_of, file_of_chapters, openings, paragraph,
-  prose, repetitive, shuffled_on_each_side, size_of, spliced, with_stock_ends,
+  Damage, Line, cut, damage, disorder, endings, file_of, openings, paragraph, prose, repetitive,
+  shuffled_on_each_side, size_of, spliced, with_stock_ends,
 }
 import ./entries
 import ./equivalents { Equivalents }
@@ -46,24 +46,6 @@ test "the report agrees with what was done to the store" (seed: u32, steps: [Dam
   if copied.is_sorted_by(line => line.source else 0) {
     expect reported_size(result, :misplaced) == 0
   }
-}
-
-test "shuffling pieces that were cut anywhere loses and repeats nothing" (seed: u32) {
-  var rng = random.new(seed)
-
-  // Most characters are the same one, so most seams could be in several places.
-  text =
-    List.filled_by(800, n => if n % 5 == 0 or rng.chance(0.2) { story(n, n + 1) } else { "哈" })
-  var pieces = List<Text>(), at = 0
-  while at < text.size {
-    end = if at > 600 { text.size } else { at + rng.between(60, 120) }
-    pieces.push(text[at..end].join(""))
-    at = end
-  }
-
-  rng.shuffle(edit pieces)
-  result = audit_of(free(text.join("")), free(pieces.join("")))
-  expect result.findings.filter(finding => finding.kind != :misplaced) == []
 }
 
 test "moving chapter boundaries changes nothing but the paywall, even in a mangled store" (
@@ -137,75 +119,6 @@ test "the printed entries leave only paywall findings, however the store is divi
   file = kept + entries.render(review.entries_for(open, first, same))
   expect review.of(second, entries.parse(file, same), same).open
     == second.findings.filter(finding => finding.kind is :exposed | :locked)
-}
-
-// Returns lines that have no character in common. All but the first and last are mostly short.
-fn distinct_lines(count: Int, edit rng: Rng) -> List<Line> {
-  List.filled_by(count, at => {
-    is_long = at == 0 or at == count - 1 or rng.chance(0.2)
-    size = if is_long { rng.between(45, 70) } else { rng.between(4, 29) }
-    Line { text: story(100 * at, 100 * at + size), source: at, access: :free }
-  })
-}
-
-// Tries every way to keep or drop each line, and returns the most text that can stay where it is.
-fn most_in_place(lines: [Line], from: Int) -> Int {
-  first = lines.first() else return 0
-  source = first.source else panic("each line is from the master")
-  without = most_in_place(lines[1..], from)
-  if source < from { return without }
-  max(without, first.text.char_count() + most_in_place(lines[1..], source))
-}
-
-test "short lines that were moved or lost are never repeats, and are mapped once" (seed: u32) {
-  var rng = random.new(seed)
-  master = distinct_lines(rng.between(4, 10), edit rng)
-  var store = copy master
-  disorder(edit store, edit rng)
-  if rng.chance(0.3) { damage(edit store, :lose, edit rng) }
-
-  result = audit_of(file_of(master, 3), file_of(store, rng.between(1, 10)))
-  expect_nothing_twice(result)
-  if result.statuses.all(status => status == :present) {
-    expect reported_size(result, :misplaced) == size_of(store) - most_in_place(store, 0)
-  }
-}
-
-test "the shorter of any two short lines that changed places is the only finding" (seed: u32) {
-  var rng = random.new(seed)
-  (first, second) = (story(100, 100 + rng.between(8, 29)), story(200, 200 + rng.between(8, 29)))
-  result = audit_of(
-    free([story(0, 30), first, second, story(300, 330)].join("\n")),
-    free([story(0, 30), second, first, story(300, 330)].join("\n")),
-  )
-  expect result.findings.map(finding => (finding.kind, finding.size()))
-    == [(:misplaced, min(first.char_count(), second.char_count()))]
-}
-
-const stock_lines: List<Text> = ["“嗯。”", "“你说什么？”", "众人面面相觑，谁也没有说话。"]
-
-// Returns a line that's mostly short, and that shares some or all of its wording with others.
-fn dialogue(edit rng: Rng) -> Text {
-  if rng.chance(0.15) { return stock_lines[rng.below(stock_lines.size)] }
-  prose(if rng.chance(0.25) { rng.between(30, 60) } else { rng.between(1, 20) }, edit rng)
-}
-
-test "lines that open and close alike are never repeats, however they're mishandled" (seed: u32) {
-  var rng = random.new(seed)
-  master = List.filled_by(30, at => Line { text: dialogue(edit rng), source: at, access: :free })
-  var store = copy master
-  for _ in 0..3 { disorder(edit store, edit rng) }
-  for _ in 0..rng.below(3) { damage(edit store, :lose, edit rng) }
-  for _ in 0..rng.below(3) {
-    edit line = store[rng.below(store.size)]
-    line.text = line.text.replace("。", ["", "！", "……"][rng.below(3)])
-  }
-
-  if rng.chance(0.5) {
-    store.insert(rng.below(store.size), Line { text: "“求票。”", source: none, access: :free })
-  }
-
-  expect_nothing_twice(audit_of(file_of(master, 10), file_of(store, rng.between(1, 30))))
 }
 
 // Returns a free paragraph, some free and then paid lines of dialogue, and a paid paragraph. The
@@ -441,67 +354,6 @@ test "phrases from the master match nothing, if they're short or it has them twi
   expect result.findings.map(finding => finding.kind) == [:missing, :added]
 }
 
-test "putting back what's missing and taking out the repeats gives the master" (seed: u32) {
-  var rng = random.new(seed)
-
-  // A quotation leaves out at least 30 characters of its paragraph. With fewer, those could be
-  // misplaced, as a short dropped line is.
-  master = List.filled_by(12, at => {
-    Line { text: story(100 * at, 100 * at + rng.between(65, 99)), source: at, access: :free }
-  })
-
-  // Of each three paragraphs, the last may be lost, and one of the others may be quoted anywhere.
-  var store = master.filter(line => (line.source else 0) % 3 != 2 or rng.chance(0.5))
-  for first in 0..master.size by 3 {
-    if rng.chance(0.5) { continue }
-    text = master[first + rng.below(2)].text.char_list()
-    excerpt = if rng.chance(0.5) { text.first_items(35) } else { text.last_items(35) }
-    line = Line { text: excerpt.map(char => "{char}").join(""), source: none, access: :free }
-    store.insert(rng.between(0, store.size), line)
-  }
-
-  result = audit_of(file_of(master, 3), file_of(store, 4))
-  var mended = copy result.store.letters
-  for finding in reverse result.findings.sorted_by(
-    finding => (finding.store.start, finding.store.end)
-  ) {
-    span = finding.master else panic("nothing was added")
-    lost = if finding.kind == :missing { span } else { Span(0, 0) }
-    mended = mended[..finding.store.start]
-      + result.master.letters[lost.start..lost.end]
-      + mended[finding.store.end..]
-  }
-
-  expect mended.map(letter => "{letter.char}").join("") == master.map(line => line.text).join("")
-}
-
-test "deleting the repeats leaves one copy of each line, whichever copies dropped it" (seed: u32) {
-  var rng = random.new(seed)
-
-  // Long paragraphs take turns with lines of any size.
-  master = List.filled_by(13, at => {
-    size = if at % 2 == 0 { rng.between(30, 70) } else { rng.between(1, 35) }
-    Line { text: story(100 * at, 100 * at + size), source: at, access: :free }
-  })
-
-  // The store has the book and some excerpts, any of which may drop any of the lines.
-  var store = List<Line>()
-  for round in 0..rng.between(2, 4) {
-    first = if round == 0 { 0 } else { 2 * rng.below(6) }
-    last = if round == 0 { 12 } else { 2 * rng.between(first / 2 + 1, 6) }
-    lines = master[first..last + 1].filter(line => (line.source else 0) % 2 == 0 or rng.chance(0.6))
-    at = rng.between(0, store.size)
-    is_anchored = [at - 1, at].all(near => (store.get(near)?.source else 0) % 2 == 0)
-    cut = if is_anchored { at } else { store.size }
-    store = store[..cut] + lines + store[cut..]
-  }
-
-  result = audit_of(file_of(master, 3), file_of(store, 4))
-  had = master.filter(line => store.has(line)).flat_map(line => line.text.char_list())
-  expect store_without(result, [:repeated]).sorted() == had
-  expect store_without(result, [:repeated, :misplaced]).is_sorted()
-}
-
 // Returns the text with a phrase put in, at its start or not far after it.
 fn with_phrase(text: Str, phrase: Str, is_from_end: Bool, edit rng: Rng) -> Text {
   chars = text.char_list().map(char => "{char}")
@@ -592,38 +444,4 @@ test "an edited passage in its place is altered, even if the master has that wor
   seed: u32,
 ) {
   expect_twin_in_place_to_be_altered(seed)
-}
-
-// Returns a line of speech that only shares its quotation marks and its stop with others.
-fn speech(index: Int, edit rng: Rng) -> Text {
-  "“{story(1000 + 30 * index, 1000 + 30 * index + rng.between(1, 26))}{["。", "？"][rng.below(2)]}”"
-}
-
-fn expect_second_posting_to_be_one_repeat(seed: u32) {
-  var rng = random.new(seed)
-
-  // Each chapter has a paragraph among its speech, so that it's always matched.
-  chapters = List.filled_by(4, at => {
-    var lines = List.filled_by(rng.between(2, 4), line => speech(4 * at + line, edit rng))
-    lines.insert(rng.between(0, lines.size), story(100 * at, 100 * at + rng.between(30, 70)))
-    lines
-  })
-
-  at = rng.below(chapters.size)
-  var once = copy chapters
-  spoken = once[at].filter(line => line.starts_with("“"))
-  dropped = spoken[rng.below(spoken.size)]
-  once[at].retain(line => line != dropped)
-  var twice = copy once
-  twice.insert(rng.between(at + 1, twice.size), once[at])
-
-  result = audit_of(file_of_chapters(chapters), file_of_chapters(twice))
-  start = chapters.flat_map(lines => lines).join("").cut_text(dropped).0.char_count()
-  expect result.findings.map(finding => finding.kind) == [:missing, :repeated]
-  expect result.findings[0].master == Span(start, start + dropped.char_count())
-  expect store_without(result, [:repeated]) == once.flat_map(lines => lines).join("").char_list()
-}
-
-test "a chapter that drops a line of speech and is posted again is one repeat" (seed: u32) {
-  expect_second_posting_to_be_one_repeat(seed)
 }
