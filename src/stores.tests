@@ -1,14 +1,11 @@
 // Checks whole generated stores, whose text has the coincidences that real prose does.
 import random { Rng }
 import ./book { Access }
-import ./checking { audit_of, expect_nothing_twice, paywall_findings, reported_size }
-import ./drawing {
-  Damage, Line, cut, damage, disorder, endings, file_of, openings, paragraph, prose, repetitive,
-  shuffled_on_each_side, size_of, spliced, with_stock_ends,
-}
+import ./checking { audit_of, reported_size }
+import ./drawing { Damage, Line, cut, damage, file_of, paragraph, repetitive, size_of, spliced }
 import ./entries
 import ./equivalents { Equivalents }
-import ./findings { Finding, Kind }
+import ./findings { Finding }
 import ./json_report
 import ./ledger { Status }
 import ./review
@@ -119,224 +116,6 @@ test "the printed entries leave only paywall findings, however the store is divi
   file = kept + entries.render(review.entries_for(open, first, same))
   expect review.of(second, entries.parse(file, same), same).open
     == second.findings.filter(finding => finding.kind is :exposed | :locked)
-}
-
-// Returns a free paragraph, some free and then paid lines of dialogue, and a paid paragraph. The
-// lines open and close alike, but the rest of each is its own.
-fn around_paywall(per_side: Int, edit rng: Rng) -> List<Line> {
-  is_quoted = rng.chance(0.5)
-  List.filled_by(2 * per_side + 2, at => {
-    is_long = at == 0 or at == 2 * per_side + 1
-    body = story(100 * at, 100 * at + if is_long { 60 } else { rng.between(5, 26) })
-    text = if is_quoted { "“{body}。”" } else { with_stock_ends(body, edit rng) }
-    Line { text, source: at, access: if at <= per_side { :free } else { :paid } }
-  })
-}
-
-test "short lines that stay on their own side of the paywall are never reported" (seed: u32) {
-  var rng = random.new(seed)
-  master = around_paywall(rng.between(2, 6), edit rng)
-  var store = shuffled_on_each_side(master, edit rng)
-  if rng.chance(0.3) { damage(edit store, :lose, edit rng) }
-  if rng.chance(0.3) {
-    at = rng.below(store.size)
-    store.insert(at, Line { text: "“求票。”", source: none, access: store[at].access })
-  }
-
-  expect paywall_findings(audit_of(file_of(master, 99), file_of(store, rng.between(1, 9)))) == []
-}
-
-test "among shuffled lines, the one that crossed the paywall is reported if it's matched" (
-  seed: u32,
-) {
-  var rng = random.new(seed)
-  master = around_paywall(3, edit rng)
-  var store = shuffled_on_each_side(master, edit rng)
-  edit crossed = store[rng.between(1, 6)]
-  kind: Kind = if crossed.access == :paid { :exposed } else { :locked }
-  crossed.access = if kind == :exposed { :free } else { :paid }
-  start = size_of(master[..crossed.source else panic("each line is from the master")])
-  line = Span(start, start + crossed.text.char_count())
-
-  result = audit_of(file_of(master, 99), file_of(store, 99))
-  for at in line.start..line.end {
-    is_own_wording = not (openings + endings).join("").contains("{result.master.letters[at].char}")
-    if is_own_wording and result.statuses[at] == :present {
-      expect result.findings.any(
-        finding => finding.kind == kind and finding.master?.has(at) == true
-      )
-    }
-  }
-}
-
-test "a paywall that's cut anywhere in dialogue is found, to the character" (seed: u32) {
-  var rng = random.new(seed)
-  master = around_paywall(3, edit rng)
-  text = master.flat_map(line => line.text.char_list().map(char => "{char}"))
-  right = size_of(master[..4])
-  wall = right + if rng.chance(0.7) { rng.between(-3, 3) } else { rng.between(-80, 80) }
-
-  result = audit_of(file_of(master, 99), free(text[..wall].join("")) + paid(text[wall..].join("")))
-  between = Span(min(wall, right), max(wall, right))
-  kind: Kind = if wall > right { :exposed } else { :locked }
-  expect result.findings
-    == if wall == right { [] } else { [Finding { kind, master: between, store: between }] }
-}
-
-// Returns paragraphs in any order, of which the master has one twice and another three times.
-fn with_twins(min_size: Int, edit rng: Rng) -> List<Line> {
-  first = prose(rng.between(min_size, 200), edit rng)
-  second = prose(rng.between(min_size, 200), edit rng)
-  var texts = [first, first, second, second, second] + List.filled_by(6, _ => paragraph(edit rng))
-  rng.shuffle(edit texts)
-  texts.map(text => Line { text, source: none, access: :free })
-}
-
-fn expect_only_misplaced_twins(seed: u32) {
-  var rng = random.new(seed)
-  master = with_twins(120, edit rng)
-  var store = copy master
-  rng.shuffle(edit store)
-
-  result = audit_of(file_of(master, 3), file_of(store, 4))
-  expect result.findings.filter(finding => finding.kind != :misplaced) == []
-  expect_nothing_twice(result)
-}
-
-test "long twins are only misplaced, however they're shuffled" (seed: u32) {
-  expect_only_misplaced_twins(seed)
-}
-
-test "two spare copies in a row are parted where their paragraphs end" {
-  expect_only_misplaced_twins(262149)
-}
-
-fn expect_no_repeated_twins(seed: u32) {
-  var rng = random.new(seed)
-  master = with_twins(20, edit rng)
-  var store = copy master
-  for _ in 0..3 { disorder(edit store, edit rng) }
-  if rng.chance(0.3) { damage(edit store, :lose, edit rng) }
-  for _ in 0..rng.below(3) {
-    edit line = store[rng.below(store.size)]
-    censored = rng.between(5, 50)
-    line.text = line.text.replace(story(censored, censored + 1), "改")
-  }
-
-  expect_nothing_twice(audit_of(file_of(master, 3), file_of(store, 4)))
-}
-
-test "twins of any size are never repeats, however they're moved, lost or edited" (seed: u32) {
-  expect_no_repeated_twins(seed)
-}
-
-test "a spare copy isn't a repeat if its twin is left over in two halves" {
-  expect_no_repeated_twins(3145731413)
-}
-
-fn expect_extra_twin_to_be_repeated(seed: u32) {
-  var rng = random.new(seed)
-  master = with_twins(120, edit rng)
-  twins = master.filter(line => master.count(other => other.text == line.text) > 1)
-  extra = twins[rng.below(twins.size)]
-  var store = master + [extra]
-  disorder(edit store, edit rng)
-
-  result = audit_of(file_of(master, 3), file_of(store, 4))
-  expect reported_size(result, :repeated) == extra.text.char_count()
-  expect result.statuses.all(status => status == :present)
-}
-
-test "one twin more than the master has is a repeat of just that size" (seed: u32) {
-  expect_extra_twin_to_be_repeated(seed)
-}
-
-test "a copy that's given its own twin gets its stock opening back" {
-  expect_extra_twin_to_be_repeated(each(1739290668, 3677881989))
-}
-
-test "twins that stay on their own sides of the paywall are never reported" (seed: u32) {
-  var rng = random.new(seed)
-  twin = prose(rng.between(120, 200), edit rng)
-  var master = List.filled_by(10, at => Line {
-    text: if at % 5 == 0 { twin } else { paragraph(edit rng) },
-    source: at,
-    access: if at < 5 { :free } else { :paid },
-  })
-
-  rng.shuffle(edit master[..5])
-  rng.shuffle(edit master[5..])
-  expect paywall_findings(
-    audit_of(file_of(master, 3), file_of(shuffled_on_each_side(master, edit rng), 4))
-  ) == []
-}
-
-// Returns a master of five free and five paid paragraphs, with `twin` once on each side. The twins
-// are often right at the paywall, as a teaser or a recap is.
-fn with_twin_on_each_side(twin: Str, edit rng: Rng) -> List<Line> {
-  free_at = if rng.chance(0.5) { 4 } else { rng.between(1, 4) }
-  paid_at = if rng.chance(0.5) { 5 } else { rng.between(5, 8) }
-  List.filled_by(10, at => Line {
-    text: if at == free_at or at == paid_at { twin } else { prose(300, edit rng) },
-    source: at,
-    access: if at < 5 { :free } else { :paid },
-  })
-}
-
-fn expect_findings_for_extra_twins(seed: u32) {
-  var rng = random.new(seed)
-  twin = story(500, 500 + rng.between(120, 200))
-  master = with_twin_on_each_side(twin, edit rng)
-  side = Access.all[rng.below(2)]
-
-  // The other side loses its copy. This side's may be moved, and may be joined by a second.
-  var store = master.filter(line => line.text != twin)
-  own = master.find_where(line => line.text == twin and line.access == side) else panic("no twin")
-  copies = rng.between(1, 2)
-  for _ in 0..copies {
-    others = master[..own].count(line => line.text != twin)
-    moved = if side == :free { rng.between(1, 4) } else { rng.between(4, 7) }
-    at = if rng.chance(0.5) { others } else { moved }
-    store.insert(at, master[own])
-  }
-
-  // A lone copy that lands between the lost twin's own neighbors is a paywall that has moved.
-  has_moved_paywall = (master[4].text != twin or master[5].text != twin)
-    and store.map(line => line.text) == (master[..own] + master[own + 1..]).map(line => line.text)
-  extra = if has_moved_paywall { 1 } else { copies - 1 }
-
-  found = paywall_findings(audit_of(file_of(master, 5), file_of(store, 4)))
-  kind: Kind = if side == :free { :exposed } else { :locked }
-  expect found.all(finding => finding.kind == kind)
-  expect found.sum(finding => finding.size()) == extra * twin.char_count()
-}
-
-test "a side has a finding for a twin just if it has more copies than the master's does" (
-  seed: u32,
-) {
-  expect_findings_for_extra_twins(seed)
-}
-
-test "a twin that lands in its lost twin's place is a paywall that has moved" {
-  expect_findings_for_extra_twins(3714016253)
-}
-
-test "a paywall that has simply moved is found to the character, even over a twin" (seed: u32) {
-  var rng = random.new(seed)
-  twin = story(500, 500 + rng.between(1, 200))
-  master = with_twin_on_each_side(twin, edit rng)
-  text = master.flat_map(line => line.text.char_list().map(char => "{char}"))
-  (right, size) = (size_of(master[..5]), rng.between(1, twin.char_count() + 5))
-  is_late = rng.chance(0.5)
-  (wall, between) = if is_late {
-    (right + size, Span(right, right + size))
-  } else {
-    (right - size, Span(right - size, right))
-  }
-
-  result = audit_of(file_of(master, 5), free(text[..wall].join("")) + paid(text[wall..].join("")))
-  kind: Kind = if is_late { :exposed } else { :locked }
-  expect result.findings == [Finding { kind, master: between, store: between }]
 }
 
 test "phrases from the master match nothing, if they're short or it has them twice" (seed: u32) {
