@@ -1,8 +1,11 @@
-import ./checking { audit_of, brief, compare }
-import ./samples {
-  answer, dawn, face, ferry, foreign, free, paid, panel, question, schedule, snow, stock_line,
-  story,
-}
+// What's present, altered, missing or added, and what holds of any store. The other subjects each
+// have a file of their own.
+import random
+import ./checking { audit_of, brief, compare, reported_size }
+import ./drawing { Damage, Line, cut, damage, file_of, paragraph, repetitive, size_of, spliced }
+import ./json_report
+import ./samples { answer, ferry, foreign, free, paid, question, snow, story }
+import ./text_report
 
 test "new chapters, indents and line breaks aren't differences" {
   master = paid(story(0, 50)) + paid(story(50, 100))
@@ -32,6 +35,12 @@ test "text that the store added is found" {
 
 test "an empty export has lost everything" {
   expect brief(audit_of(free(story(0, 100)), "")) == ["missing 0..100 0..0"]
+}
+
+test "an edit near a lost passage doesn't add to the loss" {
+  store = story(0, 94) + "改" + story(95, 100) + story(200, 204) + story(205, 300)
+  expect compare(story(0, 300), store)
+    == ["missing 100..200 100..100", "missing 204..205 104..104", "altered 94..95 94..95"]
 }
 
 test "changed wording is found at the start, in the middle and at the end" {
@@ -75,88 +84,71 @@ test "each store chapter is mapped to its stretches of the master" {
     == [[Span(0, 70)], [], [], [Span(70, 120), Span(200, 250), Span(0, 40)]]
 }
 
-test "an edit near a lost passage doesn't add to the loss" {
-  store = story(0, 94) + "改" + story(95, 100) + story(200, 204) + story(205, 300)
-  expect compare(story(0, 300), store)
-    == ["missing 100..200 100..100", "missing 204..205 104..104", "altered 94..95 94..95"]
-}
-
 test "a stretch of the map runs across a short line that was dropped" {
   result = audit_of(free(snow + question + answer + ferry), free(snow + answer + ferry))
   expect brief(result) == ["missing 32..47 32..32"]
   expect result.sources == [[Span(0, 97)]]
 }
 
-const stock_phrase = "说时迟，那时快，"
+test "the report agrees with what was done to the store" (seed: u32, steps: [Damage?; 6]) {
+  var rng = random.new(seed)
+  master = List.filled_by(12, at => {
+    Line { text: paragraph(edit rng), source: at, access: if at < 6 { :free } else { :paid } }
+  })
 
-test "an announcement is only added, though the next chapter has its stock phrase" {
-  opening = each("江上起了大雾，", "江上起了大雾，十步之外便看不见人，她刚在船头坐下。")
-  (first, second) = (free(snow + ferry), paid(opening + stock_phrase + face))
-  announcement = free("{stock_phrase}本书明天就要上架了。")
-  expect brief(audit_of(first + second, first + announcement + second)) == ["added - 68..86"]
+  var store = copy master
+  for step in steps {
+    if step is some(kind) { damage(edit store, kind, edit rng) }
+  }
+
+  result = audit_of(file_of(master, 3), file_of(store, 4))
+
+  is_kept = master.map(line => store.any(kept => kept.source == line.source))
+  expect result.statuses == master.flat_map(line => {
+    status: Status = if is_kept[line.source else 0] { :present } else { :missing }
+    List.filled(line.text.char_count(), status)
+  })
+
+  copied = store.filter(line => line.source is not none)
+  crossed = copied.filter(line => line.access != master[line.source else 0].access)
+  expect reported_size(result, :exposed) == size_of(crossed.filter(line => line.access == :free))
+  expect reported_size(result, :locked) == size_of(crossed.filter(line => line.access == :paid))
+  expect reported_size(result, :added) == size_of(store) - size_of(copied)
+  expect reported_size(result, :repeated)
+    == size_of(copied) - size_of(master.filter(line => is_kept[line.source else 0]))
+  expect reported_size(result, :altered) == 0
+  if copied.is_sorted_by(line => line.source else 0) {
+    expect reported_size(result, :misplaced) == 0
+  }
 }
 
-test "a short chapter isn't lost to a phrase that the store has just before it" {
-  chapter = story(100, 120) + stock_phrase + story(120, 125)
-  expect brief(
-    audit_of(free(snow) + paid(chapter), free(snow + foreign(40) + stock_phrase) + paid(chapter))
-  ) == ["added - 32..80"]
+test "moving chapter boundaries changes nothing but the paywall, even in a mangled store" (
+  seed: u32,
+) {
+  var rng = random.new(seed)
+  text = repetitive(rng.between(1, 400), edit rng)
+  (master, store) = (cut(text, edit rng), spliced(text, edit rng))
+  first = audit_of(master, cut(store, edit rng), known: "哈。啊他")
+  second = audit_of(master, cut(store, edit rng), known: "哈。啊他")
+  expect first.statuses == second.statuses
+  expect first.findings.filter(finding => finding.kind is not :exposed | :locked)
+    == second.findings.filter(finding => finding.kind is not :exposed | :locked)
 }
 
-test "a repeated chapter doesn't take in a phrase from the chapter before it" {
-  (first, second) = (paid(story(0, 100) + stock_phrase + story(100, 125)), paid(story(125, 200)))
-  announcement = free(foreign(5) + stock_phrase + "注")
-  expect brief(audit_of(first + second, first + second + announcement + second))
-    == ["repeated 133..208 222..297", "added - 208..222"]
+test "a copy that's only divided differently loses nothing, however repetitive" (seed: u32) {
+  var rng = random.new(seed)
+  text = repetitive(rng.between(120, 400), edit rng)
+  result = audit_of(cut(text, edit rng), cut(text, edit rng), known: "哈。")
+  expect result.statuses == List.filled(text.size, Status.present)
+  expect result.findings.all(finding => finding.kind is :exposed | :locked)
 }
 
-test "a recurring header is only added, if the store also has it just before its chapter" {
-  (first, second) = (free(schedule + snow), paid(question + schedule + ferry))
-  expect brief(audit_of(first + second, first + free(schedule) + second)) == ["added - 65..98"]
-}
-
-test "a chapter's second line is only added, if the store also has it just before the chapter" {
-  (first, second) = (free(snow + ferry), paid(question + stock_line + face + dawn))
-  expect brief(audit_of(first + second, first + free(stock_line) + second)) == ["added - 68..82"]
-}
-
-test "a typo in a chapter's last words doesn't hand them to a short recap" {
-  (ending, rest) = (story(80, 90) + "改" + story(91, 100), story(100, 200))
-  expect brief(
-    audit_of(free(story(0, 100)) + paid(rest), free(story(0, 80) + ending) + paid(ending + rest))
-  ) == ["altered 90..91 90..91", "added - 100..120"]
-}
-
-test "a panel in its place is altered, though a paid chapter has the store's wording" {
-  master = free(snow + panel("三") + ferry) + paid(face + panel("四") + dawn)
-  expect brief(audit_of(master, free(snow + panel("四") + ferry)))
-    == ["missing 196..387 196..196", "altered 38..39 38..39"]
-}
-
-test "a paid panel is exposed if it's anywhere else, or the free one is there too" {
-  master = free(snow + panel("三") + ferry) + paid(face + panel("四") + dawn)
-  store = each(
-    snow + ferry + panel("四"),
-    snow + panel("四") + panel("三") + ferry,
-    snow + panel("三") + panel("四") + ferry,
-    snow + panel("四") + dawn,
-  )
-  expect audit_of(master, free(store)).findings
-    .any(finding => finding.kind == :exposed and finding.size() >= 128)
-}
-
-test "two panels that have changed places are both altered" {
-  expect brief(
-    audit_of(
-      free(snow + panel("三") + ferry) + paid(face + panel("四") + dawn),
-      free(snow + panel("四") + ferry) + paid(face + panel("三") + dawn),
-    )
-  ) == ["altered 38..39 38..39", "altered 234..235 234..235"]
-}
-
-test "a paid paragraph in a free one's place is exposed, if they only share stock phrases" {
-  (own, given) =
-    (story(0, 25) + stock_line + story(25, 50), story(100, 125) + stock_line + story(125, 150))
-  master = free(snow + own + ferry) + paid(face + given + dawn)
-  expect brief(audit_of(master, free(snow + given + ferry)))[0] == "exposed 164..228 32..96"
+test "any mangled store can be reported" (seed: u32) {
+  var rng = random.new(seed)
+  text = repetitive(rng.between(1, 400), edit rng)
+  (store, earlier) = (spliced(text, edit rng), spliced(text, edit rng))
+  result = audit_of(cut(text, edit rng), cut(store, edit rng), earlier: [cut(earlier, edit rng)])
+  expect reported_size(result, :missing) == result.statuses.count(status => status == :missing)
+  expect text_report.render(result).starts_with("Master: ")
+  expect json_report.render(result).starts_with(`{"totals":`)
 }
