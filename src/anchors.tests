@@ -12,7 +12,7 @@ test "it takes 30 characters to establish a match" {
   expect anchors_of(story(0, 200), foreign(5) + story(50, 80)) == [(50, 5, 30)]
 }
 
-test "it takes 120 if the master uses them more than once" {
+test "it takes 120 characters to establish a match if the master uses them more than once" {
   master = story(0, 200) + "。" + story(0, 200)
   expect anchors_of(master, story(50, 169)) == []
   expect anchors_of(master, story(50, 170)) == [(50, 0, 120)]

@@ -28,7 +28,7 @@ test "any wording is read back as it was, and is spelled with no control charact
   expect_round_trip(text.char_list())
 }
 
-test "so is wording that's made of the pieces of escapes" {
+test "wording that's made of the pieces of escapes is read back as it was" {
   pieces = [each(Piece.all), each(Piece.all), each(Piece.all)]
   for last in Piece.all {
     expect_round_trip((pieces.map(piece => piece.text).join("") + last.text).char_list())

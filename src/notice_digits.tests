@@ -36,7 +36,7 @@ test "a number doesn't take the digits that the story has beside it" {
   expect brief(result) == [] and result.notice_count == 1
 }
 
-test "nor does it where the story on its other side is lost" {
+test "a number leaves the story its digits, even where the text on its other side is lost" {
   (lost, known) = ("\n{story(500, 550)}\n", "{word_count}\n{readers}")
   number = each("7", "三", "三十七", "三千零")
   notice = each("本章字数：{number}", "{number}人正在阅读")
