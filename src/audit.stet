@@ -95,6 +95,8 @@ fn Inputs.mark_outdated_and_add_old_leaks(
     kept.is_old_leak() or found.any(finding => kept.is_like(finding))
   }
 
+  if @earlier.is_empty() { return found }
+
   // Each edition is matched once for both jobs, and isn't kept.
   var marked = copy found, once_paid = List<Span>()
   store_access = @store.access()
